@@ -1,0 +1,85 @@
+// A name that changes over time: the assembly that a part is in, its model, or an engine's rating.
+
+import ./period { Period }
+
+// `until` is none while the stay goes on.
+pub data Stay { name: Text, from: Moment, until: Moment? }
+
+pub spec fn Stay.has(self, moment: Moment) -> Bool {
+  @from <= moment and (if @until is some(until) { moment < until } else { true })
+}
+
+pub type Timeline { pub readonly stays: List<Stay> = [] }
+  claim every stay in @stays {
+    if stay.until is some(until) { stay.from < until }
+  }
+
+  // Each stay ends before any later one begins.
+  claim every later in 0..@stays.size {
+    every earlier in 0..later {
+      @stays[earlier].until is some(until) and until <= @stays[later].from
+    }
+  }
+
+// So a part is never in two assemblies at once.
+pub proof fn one_stay_at_a_time(timeline: Timeline, moment: Moment, first: Size, second: Size) {
+  require first < timeline.stays.size, second < timeline.stays.size
+  require timeline.stays[first].has(moment), timeline.stays[second].has(moment)
+
+  claim first == second
+}
+
+pub fn Timeline.new() -> Timeline { Timeline {} }
+
+// The name of the stay that hasn't ended.
+pub fn Timeline.current(self) -> Str? {
+  last = try @stays.last()
+  if last.until is none { last.name } else { none }
+}
+
+// Returns false, and changes nothing, unless every stay has ended by then.
+pub fn Timeline.begin(edit self, name: Str, from: Moment) -> Bool {
+  claim result == every stay in old @stays { stay.until is some(until) and until <= from }
+  claim @stays == if result { old @stays + [Stay { name, from, until: none }] } else { old @stays }
+
+  if @stays.last() is some(last) and not (last.until is some(until) and until <= from) {
+    return false
+  }
+
+  @stays.push(Stay { name, from, until: none })
+  true
+}
+
+// Returns false, and changes nothing, unless there's a current stay that began earlier.
+pub fn Timeline.end(edit self, until: Moment) -> Bool {
+  last = @stays.last() else return false
+  if last.until is not none or until <= last.from { return false }
+  @stays[@stays.size - 1].until = until
+  true
+}
+
+// Ends any current stay and begins another. Returns false if the two would begin together.
+pub fn Timeline.switch_to(edit self, name: Str, from: Moment) -> Bool {
+  (@current() is none or @end(from)) and @begin(name, from)
+}
+
+// A change counts from its own moment on.
+pub fn Timeline.at(self, moment: Moment) -> Str? {
+  stay = try @stays.get(@ended_by(moment))
+  if stay.from <= moment { stay.name } else { none }
+}
+
+// The stays that overlap a period, each cut down to it.
+pub fn Timeline.during(self, period: Period) -> List<(Text, Period)> {
+  var found = List<(Text, Period)>()
+  for stay in @stays[@ended_by(period.from)..] {
+    until = min(stay.until else period.until, period.until)
+    found.push((stay.name, Period.between(max(stay.from, period.from), until) else break))
+  }
+
+  found
+}
+
+fn Timeline.ended_by(self, moment: Moment) -> Size {
+  @stays.partition_point(stay => stay.until is some(until) and until <= moment)
+}
