@@ -1,0 +1,85 @@
+// Reads records from text, one to a line. README.md describes the notation.
+
+import ./life { Flights, Limit }
+import ./period { parse_moment }
+import ./records { Action, Event, Kind, Model, Records }
+
+pub data Unreadable { line: Int, mistake: Mistake }
+
+Unreadable is Shown {
+  fn text(self) -> Text { "line {@line}: {@mistake.message}" }
+}
+
+pub table Mistake | message: Str {
+  unprintable     | "the line has a control character"
+  unknown_record  | "expected a model, an event or a log"
+  bad_kind        | "a model's kind is aircraft, engine, assembly or part"
+  bad_moment      | "expected a date such as 2020-01-31, or a time such as 2020-01-31T14:00:00Z"
+  bad_count       | "expected a rating and a whole number, such as standard=120"
+  bad_limit       | "a limit is at least 1"
+  repeated_rating | "a rating is named twice"
+}
+
+pub fn parse(text: Str) -> Records fails Unreadable {
+  var records = Records {}
+  for index, content in text.trim_prefix("\u{feff}").lines() {
+    line = index + 1
+    read_line(edit records, line, content) catch mistake { fail Unreadable { line, mistake } }
+  }
+
+  records
+}
+
+fn read_line(edit records: Records, line: Int, content: Str) fails Mistake {
+  // A # inside a word is part of it, so that ENG#1 and ENG#2 don't become the same serial.
+  all_words = content.words().list()
+  words = all_words[..all_words.find_where(word => word.starts_with("#")) else all_words.size]
+
+  // Names are printed in reports, where these could hide or forge a line.
+  if words.any(word => word.chars.any(char => char.is_unsafe_to_print())) { fail :unprintable }
+
+  match words {
+    [] => {}
+    ["model", name, kind, ..] => records.models.push(read_model(line, name, kind, words[3..]))
+    [when, serial, ..] => {
+      action = read_action(words[2..]) else fail :unknown_record
+      records.events.push(Event { line, at: read_moment(when), serial, action })
+    }
+    else => fail :unknown_record
+  }
+}
+
+fn read_model(line: Int, name: Str, kind_name: Str, words: [Str]) -> Model fails Mistake {
+  kind = Kind.from_name(kind_name) else fail :bad_kind
+  var limits = Map<Text, Limit>()
+  for rating, count in read_counts(words) { limits[rating] = Limit.of(count) else fail :bad_limit }
+  Model { line, name, kind, limits }
+}
+
+fn read_action(words: [Str]) -> Action? {
+  match words {
+    ["made", "as", model] => :made(model)
+    ["acquired", "as", model] => :acquired(model)
+    ["installed", "in", assembly] => :installed(assembly)
+    ["removed", "from", assembly] => :removed(assembly)
+    ["modified", "to", model] => :modified(model)
+    ["rated", rating] => :rated(rating)
+    ["overhauled"] => :overhauled
+    else => none
+  }
+}
+
+fn read_moment(word: Str) -> Moment fails Mistake { parse_moment(word) else fail :bad_moment }
+
+// Reads words such as standard=120.
+fn read_counts(words: [Str]) -> Map<Text, Flights> fails Mistake {
+  var counts = Map<Text, Flights>()
+  for word in words {
+    (rating, some(digits)) = word.cut('=') else fail :bad_count
+    if rating.is_empty() { fail :bad_count }
+    if counts.has(rating) { fail :repeated_rating }
+    counts[rating] = Flights.of(digits.to_int() else fail :bad_count) else fail :bad_count
+  }
+
+  counts
+}

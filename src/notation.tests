@@ -1,0 +1,42 @@
+import ./helpers { day }
+
+test "reads a model with its limits" {
+  limits = Map<Text, Limit>.of_pairs([("low", 20_000), ("high", 15_000)])
+  expect parse("\u{feff}# Limits\r\n\r\nmodel DISK  part\tlow=20000 high=15000 # rev. 4\r\n").models
+    == [Model { line: 3, name: "DISK", kind: :part, limits }]
+}
+
+test "reads each kind of event" {
+  events = parse("""
+    2020-01-02 D#1 made as DISK
+    2020-01-02 D2 acquired as DISK
+    2020-01-02 D2 installed in E1
+    2020-01-02 D2 removed from E1
+    2020-01-02 D2 modified to DISK-B
+    2020-01-02 E1 rated high
+    2020-01-02T06:00:00Z E1 overhauled
+    """).events
+
+  expect events[0] == Event { line: 1, at: day(1), serial: "D#1", action: :made("DISK") }
+  expect events[6] == Event { line: 7, at: day(1) + 6h, serial: "E1", action: :overhauled }
+  expect events[1..6].map(event => event.action)
+    == [:acquired("DISK"), :installed("E1"), :removed("E1"), :modified("DISK-B"), :rated("high")]
+}
+
+fn mistake_in(text: Str) -> Mistake? {
+  _ = parse(text) catch e { return e.mistake }
+  none
+}
+
+test "a line that can't be read is refused, and never skipped" {
+  expect parse("\nnonsense") fails Unreadable { line: 2, mistake: :unknown_record }
+  expect mistake_in("2020-01-01 D1 made as DISK today") == :unknown_record
+  expect mistake_in("2020-02-30 D1 overhauled") == :bad_moment
+  expect mistake_in("2020-01-01 D\u{1b}[2J overhauled") == :unprintable
+  expect mistake_in("model DISK wheel low=1") == :bad_kind
+  expect mistake_in("model DISK part low=0") == :bad_limit
+  expect mistake_in("model DISK part low=1 low=2") == :repeated_rating
+
+  count = each("low", "=5", "low=", "low=-1", "low=1.5", "low=20,000", "low=9223372036854775808")
+  expect mistake_in("model DISK part {count}") == :bad_count
+}
