@@ -27,3 +27,43 @@ pub data Event { line: Int, at: Moment, serial: Text, action: Action }
 
 // The order of the records in each list has no meaning.
 pub data Records { models: List<Model> = [], events: List<Event> = [] }
+
+pub data Refusal { line: Int, fault: Fault }
+
+Refusal is Shown {
+  fn text(self) -> Text { "line {@line}: {@fault.message()}" }
+}
+
+pub type Fault =
+  | repeated_model(model: Text)
+  | no_limits(model: Text)
+  | unknown_model(model: Text)
+  | repeated_serial(serial: Text)
+  | unknown_serial(serial: Text)
+  | already_installed(serial: Text, assembly: Text)
+  | not_installed(serial: Text, assembly: Text)
+  | installed_aircraft(serial: Text)
+  | holds_nothing(serial: Text)
+  | inside_itself(serial: Text)
+  | not_an_engine(serial: Text)
+  | unlike_model(serial: Text, model: Text)
+  | two_changes_at_once(serial: Text)
+
+fn Fault.message(self) -> Text {
+  match self {
+    :repeated_model(model) => "the model {model} is declared twice"
+    :no_limits(model) => "the part {model} needs at least one limit"
+    :unknown_model(model) => "there's no model {model}"
+    :repeated_serial(serial) => "{serial} has already been made or acquired"
+    :unknown_serial(serial) => "{serial} hasn't been made or acquired by then"
+    :already_installed(serial, assembly) => "{serial} is still in {assembly}"
+    :not_installed(serial, assembly) => "{serial} isn't in {assembly} just before then"
+    :installed_aircraft(serial) => "{serial} is an aircraft, and can't be installed"
+    :holds_nothing(serial) => "{serial} is a part, and nothing can be installed in it"
+    :inside_itself(serial) => "{serial} would be inside itself"
+    :not_an_engine(serial) => "{serial} isn't an engine, so it has no rating of its own"
+    :unlike_model(serial, model) =>
+      "{serial} can't become a {model}, which would change its kind or whether it's life-limited"
+    :two_changes_at_once(serial) => "{serial} is given two models or two ratings at the same moment"
+  }
+}

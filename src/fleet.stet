@@ -1,0 +1,139 @@
+// Replays the records into a timeline for each serial number, and refuses those that contradict
+// each other. Records that are only missing aren't refused, and show up later as gaps.
+
+import ./records { Action, Event, Fault, Kind, Model, Records, Refusal }
+import ./timeline { Timeline }
+
+// Anything with a serial number, from an aircraft down to a part.
+pub data Item {
+  serial: Text,
+  kind: Kind,
+  first_seen: Moment,
+  has_manufacture_record: Bool,
+  models: Timeline = Timeline.new(),
+  assemblies: Timeline = Timeline.new(),
+  ratings: Timeline = Timeline.new(),
+  overhauls: List<Moment> = [],
+}
+
+pub type Fleet { models: Map<Text, Model> = Map(), pub readonly items: Map<Text, Item> = Map() }
+
+pub fn Fleet.new(records: Records) -> Fleet fails Refusal {
+  var fleet = Fleet {}
+  for model in records.models {
+    fleet.declare(model) catch fault { fail Refusal { line: model.line, fault } }
+  }
+
+  for event in records.events.sorted_by(each => (each.at, turn(each.action))) {
+    fleet.apply(event) catch fault { fail Refusal { line: event.line, fault } }
+  }
+
+  fleet
+}
+
+// The order of events at the same moment, which lets a part be swapped on one date.
+table turn(action: Action) -> Int {
+  :made(_) or :acquired(_)                 => 0
+  :removed(_)                              => 1
+  :modified(_) or :rated(_) or :overhauled => 2
+  :installed(_)                            => 3
+}
+
+// For a serial that the fleet itself gave out.
+pub fn Fleet.item(self, serial: Str) -> read Item {
+  @items.get(serial) else panic("a fleet only stores serials that it knows")
+}
+
+// For a name from an item's timeline.
+pub fn Fleet.model(self, name: Str) -> read Model {
+  @models.get(name) else panic("a fleet only stores models that it knows")
+}
+
+fn Fleet.declare(edit self, model: Model) fails Fault {
+  if @models.has(model.name) { fail :repeated_model(model.name) }
+  if model.kind == :part and not model.is_life_limited() { fail :no_limits(model.name) }
+  @models[model.name] = model
+}
+
+fn Fleet.apply(edit self, event: Event) fails Fault {
+  match event.action {
+    :made(model) | :acquired(model) => @add(event.serial, model, event.at, event.action is :made(_))
+    :installed(assembly) => @install(event.serial, assembly, event.at)
+    :removed(assembly) => @remove(event.serial, assembly, event.at)
+    :modified(model) => @modify(event.serial, model, event.at)
+    :rated(rating) => @rate(event.serial, rating, event.at)
+    :overhauled => @overhaul(event.serial, event.at)
+  }
+}
+
+fn Fleet.add(edit self, serial: Str, model_name: Str, at: Moment, is_made: Bool) fails Fault {
+  // Making a part again would give it a new life.
+  claim if (old @items).has(serial) { fails }
+
+  if @items.has(serial) { fail :repeated_serial(serial) }
+  model = @models.get(model_name) else fail :unknown_model(model_name)
+  var item = Item { serial, kind: model.kind, first_seen: at, has_manufacture_record: is_made }
+  if not item.models.begin(model_name, at) { panic("a new timeline is empty") }
+  @items[serial] = item
+}
+
+fn Fleet.install(edit self, serial: Str, assembly: Str, at: Moment) fails Fault {
+  holder = @items.get(assembly) else fail :unknown_serial(assembly)
+  if holder.kind == :part { fail :holds_nothing(assembly) }
+  if @is_now_within(assembly, serial) { fail :inside_itself(serial) }
+
+  edit item = @items.get(serial) else fail :unknown_serial(serial)
+  if item.kind == :aircraft { fail :installed_aircraft(serial) }
+  if item.assemblies.current() is some(other) { fail :already_installed(serial, other) }
+  if not item.assemblies.begin(assembly, at) { panic("events are applied in order of time") }
+}
+
+fn Fleet.is_now_within(self, inner: Str, outer: Str) -> Bool {
+  var serial = inner
+  while serial != outer {
+    serial = @item(serial).assemblies.current() else return false
+  }
+
+  true
+}
+
+fn Fleet.remove(edit self, serial: Str, assembly: Str, at: Moment) fails Fault {
+  edit item = @items.get(serial) else fail :unknown_serial(serial)
+  if item.assemblies.current() != assembly { fail :not_installed(serial, assembly) }
+  if not item.assemblies.end(at) {
+    panic("removals come before installations at the same moment")
+  }
+}
+
+fn Fleet.modify(edit self, serial: Str, model_name: Str, at: Moment) fails Fault {
+  model = @models.get(model_name) else fail :unknown_model(model_name)
+  edit item = @items.get(serial) else fail :unknown_serial(serial)
+  before = @models[item.models.current() else panic("an item always has a model")]
+
+  // A part that lost its limits would drop out of every report, however much life it had used.
+  if model.kind != before.kind or model.is_life_limited() != before.is_life_limited() {
+    fail :unlike_model(serial, model_name)
+  }
+
+  if not item.models.switch_to(model_name, at) { fail :two_changes_at_once(serial) }
+}
+
+fn Fleet.rate(edit self, serial: Str, rating: Str, at: Moment) fails Fault {
+  edit item = @items.get(serial) else fail :unknown_serial(serial)
+  if item.kind != :engine { fail :not_an_engine(serial) }
+  if not item.ratings.switch_to(rating, at) { fail :two_changes_at_once(serial) }
+}
+
+fn Fleet.overhaul(edit self, serial: Str, at: Moment) fails Fault {
+  // An overhaul is noted, and changes nothing else about any item.
+  claim every other: Text {
+    match (old @items).get(other) {
+      some(before) => @items.get(other) is some(after)
+        and identical(after, Item { ..before, overhauls: after.overhauls })
+      none => not @items.has(other)
+    }
+  }
+
+  edit item = @items.get(serial) else fail :unknown_serial(serial)
+  item.overhauls.push(at)
+}

@@ -1,0 +1,74 @@
+import ./helpers { day, days, fleet_with }
+
+fn refusal_of(lines: Str) -> Text {
+  _ = fleet_with(lines) catch e { return "{e}" }
+  "accepted"
+}
+
+test "a part can be swapped on one date, whatever the order of the lines" {
+  fleet = fleet_with("""
+    2020-01-06 D1 installed in M2
+    2020-01-06 D1 removed from M1
+    2020-01-06 M2 made as CORE
+    """)
+
+  expect fleet.item("D1").assemblies.during(days(0, 9)) == [("M1", days(0, 5)), ("M2", days(5, 9))]
+}
+
+test "modifications, ratings and overhauls are kept" {
+  fleet = fleet_with("""
+    2020-01-03 D1 modified to DISK-B
+    2020-01-04 E1 rated high
+    2020-01-05 D1 overhauled
+    """)
+
+  expect fleet.item("D1").models.during(days(0, 9))
+    == [("DISK", days(0, 2)), ("DISK-B", days(2, 9))]
+  expect fleet.item("E1").ratings.during(days(0, 9)) == [("low", days(0, 3)), ("high", days(3, 9))]
+  expect fleet.item("D1").overhauls == [day(4)]
+}
+
+test "a part is never in two assemblies at once" {
+  expect refusal_of("2020-02-01 D1 installed in E1") == "line 1: D1 is still in M1"
+  expect refusal_of("2020-02-02 D1 removed from M1\n2020-02-01 D1 installed in E1")
+    == "line 2: D1 is still in M1"
+  expect refusal_of("2020-02-01 D1 removed from E1") == "line 1: D1 isn't in E1 just before then"
+}
+
+test "an installation has to be possible" {
+  expect refusal_of("2020-02-01 E1 removed from N1\n2020-02-01 E1 installed in M1")
+    == "line 2: E1 would be inside itself"
+  expect refusal_of("2020-02-01 M1 installed in M1") == "line 1: M1 would be inside itself"
+  expect refusal_of("2020-02-01 M1 installed in D1")
+    == "line 1: D1 is a part, and nothing can be installed in it"
+  expect refusal_of("2020-02-01 N2 made as JET\n2020-02-01 N2 installed in N1")
+    == "line 2: N2 is an aircraft, and can't be installed"
+}
+
+test "a part can't start again, or shed its limits" {
+  expect refusal_of("2021-01-01 D1 {each("made", "acquired")} as DISK")
+    == "line 1: D1 has already been made or acquired"
+  expect refusal_of("2021-01-01 D1 modified to CORE").starts_with("line 1: D1 can't become a CORE")
+  expect refusal_of("""
+    model CASE assembly low=9000
+    2020-01-01 C1 made as CASE
+    2021-01-01 C1 modified to CORE
+    """)
+    .starts_with("line 3: C1 can't become a CORE")
+}
+
+test "names have to be declared, once" {
+  expect refusal_of("2019-12-31 D1 overhauled") == "line 1: D1 hasn't been made or acquired by then"
+  expect refusal_of("2020-02-01 D1 installed in X")
+    == "line 1: X hasn't been made or acquired by then"
+  expect refusal_of("2020-02-01 D2 made as DSIK") == "line 1: there's no model DSIK"
+  expect refusal_of("model JET aircraft") == "line 2: the model JET is declared twice"
+  expect refusal_of("model HUB part") == "line 1: the part HUB needs at least one limit"
+}
+
+test "only an engine is rated, and at one rating at a time" {
+  expect refusal_of("2020-02-01 M1 rated high")
+    == "line 1: M1 isn't an engine, so it has no rating of its own"
+  expect refusal_of("2020-02-01 E1 rated high\n2020-02-01 E1 rated low")
+    == "line 2: E1 is given two models or two ratings at the same moment"
+}
