@@ -1,7 +1,8 @@
 // Replays the records into a timeline for each serial number, and refuses those that contradict
 // each other. Records that are only missing aren't refused, and show up later as gaps.
 
-import ./records { Action, Event, Fault, Kind, Model, Records, Refusal }
+import ./logbook { Logbook }
+import ./records { Action, Event, Fault, Kind, Model, Records, Refusal, Usage }
 import ./timeline { Timeline }
 
 // Anything with a serial number, from an aircraft down to a part.
@@ -14,6 +15,7 @@ pub data Item {
   assemblies: Timeline = Timeline.new(),
   ratings: Timeline = Timeline.new(),
   overhauls: List<Moment> = [],
+  logbook: Logbook = Logbook.new(),
 }
 
 pub type Fleet { models: Map<Text, Model> = Map(), pub readonly items: Map<Text, Item> = Map() }
@@ -28,7 +30,23 @@ pub fn Fleet.new(records: Records) -> Fleet fails Refusal {
     fleet.apply(event) catch fault { fail Refusal { line: event.line, fault } }
   }
 
+  refuse_overflow(records.logs)
+  for log in records.logs.sorted_by(each => each.period.from) {
+    fleet.file(log) catch fault { fail Refusal { line: log.line, fault } }
+  }
+
   fleet
+}
+
+// No part counts a log twice, so after this its own totals fit in an Int.
+fn refuse_overflow(logs: [Usage]) fails Refusal {
+  var total = 0
+  for log in logs {
+    for _, count in log.flights {
+      total = total.checked_add(count)
+        else fail Refusal { line: log.line, fault: :too_many_flights }
+    }
+  }
 }
 
 // The order of events at the same moment, which lets a part be swapped on one date.
@@ -136,4 +154,10 @@ fn Fleet.overhaul(edit self, serial: Str, at: Moment) fails Fault {
 
   edit item = @items.get(serial) else fail :unknown_serial(serial)
   item.overhauls.push(at)
+}
+
+fn Fleet.file(edit self, log: Usage) fails Fault {
+  edit item = @items.get(log.serial) else fail :unknown_serial(log.serial)
+  if log.period.from < item.first_seen { fail :unknown_serial(log.serial) }
+  item.logbook.add(log)
 }

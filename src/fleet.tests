@@ -72,3 +72,17 @@ test "only an engine is rated, and at one rating at a time" {
   expect refusal_of("2020-02-01 E1 rated high\n2020-02-01 E1 rated low")
     == "line 2: E1 is given two models or two ratings at the same moment"
 }
+
+test "a log is for an item that exists, and isn't entered twice" {
+  expect refusal_of("2019-12-31..2020-02-01 N1 stored")
+    == "line 1: N1 hasn't been made or acquired by then"
+  expect refusal_of("2020-01-01..2020-02-01 N2 stored")
+    == "line 1: N2 hasn't been made or acquired by then"
+  expect refusal_of("2020-01-01..2020-02-01 N1 flew short=9\n".repeat(2))
+    == "line 2: line 1 already accounts for N1 during some of this period"
+}
+
+test "flights that can't be added up are refused" {
+  expect refusal_of("2020-01-01..2020-02-01 N1 flew short=9223372036854775807 rough=1")
+    == "line 1: the logs add up to more than 9,223,372,036,854,775,807 flights"
+}

@@ -1,8 +1,8 @@
 // Reads records from text, one to a line. README.md describes the notation.
 
 import ./life { Flights, Limit }
-import ./period { parse_moment }
-import ./records { Action, Event, Kind, Model, Records }
+import ./period { Period, parse_moment }
+import ./records { Action, Event, Kind, Model, Records, Usage }
 
 pub data Unreadable { line: Int, mistake: Mistake }
 
@@ -15,6 +15,7 @@ pub table Mistake | message: Str {
   unknown_record  | "expected a model, an event or a log"
   bad_kind        | "a model's kind is aircraft, engine, assembly or part"
   bad_moment      | "expected a date such as 2020-01-31, or a time such as 2020-01-31T14:00:00Z"
+  bad_period      | "expected a period such as 2020-01-01..2020-02-01, which ends after it begins"
   bad_count       | "expected a rating and a whole number, such as standard=120"
   bad_limit       | "a limit is at least 1"
   repeated_rating | "a rating is named twice"
@@ -41,6 +42,12 @@ fn read_line(edit records: Records, line: Int, content: Str) fails Mistake {
   match words {
     [] => {}
     ["model", name, kind, ..] => records.models.push(read_model(line, name, kind, words[3..]))
+    [when, serial, "flew", _, ..] | [when, serial, "stored"] => records.logs.push(Usage {
+      line,
+      serial,
+      period: read_period(when),
+      flights: read_counts(words[3..]),
+    })
     [when, serial, ..] => {
       action = read_action(words[2..]) else fail :unknown_record
       records.events.push(Event { line, at: read_moment(when), serial, action })
@@ -70,6 +77,11 @@ fn read_action(words: [Str]) -> Action? {
 }
 
 fn read_moment(word: Str) -> Moment fails Mistake { parse_moment(word) else fail :bad_moment }
+
+fn read_period(word: Str) -> Period fails Mistake {
+  (from, some(until)) = word.cut_text("..") else fail :bad_period
+  Period.between(read_moment(from), read_moment(until)) else fail :bad_period
+}
 
 // Reads words such as standard=120.
 fn read_counts(words: [Str]) -> Map<Text, Flights> fails Mistake {

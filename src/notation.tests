@@ -1,4 +1,4 @@
-import ./helpers { day }
+import ./helpers { day, days }
 
 test "reads a model with its limits" {
   limits = Map<Text, Limit>.of_pairs([("low", 20_000), ("high", 15_000)])
@@ -23,6 +23,14 @@ test "reads each kind of event" {
     == [:acquired("DISK"), :installed("E1"), :removed("E1"), :modified("DISK-B"), :rated("high")]
 }
 
+test "reads logs of flights and of storage" {
+  flights = Map<Text, Flights>.of_pairs([("short", 90), ("rough", 4)])
+  expect parse("2020-01-01..2020-01-09 N1 flew short=90 rough=4").logs
+    == [Usage { line: 1, serial: "N1", period: days(0, 8), flights }]
+  expect parse("2020-01-01..2020-01-02 E1 stored").logs
+    == [Usage { line: 1, serial: "E1", period: days(0, 1), flights: Map() }]
+}
+
 fn mistake_in(text: Str) -> Mistake? {
   _ = parse(text) catch e { return e.mistake }
   none
@@ -33,6 +41,10 @@ test "a line that can't be read is refused, and never skipped" {
   expect mistake_in("2020-01-01 D1 made as DISK today") == :unknown_record
   expect mistake_in("2020-02-30 D1 overhauled") == :bad_moment
   expect mistake_in("2020-01-01 D\u{1b}[2J overhauled") == :unprintable
+  expect mistake_in("2020-01-01..2020-01-09 N1 flew") == :unknown_record
+  expect mistake_in("2020-01-01..2020-01-09 N1 stored low=5") == :unknown_record
+  expect mistake_in("2020-01-01..2020-01-01 N1 stored") == :bad_period
+  expect mistake_in("2020-01-01 N1 flew low=5") == :bad_period
   expect mistake_in("model DISK wheel low=1") == :bad_kind
   expect mistake_in("model DISK part low=0") == :bad_limit
   expect mistake_in("model DISK part low=1 low=2") == :repeated_rating

@@ -1,7 +1,8 @@
 // What a certification writer supplies, and why it can be refused. Each record has a `line`, which
 // is only used to point at it in a refusal or a report.
 
-import ./life { Limit }
+import ./life { Flights, Limit }
+import ./period { Period }
 
 pub type Kind =
   | aircraft  // is never installed in anything
@@ -25,8 +26,18 @@ pub type Action =
 
 pub data Event { line: Int, at: Moment, serial: Text, action: Action }
 
+// A log of all the flights that an item made in a period, by rating. It has none if the item was
+// stored. It's evidence for the item, and for whatever was inside it.
+pub data Usage { line: Int, serial: Text, period: Period, flights: Map<Text, Flights> }
+
+pub fn Usage.is_idle(self) -> Bool { @flights.all((_, count) => count == 0) }
+
+// For two logs that cover one item at the same time. Unless both say that it was idle, they either
+// disagree or would count the same flights twice.
+pub fn Usage.contradicts(self, other: Usage) -> Bool { not (@is_idle() and other.is_idle()) }
+
 // The order of the records in each list has no meaning.
-pub data Records { models: List<Model> = [], events: List<Event> = [] }
+pub data Records { models: List<Model> = [], events: List<Event> = [], logs: List<Usage> = [] }
 
 pub data Refusal { line: Int, fault: Fault }
 
@@ -48,6 +59,8 @@ pub type Fault =
   | not_an_engine(serial: Text)
   | unlike_model(serial: Text, model: Text)
   | two_changes_at_once(serial: Text)
+  | overlapping_logs(serial: Text, other_line: Int)
+  | too_many_flights
 
 fn Fault.message(self) -> Text {
   match self {
@@ -65,5 +78,8 @@ fn Fault.message(self) -> Text {
     :unlike_model(serial, model) =>
       "{serial} can't become a {model}, which would change its kind or whether it's life-limited"
     :two_changes_at_once(serial) => "{serial} is given two models or two ratings at the same moment"
+    :overlapping_logs(serial, other_line) =>
+      "line {other_line} already accounts for {serial} during some of this period"
+    :too_many_flights => "the logs add up to more than {Int.max_value().with_commas()} flights"
   }
 }

@@ -1,0 +1,28 @@
+// The logs of one item, in order of time, with no two covering the same moment.
+
+import ./period { Period }
+import ./records { Fault, Usage }
+
+pub type Logbook { pub readonly logs: List<Usage> = [] }
+  claim every later in 0..@logs.size {
+    every earlier in 0..later { @logs[earlier].period.until <= @logs[later].period.from }
+  }
+
+pub fn Logbook.new() -> Logbook { Logbook {} }
+
+// Logs have to be added in order of their starts.
+pub fn Logbook.add(edit self, log: Usage) fails Fault {
+  var start = log.period.from
+  if @logs.last() is some(last) and start < last.period.until {
+    if log.contradicts(last) { fail :overlapping_logs(log.serial, last.line) }
+    start = last.period.until  // Both say that it was idle, so only the new stretch is kept.
+  }
+
+  if Period.between(start, log.period.until) is some(period) { @logs.push(Usage { ..log, period }) }
+}
+
+// The logs that overlap a period. The first and the last may reach outside it.
+pub fn Logbook.during(self, period: Period) -> [Usage] {
+  later = @logs[@logs.partition_point(log => log.period.until <= period.from)..]
+  later[..later.partition_point(log => log.period.from < period.until)]
+}
