@@ -3,6 +3,7 @@
 
 import ./logbook { Logbook }
 import ./records { Action, Event, Fault, Kind, Model, Records, Refusal, Usage }
+import ./rides { rides_of }
 import ./timeline { Timeline }
 
 // Anything with a serial number, from an aircraft down to a part.
@@ -33,6 +34,10 @@ pub fn Fleet.new(records: Records) -> Fleet fails Refusal {
   refuse_overflow(records.logs)
   for log in records.logs.sorted_by(each => each.period.from) {
     fleet.file(log) catch fault { fail Refusal { line: log.line, fault } }
+  }
+
+  for log in records.logs {
+    fleet.check_against_carriers(log) catch fault { fail Refusal { line: log.line, fault } }
   }
 
   fleet
@@ -160,4 +165,14 @@ fn Fleet.file(edit self, log: Usage) fails Fault {
   edit item = @items.get(log.serial) else fail :unknown_serial(log.serial)
   if log.period.from < item.first_seen { fail :unknown_serial(log.serial) }
   item.logbook.add(log)
+}
+
+// An item's own log mustn't contradict the log of anything that held it at the time.
+fn Fleet.check_against_carriers(self, log: Usage) fails Fault {
+  for ride in rides_of(self, @item(log.serial), log.period) {
+    if ride.carrier == log.serial { continue }
+    for other in @item(ride.carrier).logbook.during(ride.period) {
+      if log.contradicts(other) { fail :overlapping_logs(log.serial, other.line) }
+    }
+  }
 }

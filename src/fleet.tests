@@ -86,3 +86,16 @@ test "flights that can't be added up are refused" {
   expect refusal_of("2020-01-01..2020-02-01 N1 flew short=9223372036854775807 rough=1")
     == "line 1: the logs add up to more than 9,223,372,036,854,775,807 flights"
 }
+
+test "a part can't be stored, or have flights of its own, while its aircraft's log covers it" {
+  flying = "2020-01-01..2020-02-01 N1 flew short=9"
+  expect refusal_of("{flying}\n2020-01-31..2020-03-01 D1 {each("stored", "flew low=9")}")
+    == "line 2: line 1 already accounts for D1 during some of this period"
+  expect refusal_of("2020-01-01..2020-02-01 N1 stored\n2020-01-01..2020-02-01 E1 flew low=9")
+    == "line 2: line 1 already accounts for E1 during some of this period"
+
+  expect refusal_of("{flying}\n2020-01-31 D1 removed from M1\n2020-01-31..2020-03-01 D1 stored")
+    == "accepted"
+  expect refusal_of("2020-01-01..2020-02-01 N1 stored\n2020-01-01..2020-02-01 D1 stored")
+    == "accepted"
+}
