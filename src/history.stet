@@ -1,0 +1,154 @@
+// Traces one life-limited part back to manufacture: the flights that it made, the life that they
+// used, and the periods that lack evidence.
+
+import ./fleet { Fleet, Item }
+import ./life { Charge, Life }
+import ./period { Period }
+import ./records { Model, Usage }
+import ./rides { Ride, rides_of }
+
+// A period that one carrier's logs account for. It has no charges if the part was idle.
+pub data Stretch { period: Period, carrier: Text, model: Text, charges: List<Charge> }
+
+// A period whose flights aren't known. Nothing in it has been counted.
+pub data Gap { period: Period, reason: Reason }
+
+pub type Reason =
+  | no_log
+  | spans_a_change(line: Int)  // The part was moved, modified or re-rated during this log.
+  | unfinished_log(line: Int)  // This log ends after the moment that was asked about.
+  | unrated_engine(line: Int)
+  | no_limit(line: Int, rating: Text)
+
+pub type History {
+  pub readonly serial: Text,
+  pub readonly first_seen: Moment,
+  pub readonly has_manufacture_record: Bool,
+  pub readonly as_of: Moment,
+  pub readonly stretches: List<Stretch>,
+  pub readonly gaps: List<Gap>,
+  pub readonly life: Life,
+}
+  // No moment of a part's history is passed over in silence.
+  claim every moment: Moment {
+    if @first_seen <= moment < @as_of {
+      @accounts_for(moment) or any gap in @gaps { gap.period.has(moment) }
+    }
+  }
+
+pub spec fn History.accounts_for(self, moment: Moment) -> Bool {
+  any stretch in @stretches { stretch.period.has(moment) }
+}
+
+// If it isn't, the part may have used more life than `life` says.
+pub fn History.is_complete(self) -> Bool {
+  claim if result {
+    @has_manufacture_record and every moment: Moment {
+      if @first_seen <= moment < @as_of { @accounts_for(moment) }
+    }
+  }
+
+  @has_manufacture_record and @gaps.is_empty()
+}
+
+pub fn History.trace(fleet: Fleet, part: Item, as_of: Moment) -> History {
+  claim result.serial == part.serial and result.as_of == as_of
+  claim result.first_seen == part.first_seen
+  claim result.has_manufacture_record == part.has_manufacture_record
+
+  var stretches = List<Stretch>(), gaps = List<Gap>()
+  if Period.between(part.first_seen, as_of) is some(lifetime) {
+    for ride in rides_of(fleet, part, lifetime) {
+      read_logs(fleet, ride, as_of, edit stretches, edit gaps)
+    }
+
+    logged = stretches.map(stretch => stretch.period) + gaps.map(gap => gap.period)
+    gaps.append(lifetime.uncovered_by(logged).map(period => Gap { period, reason: :no_log }))
+  }
+
+  History {
+    serial: part.serial,
+    first_seen: part.first_seen,
+    has_manufacture_record: part.has_manufacture_record,
+    as_of,
+    stretches: stretches.sorted_by(stretch => stretch.period.from),
+    gaps: gaps.sorted_by(gap => gap.period.from),
+    life: Life.used_by(stretches.flat_map(stretch => stretch.charges)),
+  }
+}
+
+// Turns each log that reaches the part during a ride into a stretch or a gap.
+fn read_logs(
+  fleet: Fleet,
+  ride: Ride,
+  as_of: Moment,
+  edit stretches: List<Stretch>,
+  edit gaps: List<Gap>,
+) {
+  model = fleet.model(ride.model)
+  for log in fleet.item(ride.carrier).logbook.during(ride.period) {
+    period = log.period.overlap(ride.period) else panic("a logbook gives only logs that overlap")
+    charges = charges_for(log, ride, model, as_of) catch reason {
+      gaps.push(Gap { period, reason })
+      continue
+    }
+
+    if edit stretches.last() is some(last) and last.leads_into(period, ride) {
+      last.extend(period, charges)
+    } else {
+      var stretch = Stretch { period, carrier: ride.carrier, model: ride.model, charges: [] }
+      stretch.extend(period, charges)
+      stretches.push(stretch)
+    }
+  }
+}
+
+// What a log costs the part, or why that can't be told.
+fn charges_for(log: Usage, ride: Ride, model: Model, as_of: Moment) -> List<Charge> fails Reason {
+  // A log that's accepted is charged in full, at the model's own limits.
+  claim if succeeds {
+    result.sum(charge => charge.flights) == log.flights.values().sum()
+  }
+
+  claim if succeeds {
+    every charge in result { model.limits.get(charge.rating) == charge.limit }
+  }
+
+  var charges = List<Charge>()
+  for logged_rating, flights in log.flights {
+    if flights == 0 { continue }
+
+    // Flights aren't spread evenly in time, so no share of a log would be exact.
+    if log.period.until > as_of { fail :unfinished_log(log.line) }
+    if log.period.from < ride.period.from or log.period.until > ride.period.until {
+      fail :spans_a_change(log.line)
+    }
+
+    rating = match ride.rating {
+      :as_logged => logged_rating
+      :engine(engine_rating) => engine_rating
+      :unrated_engine => fail :unrated_engine(log.line)
+    }
+
+    limit = model.limits.get(rating) else fail :no_limit(log.line, rating)
+    charges.push(Charge { rating, flights, limit })
+  }
+
+  charges
+}
+
+fn Stretch.leads_into(self, period: Period, ride: Ride) -> Bool {
+  @period.until == period.from and @carrier == ride.carrier and @model == ride.model
+}
+
+// Keeps one charge for each rating, so that years of daily logs make one short stretch.
+fn Stretch.extend(edit self, period: Period, charges: [Charge]) {
+  @period = Period { from: @period.from, until: period.until }
+  for charge in charges {
+    if edit @charges.first_where(each => each.rating == charge.rating) is some(same) {
+      same.flights += charge.flights
+    } else {
+      @charges.push(charge)
+    }
+  }
+}
