@@ -95,8 +95,9 @@ pub spec fn Life.has_room_for(self, flights: Int, limit: Int) -> Bool {
 
 // The whole flights that are left at this limit. It's 0 for a part that's at or past its life.
 pub fn Life.flights_left(self, limit: Limit) -> Flights {
-  claim result == 0 or @has_room_for(result, limit)
-  claim not @has_room_for(result + 1, limit)
+  claim every flights: Int {
+    if flights >= 1 { @has_room_for(flights, limit) == (flights <= result) }
+  }
 
   unused = @denominator.checked_sub(@numerator) else return 0
   division = unused.mul(nat(limit)).div_rem(@denominator) else panic("a denominator isn't 0")

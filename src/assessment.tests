@@ -1,0 +1,63 @@
+import ./helpers { day, fleet_with }
+
+// The assessment as of 2020-01-11.
+fn assessment_of(serial: Str, lines: Str) -> Assessment {
+  assess(fleet_with(lines), day(10))[serial]
+}
+
+fn limited(serial: Str, remaining: Remaining) -> Outlook {
+  Outlook { limited_by: serial, remaining }
+}
+
+const worn_leg = """
+  2019-01-01 L1 made as LEG
+  2019-01-01..2020-01-01 L1 flew short=40000
+  2020-01-01 L1 installed in N1
+  2020-01-01..2020-01-11 N1 flew short=5000
+  """
+
+test "the limiting part depends on the service" {
+  aircraft = assessment_of("N1", "{worn_leg}\n2020-01-11 E1 rated high")
+  expect aircraft.ratings() == ["rough", "short"]
+  expect aircraft.outlook("short") == limited("D1", :exactly(11_250))
+  expect aircraft.outlook("rough") == limited("L1", :exactly(10_000))
+  expect aircraft.outlook("ferry") == limited("L1", :no_limit)
+}
+
+test "an engine and what's in it can be asked about any rating" {
+  assessment = assessment_of(each("E1", "M1", "D1"), worn_leg)
+  expect assessment.ratings() == ["high", "low"]
+  expect assessment.outlook("low") == limited("D1", :exactly(15_000))
+  expect assessment.outlook("high") == limited("D1", :exactly(11_250))
+}
+
+test "a tie goes to the first serial" {
+  lines = "{worn_leg}\n2020-01-11 D0 made as DISK\n2020-01-11 D0 installed in M1"
+  expect assessment_of("M1", lines).outlook("low") == limited("D1", :exactly(15_000))
+
+  twins = "{worn_leg}\n2020-01-01 D0 made as DISK\n2020-01-01 D0 installed in M1"
+  expect assessment_of("M1", twins).outlook("low") == limited("D0", :exactly(15_000))
+}
+
+test "a gap in any part makes the answer an upper bound" {
+  lines = "{worn_leg}\n2020-01-11 D2 acquired as DISK\n2020-01-11 D2 installed in M1"
+  expect assessment_of("E1", lines).outlook("low") == limited("D1", :at_most(15_000))
+}
+
+test "only what's there at that moment is assessed" {
+  lines = "{worn_leg}\n2020-01-11 D1 removed from M1\n2020-01-12 D2 made as DISK"
+  expect assessment_of("E1", lines).outlook("low") is none
+  expect not assess(fleet_with(lines), day(10)).has("D2")
+}
+
+test "an assembly can have a limit of its own" {
+  lines = """
+    {worn_leg}
+    model CASE assembly low=6000
+    2020-01-01 C1 made as CASE
+    2020-01-01 C1 installed in E1
+    """
+
+  expect assessment_of(each("C1", "E1", "N1"), lines).parts.any(part => part.history.serial == "C1")
+  expect assessment_of("E1", lines).outlook("low") == limited("C1", :exactly(1_000))
+}
