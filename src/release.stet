@@ -1,0 +1,87 @@
+// Decides whether an item can have a release statement.
+
+import ./assessment { Assessment, Part }
+import ./history { Gap }
+import ./life { Flights }
+
+// Only `release` can make one.
+pub type Statement {
+  pub readonly assessment: Assessment,
+  pub readonly rating: Text,
+  pub readonly flights: Flights,
+  pub readonly limited_by: Text,
+}
+  // It covers something, and every part can make the flights that it states.
+  claim not @assessment.parts.is_empty() and @flights >= 1
+  claim every part in @assessment.parts { part.can_fly(@flights, @rating) }
+
+  // Every part has evidence for every moment since it was made.
+  claim every part in @assessment.parts {
+    part.history.has_manufacture_record and every moment: Moment {
+      if part.history.first_seen <= moment < part.history.as_of {
+        part.history.accounts_for(moment)
+      }
+    }
+  }
+
+pub type Decision = released(Statement) | blocked(List<Blocker>)
+
+pub data Blocker { serial: Text, problem: Problem }
+
+pub type Problem =
+  | no_parts  // An assembly whose parts were never entered would otherwise pass.
+  | no_manufacture_record(first_seen: Moment)
+  | gap(Gap)
+  | unrated_engine
+  | no_limit(rating: Text)
+  | no_flights_left
+
+// Releases the item for service at this rating, or gives every reason why not.
+pub fn release(assessment: Assessment, rating: Str) -> Decision {
+  claim (result is :released(_))
+    == (not assessment.parts.is_empty() and every part in assessment.parts { is_fit(part, rating) })
+  claim if result is :released(statement) {
+    identical(statement.assessment, assessment) and statement.rating == rating
+  }
+
+  claim if result is :blocked(blockers) { not blockers.is_empty() }
+
+  outlook = assessment.outlook(rating)
+    else return :blocked([Blocker { serial: assessment.serial, problem: :no_parts }])
+
+  var blockers = List<Blocker>()
+  for at, part in assessment.parts {
+    invariant blockers.is_empty() == every done in assessment.parts[..at] { is_fit(done, rating) }
+
+    for problem in problems_of(part, rating) {
+      blockers.push(Blocker { serial: part.history.serial, problem })
+    }
+  }
+
+  if not blockers.is_empty() { return :blocked(blockers) }
+  :exactly(flights) = outlook.remaining else panic("parts with no problems have an exact outlook")
+  :released(Statement { assessment, rating, flights, limited_by: outlook.limited_by })
+}
+
+spec fn is_fit(part: Part, rating: Str) -> Bool {
+  part.history.has_manufacture_record and part.history.gaps.is_empty() and part.can_fly(1, rating)
+}
+
+fn problems_of(part: Part, rating: Str) -> List<Problem> {
+  claim result.is_empty() == is_fit(part, rating)
+
+  history = part.history
+  var problems = List<Problem>()
+  if not history.has_manufacture_record {
+    problems.push(:no_manufacture_record(history.first_seen))
+  }
+
+  for gap in history.gaps { problems.push(:gap(gap)) }
+  match (part.rating_under(rating), part.flights_left(rating)) {
+    (none, _) => problems.push(:unrated_engine)
+    (some(own_rating), none) => problems.push(:no_limit(own_rating))
+    (_, some(flights)) => if flights == 0 { problems.push(:no_flights_left) }
+  }
+
+  problems
+}

@@ -1,0 +1,61 @@
+import ./assessment { assess }
+import ./helpers { day, days, fleet_with }
+
+// The decision as of 2020-01-11.
+fn decide(serial: Str, rating: Str, lines: Str) -> Decision {
+  release(assess(fleet_with(lines), day(10))[serial], rating)
+}
+
+fn problems(serial: Str, rating: Str, lines: Str) -> List<(Text, Problem)> {
+  :blocked(blockers) = decide(serial, rating, lines) else return []
+  blockers.map(blocker => (blocker.serial, blocker.problem))
+}
+
+fn flown(flights: Int) -> Text { "2020-01-01..2020-01-11 N1 flew short={flights}" }
+
+test "a complete history is released, down to its last flight" {
+  decision = decide(each("N1", "E1", "M1", "D1"), "low", flown(19_999))
+  expect decision is :released(statement)
+    and statement.flights == 1
+    and statement.limited_by == "D1"
+}
+
+test "less than one whole flight blocks release, even after an overhaul" {
+  expect problems("E1", "high", flown(19_999)) == [("D1", :no_flights_left)]
+  expect problems("E1", "low", "{flown(each(20_000, 20_001))}\n2020-01-11 D1 overhauled")
+    == [("D1", :no_flights_left)]
+}
+
+test "a gap in one part blocks everything above it, and nothing beside it" {
+  lines = "{flown(5)}\n2019-12-31 S1 made as SEAL\n2020-01-01 S1 installed in M1"
+  expect problems(each("N1", "E1", "M1", "S1"), "low", lines)
+    == [("S1", :gap(Gap { period: days(-1, 0), reason: :no_log }))]
+  expect decide("D1", "low", lines) is :released(_)
+  expect decide("N1", "low", "{lines}\n2019-12-31..2020-01-01 S1 stored") is :released(_)
+}
+
+test "every reason is given" {
+  lines = "{flown(20_000)}\n2020-01-11 S1 acquired as SEAL\n2020-01-11 S1 installed in M1"
+  expect problems("E1", "high", lines) == [
+    ("D1", :no_flights_left),
+    ("S1", :no_manufacture_record(day(10))),
+    ("S1", :no_limit("high")),
+  ]
+}
+
+test "an aircraft isn't released with an engine that has no rating" {
+  lines = """
+    {flown(5)}
+    2020-01-11 E2 made as FAN
+    2020-01-11 E2 installed in N1
+    2020-01-11 D2 made as DISK
+    2020-01-11 D2 installed in E2
+    """
+
+  expect problems("N1", "low", lines) == [("D2", :unrated_engine)]
+  expect decide("E2", "low", lines) is :released(_)
+}
+
+test "an assembly with no parts on record isn't released" {
+  expect problems("E2", "low", "2020-01-11 E2 made as FAN") == [("E2", :no_parts)]
+}
