@@ -72,6 +72,11 @@ pub spec fn Part.can_fly(self, flights: Int, rating: Str) -> Bool {
   @limit_under(rating) is some(limit) and @history.life.has_room_for(flights, limit)
 }
 
+// The assessed item itself, if it's life-limited.
+pub fn Assessment.own_part(self) -> read Part? {
+  @parts.first_where(part => part.history.serial == @serial)
+}
+
 // The ratings that the outlook depends on. There are none if engines decide for every part.
 pub fn Assessment.ratings(self) -> List<Text> {
   var ratings = Set<Text>()

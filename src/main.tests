@@ -1,0 +1,104 @@
+import server/scenarios { CommandResult, run_command, write_file }
+
+const example: [u8] = embed "../examples/fleet.txt"
+
+fn with_tool(scene: fn()) {
+  files: [(Str, [u8])] = [("fleet.txt", example)]
+  scenarios.run(main, autostart: false, files: files, scene)
+}
+
+fn printed(lines: Str, exit_code: u8 = 0) -> CommandResult {
+  CommandResult { exit_code, stdout: "{lines}\n" }
+}
+
+fn refused(message: Str) -> CommandResult {
+  CommandResult { exit_code: 2, stderr: "parts-life: {message}\n" }
+}
+
+test "reports the example fleet" with scenarios {
+  with_tool(() => {
+    expect run_command("report fleet.txt --at 2024-01-01") == printed("""
+      As of 2024-01-01
+
+      Part  Model   In    Life used     Flights left
+      D-1   DISK-B  C-1   7/12          10,416 at 24k; 7,500 at 27k
+      D-2   DISK    -     at least 1/6  at most 16,666 at 24k; at most 12,500 at 27k
+      L-1   LEG     N100  23/120        48,500 at paved; 32,333 at gravel
+      S-1   SHAFT   E-1   5/12          17,500 at 24k; 14,000 at 27k
+
+      Assembly  Rating         Flights left  Limited by
+      C-1       24k            10,416        D-1
+      C-1       27k            7,500         D-1
+      E-1       24k            10,416        D-1
+      E-1       27k (current)  7,500         D-1
+      N100      gravel         7,500         D-1
+      N100      paved          7,500         D-1
+
+      Part  Gap                     Reason
+      D-2   2021-01-01..2021-07-01  no log of flights or storage
+      """)
+
+    expect run_command("report fleet.txt --at 2014-01-01")
+      == printed("As of 2014-01-01\n\nNo life-limited parts.\n\nNo assemblies.\n\nNo gaps.")
+  })
+}
+
+const troubled = """
+  model JET aircraft
+  model FAN engine
+  model DISK part low=100
+  2020-01-01 N1 made as JET
+  2020-01-01 N2 made as JET
+  2020-01-01 E1 made as FAN
+  2020-01-01 D1 acquired as DISK
+  2020-01-01 D1 installed in E1
+  2020-01-01 E1 installed in N1
+  2020-01-01..2020-02-01 N1 flew short=1
+  2020-02-01 E1 rated low
+  2020-02-01..2020-03-01 N1 flew short=101
+  2020-03-01..2020-04-01 N1 flew short=1
+  2020-03-15 E1 rated max
+  2020-04-01..2020-05-01 N1 flew short=1
+  2020-05-01..2020-07-01 N1 flew short=1
+  """
+
+test "reports an overrun, and each kind of gap" with scenarios {
+  with_tool(() => {
+    write_file("troubled.txt", troubled)
+    expect run_command("report troubled.txt --at 2020-06-01") == printed("""
+      As of 2020-06-01
+
+      Part  Model  In  Life used                   Flights left
+      D1    DISK   E1  at least 101/100 (overrun)  at most 0 at low
+
+      Assembly  Rating         Flights left   Limited by
+      E1        low            at most 0      D1
+      E1        max (current)  none approved  D1
+      N1        any            none approved  D1
+      N2        -              no parts       -
+
+      Part  Gap                     Reason
+      D1    before 2020-01-01       no record of manufacture
+      D1    2020-01-01..2020-02-01  its engine has no rating for the flights on line 10
+      D1    2020-03-01..2020-03-15  the log on line 13 spans a move, a modification or a new rating
+      D1    2020-03-15..2020-04-01  the log on line 13 spans a move, a modification or a new rating
+      D1    2020-04-01..2020-05-01  it has no limit at max for the flights on line 15
+      D1    2020-05-01..2020-06-01  the log on line 16 ends later
+      """)
+  })
+}
+
+test "input that can't be used exits with 2, and prints no answer" with scenarios {
+  with_tool(() => {
+    write_file("garbled.txt", "\nnonsense")
+    write_file("twice.txt", "{troubled}\n2021-01-01 D1 installed in N2")
+    expect run_command("report garbled.txt --at 2020-01-01")
+      == refused("line 2: expected a model, an event or a log")
+    expect run_command("report twice.txt --at 2020-01-01") == refused("line 17: D1 is still in E1")
+    expect run_command("report lost.txt --at 2020-01-01")
+      == refused(`"lost.txt": no such file or folder`)
+    expect run_command("report fleet.txt --at soon")
+      == refused("--at needs a date or an RFC 3339 time, and not soon")
+    expect run_command("report fleet.txt").exit_code == 2
+  })
+}
