@@ -1,27 +1,39 @@
 import cli
 import io
+import ./assessment { Assessment, assess }
 import ./fleet { Fleet }
 import ./notation
 import ./period { parse_moment }
+import ./release { release }
 import ./report
 
 // Works out the life that's left in aircraft parts, and finds the gaps in their records.
 type Command =
-  | report(file: cli.File, When)  // list every part, assembly and gap
+  | report(file: cli.File, When)                    // list every part, assembly and gap
+  | history(file: cli.File, serial: Text, When)     // trace one part back to manufacture
+  | release(file: cli.File, serial: Text, Service)  // print a release statement, or what blocks it
 
 data When {
   at: Text,  // the date (at its start, in UTC) or the RFC 3339 time to answer for
 }
 
+data Service {
+  at: Text,      // the date (at its start, in UTC) or the RFC 3339 time to answer for
+  rating: Text,  // the service to release it for. An aircraft's engines keep their own ratings
+}
+
 Command is cli.Cli
 When is cli.Cli { at as "--at DATE" }
+Service is cli.Cli { at as "--at DATE", rating as "--rating RATING" }
 
-type Trouble = bad_date(Text)
+type Trouble = bad_date(Text) | unknown_serial(Text) | not_life_limited(Text)
 
 Trouble is Shown {
   fn text(self) -> Text {
     match self {
       :bad_date(text) => "--at needs a date or an RFC 3339 time, and not {text}"
+      :unknown_serial(serial) => "{serial} hasn't been made or acquired by then"
+      :not_life_limited(serial) => "{serial} has no limit of its own, so ask about a part in it"
     }
   }
 }
@@ -41,9 +53,32 @@ fn run(command: Command) -> u8 {
       io.write_stdout(report.fleet_report(load(file), as_of))
       0
     }
+    :history(file, serial, when) => {
+      as_of = read_moment(when.at)
+      fleet = load(file)
+      assessment = assess_one(fleet, serial, as_of)
+      part = assessment.own_part() else fail Trouble.not_life_limited(serial)
+      io.write_stdout(report.history_report(fleet.item(serial), part.history))
+      0
+    }
+    :release(file, serial, service) => {
+      as_of = read_moment(service.at)
+      decision = release(assess_one(load(file), serial, as_of), service.rating)
+      io.write_stdout(match decision {
+        :released(statement) => report.statement_report(statement)
+        :blocked(blockers) => report.blocked_report(serial, as_of, blockers)
+      })
+
+      if decision is :released(_) { 0 } else { 1 }
+    }
   }
 }
 
 fn read_moment(text: Str) -> Moment { parse_moment(text) else fail Trouble.bad_date(text) }
 
 fn load(file: cli.File) -> Fleet { Fleet.new(notation.parse(io.read_text(file.path()))) }
+
+fn assess_one(fleet: Fleet, serial: Str, as_of: Moment) -> Assessment {
+  var assessments = assess(fleet, as_of)
+  assessments.swap_remove(serial) else fail Trouble.unknown_serial(serial)
+}

@@ -102,3 +102,79 @@ test "input that can't be used exits with 2, and prints no answer" with scenario
     expect run_command("report fleet.txt").exit_code == 2
   })
 }
+
+test "traces a part's history" with scenarios {
+  with_tool(() => {
+    write_file("moved.txt", concat([
+      example,
+      "2024-01-01 D-1 overhauled\n2024-01-01 D-1 removed from C-1\n",
+    ]))
+    expect run_command("history moved.txt D-1 --at 2024-02-01") == printed("""
+      History of D-1 as of 2024-02-01
+      Life used: at least 7/12
+
+      Date        Event
+      2015-01-01  made as DISK
+      2015-01-01  installed in C-1
+      2019-02-01  modified to DISK-B
+      2024-01-01  removed from C-1
+      2024-01-01  overhauled
+
+      Period                  Log of  Model   Flights/limit
+      2015-01-01..2019-01-01  N100    DISK    5000/20000 at 24k
+      2019-01-01..2019-02-01  E-1     DISK    idle
+      2019-02-01..2019-04-01  E-1     DISK-B  idle
+      2019-04-01..2024-01-01  N100    DISK-B  6000/18000 at 27k
+
+      Gap                     Reason
+      2024-01-01..2024-02-01  no log of flights or storage
+      """)
+
+    expect not run_command("history fleet.txt D-1 --at 2019-01-01").stdout.contains("DISK-B")
+    expect run_command("history fleet.txt E-1 --at 2024-01-01")
+      == refused("E-1 has no limit of its own, so ask about a part in it")
+    expect run_command("history fleet.txt D-2 --at 2018-01-01")
+      == refused("D-2 hasn't been made or acquired by then")
+  })
+}
+
+test "prints a release statement" with scenarios {
+  with_tool(() => {
+    expect run_command("release fleet.txt N100 --rating paved --at 2024-01-01") == printed("""
+      RELEASED: N100 as of 2024-01-01
+      7,500 flights left at paved, limited by D-1.
+      Each part below is accounted for since its manufacture.
+
+      Part  Model   Made        Life used  Flights left
+      D-1   DISK-B  2015-01-01  7/12       7,500 at 27k
+      L-1   LEG     2015-01-01  23/120     48,500 at paved
+      S-1   SHAFT   2015-01-01  5/12       14,000 at 27k
+      """)
+  })
+}
+
+test "a blocked release says why, and exits with 1" with scenarios {
+  with_tool(() => {
+    expect run_command("release fleet.txt D-2 --rating 30k --at 2024-01-01") == printed(
+      """
+        BLOCKED: D-2 as of 2024-01-01
+
+        Serial  Problem
+        D-2     gap 2021-01-01..2021-07-01: no log of flights or storage
+        D-2     it has no limit at 30k
+        """,
+      exit_code: 1,
+    )
+
+    write_file("troubled.txt", troubled)
+    (arguments, problem) = each(
+      ("N1 --at 2020-01-01", "gap before 2020-01-01: no record of manufacture"),
+      ("N1 --at 2020-01-01", "its engine has no rating"),
+      ("N1 --at 2020-03-01", "it has no flights left"),
+      ("N2 --at 2020-01-01", "no life-limited parts are on record in it"),
+    )
+
+    outcome = run_command("release troubled.txt --rating short {arguments}")
+    expect outcome.exit_code == 1 and outcome.stdout.contains("  {problem}\n")
+  })
+}

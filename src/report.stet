@@ -2,9 +2,10 @@
 
 import unicode
 import ./assessment { Assessment, Remaining, assess }
-import ./fleet { Fleet }
-import ./history { Gap, History }
+import ./fleet { Fleet, Item }
+import ./history { Gap, History, Stretch }
 import ./period { moment_text }
+import ./release { Blocker, Problem, Statement }
 
 // Every life-limited part, every assembly that has any, and every gap.
 pub fn fleet_report(fleet: Fleet, as_of: Moment) -> Text {
@@ -56,6 +57,91 @@ fn outlook_rows(assessment: Assessment, current_rating: Str?) -> List<List<Text>
   rows
 }
 
+// What happened to one part, and the evidence for each period of its life.
+pub fn history_report(item: Item, history: History) -> Text {
+  "History of {item.serial} as of {moment_text(history.as_of)}\nLife used: {life_text(history)}\n"
+    + table_text(["Date", "Event"], event_rows(item, history.as_of))
+    + section(
+      ["Period", "Log of", "Model", "Flights/limit"],
+      history.stretches.map(stretch_row),
+      "No logs.",
+    )
+    + section(
+      ["Gap", "Reason"],
+      missing_evidence(history).map(((period, reason)) => [period, reason]),
+      "No gaps.",
+    )
+}
+
+fn event_rows(item: Item, as_of: Moment) -> List<List<Text>> {
+  // The sort is stable, so events at one moment come in the order in which they took effect.
+  var events = List<(Moment, Text)>()
+  origin = if item.has_manufacture_record { "made" } else { "acquired" }
+  events.push((item.first_seen, "{origin} as {item.models.stays[0].name}"))
+  for stay in item.assemblies.stays {
+    events.push((stay.until else continue, "removed from {stay.name}"))
+  }
+
+  for stay in item.models.stays[1..] { events.push((stay.from, "modified to {stay.name}")) }
+  for stay in item.ratings.stays { events.push((stay.from, "rated {stay.name}")) }
+  for at in item.overhauls { events.push((at, "overhauled")) }
+  for stay in item.assemblies.stays { events.push((stay.from, "installed in {stay.name}")) }
+
+  events.retain(((at, _)) => at <= as_of)
+  events.sorted_by(((at, _)) => at).map(((at, event)) => [moment_text(at), event])
+}
+
+fn stretch_row(stretch: Stretch) -> List<Text> {
+  charges = stretch.charges.map(charge => "{charge.flights}/{charge.limit} at {charge.rating}")
+  flights: Text = if charges.is_empty() { "idle" } else { charges.join(" + ") }
+  ["{stretch.period}", stretch.carrier, stretch.model, flights]
+}
+
+pub fn statement_report(statement: Statement) -> Text {
+  assessment = statement.assessment
+  var rows = List<List<Text>>()
+  for part in assessment.parts {
+    rating = part.rating_under(statement.rating) else panic("a released part has a rating")
+    flights = part.flights_left(statement.rating) else panic("a released part has a limit")
+    history = part.history
+    rows.push([
+      history.serial,
+      part.model.name,
+      moment_text(history.first_seen),
+      life_text(history),
+      "{flights.with_commas()} at {rating}",
+    ])
+  }
+
+  """
+    RELEASED: {assessment.serial} as of {moment_text(assessment.as_of)}
+    {statement.flights.with_noun("flight", "flights")} left at {statement.rating}, limited by {statement.limited_by}.
+    Each part below is accounted for since its manufacture.
+
+    """
+    + table_text(["Part", "Model", "Made", "Life used", "Flights left"], rows.sorted())
+}
+
+pub fn blocked_report(serial: Str, as_of: Moment, blockers: [Blocker]) -> Text {
+  rows: List<List<Text>> = blockers
+    .sorted_by(blocker => blocker.serial[..])
+    .map(blocker => [blocker.serial, problem_text(blocker.problem)])
+  "BLOCKED: {serial} as of {moment_text(as_of)}\n" + table_text(["Serial", "Problem"], rows)
+}
+
+fn problem_text(problem: Problem) -> Text {
+  (period, reason) = match problem {
+    :no_manufacture_record(first_seen) => origin_text(first_seen)
+    :gap(gap) => gap_text(gap)
+    :no_parts => return "no life-limited parts are on record in it"
+    :unrated_engine => return "its engine has no rating"
+    :no_limit(rating) => return "it has no limit at {rating}"
+    :no_flights_left => return "it has no flights left"
+  }
+
+  "gap {period}: {reason}"
+}
+
 fn remaining_text(remaining: Remaining) -> Text {
   match remaining {
     :exactly(flights) => flights.with_commas()
@@ -92,9 +178,9 @@ fn gap_text(gap: Gap) -> (Text, Text) {
 }
 
 fn section(headings: List<Text>, rows: List<List<Text>>, if_empty: Str) -> Text {
-  if rows.is_empty() {
-    "\n{if_empty}\n"
-  } else {
-    "\n" + unicode.format_table([headings] + rows, [])
-  }
+  if rows.is_empty() { "\n{if_empty}\n" } else { table_text(headings, rows) }
+}
+
+fn table_text(headings: List<Text>, rows: List<List<Text>>) -> Text {
+  "\n" + unicode.format_table([headings] + rows, [])
 }
