@@ -1,0 +1,76 @@
+#!/usr/bin/env python3
+"""Runs each command on a large fleet, and checks every part against Python's own fractions.
+
+Each aircraft has a daily log for 20 years and two engines of 20 disks. Every year the engines move
+on to the next aircraft and change their rating. Pass the number of aircraft, which is 30 by default.
+"""
+import os
+import subprocess
+import sys
+import time
+from datetime import date, timedelta
+from fractions import Fraction
+
+aircraft_count = int(sys.argv[1]) if len(sys.argv) > 1 else 30
+engines, disks, years = range(2 * aircraft_count), range(20), range(2000, 2020)
+ratings = ["low", "mid", "high"]
+
+
+def limit(disk, rating):
+    return 60_013 + 101 * disk - 7_001 * ratings.index(rating)
+
+
+lines = ["model JET aircraft", "model FAN engine", "model CORE assembly"]
+for disk in disks:
+    lines.append(f"model DISK{disk} part " + " ".join(f"{r}={limit(disk, r)}" for r in ratings))
+
+flights_in_year = {}
+for aircraft in range(aircraft_count):
+    lines.append(f"2000-01-01 N{aircraft} made as JET")
+    day = date(2000, 1, 1)
+    while day.year in years:
+        flights = (day.toordinal() + aircraft) % 7
+        flights_in_year[aircraft, day.year] = flights_in_year.get((aircraft, day.year), 0) + flights
+        lines.append(f"{day}..{day + timedelta(1)} N{aircraft} flew line={flights}")
+        day += timedelta(1)
+
+used = {(engine, disk): Fraction(0) for engine in engines for disk in disks}
+for engine in engines:
+    lines += [f"2000-01-01 E{engine} made as FAN", f"2000-01-01 C{engine} made as CORE"]
+    lines.append(f"2000-01-01 C{engine} installed in E{engine}")
+    for disk in disks:
+        lines.append(f"2000-01-01 D{engine}-{disk} made as DISK{disk}")
+        lines.append(f"2000-01-01 D{engine}-{disk} installed in C{engine}")
+    for year in years:
+        aircraft, rating = (engine // 2 + year) % aircraft_count, ratings[(engine + year) % 3]
+        lines.append(f"{year}-01-01 E{engine} rated {rating}")
+        lines.append(f"{year}-01-01 E{engine} installed in N{aircraft}")
+        lines.append(f"{year + 1}-01-01 E{engine} removed from N{aircraft}")
+        for disk in disks:
+            used[engine, disk] += Fraction(flights_in_year[aircraft, year], limit(disk, rating))
+
+with open("fleet.txt", "w") as file:
+    file.write("\n".join(lines))
+
+
+def run(command, *arguments):
+    start = time.monotonic()
+    argv = [os.environ["PROGRAM"], command, "fleet.txt", *arguments, "--at", "2020-01-01"]
+    output = subprocess.run(argv, check=True, stdout=subprocess.PIPE, text=True).stdout
+    print(f"{command}: {len(lines):,} records, {len(used):,} parts, {time.monotonic() - start:.1f} s")
+    return output
+
+
+def flights_left(engine, disk, rating):
+    return int((1 - used[engine, disk]) * limit(disk, rating))
+
+
+rows = {" ".join(row.split()) for row in run("report").splitlines()}
+assert "No gaps." in rows
+for (engine, disk), life in used.items():
+    left = "; ".join(f"{flights_left(engine, disk, r):,} at {r}" for r in ratings)
+    assert f"D{engine}-{disk} DISK{disk} C{engine} {life} {left}" in rows, (engine, disk)
+
+assert f"Life used: {used[0, 0]}\n" in run("history", "D0-0")
+fewest = min(flights_left(0, disk, "high") for disk in disks)
+assert f"\n{fewest:,} flights left at high" in run("release", "E0", "--rating", "high")
