@@ -8,7 +8,12 @@ import ./records { Model }
 import ./rides { RatingSource, rides_of }
 
 // `parts` has the life-limited items at any depth inside this one, and itself if it's life-limited.
-pub data Assessment { serial: Text, as_of: Moment, parts: List<Part> }
+// Only `assess` can make or change one, so a caller can't leave a part out of a release.
+pub type Assessment {
+  pub readonly serial: Text,
+  pub readonly as_of: Moment,
+  pub readonly parts: List<Part>,
+}
 
 // A life-limited item, as seen from the item that's assessed. Every assembly above it shares its
 // history and its model.
