@@ -23,3 +23,25 @@ SPEC.md is silent on these. Each has the answer that the program takes for now.
 5. Nothing is released while any life-limited part in it has an unexplained gap since manufacture,
    or has no flight left.
 6. An assembly has no more flights left than any part in it.
+
+## Other rules
+- An aircraft's flights count at the rating of the nearest engine around a part, and at the logged
+  rating if there's none. A log of an engine, or of something in it, counts at the ratings that it names.
+- An engine keeps its rating when it's moved.
+- Two logs that cover the same item at the same time are refused, even if they agree, unless neither
+  has any flights. So enter an engine's own log only for periods that its aircraft's doesn't cover.
+- A log with no flights can be divided, so it may span any change, or end after the date asked about.
+- None of a log's flights count for a part unless all of them can.
+- Events at one moment take effect in this order: manufacture or acquisition, removals, modifications,
+  ratings and overhauls, and then installations. To install and then remove a part on one day, or to
+  give an item two models or two ratings on one day, write times.
+- An answer includes the events at its own moment. Later records don't count toward it, but are still
+  refused if they contradict each other.
+- A modification can't change an item's kind, or whether it's life-limited.
+- Only life-limited items need a full history. An assembly with none in it isn't released.
+- A release is for one rating, and is blocked if a part has no limit for it. An engine can be released
+  for a rating other than its current one.
+- If several parts limit an assembly equally, the first serial in byte order is named.
+- A part that was flown past its life is reported as overrun, with 0 flights left.
+- There's no record for scrapping, so a retired part shows a gap from its last log on.
+- All the logs together can have at most 2^63 - 1 flights.
