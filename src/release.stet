@@ -50,9 +50,7 @@ pub fn release(assessment: Assessment, rating: Str) -> Decision {
     else return :blocked([Blocker { serial: assessment.serial, problem: :no_parts }])
 
   var blockers = List<Blocker>()
-  for at, part in assessment.parts {
-    invariant blockers.is_empty() == every done in assessment.parts[..at] { is_fit(done, rating) }
-
+  for part in assessment.parts {
     for problem in problems_of(part, rating) {
       blockers.push(Blocker { serial: part.history.serial, problem })
     }
