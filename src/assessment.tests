@@ -61,3 +61,27 @@ test "an assembly can have a limit of its own" {
   expect assessment_of(each("C1", "E1", "N1"), lines).parts.any(part => part.history.serial == "C1")
   expect assessment_of("E1", lines).outlook("low") == limited("C1", :exactly(1_000))
 }
+
+// E2 and N2 have limits of their own, and no other parts.
+const limited_airframe = """
+  model FAN-L engine low=1000 high=500
+  model JET-L aircraft low=400 high=200
+  2020-01-01 E2 made as FAN-L
+  2020-01-01 N2 made as JET-L
+  2020-01-01 E2 rated high
+  2020-01-01 E2 installed in N2
+  2020-01-01..2020-01-11 N2 flew low=100
+  """
+
+test "an engine or an aircraft can have a limit of its own" {
+  aircraft = assessment_of("N2", limited_airframe)
+  expect aircraft.parts.map(part => part.history.serial) == ["E2", "N2"]
+  expect aircraft.outlook("low") == limited("N2", :exactly(300))
+  expect assessment_of("E2", limited_airframe).outlook("low") == limited("E2", :exactly(800))
+}
+
+test "an engine's own limit counts at its rating, and not at the one that its aircraft logs" {
+  aircraft = assessment_of("N2", limited_airframe)
+  expect aircraft.parts.map(part => "{part.history.life}") == ["1/5", "1/4"]
+  expect aircraft.parts.map(part => part.flights_left("low")) == [400, 300]
+}

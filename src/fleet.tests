@@ -57,6 +57,22 @@ test "a part can't start again, or shed its limits" {
     .starts_with("line 3: C1 can't become a CORE")
 }
 
+test "a modification can't change an item's kind, or give it its first limit" {
+  (serial, model) =
+    each(("E1", "CORE"), ("M1", "FAN"), ("N1", "FAN"), ("D1", "CASE"), ("M1", "CASE"))
+  expect refusal_of("2021-01-01 {serial} modified to {model}\nmodel CASE assembly low=9000")
+    .starts_with("line 1: {serial} can't become a {model}")
+}
+
+test "an item has one model at a time" {
+  expect refusal_of("2020-02-01 D1 modified to DISK-B\n2020-02-01 D1 modified to SEAL")
+    == "line 2: D1 is given two models or two ratings at the same moment"
+  expect refusal_of("2020-01-01 D1 modified to DISK-B")
+    == "line 1: D1 is given two models or two ratings at the same moment"
+  expect refusal_of("2020-02-01 D1 modified to DISK-B\n2020-02-01T00:00:01Z D1 modified to SEAL")
+    == "accepted"
+}
+
 test "names have to be declared, once" {
   expect refusal_of("2019-12-31 D1 overhauled") == "line 1: D1 hasn't been made or acquired by then"
   expect refusal_of("2020-02-01 D1 installed in X")
@@ -82,7 +98,19 @@ test "a log is for an item that exists, and isn't entered twice" {
     == "line 2: line 1 already accounts for N1 during some of this period"
 }
 
+test "a log isn't idle just because one of its counts is 0" {
+  log = "2020-01-01..2020-02-01 N1 flew low=0 high=5"
+  serial = each("N1", "D1")
+  expect refusal_of("{log}\n2020-01-01..2020-02-01 {serial} {each("flew low=0 high=5", "stored")}")
+    == "line 2: line 1 already accounts for {serial} during some of this period"
+}
+
 test "flights that can't be added up are refused" {
+  expect refusal_of("""
+    2020-01-01..2020-02-01 N1 flew short=9223372036854775807
+    2020-02-01..2020-03-01 N1 flew short=1
+    """)
+    == "line 2: the logs add up to more than 9,223,372,036,854,775,807 flights"
   expect refusal_of("2020-01-01..2020-02-01 N1 flew short=9223372036854775807 rough=1")
     == "line 1: the logs add up to more than 9,223,372,036,854,775,807 flights"
 }

@@ -59,3 +59,16 @@ test "an aircraft isn't released with an engine that has no rating" {
 test "an assembly with no parts on record isn't released" {
   expect problems("E2", "low", "2020-01-11 E2 made as FAN") == [("E2", :no_parts)]
 }
+
+test "nothing that's done to an acquired part gives it a record of manufacture" {
+  change = each("modified to DISK-B", "overhauled", "installed in M1")
+  lines = "{flown(0)}\n2020-01-05 D2 acquired as DISK\n2020-01-05..2020-01-11 D2 stored"
+  expect problems("D2", "low", "{lines}\n2020-01-07 D2 {change}")
+    == [("D2", :no_manufacture_record(day(4)))]
+}
+
+test "an engine or an aircraft that has used up its own limit isn't released" {
+  kind = each("engine", "aircraft")
+  lines = "model OLD {kind} low=9\n2020-01-01 X1 made as OLD\n2020-01-01..2020-01-11 X1 flew low=9"
+  expect problems("X1", "low", lines) == [("X1", :no_flights_left)]
+}
