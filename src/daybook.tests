@@ -5,24 +5,39 @@ import random
 import ./assessment { Assessment, Remaining, assess }
 import ./fleet { Fleet }
 import ./helpers { day }
+import ./history { History }
 import ./notation
-import ./period { moment_text }
+import ./period { Period, moment_text }
 import ./release { release }
 
 const last_day = 10
 const whole_life = 720
 
-// The first letter says what each is: an aircraft, an engine, a module or a disk.
+// The first letter of a serial or a model is its kind: an aircraft, an engine, a module or a disk.
 const serials: [Str; 9] = ["A1", "A2", "E1", "E2", "M1", "M2", "D1", "D2", "D3"]
+const models: [Str; 9] = ["A", "A-L", "E", "E-L", "E-B", "M", "M-L", "D", "D-B"]
 const catalog = """
   model A aircraft
+  model A-L aircraft low=90 high=72
   model E engine
+  model E-L engine low=120 high=48
+  model E-B engine low=144 high=40 max=30
   model M assembly
+  model M-L assembly low=180 high=24
   model D part low=60 high=36
   model D-B part low=80 high=45 max=16
   """
 
 table cost_of_flight(model: Str, rating: Str) -> Int? {
+  "A-L" | "low"  => 8
+  "A-L" | "high" => 10
+  "E-L" | "low"  => 6
+  "E-L" | "high" => 15
+  "E-B" | "low"  => 5
+  "E-B" | "high" => 18
+  "E-B" | "max"  => 24
+  "M-L" | "low"  => 4
+  "M-L" | "high" => 30
   "D"   | "low"  => 12
   "D"   | "high" => 20
   "D-B" | "low"  => 9
@@ -31,9 +46,24 @@ table cost_of_flight(model: Str, rating: Str) -> Int? {
   _     | _      => none
 }
 
-type Day { inside: Map<Text, Text>, ratings: Map<Text, Text>, models: Map<Text, Text> }
-type Log { serial: Text, from: Int, until: Int, rating: Text, flights: Int }
+fn has_limits(model: Str) -> Bool { cost_of_flight(model, "low") is not none }
+
+fn are_alike(model: Str, other: Str) -> Bool {
+  model[0] == other[0] and has_limits(model) == has_limits(other)
+}
+
+// An item exists once it has a model.
+type Day {
+  models: Map<Text, Text> = Map(),
+  acquired: Set<Text> = Set(),
+  inside: Map<Text, Text> = Map(),
+  ratings: Map<Text, Text> = Map(),
+}
+
+type Log { serial: Text, from: Int, until: Int, counts: List<(Text, Int)> }
 type World { days: List<Day> = [], logs: List<Log> = [], lines: List<Text> = [] }
+
+fn Log.has_flights(self) -> Bool { @counts.sum(((_, flights)) => flights) > 0 }
 
 // The item, and then each assembly around it.
 fn Day.chain(self, serial: Str) -> List<Text> {
@@ -42,12 +72,14 @@ fn Day.chain(self, serial: Str) -> List<Text> {
   chain
 }
 
-// The rating that a disk counts if `carrier` is logged at `logged`, or none if it isn't in there.
-fn Day.rating_of(self, disk: Str, carrier: Str, logged: Str) -> Text? {
-  chain = @chain(disk)
+// The rating that a part counts for `carrier`'s flights, which may be "logged" or "unrated". It's
+// none if the part isn't in there.
+fn Day.rating_of(self, part: Str, carrier: Str) -> Text? {
+  if not @models.has(part) { return none }
+  chain = @chain(part)
   below = chain[..try chain.find_where(serial => serial == carrier)]
-  engine = below.first_where(serial => serial.starts_with("E")) else return logged
-  "engine {@ratings.get(engine) else "unrated"}"
+  engine = below.first_where(serial => serial.starts_with("E")) else return "logged"
+  @ratings.get(engine) else "unrated"
 }
 
 fn date(number: Int) -> Text { moment_text(day(number)) }
@@ -56,17 +88,27 @@ fn any_rating(edit rng: random.Rng) -> Str {
   if rng.below(25) == 0 { "max" } else { ["low", "high"][rng.below(2)] }
 }
 
-fn random_world(edit rng: random.Rng) -> World {
-  var world = World {}, today = Day { inside: Map(), ratings: Map(), models: Map() }
-  for serial in serials {
-    today.models[serial] = serial[..1]
-    world.lines.push("{date(0)} {serial} made as {serial[..1]}")
-  }
+fn any_model(edit rng: random.Rng, is_suitable: fn(Str) -> Bool) -> Text {
+  suitable = models.filter(is_suitable)
+  suitable[rng.below(suitable.size)]
+}
 
+fn random_world(edit rng: random.Rng) -> World {
+  var world = World {}, today = Day {}
+  first_days = serials.map(_ => if rng.below(4) == 0 { rng.below(last_day + 1) } else { 0 })
   for number in 0..=last_day {
-    for serial in serials {
-      if rng.below(10) >= (if number == 0 { 9 } else { 1 }) { continue }
-      for change in random_changes(edit rng, edit today, serial, number) {
+    for at, serial in serials {
+      if first_days[at] != number { continue }
+      today.models[serial] = any_model(edit rng, model => model[0] == serial[0])
+      if rng.below(10) == 0 { today.acquired.add(serial) }
+      verb = if today.acquired.has(serial) { "acquired" } else { "made" }
+      world.lines.push("{date(number)} {serial} {verb} as {today.models[serial]}")
+    }
+
+    for at, serial in serials {
+      is_new = first_days[at] == number
+      if not today.models.has(serial) or rng.below(10) >= (if is_new { 9 } else { 1 }) { continue }
+      for change in random_changes(edit rng, edit today, serial, is_new) {
         world.lines.push("{date(number)} {serial} {change}")
       }
     }
@@ -74,27 +116,28 @@ fn random_world(edit rng: random.Rng) -> World {
     world.days.push(today)
   }
 
-  for serial in serials { world.add_logs(edit rng, serial) }
+  for at, serial in serials { world.add_logs(edit rng, serial, first_days[at]) }
   rng.shuffle(edit world.lines)
   world
 }
 
-fn random_changes(edit rng: random.Rng, edit today: Day, serial: Str, number: Int) -> List<Text> {
+fn random_changes(edit rng: random.Rng, edit today: Day, serial: Str, is_new: Bool) -> List<Text> {
   var changes: List<Text> = ["overhauled"]
-  if serial.starts_with("A") { return changes }
-  if serial.starts_with("E") and (number == 0 or rng.below(2) == 0) {
+  if serial.starts_with("E") and (if is_new { rng.below(10) > 0 } else { rng.below(2) == 0 }) {
     today.ratings[serial] = any_rating(edit rng)
     changes.push("rated {today.ratings[serial]}")
   }
 
-  if serial.starts_with("D") and number > 0 and rng.below(2) == 0 {
-    today.models[serial] = ["D", "D-B"][rng.below(2)]
-    changes.push("modified to {today.models[serial]}")
+  if not is_new and rng.below(2) == 0 {
+    modified = any_model(edit rng, model => are_alike(model, today.models[serial]))
+    today.models[serial] = modified
+    changes.push("modified to {modified}")
   }
 
+  if serial.starts_with("A") { return changes }
   if today.inside.swap_remove(serial) is some(outer) { changes.push("removed from {outer}") }
   target = serials[rng.below(if serial.starts_with("E") { 3 } else { 6 })]
-  if rng.below(6) > 0 and not today.chain(target).has(serial) {
+  if rng.below(6) > 0 and today.models.has(target) and not today.chain(target).has(serial) {
     today.inside[serial] = target
     changes.push("installed in {target}")
   }
@@ -102,23 +145,44 @@ fn random_changes(edit rng: random.Rng, edit today: Day, serial: Str, number: In
   changes
 }
 
-// Most logs are for outermost items and end at each change, but some are missing or careless.
-fn World.add_logs(edit self, edit rng: random.Rng, serial: Str) {
-  var from = 0
+// Most logs are for outermost items and end at each change, but some are missing or careless. On a
+// quiet day nothing flies, and an item may have a log as well as what holds it.
+fn World.add_logs(edit self, edit rng: random.Rng, serial: Str, first_day: Int) {
+  var from = first_day
   while from < last_day {
     var until = from + 1
-    while until < last_day and rng.below(if @days[until] == @days[from] { 2 } else { 25 }) == 0 {
+    while until < last_day
+        and is_quiet(until) == is_quiet(from)
+        and rng.below(if @days[until] == @days[from] { 2 } else { 15 }) == 0 {
       until += 1
     }
 
-    if @days[from].inside.has(serial) == (rng.below(150) == 0) {
-      log = Log { serial, from, until, rating: any_rating(edit rng), flights: rng.below(4) * 3 }
-      @logs.push(log)
-      @lines.push("{date(from)}..{date(until)} {serial} flew {log.rating}={log.flights}")
+    is_wanted = not @days[from].inside.has(serial) or (is_quiet(from) and rng.below(3) == 0)
+    if is_wanted != (rng.below(200) == 0) {
+      var counts = List<(Text, Int)>()
+      for rating in Set.of(List.filled_by(rng.below(4), _ => any_rating(edit rng))) {
+        counts.push((rating, if is_quiet(from) { 0 } else { rng.below(4) * 3 }))
+      }
+
+      @add_log(Log { serial, from, until, counts })
+      if is_quiet(from) and rng.below(5) == 0 { @add_log(Log { serial, from, until, counts: [] }) }
     }
 
     from = until
   }
+}
+
+fn is_quiet(number: Int) -> Bool { number is 5 | 6 }
+
+fn World.add_log(edit self, log: Log) {
+  @logs.push(log)
+  @lines.push(log.text())
+}
+
+fn Log.text(self) -> Text {
+  counts = @counts.map(((rating, flights)) => "{rating}={flights}").join(" ")
+  verb = if @counts.is_empty() { "stored" } else { "flew" }
+  "{date(@from)}..{date(@until)} {@serial} {verb} {counts}"
 }
 
 fn World.has_contradiction(self) -> Bool {
@@ -126,106 +190,178 @@ fn World.has_contradiction(self) -> Bool {
     for serial in serials {
       chain = today.chain(serial)
       logs = @logs.filter(log => log.from <= number < log.until and chain.has(log.serial))
-      if logs.size > 1 and logs.any(log => log.flights > 0) { return true }
+      if logs.size > 1 and logs.any(log => log.has_flights()) { return true }
     }
   }
 
   false
 }
 
-// The life that a disk has used, and the days that lack evidence.
-fn World.history(self, disk: Str, as_of: Int) -> (Int, List<Int>) {
-  var used = 0, explained = Set<Int>()
+// The life that a part has used, the logs that account for each day, and each day that's a gap.
+type Trace { used: Int = 0, accounted: Set<(Int, Text)> = Set(), gaps: List<(Int, Text)> = [] }
+type Doubt { reason: Text }
+
+fn World.trace_of(self, part: Str, as_of: Int) -> Trace {
+  var found = Trace {}, logged = Set<Int>()
   for log in @logs {
-    var states = List<(Text, Text)>()
-    for number in log.from..min(log.until, as_of) {
-      rating = @days[number].rating_of(disk, log.serial, log.rating) else continue
-      states.push((@days[number].models[disk], rating))
-      if log.flights == 0 { explained.add(number) }
+    aboard = List.filled_by(as_of, number => number).filter(number => {
+      log.from <= number < log.until and @days[number].rating_of(part, log.serial) is not none
+    })
+
+    logged.extend(aboard)
+    cost = @cost_of(log, part, aboard, as_of) catch doubt {
+      found.gaps.append(aboard.map(number => (number, doubt.reason)))
+      continue
     }
 
-    if states.size < log.until - log.from or states.any(state => state != states[0]) { continue }
-    used += log.flights
-      * (cost_of_flight(states[0].0, states[0].1.trim_prefix("engine ")) else continue)
-    for number in log.from..log.until { explained.add(number) }
+    found.used += cost
+    for number in aboard {
+      found.accounted.add((number, "{log.serial} {@days[number].models[part]}"))
+    }
   }
 
-  (used, List.filled_by(as_of, number => number).filter(number => not explained.has(number)))
+  for number in 0..as_of {
+    if @days[number].models.has(part) and not logged.has(number) {
+      found.gaps.push((number, "no_log"))
+    }
+  }
+
+  found
 }
 
-// Checks one assessment against the model, and returns whether it was released.
-fn World.check(self, assessment: Assessment, as_of: Int, rating: Str) -> Bool {
+// `aboard` has the days of the log on which the part was in its item.
+fn World.cost_of(self, log: Log, part: Str, aboard: [Int], as_of: Int) -> Int fails Doubt {
+  if aboard.is_empty() or not log.has_flights() { return 0 }
+  line = 1 + (@lines.find(log.text()) else panic("every log has a line"))
+  if log.until > as_of { fail Doubt { reason: "unfinished_log({line})" } }
+
+  states = aboard.map(number => {
+    (@days[number].models[part], @days[number].rating_of(part, log.serial) else "")
+  })
+
+  if aboard.size < log.until - log.from or states.any(state => state != states[0]) {
+    fail Doubt { reason: "spans_a_change({line})" }
+  }
+
+  (model, source) = states[0]
+  if source == "unrated" { fail Doubt { reason: "unrated_engine({line})" } }
+  var cost = 0
+  for (logged, flights) in log.counts {
+    if flights == 0 { continue }
+    rating = if source == "logged" { logged } else { source }
+    cost += flights
+      * (cost_of_flight(model, rating) else fail Doubt { reason: "no_limit({line}, {rating})" })
+  }
+
+  cost
+}
+
+fn Trace.check(self, history: History) {
+  common = @used.gcd(whole_life)
+  expect "{history.life}" == "{@used / common}/{whole_life / common}"
+  expect history.life.is_overrun() == (@used > whole_life)
+  expect @gaps.sorted()
+    == history.gaps.flat_map(gap => each_day(gap.period, "{gap.reason}".replace("\"", "")))
+
+  accounted = history.stretches.flat_map(stretch => {
+    each_day(stretch.period, "{stretch.carrier} {stretch.model}")
+  })
+
+  expect @accounted.keys().sorted() == accounted.sorted()
+}
+
+fn each_day(period: Period, label: Str) -> List<(Int, Text)> {
+  first = (period.from - day(0)) / 24h
+  List.filled_by((period.until - period.from) / 24h, later => (first + later, copy label))
+}
+
+// Checks one assessment against the model, and notes what it had in `seen`.
+fn World.check(self, assessment: Assessment, as_of: Int, rating: Str, edit seen: Set<Text>) {
   today = @days[as_of]
-  disks = serials[6..].filter(disk => today.chain(disk).has(assessment.serial))
-  expect assessment.parts.map(part => part.history.serial).sorted().join(" ") == disks.join(" ")
+  parts = serials.sorted().filter(part => {
+    today.rating_of(part, assessment.serial) is not none and has_limits(today.models[part])
+  })
 
-  var left = List<(Int, Text)>(), has_gaps = false
+  expect assessment.parts.map(part => part.history.serial).sorted().join(" ") == parts.join(" ")
+
+  var left = List<(Int, Text)>(), is_complete = true
   for part in assessment.parts {
-    disk = part.history.serial
-    (used, unexplained) = @history(disk, as_of)
-    common = used.gcd(whole_life)
-    expect "{part.history.life}" == "{used / common}/{whole_life / common}"
-    expect unexplained
-      == part.history.gaps.flat_map(gap => days_in(gap.period.from, gap.period.until))
+    serial = part.history.serial
+    expected = @trace_of(serial, as_of)
+    expected.check(part.history)
+    expect part.history.has_manufacture_record != today.acquired.has(serial)
+    expect part.model.name == today.models[serial]
 
-    own_rating = today.rating_of(disk, assessment.serial, rating) else panic("it's in there")
-    cost = cost_of_flight(today.models[disk], own_rating.trim_prefix("engine "))
-    left.push((cost.map(each => max(whole_life - used, 0) / each) else -1, disk))
-    has_gaps = has_gaps or not unexplained.is_empty()
+    source = today.rating_of(serial, assessment.serial) else panic("it's in there")
+    cost = cost_of_flight(today.models[serial], if source == "logged" { rating } else { source })
+    left.push((cost.map(each => max(whole_life - expected.used, 0) / each) else -1, serial))
+    is_complete = is_complete and expected.gaps.is_empty() and not today.acquired.has(serial)
+
+    for (_, reason) in expected.gaps { seen.add(reason.cut('(').0) }
+    if expected.used > 0 { seen.add("used_{serial[..1]}") }
+    if expected.used > whole_life { seen.add("overrun") }
+    if today.acquired.has(serial) { seen.add("acquired") }
   }
 
-  is_released = release(assessment, rating) is :released(_)
-  expect is_released == (not disks.is_empty() and not has_gaps and left.all(each => each.0 >= 1))
-  if left.sorted().first() is some((flights, disk)) {
-    remaining: Remaining = if flights < 0 {
-      :no_limit
-    } else if has_gaps {
-      :at_most(flights)
-    } else {
-      :exactly(flights)
-    }
-
-    expect assessment.outlook(rating) is some(outlook)
-      and outlook.limited_by == disk
-      and outlook.remaining == remaining
+  decision = release(assessment, rating)
+  seen.add(if decision is :released(_) { "released" } else { "blocked" })
+  (flights, limited_by) = left.min() else {
+    expect decision is :blocked(_) and assessment.outlook(rating) is none
+    return
   }
 
-  is_released
+  remaining: Remaining = if flights < 0 {
+    :no_limit
+  } else if is_complete {
+    :exactly(flights)
+  } else {
+    :at_most(flights)
+  }
+
+  expect assessment.outlook(rating) is some(outlook)
+    and outlook.limited_by == limited_by
+    and outlook.remaining == remaining
+  expect (decision is :released(_)) == (is_complete and flights >= 1)
+  if decision is :released(statement) {
+    expect statement.flights == flights and statement.limited_by == limited_by
+  }
 }
 
-fn days_in(from: Moment, until: Moment) -> List<Int> {
-  List.filled_by((until - from) / 24h, later => (from - day(0)) / 24h + later)
-}
-
-// Returns how each question ended.
-fn compare(seed: u64) -> List<Text> {
-  var rng = random.new(seed)
+// Returns the kinds of case that the fleet had.
+fn compare(seed: u64) -> Set<Text> {
+  var rng = random.new(seed), seen = Set<Text>()
   world = random_world(edit rng)
-  records = notation.parse("{catalog}\n{world.lines.join("\n")}")
+  records = notation.parse("{world.lines.join("\n")}\n{catalog}")
   fleet = Fleet.new(records) catch refusal {
     expect refusal.fault is :overlapping_logs(_, _) and world.has_contradiction()
-    return ["refused"]
+    seen.add("refused")
+    return seen
   }
 
   expect not world.has_contradiction()
-  var outcomes = List<Text>()
   for as_of in [rng.below(last_day), last_day] {
-    for _, assessment in assess(fleet, day(as_of)) {
-      is_released = world.check(assessment, as_of, any_rating(edit rng))
-      outcomes.push(if is_released { "released" } else { "blocked" })
+    assessments = assess(fleet, day(as_of))
+    expect assessments.keys().sorted() == world.days[as_of].models.keys().sorted()
+    for _, assessment in assessments {
+      world.check(assessment, as_of, any_rating(edit rng), edit seen)
     }
   }
 
-  outcomes
+  seen
 }
 
 test "agrees with a day-by-day model" (seed: u64) { _ = compare(seed) }
 
 test "the random fleets reach every outcome" {
   var counts = Map<Text, Int>()
-  for seed in 0..200 {
+  for seed in 0..400 {
     for outcome in compare(u64(seed)) { counts.increment(outcome) }
   }
 
-  expect ["refused", "released", "blocked"].all(outcome => (counts.get(outcome) else 0) >= 20)
+  outcomes = """
+    refused released blocked acquired overrun used_A used_E used_M used_D
+    no_log spans_a_change unfinished_log unrated_engine no_limit
+    """
+
+  expect outcomes.words().filter(outcome => (counts.get(outcome) else 0) < 20).is_empty()
 }
