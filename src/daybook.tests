@@ -8,6 +8,7 @@ import ./helpers { day }
 import ./history { History }
 import ./notation
 import ./period { Period, moment_text }
+import ./records { Fault, Refusal }
 import ./release { release }
 
 const last_day = 10
@@ -100,8 +101,7 @@ fn random_world(edit rng: random.Rng) -> World {
     for at, serial in serials {
       if first_days[at] != number { continue }
       today.models[serial] = any_model(edit rng, model => model[0] == serial[0])
-      if rng.below(10) == 0 { today.acquired.add(serial) }
-      verb = if today.acquired.has(serial) { "acquired" } else { "made" }
+      verb = if rng.below(10) == 0 { "acquired" } else { "made" }
       world.lines.push("{date(number)} {serial} {verb} as {today.models[serial]}")
     }
 
@@ -185,16 +185,143 @@ fn Log.text(self) -> Text {
   "{date(@from)}..{date(@until)} {@serial} {verb} {counts}"
 }
 
-fn World.has_contradiction(self) -> Bool {
-  for number, today in @days {
-    for serial in serials {
-      chain = today.chain(serial)
-      logs = @logs.filter(log => log.from <= number < log.until and chain.has(log.serial))
-      if logs.size > 1 and logs.any(log => log.has_flights()) { return true }
+// Adds a record with no regard for the others, so that it's often impossible.
+fn World.add_careless_record(edit self, edit rng: random.Rng) {
+  number = rng.below(last_day)
+  serial = if rng.below(20) == 0 { "D9" } else { serials[rng.below(serials.size)] }
+  other = if rng.below(20) == 0 { "M9" } else { serials[rng.below(serials.size)] }
+  model = if rng.below(10) == 0 { "D-9" } else { models[rng.below(models.size)] }
+  change: Text = match rng.below(10) {
+    0 => "{["made", "acquired"][rng.below(2)]} as {model}"
+    1 | 2 => "installed in {other}"
+    3 => "removed from {@days[number].inside.get(serial) else other}"
+    4 => "removed from {other}"
+    5 => "modified to {model}"
+    6 => "modified to {@days[number].models.get(serial) else model}"
+    7 => "rated {any_rating(edit rng)}"
+    8 => "overhauled"
+    else => {
+      counts: List<(Text, Int)> = [("low", rng.below(2)), ("high", rng.below(2))]
+      @add_log(Log { serial, from: number, until: number + 1, counts })
+      return
+    }
+  }
+
+  @lines.insert(rng.below(@lines.size + 1), "{date(number)} {serial} {change}")
+}
+
+// Works the days out again from the lines alone, and fails at the first event that's impossible.
+fn World.replay(edit self) fails Refusal {
+  var today = Day {}
+  for number in 0..=last_day {
+    var changed = Set<Text>()
+    prefix = "{date(number)} "
+    for verbs in ["made acquired", "removed", "modified rated overhauled", "installed"] {
+      for index, line in @lines {
+        words = (line.strip_prefix(prefix) else continue).words().list()
+        if not verbs.contains(words[1]) { continue }
+        today.apply(words[0], words[1], words[words.size - 1], edit changed) catch fault {
+          fail Refusal { line: index + 1, fault }
+        }
+      }
+    }
+
+    @days[number] = today
+  }
+}
+
+// `changed` has what has been given a model or a rating today.
+fn Day.apply(edit self, serial: Str, verb: Str, name: Str, edit changed: Set<Text>) fails Fault {
+  is_new = verb is "made" | "acquired"
+  if is_new and @models.has(serial) { fail :repeated_serial(serial) }
+  if (is_new or verb == "modified") and not models.has(name) { fail :unknown_model(name) }
+  if verb == "installed" {
+    if not @models.has(name) { fail :unknown_serial(name) }
+    if @models[name].starts_with("D") { fail :holds_nothing(name) }
+    if @chain(name).has(serial) { fail :inside_itself(serial) }
+  }
+
+  if not is_new and not @models.has(serial) { fail :unknown_serial(serial) }
+  match verb {
+    "made" | "acquired" | "modified" => {
+      if not is_new and not are_alike(name, @models[serial]) { fail :unlike_model(serial, name) }
+      if changed.has("model {serial}") { fail :two_changes_at_once(serial) }
+      changed.add("model {serial}")
+      @models[serial] = name
+      if verb == "acquired" { @acquired.add(serial) }
+    }
+    "rated" => {
+      if not @models[serial].starts_with("E") { fail :not_an_engine(serial) }
+      if changed.has("rating {serial}") { fail :two_changes_at_once(serial) }
+      changed.add("rating {serial}")
+      @ratings[serial] = name
+    }
+    "installed" => {
+      if @models[serial].starts_with("A") { fail :installed_aircraft(serial) }
+      if @inside.get(serial) is some(outer) { fail :already_installed(serial, outer) }
+      @inside[serial] = name
+    }
+    "removed" => if @inside.swap_remove(serial) != name { fail :not_installed(serial, name) }
+    else => {}
+  }
+}
+
+// Each refusal that the logs deserve. The library may give any one of them.
+fn World.faults_in_logs(self) -> List<Refusal> {
+  var refusals = List<Refusal>()
+  for at, log in @logs {
+    if not @days[log.from].models.has(log.serial) {
+      for line in @lines_of(log) {
+        refusals.push(Refusal { line, fault: :unknown_serial(log.serial) })
+      }
+    }
+
+    for other_at, other in @logs {
+      if at == other_at or not @contradicts(log, other) { continue }
+      for line in @lines_of(log) {
+        for other_line in @lines_of(other) {
+          refusals.push(Refusal { line, fault: :overlapping_logs(log.serial, other_line) })
+        }
+      }
+    }
+  }
+
+  refusals
+}
+
+fn World.contradicts(self, log: Log, outer: Log) -> Bool {
+  for number in max(log.from, outer.from)..min(log.until, outer.until) {
+    if @days[number].chain(log.serial).has(outer.serial) {
+      return log.has_flights() or outer.has_flights()
     }
   }
 
   false
+}
+
+// Two logs can be the same, word for word.
+fn World.lines_of(self, log: Log) -> List<Int> {
+  text = log.text()
+  List.filled_by(@lines.size, index => index + 1).filter(line => @lines[line - 1] == text)
+}
+
+// Returns the library's fleet or its refusal, after checking that the model agrees.
+fn World.load(edit self) -> Fleet fails Refusal {
+  deserved: List<Refusal> = {
+    @replay()
+    @faults_in_logs()
+  } catch refusal {
+    [refusal]
+  }
+
+  records = notation.parse("{@lines.join("\n")}\n{catalog}") catch e { panic("{e}") }
+  fleet = Fleet.new(records) catch refusal {
+    expect deserved.has(refusal)
+    fail refusal
+  }
+
+  expect deserved.is_empty()
+  fleet
 }
 
 // The life that a part has used, the logs that account for each day, and each day that's a gap.
@@ -232,7 +359,7 @@ fn World.trace_of(self, part: Str, as_of: Int) -> Trace {
 // `aboard` has the days of the log on which the part was in its item.
 fn World.cost_of(self, log: Log, part: Str, aboard: [Int], as_of: Int) -> Int fails Doubt {
   if aboard.is_empty() or not log.has_flights() { return 0 }
-  line = 1 + (@lines.find(log.text()) else panic("every log has a line"))
+  line = @lines_of(log)[0]
   if log.until > as_of { fail Doubt { reason: "unfinished_log({line})" } }
 
   states = aboard.map(number => {
@@ -330,15 +457,8 @@ fn World.check(self, assessment: Assessment, as_of: Int, rating: Str, edit seen:
 // Returns the kinds of case that the fleet had.
 fn compare(seed: u64) -> Set<Text> {
   var rng = random.new(seed), seen = Set<Text>()
-  world = random_world(edit rng)
-  records = notation.parse("{world.lines.join("\n")}\n{catalog}")
-  fleet = Fleet.new(records) catch refusal {
-    expect refusal.fault is :overlapping_logs(_, _) and world.has_contradiction()
-    seen.add("refused")
-    return seen
-  }
-
-  expect not world.has_contradiction()
+  var world = random_world(edit rng)
+  fleet = world.load() catch _ { return Set.of(["refused"]) }
   for as_of in [rng.below(last_day), last_day] {
     assessments = assess(fleet, day(as_of))
     expect assessments.keys().sorted() == world.days[as_of].models.keys().sorted()
@@ -364,4 +484,28 @@ test "the random fleets reach every outcome" {
     """
 
   expect outcomes.words().filter(outcome => (counts.get(outcome) else 0) < 20).is_empty()
+}
+
+// Returns the name of the fault, if the record is refused.
+fn try_careless_record(seed: u64) -> Text {
+  var rng = random.new(seed)
+  var world = random_world(edit rng)
+  world.add_careless_record(edit rng)
+  _ = world.load() catch refusal { return "{refusal.fault}".cut('(').0 }
+  "accepted"
+}
+
+test "refuses just the records that the model does" (seed: u64) { _ = try_careless_record(seed) }
+
+test "the careless records reach every refusal of an event or a log's period" {
+  var counts = Map<Text, Int>()
+  for seed in 0..1_000 { counts.increment(try_careless_record(u64(seed))) }
+
+  outcomes = """
+    accepted unknown_model repeated_serial unknown_serial already_installed not_installed
+    installed_aircraft holds_nothing inside_itself not_an_engine unlike_model two_changes_at_once
+    overlapping_logs
+    """
+
+  expect outcomes.words().filter(outcome => (counts.get(outcome) else 0) < 10).is_empty()
 }
