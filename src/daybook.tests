@@ -6,6 +6,7 @@ import ./assessment { Assessment, Remaining, assess }
 import ./fleet { Fleet }
 import ./helpers { day }
 import ./history { History }
+import ./life { Life }
 import ./notation
 import ./period { Period, moment_text }
 import ./records { Fault, Refusal }
@@ -508,4 +509,60 @@ test "the careless records reach every refusal of an event or a log's period" {
     """
 
   expect outcomes.words().filter(outcome => (counts.get(outcome) else 0) < 10).is_empty()
+}
+
+// The tests below look for the harm itself, and don't ask the model what the answer should be.
+
+fn accepted_fleet(lines: [Text]) -> Fleet? {
+  Fleet.new(notation.parse("{lines.join("\n")}\n{catalog}")) catch _ { none }
+}
+
+fn lives(fleet: Fleet, as_of: Moment) -> Map<Text, Life> {
+  var found = Map<Text, Life>()
+  for serial, assessment in assess(fleet, as_of) {
+    if assessment.own_part() is some(part) { found[serial] = part.history.life }
+  }
+
+  found
+}
+
+test "no part ever gets life back, or drops out of sight" (seed: u64) {
+  var rng = random.new(seed)
+  lines = random_world(edit rng).lines
+  fleet = accepted_fleet(lines) else return
+  for half_days in 0..2 * last_day {
+    now = day(0) + 12h * half_days
+    later = lives(fleet, now + 12h)
+    for serial, before in lives(fleet, now) {
+      expect later.get(serial) is some(after)
+        and after.numerator.mul(before.denominator).compare(before.numerator.mul(after.denominator))
+          >= 0
+    }
+  }
+
+  expect accepted_fleet(lines.filter(line => not line.ends_with("overhauled"))) is some(plain)
+    and lives(plain, day(last_day)) == lives(fleet, day(last_day))
+}
+
+test "the flights that a statement allows overrun no part, and one more does" (seed: u64) {
+  var rng = random.new(seed)
+  lines = random_world(edit rng).lines
+  fleet = accepted_fleet(lines) else return
+  for serial, assessment in assess(fleet, day(last_day)) {
+    rating = any_rating(edit rng)
+    :released(statement) = release(assessment, rating) else continue
+    for extra in 0..=1 {
+      counts: List<(Text, Int)> = [(rating, statement.flights + extra)]
+      log = Log { serial, from: last_day, until: last_day + 1, counts }
+      flown = accepted_fleet(lines + [log.text()]) else panic("no other log covers that day")
+      var overrun = List<Text>()
+      for part, life in lives(flown, day(last_day + 1)) {
+        if life.is_overrun() and not lives(fleet, day(last_day))[part].is_overrun() {
+          overrun.push(part)
+        }
+      }
+
+      expect if extra == 0 { overrun.is_empty() } else { overrun.has(statement.limited_by) }
+    }
+  }
 }
