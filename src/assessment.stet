@@ -105,8 +105,16 @@ pub fn Assessment.outlook(self, rating: Str) -> Outlook? {
       }
   }
 
-  claim if result is some(outlook) and outlook.remaining is :exactly(_) {
-    every part in @parts { part.history.is_complete() }
+  // The figure is exact just when every history is complete, and is missing only for want of a
+  // limit.
+  claim if result is some(outlook) {
+    match outlook.remaining {
+      :exactly(_) => every part in @parts { part.history.is_complete() }
+      :at_most(_) => any part in @parts { not part.history.is_complete() }
+      :no_limit => any part in @parts {
+        part.history.serial == outlook.limited_by and part.limit_under(rating) is none
+      }
+    }
   }
 
   // A part with no limit comes before one with no flights left.

@@ -15,6 +15,11 @@ pub type Statement {
   claim not @assessment.parts.is_empty() and @flights >= 1
   claim every part in @assessment.parts { part.can_fly(@flights, @rating) }
 
+  // The part that it names can't make one flight more.
+  claim any part in @assessment.parts {
+    part.history.serial == @limited_by and not part.can_fly(@flights + 1, @rating)
+  }
+
   // Every part has evidence for every moment since it was made.
   claim every part in @assessment.parts {
     part.history.has_manufacture_record and every moment: Moment {
@@ -42,6 +47,13 @@ pub fn release(assessment: Assessment, rating: Str) -> Decision {
     == (not assessment.parts.is_empty() and every part in assessment.parts { is_fit(part, rating) })
   claim if result is :released(statement) {
     identical(statement.assessment, assessment) and statement.rating == rating
+  }
+
+  // A statement's figures are the outlook's.
+  claim if result is :released(statement) and assessment.outlook(rating) returns found {
+    found is some(expected)
+      and expected.limited_by == statement.limited_by
+      and expected.remaining == :exactly(statement.flights)
   }
 
   claim if result is :blocked(blockers) { not blockers.is_empty() }
