@@ -12,6 +12,14 @@ pub fn Logbook.new() -> Logbook { Logbook {} }
 
 // Logs have to be added in order of their starts.
 pub fn Logbook.add(edit self, log: Usage) fails Fault {
+  claim fails
+    == ((old @logs).last() is some(last)
+      and log.period.from < last.period.until
+      and last.total() + log.total() > 0)
+
+  // A log with flights is kept whole.
+  claim if succeeds and log.total() > 0 { identical(@logs, old @logs + [log]) }
+
   var start = log.period.from
   if @logs.last() is some(last) and start < last.period.until {
     if log.contradicts(last) { fail :overlapping_logs(log.serial, last.line) }
@@ -23,6 +31,9 @@ pub fn Logbook.add(edit self, log: Usage) fails Fault {
 
 // The logs that overlap a period. The first and the last may reach outside it.
 pub fn Logbook.during(self, period: Period) -> [Usage] {
+  claim result
+    == @logs.filter(log => log.period.from < period.until and period.from < log.period.until)
+
   later = @logs[@logs.partition_point(log => log.period.until <= period.from)..]
   later[..later.partition_point(log => log.period.from < period.until)]
 }

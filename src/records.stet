@@ -30,7 +30,13 @@ pub data Event { line: Int, at: Moment, serial: Text, action: Action }
 // stored. It's evidence for the item, and for whatever was inside it.
 pub data Usage { line: Int, serial: Text, period: Period, flights: Map<Text, Flights> }
 
-pub fn Usage.is_idle(self) -> Bool { @flights.all((_, count) => count == 0) }
+pub spec fn Usage.total(self) -> Int { @flights.values().sum() }
+
+pub fn Usage.is_idle(self) -> Bool {
+  claim result == (@total() == 0)
+
+  @flights.all((_, count) => count == 0)
+}
 
 // For two logs that cover one item at the same time. Unless both say that it was idle, they either
 // disagree or would count the same flights twice.

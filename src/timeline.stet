@@ -29,6 +29,19 @@ pub proof fn one_stay_at_a_time(timeline: Timeline, moment: Moment, first: Size,
   claim first == second
 }
 
+// What claims mean by the name at a moment. `at` and `during` find it by a binary search.
+pub spec fn Timeline.name_at(self, moment: Moment) -> Text? {
+  claim every stay in @stays {
+    if stay.has(moment) { result == stay.name }
+  }
+
+  claim if result is not none {
+    any stay in @stays { stay.has(moment) }
+  }
+
+  @stays[try @stays.find_where(stay => stay.has(moment))].name
+}
+
 pub fn Timeline.new() -> Timeline { Timeline {} }
 
 // The name of the stay that hasn't ended.
@@ -65,12 +78,26 @@ pub fn Timeline.switch_to(edit self, name: Str, from: Moment) -> Bool {
 
 // A change counts from its own moment on.
 pub fn Timeline.at(self, moment: Moment) -> Str? {
+  claim result == @name_at(moment)
+
   stay = try @stays.get(@ended_by(moment))
   if stay.from <= moment { stay.name } else { none }
 }
 
 // The stays that overlap a period, each cut down to it.
 pub fn Timeline.during(self, period: Period) -> List<(Text, Period)> {
+  claim every (name, cut) in result {
+    every moment: Moment {
+      if cut.has(moment) { period.has(moment) and @name_at(moment) == name }
+    }
+  }
+
+  claim every moment: Moment {
+    if period.has(moment) and @name_at(moment) is not none {
+      any (_, cut) in result { cut.has(moment) }
+    }
+  }
+
   var found = List<(Text, Period)>()
   for stay in @stays[@ended_by(period.from)..] {
     until = min(stay.until else period.until, period.until)
@@ -81,5 +108,10 @@ pub fn Timeline.during(self, period: Period) -> List<(Text, Period)> {
 }
 
 fn Timeline.ended_by(self, moment: Moment) -> Size {
+  claim result <= @stays.size
+  claim every at, stay in @stays {
+    (at < result) == (stay.until is some(until) and until <= moment)
+  }
+
   @stays.partition_point(stay => stay.until is some(until) and until <= moment)
 }
