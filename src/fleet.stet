@@ -19,28 +19,104 @@ pub data Item {
   logbook: Logbook = Logbook.new(),
 }
 
+// Whether this happened to the item at that moment, going by its own fields.
+pub spec fn Item.shows(self, at: Moment, action: Action) -> Bool {
+  match action {
+    :made(model) | :acquired(model) => at == @first_seen
+      and @models.has_start(model, at)
+      and @has_manufacture_record == (action is :made(_))
+    :modified(model) => at != @first_seen and @models.has_start(model, at)
+    :installed(assembly) => @assemblies.has_start(assembly, at)
+    :removed(assembly) => @assemblies.has_end(assembly, at)
+    :rated(rating) => @ratings.has_start(rating, at)
+    :overhauled => @overhauls.has(at)
+  }
+}
+
 pub type Fleet { models: Map<Text, Model> = Map(), pub readonly items: Map<Text, Item> = Map() }
+  claim every serial, item in @items { item.serial == serial }
+
+  // An item has a model from when it was first seen, and an engine never loses its rating.
+  claim every _, item in @items {
+    item.models.stays.first()?.from == item.first_seen
+      and item.models.is_unbroken()
+      and item.ratings.is_unbroken()
+  }
+
+  // No modification changes an item's kind, or whether it's life-limited.
+  claim every _, item in @items {
+    every stay in item.models.stays {
+      @models.get(stay.name) is some(model)
+        and @models.get(item.models.stays[0].name) is some(original)
+        and model.kind == item.kind
+        and model.limits.is_empty() == original.limits.is_empty()
+    }
+  }
+
+pub spec fn Fleet.shows(self, serial: Str, at: Moment, action: Action) -> Bool {
+  @items.get(serial) is some(item) and item.shows(at, action)
+}
 
 pub fn Fleet.new(records: Records) -> Fleet fails Refusal {
+  // The fleet has every event in the records, and no other.
+  claim if succeeds {
+    every serial: Text, at: Moment, action: Action {
+      result.shows(serial, at, action) == has_event(records.events, serial, at, action)
+    }
+  }
+
   var fleet = Fleet {}
   for model in records.models {
     fleet.declare(model) catch fault { fail Refusal { line: model.line, fault } }
   }
 
-  for event in records.events.sorted_by(each => (each.at, turn(each.action))) {
-    fleet.apply(event) catch fault { fail Refusal { line: event.line, fault } }
-  }
-
+  fleet.replay(records.events.sorted_by(each => (each.at, turn(each.action))))
   refuse_overflow(records.logs)
-  for log in records.logs.sorted_by(each => each.period.from) {
-    fleet.file(log) catch fault { fail Refusal { line: log.line, fault } }
-  }
-
+  fleet.file_all(records.logs.sorted_by(each => each.period.from))
   for log in records.logs {
     fleet.check_against_carriers(log) catch fault { fail Refusal { line: log.line, fault } }
   }
 
   fleet
+}
+
+spec fn has_event(events: [Event], serial: Str, at: Moment, action: Action) -> Bool {
+  any event in events {
+    event.serial == serial and event.at == at and event.action == action
+  }
+}
+
+fn Fleet.replay(edit self, events: [Event]) fails Refusal {
+  proved require @items.is_empty()
+  claim if succeeds {
+    every serial: Text, at: Moment, action: Action {
+      @shows(serial, at, action) == has_event(events, serial, at, action)
+    }
+  }
+
+  for done, event in events {
+    invariant every serial: Text, at: Moment, action: Action {
+      @shows(serial, at, action) == has_event(events[..done], serial, at, action)
+    }
+
+    @apply(event) catch fault { fail Refusal { line: event.line, fault } }
+  }
+}
+
+fn Fleet.file_all(edit self, logs: [Usage]) fails Refusal {
+  claim @has_same_events_as(old self)
+
+  for log in logs {
+    invariant @has_same_events_as(old self)
+
+    @file(log) catch fault { fail Refusal { line: log.line, fault } }
+  }
+}
+
+spec fn Fleet.has_same_events_as(self, other: Fleet) -> Bool {
+  every serial: Text, at: Moment, action: Action {
+    @shows(serial, at, action) == other.shows(serial, at, action)
+  }
 }
 
 // No part counts a log twice, so after this its own totals fit in an Int.
@@ -79,6 +155,13 @@ fn Fleet.declare(edit self, model: Model) fails Fault {
 }
 
 fn Fleet.apply(edit self, event: Event) fails Fault {
+  claim if succeeds {
+    every serial: Text, at: Moment, action: Action {
+      @shows(serial, at, action)
+        == ((old self).shows(serial, at, action) or has_event([event], serial, at, action))
+    }
+  }
+
   match event.action {
     :made(model) | :acquired(model) => @add(event.serial, model, event.at, event.action is :made(_))
     :installed(assembly) => @install(event.serial, assembly, event.at)
@@ -162,6 +245,8 @@ fn Fleet.overhaul(edit self, serial: Str, at: Moment) fails Fault {
 }
 
 fn Fleet.file(edit self, log: Usage) fails Fault {
+  claim @has_same_events_as(old self)
+
   edit item = @items.get(log.serial) else fail :unknown_serial(log.serial)
   if log.period.from < item.first_seen { fail :unknown_serial(log.serial) }
   item.logbook.add(log)

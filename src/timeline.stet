@@ -42,6 +42,19 @@ pub spec fn Timeline.name_at(self, moment: Moment) -> Text? {
   @stays[try @stays.find_where(stay => stay.has(moment))].name
 }
 
+pub spec fn Timeline.has_start(self, name: Str, moment: Moment) -> Bool {
+  any stay in @stays { stay.name == name and stay.from == moment }
+}
+
+pub spec fn Timeline.has_end(self, name: Str, moment: Moment) -> Bool {
+  any stay in @stays { stay.name == name and stay.until == moment }
+}
+
+// Whether a stay only ever ends because the next one begins.
+pub spec fn Timeline.is_unbroken(self) -> Bool {
+  every at, stay in @stays { stay.until == @stays.get(at + 1)?.from }
+}
+
 pub fn Timeline.new() -> Timeline { Timeline {} }
 
 // The name of the stay that hasn't ended.
