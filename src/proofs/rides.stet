@@ -1,0 +1,107 @@
+// Why the search in `rides_of` finds every carrier, and nothing else.
+
+part of rides
+
+spec fn are_real(rides: [Ride], fleet: Fleet, item: Item, within: Period) -> Bool {
+  every carrier: Carrier, model: Text, moment: Moment {
+    if has_ride(rides, carrier, model, moment) {
+      within.has(moment)
+        and item.models.name_at(moment) == model
+        and carrier.carries(fleet, item.serial, moment)
+    }
+  }
+}
+
+// Whether they include the item's rides in itself.
+spec fn start_from(rides: [Ride], item: Item, within: Period) -> Bool {
+  every moment: Moment {
+    if within.has(moment) and item.models.name_at(moment) is some(model) {
+      has_ride(rides, Carrier { serial: item.serial, rating: :as_logged }, model, moment)
+    }
+  }
+}
+
+// Whether `found` has the next ride up from each of `followed`.
+spec fn lead_to(followed: [Ride], found: [Ride], fleet: Fleet) -> Bool {
+  every carrier: Carrier, model: Text, moment: Moment {
+    if has_ride(followed, carrier, model, moment)
+        and carrier.holder(fleet, moment) is some(holder) {
+      has_ride(found, holder, model, moment)
+    }
+  }
+}
+
+proof fn none_is_missed(rides: [Ride], fleet: Fleet, item: Item, within: Period) {
+  require start_from(rides, item, within), lead_to(rides, rides, fleet)
+
+  claim every levels: Levels, moment: Moment {
+    is_found(rides, fleet, item, within, moment, levels.count)
+  } by {
+    level_is_found(rides, fleet, item, within, moment, levels.count)
+  }
+}
+
+spec fn is_found(
+  rides: [Ride],
+  fleet: Fleet,
+  item: Item,
+  within: Period,
+  moment: Moment,
+  levels: Int,
+) -> Bool {
+  if within.has(moment)
+      and item.models.name_at(moment) is some(model)
+      and carrier_above(fleet, item.serial, moment, levels) is some(carrier) {
+    has_ride(rides, carrier, model, moment)
+  } else {
+    true
+  }
+}
+
+proof fn level_is_found(
+  rides: [Ride],
+  fleet: Fleet,
+  item: Item,
+  within: Period,
+  moment: Moment,
+  levels: Int,
+) {
+  require start_from(rides, item, within), lead_to(rides, rides, fleet)
+
+  claim is_found(rides, fleet, item, within, moment, levels)
+
+  if levels > 0 {
+    level_is_found(rides, fleet, item, within, moment, levels - 1)
+  }
+}
+
+pub proof fn carries_itself(fleet: Fleet, serial: Str) {
+  claim every moment: Moment {
+    Carrier { serial, rating: :as_logged }.carries(fleet, serial, moment)
+  } by {
+    carries_at(fleet, serial, moment, Levels { count: 0 })
+  }
+}
+
+pub proof fn holders_carry(fleet: Fleet, serial: Str) {
+  claim every carrier: Carrier, moment: Moment {
+    if carrier.carries(fleet, serial, moment) and carrier.holder(fleet, moment) is some(holder) {
+      holder.carries(fleet, serial, moment)
+    }
+  } by {
+    prove every levels: Levels {
+      if carrier_above(fleet, serial, moment, levels.count) == carrier
+          and carrier.holder(fleet, moment) is some(holder) {
+        holder.carries(fleet, serial, moment)
+      }
+    } by {
+      carries_at(fleet, serial, moment, Levels { count: max(levels.count, 0) + 1 })
+    }
+  }
+}
+
+proof fn carries_at(fleet: Fleet, serial: Str, moment: Moment, levels: Levels) {
+  claim if carrier_above(fleet, serial, moment, levels.count) is some(carrier) {
+    carrier.carries(fleet, serial, moment)
+  }
+}
