@@ -3,9 +3,8 @@
 import ./fleet { Fleet }
 import ./history { History }
 import ./life { Flights, Limit }
-import ./period { Period }
 import ./records { Model }
-import ./rides { RatingSource, rides_of }
+import ./rides { RatingSource, carriers_at }
 
 // `parts` has the life-limited items at any depth inside this one, and itself if it's life-limited.
 // Only `assess` can make or change one, so a caller can't leave a part out of a release.
@@ -35,14 +34,13 @@ pub fn assess(fleet: Fleet, as_of: Moment) -> Map<Text, Assessment> {
     }
   }
 
-  instant = Period { from: as_of, until: as_of + 1us }
   for _, item in fleet.items {
     model = Frozen.of(copy fleet.model(item.models.at(as_of) else continue))
     if not model.is_life_limited() { continue }
 
     history = Frozen.of(History.trace(fleet, item, as_of))
-    for ride in rides_of(fleet, item, instant) {
-      assessments[ride.carrier].parts.push(Part { history, model, rating: ride.rating })
+    for carrier in carriers_at(fleet, item.serial, as_of) {
+      assessments[carrier.serial].parts.push(Part { history, model, rating: carrier.rating })
     }
   }
 

@@ -85,3 +85,10 @@ test "an engine's own limit counts at its rating, and not at the one that its ai
   expect aircraft.parts.map(part => "{part.history.life}") == ["1/5", "1/4"]
   expect aircraft.parts.map(part => part.flights_left("low")) == [400, 300]
 }
+
+test "the last moment that there is can be asked about" {
+  // A time that's too late is clamped to that moment.
+  end_of_time = day(0) + Duration.from_ms(Int.max_value())
+  expect assess(fleet_with(worn_leg), end_of_time)["N1"].outlook("rough")
+    == limited("L1", :at_most(10_000))
+}

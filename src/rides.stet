@@ -68,6 +68,39 @@ pub spec fn are_apart(rides: [Ride]) -> Bool {
   }
 }
 
+// The item itself, and then each assembly around it at one moment.
+pub fn carriers_at(fleet: Fleet, serial: Str, moment: Moment) -> List<Carrier> {
+  claim every carrier: Carrier {
+    result.has(carrier) == carrier.carries(fleet, serial, moment)
+  }
+
+  var carriers = List<Carrier>(), carrier = Carrier { serial, rating: :as_logged }
+  loop {
+    invariant carrier_above(fleet, serial, moment, carriers.size) == carrier
+    invariant every levels, lower in carriers {
+      carrier_above(fleet, serial, moment, levels) == lower
+    }
+
+    carriers.push(carrier)
+    item = fleet.item(carrier.serial)
+    carrier.serial = item.assemblies.at(moment) else break
+    if item.kind == :engine and carrier.rating == :as_logged {
+      carrier.rating = if item.ratings.at(moment) is some(rating) {
+        :engine(rating)
+      } else {
+        :unrated_engine
+      }
+    }
+  }
+
+  proof nothing_is_above(fleet, serial, moment, carriers.size)
+  prove every levels, each in carriers { each.carries(fleet, serial, moment) } by {
+    carries_at(fleet, serial, moment, Levels { count: levels })
+  }
+
+  carriers
+}
+
 // All of an item's rides within a period, each as long as it can be.
 pub fn rides_of(fleet: Fleet, item: Item, within: Period) -> List<Ride> {
   claim every carrier: Carrier, model: Text, moment: Moment {

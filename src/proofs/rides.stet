@@ -1,4 +1,4 @@
-// Why the search in `rides_of` finds every carrier, and nothing else.
+// Why `rides_of` and `carriers_at` find every carrier, and nothing else.
 
 part of rides
 
@@ -103,5 +103,13 @@ pub proof fn holders_carry(fleet: Fleet, serial: Str) {
 proof fn carries_at(fleet: Fleet, serial: Str, moment: Moment, levels: Levels) {
   claim if carrier_above(fleet, serial, moment, levels.count) is some(carrier) {
     carrier.carries(fleet, serial, moment)
+  }
+}
+
+proof fn nothing_is_above(fleet: Fleet, serial: Str, moment: Moment, top: Int) {
+  require carrier_above(fleet, serial, moment, top) is none
+
+  claim every levels: Levels {
+    if levels.count >= top { carrier_above(fleet, serial, moment, levels.count) is none }
   }
 }
