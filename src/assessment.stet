@@ -1,10 +1,10 @@
 // Where each item stands at one moment: the life-limited parts in it, and which of them limits it.
 
-import ./fleet { Fleet }
+import ./fleet { Fleet, Item }
 import ./history { History }
 import ./life { Flights, Limit }
 import ./records { Model }
-import ./rides { RatingSource, carriers_at }
+import ./rides { Carrier, RatingSource, carriers_at }
 
 // `parts` has the life-limited items at any depth inside this one, and itself if it's life-limited.
 // Only `assess` can make or change one, so a caller can't leave a part out of a release.
@@ -27,24 +27,104 @@ pub type Remaining =
 
 // Assesses every item that exists by then, by its serial.
 pub fn assess(fleet: Fleet, as_of: Moment) -> Map<Text, Assessment> {
+  claim covers(result, fleet, as_of)
+
+  // No life-limited item is left out, whatever its kind and however deep it sits.
+  claim every _, item in fleet.items { is_listed(result, fleet, item, as_of) }
+
   var assessments = Map<Text, Assessment>()
   for serial, item in fleet.items {
+    invariant every _, assessment in assessments { assessment.parts.is_empty() }
+
     if item.first_seen <= as_of {
       assessments[serial] = Assessment { serial, as_of, parts: [] }
     }
   }
 
   for _, item in fleet.items {
-    model = Frozen.of(copy fleet.model(item.models.at(as_of) else continue))
-    if not model.is_life_limited() { continue }
-
-    history = Frozen.of(History.trace(fleet, item, as_of))
-    for carrier in carriers_at(fleet, item.serial, as_of) {
-      assessments[carrier.serial].parts.push(Part { history, model, rating: carrier.rating })
+    invariant covers(assessments, fleet, as_of)
+    invariant every serial, done in fleet.items {
+      _rest.has(serial) or is_listed(assessments, fleet, done, as_of)
     }
+
+    add_if_limited(edit assessments, fleet, item, as_of)
   }
 
   assessments
+}
+
+fn add_if_limited(
+  edit assessments: Map<Text, Assessment>,
+  fleet: Fleet,
+  item: Item,
+  as_of: Moment,
+) {
+  proved require identical(fleet.items.get(item.serial), item), covers(assessments, fleet, as_of)
+  claim covers(assessments, fleet, as_of)
+  claim is_listed(assessments, fleet, item, as_of)
+  claim every serial: Text, part: Text {
+    if lists(old assessments, serial, part) { lists(assessments, serial, part) }
+  }
+
+  model = Frozen.of(copy fleet.model(item.models.at(as_of) else return))
+  if not model.is_life_limited() { return }
+
+  history = Frozen.of(History.trace(fleet, item, as_of))
+  carriers = carriers_at(fleet, item.serial, as_of)
+  for done, carrier in carriers {
+    invariant covers(assessments, fleet, as_of)
+    invariant every each in carriers[..done] { lists(assessments, each.serial, item.serial) }
+    invariant every serial: Text, part: Text {
+      if lists(old assessments, serial, part) { lists(assessments, serial, part) }
+    }
+
+    assessments[carrier.serial].parts.push(Part { history, model, rating: carrier.rating })
+  }
+}
+
+// Whether there's an assessment of just the items that exist, with no part that doesn't belong.
+spec fn covers(assessments: Map<Text, Assessment>, fleet: Fleet, as_of: Moment) -> Bool {
+  every serial: Text {
+    exists = fleet.items.get(serial) is some(item) and item.first_seen <= as_of
+    match assessments.get(serial) {
+      some(assessment) => exists
+        and assessment.serial == serial
+        and assessment.as_of == as_of
+        and every part in assessment.parts { part.belongs_in(serial, fleet, as_of) }
+      none => not exists
+    }
+  }
+}
+
+spec fn lists(assessments: Map<Text, Assessment>, serial: Str, part_serial: Str) -> Bool {
+  assessments.get(serial) is some(assessment)
+    and any part in assessment.parts { part.history.serial == part_serial }
+}
+
+// Whether an item that has limits is a part of itself, and of everything around it.
+spec fn is_listed(
+  assessments: Map<Text, Assessment>,
+  fleet: Fleet,
+  item: Item,
+  as_of: Moment,
+) -> Bool {
+  every carrier: Carrier {
+    if fleet.model_at(item, as_of) is some(model)
+        and not model.limits.is_empty()
+        and carrier.carries(fleet, item.serial, as_of) {
+      lists(assessments, carrier.serial, item.serial)
+    }
+  }
+}
+
+// Whether the part is in that item, and has its own model, rating and history.
+spec fn Part.belongs_in(self, serial: Str, fleet: Fleet, as_of: Moment) -> Bool {
+  fleet.items.get(@history.serial) is some(item)
+    and Carrier { serial, rating: @rating }.carries(fleet, item.serial, as_of)
+    and fleet.model_at(item, as_of) is some(model)
+    and identical(@model.limits, model.limits)
+    and not model.limits.is_empty()
+    and @history.is_of(item, as_of)
 }
 
 // The rating that the part counts when the assessed item is logged at `rating`.

@@ -57,6 +57,10 @@ pub spec fn Fleet.shows(self, serial: Str, at: Moment, action: Action) -> Bool {
   @items.get(serial) is some(item) and item.shows(at, action)
 }
 
+pub spec fn Fleet.model_at(self, item: Item, moment: Moment) -> Model? {
+  @models.get(try item.models.name_at(moment))
+}
+
 pub fn Fleet.new(records: Records) -> Fleet fails Refusal {
   // The fleet has every event in the records, and no other.
   claim if succeeds {

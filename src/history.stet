@@ -51,10 +51,15 @@ pub fn History.is_complete(self) -> Bool {
   @has_manufacture_record and @gaps.is_empty()
 }
 
+pub spec fn History.is_of(self, part: Item, as_of: Moment) -> Bool {
+  @serial == part.serial
+    and @as_of == as_of
+    and @first_seen == part.first_seen
+    and @has_manufacture_record == part.has_manufacture_record
+}
+
 pub fn History.trace(fleet: Fleet, part: Item, as_of: Moment) -> History {
-  claim result.serial == part.serial and result.as_of == as_of
-  claim result.first_seen == part.first_seen
-  claim result.has_manufacture_record == part.has_manufacture_record
+  claim result.is_of(part, as_of)
 
   var stretches = List<Stretch>(), gaps = List<Gap>()
   if Period.between(part.first_seen, as_of) is some(lifetime) {
