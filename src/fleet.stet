@@ -1,10 +1,12 @@
 // Replays the records into a timeline for each serial number, and refuses those that contradict
 // each other. Records that are only missing aren't refused, and show up later as gaps.
 
+part proofs/fleet
+
 import ./logbook { Logbook }
 import ./records { Action, Event, Fault, Kind, Model, Records, Refusal, Usage }
-import ./rides { rides_of }
-import ./timeline { Timeline }
+import ./rides { Carrier, rides_of }
+import ./timeline { Timeline, unbroken_has_name }
 
 // Anything with a serial number, from an aircraft down to a part.
 pub data Item {
@@ -17,20 +19,6 @@ pub data Item {
   ratings: Timeline = Timeline.new(),
   overhauls: List<Moment> = [],
   logbook: Logbook = Logbook.new(),
-}
-
-// Whether this happened to the item at that moment, going by its own fields.
-pub spec fn Item.shows(self, at: Moment, action: Action) -> Bool {
-  match action {
-    :made(model) | :acquired(model) => at == @first_seen
-      and @models.has_start(model, at)
-      and @has_manufacture_record == (action is :made(_))
-    :modified(model) => at != @first_seen and @models.has_start(model, at)
-    :installed(assembly) => @assemblies.has_start(assembly, at)
-    :removed(assembly) => @assemblies.has_end(assembly, at)
-    :rated(rating) => @ratings.has_start(rating, at)
-    :overhauled => @overhauls.has(at)
-  }
 }
 
 pub type Fleet { models: Map<Text, Model> = Map(), pub readonly items: Map<Text, Item> = Map() }
@@ -53,13 +41,9 @@ pub type Fleet { models: Map<Text, Model> = Map(), pub readonly items: Map<Text,
     }
   }
 
-pub spec fn Fleet.shows(self, serial: Str, at: Moment, action: Action) -> Bool {
-  @items.get(serial) is some(item) and item.shows(at, action)
-}
-
-pub spec fn Fleet.model_at(self, item: Item, moment: Moment) -> Model? {
-  @models.get(try item.models.name_at(moment))
-}
+  claim every _, item in @items {
+    every log in item.logbook.logs { item.first_seen <= log.period.from }
+  }
 
 pub fn Fleet.new(records: Records) -> Fleet fails Refusal {
   // The fleet has every event in the records, and no other.
@@ -69,29 +53,34 @@ pub fn Fleet.new(records: Records) -> Fleet fails Refusal {
     }
   }
 
+  claim if succeeds { result.has_filed(records.logs) and result.logs_agree() }
+  claim if succeeds {
+    every model in records.models { identical(result.models.get(model.name), model) }
+  }
+
   var fleet = Fleet {}
-  for model in records.models {
+  for done, model in records.models {
+    invariant fleet.items.is_empty()
+    invariant every each in records.models[..done] { identical(fleet.models.get(each.name), each) }
+
     fleet.declare(model) catch fault { fail Refusal { line: model.line, fault } }
   }
 
   fleet.replay(records.events.sorted_by(each => (each.at, turn(each.action))))
   refuse_overflow(records.logs)
   fleet.file_all(records.logs.sorted_by(each => each.period.from))
-  for log in records.logs {
+  for done, log in records.logs {
+    invariant every checked in records.logs[..done] { fleet.is_checked(checked) }
+
     fleet.check_against_carriers(log) catch fault { fail Refusal { line: log.line, fault } }
   }
 
   fleet
 }
 
-spec fn has_event(events: [Event], serial: Str, at: Moment, action: Action) -> Bool {
-  any event in events {
-    event.serial == serial and event.at == at and event.action == action
-  }
-}
-
 fn Fleet.replay(edit self, events: [Event]) fails Refusal {
   proved require @items.is_empty()
+  claim @has_no_logs()
   claim if succeeds {
     every serial: Text, at: Moment, action: Action {
       @shows(serial, at, action) == has_event(events, serial, at, action)
@@ -99,6 +88,7 @@ fn Fleet.replay(edit self, events: [Event]) fails Refusal {
   }
 
   for done, event in events {
+    invariant @has_no_logs()
     invariant every serial: Text, at: Moment, action: Action {
       @shows(serial, at, action) == has_event(events[..done], serial, at, action)
     }
@@ -108,18 +98,15 @@ fn Fleet.replay(edit self, events: [Event]) fails Refusal {
 }
 
 fn Fleet.file_all(edit self, logs: [Usage]) fails Refusal {
+  proved require @has_no_logs()
   claim @has_same_events_as(old self)
+  claim if succeeds { @has_filed(logs) }
 
-  for log in logs {
+  for done, log in logs {
+    invariant @has_filed(logs[..done])
     invariant @has_same_events_as(old self)
 
     @file(log) catch fault { fail Refusal { line: log.line, fault } }
-  }
-}
-
-spec fn Fleet.has_same_events_as(self, other: Fleet) -> Bool {
-  every serial: Text, at: Moment, action: Action {
-    @shows(serial, at, action) == other.shows(serial, at, action)
   }
 }
 
@@ -159,6 +146,7 @@ fn Fleet.declare(edit self, model: Model) fails Fault {
 }
 
 fn Fleet.apply(edit self, event: Event) fails Fault {
+  claim if (old self).has_no_logs() { @has_no_logs() }
   claim if succeeds {
     every serial: Text, at: Moment, action: Action {
       @shows(serial, at, action)
@@ -258,10 +246,91 @@ fn Fleet.file(edit self, log: Usage) fails Fault {
 
 // An item's own log mustn't contradict the log of anything that held it at the time.
 fn Fleet.check_against_carriers(self, log: Usage) fails Fault {
-  for ride in rides_of(self, @item(log.serial), log.period) {
+  claim if succeeds { @is_checked(log) }
+
+  proof always_has_model(self, log.serial)
+  rides = rides_of(self, @item(log.serial), log.period)
+  for done, ride in rides {
+    invariant every earlier in rides[..done] {
+      every other in @logs_of(earlier.carrier) {
+        if earlier.carrier != log.serial
+            and other.period.from < earlier.period.until
+            and earlier.period.from < other.period.until {
+          log.total() == 0 and other.total() == 0
+        }
+      }
+    }
+
     if ride.carrier == log.serial { continue }
     for other in @item(ride.carrier).logbook.during(ride.period) {
       if log.contradicts(other) { fail :overlapping_logs(log.serial, other.line) }
+    }
+  }
+}
+
+// The rest are terms for claims.
+
+// Whether this happened to the item at that moment, going by its own fields.
+pub spec fn Item.shows(self, at: Moment, action: Action) -> Bool {
+  match action {
+    :made(model) | :acquired(model) => at == @first_seen
+      and @models.has_start(model, at)
+      and @has_manufacture_record == (action is :made(_))
+    :modified(model) => at != @first_seen and @models.has_start(model, at)
+    :installed(assembly) => @assemblies.has_start(assembly, at)
+    :removed(assembly) => @assemblies.has_end(assembly, at)
+    :rated(rating) => @ratings.has_start(rating, at)
+    :overhauled => @overhauls.has(at)
+  }
+}
+
+pub spec fn Fleet.shows(self, serial: Str, at: Moment, action: Action) -> Bool {
+  @items.get(serial) is some(item) and item.shows(at, action)
+}
+
+pub spec fn Fleet.model_at(self, item: Item, moment: Moment) -> Model? {
+  @models.get(try item.models.name_at(moment))
+}
+
+spec fn has_event(events: [Event], serial: Str, at: Moment, action: Action) -> Bool {
+  any event in events {
+    event.serial == serial and event.at == at and event.action == action
+  }
+}
+
+pub spec fn Fleet.logs_of(self, serial: Str) -> [Usage] {
+  item = @items.get(serial) else return []
+  item.logbook.logs
+}
+
+// Whether an item's log only ever overlaps that of something around it when both are idle.
+pub spec fn Fleet.logs_agree(self) -> Bool {
+  every serial: Text {
+    every log in @logs_of(serial) { @agrees_with_carriers(serial, log) }
+  }
+}
+
+pub spec fn Fleet.agrees_with_carriers(self, serial: Str, log: Usage) -> Bool {
+  every carrier: Carrier, moment: Moment {
+    if log.period.has(moment)
+        and carrier.serial != serial
+        and carrier.carries(self, serial, moment) {
+      every other in @logs_of(carrier.serial) {
+        if other.period.has(moment) { log.total() == 0 and other.total() == 0 }
+      }
+    }
+  }
+}
+
+// Whether every log with flights is filed under its serial, and nothing else is but idle logs.
+spec fn Fleet.has_filed(self, logs: [Usage]) -> Bool {
+  is_none_lost = every log in logs {
+    log.total() == 0 or any kept in @logs_of(log.serial) { identical(kept, log) }
+  }
+
+  is_none_lost and every serial: Text {
+    every kept in @logs_of(serial) {
+      kept.serial == serial and any log in logs { kept.is_cut_from(log) }
     }
   }
 }

@@ -17,8 +17,12 @@ pub fn Logbook.add(edit self, log: Usage) fails Fault {
       and log.period.from < last.period.until
       and last.total() + log.total() > 0)
 
-  // A log with flights is kept whole.
+  // A log with flights is kept whole, and nothing else is added or lost.
   claim if succeeds and log.total() > 0 { identical(@logs, old @logs + [log]) }
+  claim identical(@logs, old @logs)
+    or (@logs.last() is some(kept)
+      and kept.is_cut_from(log)
+      and identical(@logs, old @logs + [kept]))
 
   var start = log.period.from
   if @logs.last() is some(last) and start < last.period.until {

@@ -38,6 +38,14 @@ pub fn Usage.is_idle(self) -> Bool {
   @flights.all((_, count) => count == 0)
 }
 
+// Whether this is that log, or a stretch of it if it's idle.
+pub spec fn Usage.is_cut_from(self, whole: Usage) -> Bool {
+  identical(self, Usage { ..whole, period: @period })
+    and whole.period.from <= @period.from
+    and @period.until <= whole.period.until
+    and (@period == whole.period or whole.total() == 0)
+}
+
 // For two logs that cover one item at the same time. Unless both say that it was idle, they either
 // disagree or would count the same flights twice.
 pub fn Usage.contradicts(self, other: Usage) -> Bool { not (@is_idle() and other.is_idle()) }

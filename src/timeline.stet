@@ -55,6 +55,16 @@ pub spec fn Timeline.is_unbroken(self) -> Bool {
   every at, stay in @stays { stay.until == @stays.get(at + 1)?.from }
 }
 
+pub proof fn unbroken_has_name(timeline: Timeline, moment: Moment) {
+  require timeline.is_unbroken()
+  require timeline.stays.first() is some(first) and first.from <= moment
+
+  claim timeline.name_at(moment) is not none
+
+  spec latest = timeline.stays.find_last_where(stay => stay.from <= moment)
+  prove latest is some(at) and timeline.stays[at].has(moment)
+}
+
 pub fn Timeline.new() -> Timeline { Timeline {} }
 
 // The name of the stay that hasn't ended.
