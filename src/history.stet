@@ -36,6 +36,9 @@ pub type History {
     }
   }
 
+  // The life used is exactly that of the flights in the stretches.
+  claim @life.is_sum_of(@stretches.flat_map(stretch => stretch.charges))
+
 pub spec fn History.accounts_for(self, moment: Moment) -> Bool {
   any stretch in @stretches { stretch.period.has(moment) }
 }
@@ -71,14 +74,16 @@ pub fn History.trace(fleet: Fleet, part: Item, as_of: Moment) -> History {
     gaps.append(lifetime.uncovered_by(logged).map(period => Gap { period, reason: :no_log }))
   }
 
+  stretches.sort_by(stretch => stretch.period.from)
+  life = Life.used_by(stretches.flat_map(stretch => stretch.charges))
   History {
     serial: part.serial,
     first_seen: part.first_seen,
     has_manufacture_record: part.has_manufacture_record,
     as_of,
-    stretches: stretches.sorted_by(stretch => stretch.period.from),
+    stretches,
     gaps: gaps.sorted_by(gap => gap.period.from),
-    life: Life.used_by(stretches.flat_map(stretch => stretch.charges)),
+    life,
   }
 }
 

@@ -21,18 +21,20 @@ Life is Shown {
 
 // Adds up flights/limit over the charges, in lowest terms.
 pub fn Life.used_by(charges: [Charge]) -> Life {
-  claim result.numerator.value() * sum_denominator(charges)
-    == sum_numerator(charges) * result.denominator.value()
+  claim result.is_sum_of(charges)
 
   var life = Life { numerator: Nat.zero(), denominator: Nat.from_u64(1) }
   for at, charge in charges {
-    invariant life.numerator.value() * sum_denominator(charges[..at])
-      == sum_numerator(charges[..at]) * life.denominator.value()
+    invariant life.is_sum_of(charges[..at])
 
     life = life.after(charge.flights, charge.limit)
   }
 
   life
+}
+
+pub spec fn Life.is_sum_of(self, charges: [Charge]) -> Bool {
+  @numerator.value() * sum_denominator(charges) == sum_numerator(charges) * @denominator.value()
 }
 
 // The sum of the charges' fractions as it's taught at school, with nothing canceled.
