@@ -1,11 +1,13 @@
 // Traces one life-limited part back to manufacture: the flights that it made, the life that they
 // used, and the periods that lack evidence.
 
+part proofs/history
+
 import ./fleet { Fleet, Item }
-import ./life { Charge, Life }
+import ./life { Charge, Flights, Life }
 import ./period { Period }
 import ./records { Model, Usage }
-import ./rides { Ride, rides_of }
+import ./rides { Carrier, RatingSource, Ride, are_apart, has_ride, rides_of }
 
 // A period that one carrier's logs account for. It has no charges if the part was idle.
 pub data Stretch { period: Period, carrier: Text, model: Text, charges: List<Charge> }
@@ -63,11 +65,16 @@ pub spec fn History.is_of(self, part: Item, as_of: Moment) -> Bool {
 
 pub fn History.trace(fleet: Fleet, part: Item, as_of: Moment) -> History {
   claim result.is_of(part, as_of)
+  claim every stretch in result.stretches { stretch.is_true_to(fleet, part) }
 
   var stretches = List<Stretch>(), gaps = List<Gap>()
   if Period.between(part.first_seen, as_of) is some(lifetime) {
-    for ride in rides_of(fleet, part, lifetime) {
-      read_logs(fleet, ride, as_of, edit stretches, edit gaps)
+    rides = rides_of(fleet, part, lifetime)
+    proof rides_are_exact(fleet, part, lifetime, rides)
+    for ride in rides {
+      invariant every stretch in stretches { stretch.is_true_to(fleet, part) }
+
+      read_logs(fleet, part, ride, as_of, edit stretches, edit gaps)
     }
 
     logged = stretches.map(stretch => stretch.period) + gaps.map(gap => gap.period)
@@ -90,24 +97,36 @@ pub fn History.trace(fleet: Fleet, part: Item, as_of: Moment) -> History {
 // Turns each log that reaches the part during a ride into a stretch or a gap.
 fn read_logs(
   fleet: Fleet,
+  part: Item,
   ride: Ride,
   as_of: Moment,
   edit stretches: List<Stretch>,
   edit gaps: List<Gap>,
 ) {
+  proved require is_exact(ride, fleet, part)
+  proved require every stretch in stretches { stretch.is_true_to(fleet, part) }
+  claim every stretch in stretches { stretch.is_true_to(fleet, part) }
+
   model = fleet.model(ride.model)
   for log in fleet.item(ride.carrier).logbook.during(ride.period) {
+    invariant every stretch in stretches { stretch.is_true_to(fleet, part) }
+
     period = log.period.overlap(ride.period) else panic("a logbook gives only logs that overlap")
     charges = charges_for(log, ride, model, as_of) catch reason {
       gaps.push(Gap { period, reason })
       continue
     }
 
+    spec piece = Stretch { period, carrier: ride.carrier, model: ride.model, charges }
+    proof one_log_is_true(fleet, part, ride, log, piece)
+    spec before = stretches
     if edit stretches.last() is some(last) and last.leads_into(period, ride) {
       last.extend(period, charges)
+      proof two_are_true(fleet, part, before[before.size - 1], piece, last)
     } else {
       var stretch = Stretch { period, carrier: ride.carrier, model: ride.model, charges: [] }
       stretch.extend(period, charges)
+      proof one_log_is_true(fleet, part, ride, log, stretch)
       stretches.push(stretch)
     }
   }
@@ -124,8 +143,15 @@ fn charges_for(log: Usage, ride: Ride, model: Model, as_of: Moment) -> List<Char
     every charge in result { model.limits.get(charge.rating) == charge.limit }
   }
 
+  claim if succeeds { are_charged(result, log, ride) }
+
   var charges = List<Charge>()
   for logged_rating, flights in log.flights {
+    invariant every rating: Text {
+      flights_at(charges, rating) + counted_at(_rest, ride.rating, rating)
+        == counted_at(SpecMap.of(log.flights), ride.rating, rating)
+    }
+
     if flights == 0 { continue }
 
     // Flights aren't spread evenly in time, so no share of a log would be exact.
@@ -153,6 +179,16 @@ fn Stretch.leads_into(self, period: Period, ride: Ride) -> Bool {
 
 // Keeps one charge for each rating, so that years of daily logs make one short stretch.
 fn Stretch.extend(edit self, period: Period, charges: [Charge]) {
+  claim every rating: Text {
+    flights_at(@charges, rating) == flights_at(old @charges, rating) + flights_at(charges, rating)
+  }
+
+  claim every charge in @charges {
+    any given in old @charges + charges {
+      given.rating == charge.rating and given.limit == charge.limit
+    }
+  }
+
   @period = Period { from: @period.from, until: period.until }
   for charge in charges {
     if edit @charges.first_where(each => each.rating == charge.rating) is some(same) {
@@ -160,5 +196,80 @@ fn Stretch.extend(edit self, period: Period, charges: [Charge]) {
     } else {
       @charges.push(charge)
     }
+  }
+}
+
+// The rest are terms for claims.
+
+// Whether the stretch says just what its carrier's logs do.
+pub spec fn Stretch.is_true_to(self, fleet: Fleet, part: Item) -> Bool {
+  opaque
+
+  logs = fleet.logs_of(@carrier)
+  is_logged = every moment: Moment {
+    if @period.has(moment) {
+      part.models.name_at(moment) == @model
+        and is_aboard(fleet, part, @carrier, moment)
+        and any log in logs { log.period.has(moment) }
+    }
+  }
+
+  // A log with flights is in it whole or not at all, and the part had one rating all through it.
+  has_whole_logs = every log in logs {
+    if log.total() > 0 and log.period.overlaps(@period) {
+      @period.from <= log.period.from
+        and log.period.until <= @period.until
+        and has_one_rating(fleet, part, @carrier, log.period)
+    }
+  }
+
+  has_own_limits = every charge in @charges {
+    fleet.model_at(part, @period.from) is some(model)
+      and model.limits.get(charge.rating) == charge.limit
+  }
+
+  is_logged and has_whole_logs and has_own_limits and every rating: Text {
+    flights_at(@charges, rating) == flights_logged(fleet, part, @carrier, @period, rating)
+  }
+}
+
+pub spec fn is_aboard(fleet: Fleet, part: Item, carrier: Str, moment: Moment) -> Bool {
+  any rating: RatingSource {
+    Carrier { serial: carrier, rating }.carries(fleet, part.serial, moment)
+  }
+}
+
+spec fn has_one_rating(fleet: Fleet, part: Item, carrier: Str, period: Period) -> Bool {
+  any rating: RatingSource {
+    rating != :unrated_engine and every moment: Moment {
+      if period.has(moment) {
+        Carrier { serial: carrier, rating }.carries(fleet, part.serial, moment)
+      }
+    }
+  }
+}
+
+spec fn flights_at(charges: [Charge], rating: Str) -> Int {
+  charges.sum(charge => if charge.rating == rating { charge.flights } else { 0 })
+}
+
+// The flights that count at this rating for the part, in the carrier's logs that begin in the
+// period.
+spec fn flights_logged(fleet: Fleet, part: Item, carrier: Str, period: Period, rating: Str) -> Int {
+  fleet.logs_of(carrier).sum(log => {
+    if period.has(log.period.from) { flights_in(log, fleet, part, carrier, rating) } else { 0 }
+  })
+}
+
+spec fn flights_in(log: Usage, fleet: Fleet, part: Item, carrier: Str, rating: Str) -> Int {
+  start = log.period.from
+  if (Carrier { serial: carrier, rating: :as_logged }).carries(fleet, part.serial, start) {
+    log.flights.get(rating) else 0
+  } else if (Carrier { serial: carrier, rating: :engine(rating) }).carries(
+    fleet, part.serial, start,
+  ) {
+    log.total()
+  } else {
+    0
   }
 }

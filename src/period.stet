@@ -27,6 +27,10 @@ pub fn Period.between(from: Moment, until: Moment) -> Period? {
 
 pub spec fn Period.has(self, moment: Moment) -> Bool { @from <= moment < @until }
 
+pub spec fn Period.overlaps(self, other: Period) -> Bool {
+  @from < other.until and other.from < @until
+}
+
 pub fn Period.overlap(self, other: Period) -> Period? {
   claim every moment: Moment {
     (result is some(both) and both.has(moment)) == (@has(moment) and other.has(moment))

@@ -1,0 +1,98 @@
+// Why the stretches and gaps that `History.trace` builds are true to the logs.
+
+part of history
+
+// Whether the part had this model throughout the ride, and was in its carrier at this rating alone.
+spec fn is_exact(ride: Ride, fleet: Fleet, part: Item) -> Bool {
+  every moment: Moment, rating: RatingSource {
+    if ride.period.has(moment) {
+      part.models.name_at(moment) == ride.model
+        and Carrier { serial: ride.carrier, rating }.carries(fleet, part.serial, moment)
+          == (rating == ride.rating)
+    }
+  }
+}
+
+spec fn are_rides_of(rides: [Ride], fleet: Fleet, part: Item, within: Period) -> Bool {
+  are_apart(rides) and every carrier: Carrier, model: Text, moment: Moment {
+    has_ride(rides, carrier, model, moment)
+      == (within.has(moment)
+        and part.models.name_at(moment) == model
+        and carrier.carries(fleet, part.serial, moment))
+  }
+}
+
+proof fn rides_are_exact(fleet: Fleet, part: Item, within: Period, rides: [Ride]) {
+  require are_rides_of(rides, fleet, part, within)
+
+  claim every ride in rides { is_exact(ride, fleet, part) } by {
+    prove every moment: Moment, rating: RatingSource {
+      if ride.period.has(moment) {
+        has_ride(rides, Carrier { serial: ride.carrier, rating }, ride.model, moment)
+            == (rating == ride.rating)
+          and has_ride(
+            rides,
+            Carrier { serial: ride.carrier, rating: ride.rating },
+            ride.model,
+            moment,
+          )
+      }
+    }
+  }
+}
+
+// Whether these charges are the whole log, at the ride's rating.
+spec fn are_charged(charges: [Charge], log: Usage, ride: Ride) -> Bool {
+  is_countable = ride.rating != :unrated_engine
+    and ride.period.from <= log.period.from
+    and log.period.until <= ride.period.until
+
+  (log.total() == 0 or is_countable) and every rating: Text {
+    flights_at(charges, rating) == counted_at(SpecMap.of(log.flights), ride.rating, rating)
+  }
+}
+
+spec fn counted_at(flights: SpecMap<Text, Flights>, source: RatingSource, rating: Str) -> Int {
+  if source == :as_logged {
+    flights.get(rating) else 0
+  } else if source == :engine(rating) {
+    flights.entry_list().sum(entry => entry.value)
+  } else {
+    0
+  }
+}
+
+proof fn one_log_is_true(fleet: Fleet, part: Item, ride: Ride, log: Usage, stretch: Stretch) {
+  require is_exact(ride, fleet, part)
+  require any each in fleet.logs_of(ride.carrier) { identical(each, log) }
+  require stretch.carrier == ride.carrier, stretch.model == ride.model
+  require stretch.period.from == max(log.period.from, ride.period.from)
+  require stretch.period.until == min(log.period.until, ride.period.until)
+  require are_charged(stretch.charges, log, ride)
+  require every charge in stretch.charges {
+    fleet.model_at(part, stretch.period.from) is some(model)
+      and model.limits.get(charge.rating) == charge.limit
+  }
+
+  claim stretch.is_true_to(fleet, part)
+}
+
+proof fn two_are_true(fleet: Fleet, part: Item, first: Stretch, second: Stretch, both: Stretch) {
+  require first.is_true_to(fleet, part), second.is_true_to(fleet, part)
+  require first.carrier == second.carrier, both.carrier == first.carrier
+  require first.model == second.model, both.model == first.model
+  require first.period.until == second.period.from
+  require both.period.from == first.period.from, both.period.until == second.period.until
+  require every rating: Text {
+    flights_at(both.charges, rating)
+      == flights_at(first.charges, rating) + flights_at(second.charges, rating)
+  }
+
+  require every charge in both.charges {
+    any given in first.charges + second.charges {
+      given.rating == charge.rating and given.limit == charge.limit
+    }
+  }
+
+  claim both.is_true_to(fleet, part)
+}
