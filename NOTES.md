@@ -13,6 +13,8 @@ SPEC.md is silent on these. Each has the answer that the program takes for now.
   the flights divide, so they aren't shared out by time. The part has a gap until the log is split.
 - **Is an assembly complete?** The records have no parts list, so a part that was never entered can't
   be missed. A release statement names every part that it covers.
+- **Should a history list idle time once, if two logs both cover it?** It lists it under each, since both
+  are evidence. So two stretches can overlap, though only where the logs have no flights.
 
 ## Rules that must always hold
 1. The life that a part has used is exact: every flight that it made counts once, at the limit for

@@ -124,7 +124,7 @@ spec fn Part.belongs_in(self, serial: Str, fleet: Fleet, as_of: Moment) -> Bool 
     and fleet.model_at(item, as_of) is some(model)
     and identical(@model.limits, model.limits)
     and not model.limits.is_empty()
-    and @history.is_of(item, as_of)
+    and @history.is_of(fleet, item, as_of)
 }
 
 // The rating that the part counts when the assessed item is logged at `rating`.

@@ -303,6 +303,14 @@ pub spec fn Fleet.logs_of(self, serial: Str) -> [Usage] {
   item.logbook.logs
 }
 
+pub spec fn Fleet.has_log(self, serial: Str, moment: Moment) -> Bool {
+  any log in @logs_of(serial) { log.period.has(moment) }
+}
+
+pub spec fn Fleet.has_flight_log(self, serial: Str, moment: Moment) -> Bool {
+  any log in @logs_of(serial) { log.period.has(moment) and log.total() > 0 }
+}
+
 // Whether an item's log only ever overlaps that of something around it when both are idle.
 pub spec fn Fleet.logs_agree(self) -> Bool {
   every serial: Text {

@@ -7,7 +7,9 @@ import ./fleet { Fleet, Item }
 import ./life { Charge, Flights, Life }
 import ./period { Period }
 import ./records { Model, Usage }
-import ./rides { Carrier, RatingSource, Ride, are_apart, has_ride, rides_of }
+import ./rides {
+  Carrier, RatingSource, Ride, are_apart, carriers_nest, has_ride, is_within, rides_of,
+}
 
 // A period that one carrier's logs account for. It has no charges if the part was idle.
 pub data Stretch { period: Period, carrier: Text, model: Text, charges: List<Charge> }
@@ -56,29 +58,79 @@ pub fn History.is_complete(self) -> Bool {
   @has_manufacture_record and @gaps.is_empty()
 }
 
-pub spec fn History.is_of(self, part: Item, as_of: Moment) -> Bool {
+// Whether this is the part's own history, and is true to the fleet's logs. `Fleet.new` claims that
+// those agree, and nothing else makes a fleet.
+pub spec fn History.is_of(self, fleet: Fleet, part: Item, as_of: Moment) -> Bool {
   @serial == part.serial
     and @as_of == as_of
     and @first_seen == part.first_seen
     and @has_manufacture_record == part.has_manufacture_record
+    and (every stretch in @stretches { stretch.is_true_to(fleet, part) })
+    and (not fleet.logs_agree() or lists_once(@stretches, @gaps, fleet, part, as_of))
+}
+
+// So wherever a log with flights reaches the part, there's a gap or else just one stretch, which is
+// of that log's own item and so has all of its flights.
+pub proof fn every_flight_counts_once(
+  history: History,
+  fleet: Fleet,
+  part: Item,
+  carrier: Carrier,
+  moment: Moment,
+) {
+  require fleet.logs_agree(), history.is_of(fleet, part, history.as_of)
+  require part.first_seen <= moment < history.as_of
+  require carrier.carries(fleet, part.serial, moment), fleet.has_flight_log(carrier.serial, moment)
+
+  claim times_listed(history.stretches, history.gaps, moment) == 1
+  claim every stretch in history.stretches {
+    if stretch.period.has(moment) { stretch.carrier == carrier.serial }
+  }
+
+  prove has_flights(fleet, part.serial, moment)
+  prove every other: Carrier {
+    if other.carries(fleet, part.serial, moment) and fleet.has_log(other.serial, moment) {
+      other.serial == carrier.serial
+    }
+  } by {
+    only_one_logs(fleet, part.serial, moment, carrier, other)
+  }
 }
 
 pub fn History.trace(fleet: Fleet, part: Item, as_of: Moment) -> History {
-  claim result.is_of(part, as_of)
-  claim every stretch in result.stretches { stretch.is_true_to(fleet, part) }
+  claim result.is_of(fleet, part, as_of)
 
   var stretches = List<Stretch>(), gaps = List<Gap>()
   if Period.between(part.first_seen, as_of) is some(lifetime) {
     rides = rides_of(fleet, part, lifetime)
     proof rides_are_exact(fleet, part, lifetime, rides)
-    for ride in rides {
+    for done, ride in rides {
+      invariant every moment: Moment {
+        times_listed(stretches, gaps, moment)
+          == rides[..done].count(each => is_logged(each, fleet, moment))
+      }
+
+      invariant every gap in gaps { is_flown(gap, fleet, part) }
       invariant every stretch in stretches { stretch.is_true_to(fleet, part) }
 
       read_logs(fleet, part, ride, as_of, edit stretches, edit gaps)
     }
 
+    proof few_are_logged(fleet, part, lifetime, rides)
     logged = stretches.map(stretch => stretch.period) + gaps.map(gap => gap.period)
-    gaps.append(lifetime.uncovered_by(logged).map(period => Gap { period, reason: :no_log }))
+    holes = lifetime.uncovered_by(logged)
+    spec doubts = gaps
+    prove every moment: Moment {
+      (any period in logged { period.has(moment) }) == (times_listed(stretches, gaps, moment) > 0)
+    }
+
+    gaps.append(holes.map(period => Gap { period, reason: :no_log }))
+    prove every moment: Moment {
+      times_listed(stretches, gaps, moment)
+        == times_listed(stretches, doubts, moment) + holes.count(hole => hole.has(moment))
+    }
+
+    prove if fleet.logs_agree() { lists_once(stretches, gaps, fleet, part, as_of) }
   }
 
   stretches.sort_by(stretch => stretch.period.from)
@@ -105,10 +157,29 @@ fn read_logs(
 ) {
   proved require is_exact(ride, fleet, part)
   proved require every stretch in stretches { stretch.is_true_to(fleet, part) }
+  proved require every gap in gaps { is_flown(gap, fleet, part) }
   claim every stretch in stretches { stretch.is_true_to(fleet, part) }
+  claim every gap in gaps { is_flown(gap, fleet, part) }
+  claim every moment: Moment {
+    times_listed(stretches, gaps, moment)
+      == times_listed(old stretches, old gaps, moment)
+        + (if is_logged(ride, fleet, moment) { 1 } else { 0 })
+  }
 
   model = fleet.model(ride.model)
-  for log in fleet.item(ride.carrier).logbook.during(ride.period) {
+  logs = fleet.item(ride.carrier).logbook.during(ride.period)
+  for done, log in logs {
+    invariant every moment: Moment {
+      times_listed(stretches, gaps, moment)
+        == times_listed(old stretches, old gaps, moment)
+          + (if ride.period.has(moment) and any each in logs[..done] { each.period.has(moment) } {
+            1
+          } else {
+            0
+          })
+    }
+
+    invariant every gap in gaps { is_flown(gap, fleet, part) }
     invariant every stretch in stretches { stretch.is_true_to(fleet, part) }
 
     period = log.period.overlap(ride.period) else panic("a logbook gives only logs that overlap")
@@ -143,6 +214,7 @@ fn charges_for(log: Usage, ride: Ride, model: Model, as_of: Moment) -> List<Char
     every charge in result { model.limits.get(charge.rating) == charge.limit }
   }
 
+  claim if fails { log.total() > 0 }
   claim if succeeds { are_charged(result, log, ride) }
 
   var charges = List<Charge>()
@@ -179,6 +251,7 @@ fn Stretch.leads_into(self, period: Period, ride: Ride) -> Bool {
 
 // Keeps one charge for each rating, so that years of daily logs make one short stretch.
 fn Stretch.extend(edit self, period: Period, charges: [Charge]) {
+  claim @period.from == old @period.from and @period.until == period.until
   claim every rating: Text {
     flights_at(@charges, rating) == flights_at(old @charges, rating) + flights_at(charges, rating)
   }
@@ -201,6 +274,39 @@ fn Stretch.extend(edit self, period: Period, charges: [Charge]) {
 
 // The rest are terms for claims.
 
+// Whether each moment is in one stretch or one gap. The exception is time that several logs call
+// idle, which is in a stretch for each of them.
+spec fn lists_once(
+  stretches: [Stretch],
+  gaps: [Gap],
+  fleet: Fleet,
+  part: Item,
+  as_of: Moment,
+) -> Bool {
+  every moment: Moment {
+    times = times_listed(stretches, gaps, moment)
+    if not (part.first_seen <= moment < as_of) {
+      times == 0
+    } else if has_flights(fleet, part.serial, moment)
+        or any gap in gaps { gap.period.has(moment) } {
+      times == 1
+    } else {
+      times >= 1
+    }
+  }
+}
+
+spec fn times_listed(stretches: [Stretch], gaps: [Gap], moment: Moment) -> Int {
+  stretches.count(stretch => stretch.period.has(moment)) + gaps.count(gap => gap.period.has(moment))
+}
+
+// Whether a log with flights covers the item then, be it its own or that of something around it.
+spec fn has_flights(fleet: Fleet, serial: Str, moment: Moment) -> Bool {
+  any carrier: Carrier {
+    carrier.carries(fleet, serial, moment) and fleet.has_flight_log(carrier.serial, moment)
+  }
+}
+
 // Whether the stretch says just what its carrier's logs do.
 pub spec fn Stretch.is_true_to(self, fleet: Fleet, part: Item) -> Bool {
   opaque
@@ -209,8 +315,8 @@ pub spec fn Stretch.is_true_to(self, fleet: Fleet, part: Item) -> Bool {
   is_logged = every moment: Moment {
     if @period.has(moment) {
       part.models.name_at(moment) == @model
-        and is_aboard(fleet, part, @carrier, moment)
-        and any log in logs { log.period.has(moment) }
+        and is_within(fleet, part.serial, @carrier, moment)
+        and fleet.has_log(@carrier, moment)
     }
   }
 
@@ -230,12 +336,6 @@ pub spec fn Stretch.is_true_to(self, fleet: Fleet, part: Item) -> Bool {
 
   is_logged and has_whole_logs and has_own_limits and every rating: Text {
     flights_at(@charges, rating) == flights_logged(fleet, part, @carrier, @period, rating)
-  }
-}
-
-pub spec fn is_aboard(fleet: Fleet, part: Item, carrier: Str, moment: Moment) -> Bool {
-  any rating: RatingSource {
-    Carrier { serial: carrier, rating }.carries(fleet, part.serial, moment)
   }
 }
 

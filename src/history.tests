@@ -71,6 +71,22 @@ test "time off the aircraft is a gap until a log of the part or its assembly exp
   expect "{lent.life}" == "1/50" and lent.is_complete()
 }
 
+test "stretches overlap where two logs both say idle, and no flight counts twice" {
+  history = history_of(
+    "D1",
+    """
+      2020-01-01..2020-01-04 N1 flew short=2000
+      2020-01-04..2020-01-07 N1 stored
+      2020-01-04..2020-01-07 E1 stored
+      2020-01-07..2020-01-11 E1 flew low=3000
+      """,
+  )
+
+  expect history.stretches.map(stretch => (stretch.carrier, stretch.period))
+    == [("N1", days(0, 6)), ("E1", days(3, 10))]
+  expect "{history.life}" == "1/4" and history.is_complete()
+}
+
 test "a hole of one second between logs is a gap" {
   history = history_of(
     "D1",

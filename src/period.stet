@@ -47,10 +47,13 @@ pub fn Period.uncovered_by(self, covers: [Period]) -> List<Period> {
       == (@has(moment) and not any cover in covers { cover.has(moment) })
   }
 
+  claim every moment: Moment { result.count(hole => hole.has(moment)) <= 1 }
+
   in_order = covers.sorted_by(cover => cover.from)
   var holes = List<Period>(), reached = @from
   for at, cover in in_order {
     invariant reached >= @from
+    invariant every moment: Moment { holes.count(hole => hole.has(moment)) <= 1 }
     invariant every done in in_order[..at] { done.until <= reached }
     invariant every moment: Moment {
       (any hole in holes { hole.has(moment) })

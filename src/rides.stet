@@ -46,6 +46,12 @@ pub spec fn Carrier.carries(self, fleet: Fleet, serial: Str, moment: Moment) -> 
   any levels: Levels { carrier_above(fleet, serial, moment, levels.count) == self }
 }
 
+pub spec fn is_within(fleet: Fleet, inner: Str, outer: Str, moment: Moment) -> Bool {
+  any carrier: Carrier {
+    carrier.serial == outer and carrier.carries(fleet, inner, moment)
+  }
+}
+
 pub spec fn Ride.has(self, carrier: Carrier, model: Str, moment: Moment) -> Bool {
   @period.has(moment)
     and @carrier == carrier.serial

@@ -96,3 +96,65 @@ proof fn two_are_true(fleet: Fleet, part: Item, first: Stretch, second: Stretch,
 
   claim both.is_true_to(fleet, part)
 }
+
+spec fn is_logged(ride: Ride, fleet: Fleet, moment: Moment) -> Bool {
+  ride.period.has(moment) and fleet.has_log(ride.carrier, moment)
+}
+
+spec fn is_flown(gap: Gap, fleet: Fleet, part: Item) -> Bool {
+  every moment: Moment {
+    if gap.period.has(moment) { has_flights(fleet, part.serial, moment) }
+  }
+}
+
+// Where one carrier's log has flights, no other carrier of the same item has a log.
+proof fn only_one_logs(fleet: Fleet, serial: Str, moment: Moment, one: Carrier, other: Carrier) {
+  claim if fleet.logs_agree()
+      and one.carries(fleet, serial, moment)
+      and fleet.has_flight_log(one.serial, moment)
+      and other.carries(fleet, serial, moment)
+      and fleet.has_log(other.serial, moment) {
+    one.serial == other.serial
+  }
+
+  if one.carries(fleet, serial, moment) and other.carries(fleet, serial, moment) {
+    carriers_nest(fleet, serial, moment, one, other)
+  }
+}
+
+proof fn few_are_logged(fleet: Fleet, part: Item, within: Period, rides: [Ride]) {
+  require are_rides_of(rides, fleet, part, within)
+
+  claim every moment: Moment {
+    if not within.has(moment) { rides.count(ride => is_logged(ride, fleet, moment)) == 0 }
+  } by {
+    prove every ride in rides {
+      if ride.period.has(moment) {
+        has_ride(rides, Carrier { serial: ride.carrier, rating: ride.rating }, ride.model, moment)
+      }
+    }
+  }
+
+  claim every moment: Moment {
+    if fleet.logs_agree() and has_flights(fleet, part.serial, moment) {
+      rides.count(ride => is_logged(ride, fleet, moment)) <= 1
+    }
+  } by {
+    prove every flying: Carrier {
+      if flying.carries(fleet, part.serial, moment)
+          and fleet.has_flight_log(flying.serial, moment) {
+        every ride in rides {
+          if is_logged(ride, fleet, moment) { ride.carrier == flying.serial }
+        }
+      }
+    } by {
+      prove every ride in rides {
+        if is_logged(ride, fleet, moment) { ride.carrier == flying.serial }
+      } by {
+        spec carrier = Carrier { serial: ride.carrier, rating: ride.rating }
+        prove has_ride(rides, carrier, ride.model, moment)
+        only_one_logs(fleet, part.serial, moment, flying, carrier)
+      }
+    }
+  }
+}

@@ -113,3 +113,43 @@ proof fn nothing_is_above(fleet: Fleet, serial: Str, moment: Moment, top: Int) {
     if levels.count >= top { carrier_above(fleet, serial, moment, levels.count) is none }
   }
 }
+
+// Of two carriers of one item, one carries the other.
+pub proof fn carriers_nest(
+  fleet: Fleet,
+  serial: Str,
+  moment: Moment,
+  one: Carrier,
+  other: Carrier,
+) {
+  require one.carries(fleet, serial, moment), other.carries(fleet, serial, moment)
+
+  claim is_within(fleet, one.serial, other.serial, moment)
+    or is_within(fleet, other.serial, one.serial, moment)
+
+  prove every first: Levels, second: Levels {
+    if carrier_above(fleet, serial, moment, first.count) == one
+        and carrier_above(fleet, serial, moment, second.count) == other {
+      is_within(fleet, one.serial, other.serial, moment)
+        or is_within(fleet, other.serial, one.serial, moment)
+    }
+  } by {
+    higher_carries_lower(fleet, serial, moment, first.count, second.count)
+    higher_carries_lower(fleet, serial, moment, second.count, first.count)
+  }
+}
+
+proof fn higher_carries_lower(fleet: Fleet, serial: Str, moment: Moment, low: Int, high: Int) {
+  decreases max(high - low, 0)
+  claim if low <= high
+      and carrier_above(fleet, serial, moment, low) is some(lower)
+      and carrier_above(fleet, serial, moment, high) is some(higher) {
+    is_within(fleet, lower.serial, higher.serial, moment)
+  }
+
+  if carrier_above(fleet, serial, moment, low) is some(lower) {
+    carries_itself(fleet, lower.serial)
+    holders_carry(fleet, lower.serial)
+    if low < high { higher_carries_lower(fleet, serial, moment, low, high - 1) }
+  }
+}
