@@ -43,6 +43,8 @@ pub fn assess(fleet: Fleet, as_of: Moment) -> Map<Text, Assessment> {
 
   for _, item in fleet.items {
     invariant covers(assessments, fleet, as_of)
+
+    // An item stays listed while the later ones are added.
     invariant every serial, done in fleet.items {
       _rest.has(serial) or is_listed(assessments, fleet, done, as_of)
     }

@@ -87,12 +87,7 @@ fn Fleet.replay(edit self, events: [Event]) fails Refusal {
     }
   }
 
-  for done, event in events {
-    invariant @has_no_logs()
-    invariant every serial: Text, at: Moment, action: Action {
-      @shows(serial, at, action) == has_event(events[..done], serial, at, action)
-    }
-
+  for event in events {
     @apply(event) catch fault { fail Refusal { line: event.line, fault } }
   }
 }

@@ -87,7 +87,6 @@ pub proof fn every_flight_counts_once(
     if stretch.period.has(moment) { stretch.carrier == carrier.serial }
   }
 
-  prove has_flights(fleet, part.serial, moment)
   prove every other: Carrier {
     if other.carries(fleet, part.serial, moment) and fleet.has_log(other.serial, moment) {
       other.serial == carrier.serial

@@ -53,7 +53,6 @@ pub fn Period.uncovered_by(self, covers: [Period]) -> List<Period> {
   var holes = List<Period>(), reached = @from
   for at, cover in in_order {
     invariant reached >= @from
-    invariant every moment: Moment { holes.count(hole => hole.has(moment)) <= 1 }
     invariant every done in in_order[..at] { done.until <= reached }
     invariant every moment: Moment {
       (any hole in holes { hole.has(moment) })

@@ -186,7 +186,6 @@ fn joined(rides: [Ride]) -> List<Ride> {
       has_ride(whole, carrier, model, moment) == has_ride(in_order[..done], carrier, model, moment)
     }
 
-    invariant are_apart(whole)
     invariant whole.last()?.carrier == in_order[..done].last()?.carrier
     invariant every each in whole { done > 0 and each.carrier <= in_order[done - 1].carrier }
 

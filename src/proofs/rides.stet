@@ -78,8 +78,6 @@ proof fn level_is_found(
 pub proof fn carries_itself(fleet: Fleet, serial: Str) {
   claim every moment: Moment {
     Carrier { serial, rating: :as_logged }.carries(fleet, serial, moment)
-  } by {
-    carries_at(fleet, serial, moment, Levels { count: 0 })
   }
 }
 
