@@ -58,44 +58,6 @@ pub fn History.is_complete(self) -> Bool {
   @has_manufacture_record and @gaps.is_empty()
 }
 
-// Whether this is the part's own history, and is true to the fleet's logs. `Fleet.new` claims that
-// those agree, and nothing else makes a fleet.
-pub spec fn History.is_of(self, fleet: Fleet, part: Item, as_of: Moment) -> Bool {
-  @serial == part.serial
-    and @as_of == as_of
-    and @first_seen == part.first_seen
-    and @has_manufacture_record == part.has_manufacture_record
-    and (every stretch in @stretches { stretch.is_true_to(fleet, part) })
-    and (not fleet.logs_agree() or lists_once(@stretches, @gaps, fleet, part, as_of))
-}
-
-// So wherever a log with flights reaches the part, there's a gap or else just one stretch, which is
-// of that log's own item and so has all of its flights.
-pub proof fn every_flight_counts_once(
-  history: History,
-  fleet: Fleet,
-  part: Item,
-  carrier: Carrier,
-  moment: Moment,
-) {
-  require fleet.logs_agree(), history.is_of(fleet, part, history.as_of)
-  require part.first_seen <= moment < history.as_of
-  require carrier.carries(fleet, part.serial, moment), fleet.has_flight_log(carrier.serial, moment)
-
-  claim times_listed(history.stretches, history.gaps, moment) == 1
-  claim every stretch in history.stretches {
-    if stretch.period.has(moment) { stretch.carrier == carrier.serial }
-  }
-
-  prove every other: Carrier {
-    if other.carries(fleet, part.serial, moment) and fleet.has_log(other.serial, moment) {
-      other.serial == carrier.serial
-    }
-  } by {
-    only_one_logs(fleet, part.serial, moment, carrier, other)
-  }
-}
-
 pub fn History.trace(fleet: Fleet, part: Item, as_of: Moment) -> History {
   claim result.is_of(fleet, part, as_of)
 
@@ -145,7 +107,8 @@ pub fn History.trace(fleet: Fleet, part: Item, as_of: Moment) -> History {
   }
 }
 
-// Turns each log that reaches the part during a ride into a stretch or a gap.
+// Turns each log that reaches the part during a ride into a stretch or a gap. Only the claims use
+// `part`.
 fn read_logs(
   fleet: Fleet,
   part: Item,
@@ -213,8 +176,7 @@ fn charges_for(log: Usage, ride: Ride, model: Model, as_of: Moment) -> List<Char
     every charge in result { model.limits.get(charge.rating) == charge.limit }
   }
 
-  claim if fails { log.total() > 0 }
-  claim if succeeds { are_charged(result, log, ride) }
+  claim if succeeds { are_charged(result, log, ride) } else { log.total() > 0 }
 
   var charges = List<Charge>()
   for logged_rating, flights in log.flights {
@@ -271,7 +233,45 @@ fn Stretch.extend(edit self, period: Period, charges: [Charge]) {
   }
 }
 
-// The rest are terms for claims.
+// The rest say what `trace` claims.
+
+// Whether this is the part's own history, and is true to the fleet's logs. `Fleet.new` claims that
+// those agree, and nothing else makes a fleet.
+pub spec fn History.is_of(self, fleet: Fleet, part: Item, as_of: Moment) -> Bool {
+  @serial == part.serial
+    and @as_of == as_of
+    and @first_seen == part.first_seen
+    and @has_manufacture_record == part.has_manufacture_record
+    and (every stretch in @stretches { stretch.is_true_to(fleet, part) })
+    and (not fleet.logs_agree() or lists_once(@stretches, @gaps, fleet, part, as_of))
+}
+
+// So wherever a log with flights reaches the part, there's a gap or else just one stretch, which is
+// of that log's own item and so has all of its flights.
+pub proof fn every_flight_counts_once(
+  history: History,
+  fleet: Fleet,
+  part: Item,
+  carrier: Carrier,
+  moment: Moment,
+) {
+  require fleet.logs_agree(), history.is_of(fleet, part, history.as_of)
+  require part.first_seen <= moment < history.as_of
+  require carrier.carries(fleet, part.serial, moment), fleet.has_flight_log(carrier.serial, moment)
+
+  claim times_listed(history.stretches, history.gaps, moment) == 1
+  claim every stretch in history.stretches {
+    if stretch.period.has(moment) { stretch.carrier == carrier.serial }
+  }
+
+  prove every other: Carrier {
+    if other.carries(fleet, part.serial, moment) and fleet.has_log(other.serial, moment) {
+      other.serial == carrier.serial
+    }
+  } by {
+    only_one_logs(fleet, part.serial, moment, carrier, other)
+  }
+}
 
 // Whether each moment is in one stretch or one gap. The exception is time that several logs call
 // idle, which is in a stretch for each of them.
@@ -361,14 +361,11 @@ spec fn flights_logged(fleet: Fleet, part: Item, carrier: Str, period: Period, r
 }
 
 spec fn flights_in(log: Usage, fleet: Fleet, part: Item, carrier: Str, rating: Str) -> Int {
-  start = log.period.from
-  if (Carrier { serial: carrier, rating: :as_logged }).carries(fleet, part.serial, start) {
-    log.flights.get(rating) else 0
-  } else if (Carrier { serial: carrier, rating: :engine(rating) }).carries(
-    fleet, part.serial, start,
-  ) {
-    log.total()
-  } else {
-    0
+  as_logged = Carrier { serial: carrier, rating: :as_logged }
+  by_engine = Carrier { serial: carrier, rating: :engine(rating) }
+  if as_logged.carries(fleet, part.serial, log.period.from) {
+    return log.flights.get(rating) else 0
   }
+
+  if by_engine.carries(fleet, part.serial, log.period.from) { log.total() } else { 0 }
 }

@@ -16,64 +16,6 @@ pub data Ride { carrier: Text, period: Period, model: Text, rating: RatingSource
 // An item whose logs reach another, and how its flights count for that one.
 pub data Carrier { serial: Text, rating: RatingSource }
 
-// The rule for one moment, which the claims below hold the code to. It gives the next carrier up.
-pub spec fn Carrier.holder(self, fleet: Fleet, moment: Moment) -> Carrier? {
-  item = try fleet.items.get(@serial)
-  Carrier {
-    serial: try item.assemblies.name_at(moment),
-    rating: passed_down(item, @rating, moment),
-  }
-}
-
-// The first engine on the way up decides, even if that's the life-limited item itself.
-pub spec fn passed_down(item: Item, below: RatingSource, moment: Moment) -> RatingSource {
-  match (below, item.kind, item.ratings.name_at(moment)) {
-    (:as_logged, :engine, some(rating)) => :engine(rating)
-    (:as_logged, :engine, none) => :unrated_engine
-    else => below
-  }
-}
-
-pub spec fn carrier_above(fleet: Fleet, serial: Str, moment: Moment, levels: Int) -> Carrier? {
-  if levels <= 0 { return Carrier { serial, rating: :as_logged } }
-  (try carrier_above(fleet, serial, moment, levels - 1)).holder(fleet, moment)
-}
-
-pub spec data Levels { count: Int }
-
-// Whether the item with this serial was the carrier then, or was inside it at any depth.
-pub spec fn Carrier.carries(self, fleet: Fleet, serial: Str, moment: Moment) -> Bool {
-  any levels: Levels { carrier_above(fleet, serial, moment, levels.count) == self }
-}
-
-pub spec fn is_within(fleet: Fleet, inner: Str, outer: Str, moment: Moment) -> Bool {
-  any carrier: Carrier {
-    carrier.serial == outer and carrier.carries(fleet, inner, moment)
-  }
-}
-
-pub spec fn Ride.has(self, carrier: Carrier, model: Str, moment: Moment) -> Bool {
-  @period.has(moment)
-    and @carrier == carrier.serial
-    and @rating == carrier.rating
-    and @model == model
-}
-
-pub spec fn has_ride(rides: [Ride], carrier: Carrier, model: Str, moment: Moment) -> Bool {
-  any ride in rides { ride.has(carrier, model, moment) }
-}
-
-// Whether no two rides in the same carrier overlap.
-pub spec fn are_apart(rides: [Ride]) -> Bool {
-  every later in 0..rides.size {
-    every earlier in 0..later {
-      if rides[earlier].carrier == rides[later].carrier {
-        rides[earlier].period.until <= rides[later].period.from
-      }
-    }
-  }
-}
-
 // The item itself, and then each assembly around it at one moment.
 pub fn carriers_at(fleet: Fleet, serial: Str, moment: Moment) -> List<Carrier> {
   claim every carrier: Carrier {
@@ -210,4 +152,64 @@ fn Ride.continues(self, earlier: Ride) -> Bool {
     and @carrier == earlier.carrier
     and @model == earlier.model
     and @rating == earlier.rating
+}
+
+// The rest are terms for claims.
+
+// The rule for one moment, which the claims above hold the code to. It gives the next carrier up.
+pub spec fn Carrier.holder(self, fleet: Fleet, moment: Moment) -> Carrier? {
+  item = try fleet.items.get(@serial)
+  Carrier {
+    serial: try item.assemblies.name_at(moment),
+    rating: passed_down(item, @rating, moment),
+  }
+}
+
+// The first engine on the way up decides, even if that's the life-limited item itself.
+pub spec fn passed_down(item: Item, below: RatingSource, moment: Moment) -> RatingSource {
+  match (below, item.kind, item.ratings.name_at(moment)) {
+    (:as_logged, :engine, some(rating)) => :engine(rating)
+    (:as_logged, :engine, none) => :unrated_engine
+    else => below
+  }
+}
+
+pub spec fn carrier_above(fleet: Fleet, serial: Str, moment: Moment, levels: Int) -> Carrier? {
+  if levels <= 0 { return Carrier { serial, rating: :as_logged } }
+  (try carrier_above(fleet, serial, moment, levels - 1)).holder(fleet, moment)
+}
+
+pub spec data Levels { count: Int }
+
+// Whether the item with this serial was the carrier then, or was inside it at any depth.
+pub spec fn Carrier.carries(self, fleet: Fleet, serial: Str, moment: Moment) -> Bool {
+  any levels: Levels { carrier_above(fleet, serial, moment, levels.count) == self }
+}
+
+pub spec fn is_within(fleet: Fleet, inner: Str, outer: Str, moment: Moment) -> Bool {
+  any carrier: Carrier {
+    carrier.serial == outer and carrier.carries(fleet, inner, moment)
+  }
+}
+
+pub spec fn Ride.has(self, carrier: Carrier, model: Str, moment: Moment) -> Bool {
+  @period.has(moment)
+    and @carrier == carrier.serial
+    and @rating == carrier.rating
+    and @model == model
+}
+
+pub spec fn has_ride(rides: [Ride], carrier: Carrier, model: Str, moment: Moment) -> Bool {
+  any ride in rides { ride.has(carrier, model, moment) }
+}
+
+// Whether no two rides in the same carrier overlap.
+pub spec fn are_apart(rides: [Ride]) -> Bool {
+  every later in 0..rides.size {
+    every earlier in 0..later {
+      if rides[earlier].carrier == rides[later].carrier {
+        rides[earlier].period.until <= rides[later].period.from
+      }
+    }
+  }
 }
