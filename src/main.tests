@@ -178,3 +178,51 @@ test "a blocked release says why, and exits with 1" with scenarios {
     expect outcome.exit_code == 1 and outcome.stdout.contains("  {problem}\n")
   })
 }
+
+const limited_engine = """
+  model JET aircraft low=400
+  model FAN engine low=1000 high=500
+  2020-01-01 N1 made as JET
+  2020-01-01 E1 acquired as FAN
+  2020-01-01 E1 rated high
+  2020-01-01 E1 installed in N1
+  2020-01-01..2020-02-01 N1 flew low=100
+  """
+
+test "an engine or an aircraft with limits is reported as a part and as an assembly"
+    with scenarios {
+  with_tool(() => {
+    write_file("engine.txt", limited_engine)
+    expect run_command("report engine.txt --at 2020-02-01") == printed("""
+      As of 2020-02-01
+
+      Part  Model  In  Life used     Flights left
+      E1    FAN    N1  at least 1/5  at most 800 at low; at most 400 at high
+      N1    JET    -   1/4           300 at low
+
+      Assembly  Rating          Flights left  Limited by
+      E1        high (current)  at most 400   E1
+      E1        low             at most 800   E1
+      N1        low             at most 300   N1
+
+      Part  Gap                Reason
+      E1    before 2020-01-01  no record of manufacture
+      """)
+
+    expect run_command("history engine.txt E1 --at 2020-02-01") == printed("""
+      History of E1 as of 2020-02-01
+      Life used: at least 1/5
+
+      Date        Event
+      2020-01-01  acquired as FAN
+      2020-01-01  rated high
+      2020-01-01  installed in N1
+
+      Period                  Log of  Model  Flights/limit
+      2020-01-01..2020-02-01  N1      FAN    100/500 at high
+
+      Gap                Reason
+      before 2020-01-01  no record of manufacture
+      """)
+  })
+}
