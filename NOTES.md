@@ -29,6 +29,7 @@ SPEC.md is silent on these. Each has the answer that the program takes for now.
 ## Other rules
 - An aircraft's flights count at the rating of the nearest engine around a part, and at the logged
   rating if there's none. A log of an engine, or of something in it, counts at the ratings that it names.
+- An engine's own limit counts its aircraft's flights at the engine's rating too.
 - An engine keeps its rating when it's moved.
 - Two logs that cover the same item at the same time are refused, even if they agree, unless neither
   has any flights. So enter an engine's own log only for periods that its aircraft's doesn't cover.

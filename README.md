@@ -72,19 +72,32 @@ fn flights_released(text: Str, serial: Str, rating: Str, as_of: Moment) -> Int? 
 ```
 
 An assessment's `outlook(rating)` gives the flights left and the limiting part. Each of its `parts` has
-a `history`, with its `life` and its `gaps`.
+a `history`, with its `life`, its `gaps`, and the `stretches` that logs account for.
 
 ## What's proved, and what's tested
-| Proved | Only tested |
-|-|-|
-| Flights at their limits add up to an exact fraction, and adding more never lowers it. (That reducing the fraction loses nothing is checked on every call.) | Finding the logs that reach a part, choosing the rating that they count at, and totaling them by rating. |
-| The flights left are the most whole flights that keep a part within the life that it has left. | |
-| A part's stays in assemblies never overlap. | That the stays match the records, and that contradictory records are refused. |
-| Recording an overhaul changes nothing about any item but its overhaul dates. A serial can't be made twice. | That used life carries through overhauls, modifications and moves. |
-| Every moment since a part was first seen is either accounted for or reported as a gap. | That what's accounted for matches the logs, and each gap's reason. |
-| An assembly's flights left take none of its parts past its life, and the limiting part can't make one more. | Finding the parts that are in it. |
-| An item is released exactly when it has parts, and each has a record of manufacture, no gap and a flight left. | Reading the notation, and the wording of reports. |
+The proofs run from a `Records` value to a release statement. They cover the calls that return, so
+that a call doesn't panic or loop forever is only tested. So are reading the notation, the wording of
+reports and the command.
 
-The tests compare the library with a separate day-by-day model on random fleets. test/size.py checks
-the built command against Python's fractions, on 225,000 records and 1,200 parts. With 1.5 million
-records and 8,000 parts, a command took about 4 seconds and 850 MB.
+| Proved | Where the proof stops, and tests take over |
+|-|-|
+| A fleet has just the events in its records, with every model and every log that has flights. So only a record of manufacture gives a part one, and a serial can't be made twice. | That sound records are accepted, that no storage log is lost, and the line and reason of a refusal. |
+| A part's stays in assemblies never overlap, and nor do its models. No modification changes its kind, or whether it's life-limited. | Refusing an impossible installation, such as of an assembly inside itself. |
+| In an accepted fleet, logs that cover one item at the same time have no flights. | |
+| Every flight log that reaches a part, at any depth, is a gap or else counts once and in full, at the nearest engine's rating and the limits of the part's model at the time. No other flights count. | That a log which could be counted isn't called a gap, and each gap's reason. |
+| Every moment since a part was first seen is in a gap, or in a stretch that a log covers. A gap overlaps nothing, and stretches overlap only where no log has flights. | |
+| A part's life used is the exact sum of its stretches' flights over their limits, and adding flights never lowers it. Recording an overhaul changes nothing about any item but its overhaul dates. | That a part's life used never falls from one date to a later one. |
+| The flights left are the most whole flights that keep a part within the life that it has left. | Looking up the part's limit for the service that's asked about. |
+| An assessment has just the life-limited items that are in its item then, and the item itself if it has limits. Each has its own history, limits and engine rating. | That none is listed twice. |
+| An assembly's flights left take none of its parts past its life, and the limiting part can't make one more. The figure is exact only if every history is complete. | Which part is named in a tie, and which ratings a report lists. |
+| An item is released exactly when it has parts, and each has a record of manufacture, no gap and a flight left. The statement gives the outlook's flights and limiting part. | That a blocked release gives every reason. |
+
+Two things that the proofs rely on are checked on every call, which panics if they fail: that reducing
+a fraction loses nothing, and that a part is found in an assembly only one way at a time.
+
+The tests compare the library with a separate day-by-day model, on random fleets and on careless
+records that reach every refusal of an event. Any kind of item can have limits there, and be made late
+or acquired. They also fly each statement's flights, and then one more.
+
+test/size.py checks the built command against Python's fractions, on 225,000 records and 1,200 parts.
+With 1.5 million records and 8,000 parts, a command took about 4 seconds and 850 MB.
