@@ -84,7 +84,7 @@ reports and the command.
 | A fleet has just the events in its records, with every model and every log that has flights. So only a record of manufacture gives a part one, and a serial can't be made twice. | That sound records are accepted, that no storage log is lost, and the line and reason of a refusal. |
 | A part's stays in assemblies never overlap, and nor do its models. No modification changes its kind, or whether it's life-limited. | Refusing an impossible installation, such as of an assembly inside itself. |
 | In an accepted fleet, logs that cover one item at the same time have no flights. | |
-| Every flight log that reaches a part, at any depth, is a gap or else counts once and in full, at the nearest engine's rating and the limits of the part's model at the time. No other flights count. | That a log which could be counted isn't called a gap, and each gap's reason. |
+| Every flight log that has reached a part by the date asked about, at any depth, is a gap or else counts once and in full, at the nearest engine's rating and the limits of the part's model at the time. No other flights count. | That a log which could be counted isn't called a gap, and each gap's reason. |
 | Every moment since a part was first seen is in a gap, or in a stretch that a log covers. A gap overlaps nothing, and stretches overlap only where no log has flights. | |
 | A part's life used is the exact sum of its stretches' flights over their limits, and adding flights never lowers it. Recording an overhaul changes nothing about any item but its overhaul dates. | That a part's life used never falls from one date to a later one. |
 | The flights left are the most whole flights that keep a part within the life that it has left. | Looking up the part's limit for the service that's asked about. |
