@@ -52,3 +52,8 @@ test "a line that can't be read is refused, and never skipped" {
   count = each("low", "=5", "low=", "low=-1", "low=1.5", "low=20,000", "low=9223372036854775808")
   expect mistake_in("model DISK part {count}") == :bad_count
 }
+
+test "a comment doesn't swallow the record after a lone CR" {
+  text = "2020-01-02 D2 acquired as DISK # used\r2020-01-02 D2 installed in E1"
+  expect parse(text) fails Unreadable { line: 1, .. }
+}
