@@ -57,3 +57,38 @@ test "a comment doesn't swallow the record after a lone CR" {
   text = "2020-01-02 D2 acquired as DISK # used\r2020-01-02 D2 installed in E1"
   expect parse(text) fails Unreadable { line: 1, .. }
 }
+
+// Everything that Unicode calls the end of a line.
+table Ending          | chars: Str {
+  lf                  | "\n"
+  cr_lf               | "\r\n"
+  cr                  | "\r"
+  vertical_tab        | "\u{b}"
+  form_feed           | "\u{c}"
+  next_line           | "\u{85}"
+  line_separator      | "\u{2028}"
+  paragraph_separator | "\u{2029}"
+}
+
+data Line { has_record: Bool, has_comment: Bool, ending: Ending }
+type Lines = List<Line> where it.size <= 4
+
+test "however lines end, every record is read or else the text is refused" (lines: Lines) {
+  var text = "", serials = List<Text>()
+  for number, line in lines {
+    if line.has_record {
+      serials.push("D{number}")
+      text.add("2020-01-02 D{number} overhauled")
+    }
+
+    if line.has_comment { text.add(" # a remark") }
+    text.add(line.ending.chars)
+  }
+
+  records = parse(text) catch _ {
+    expect lines.any(line => line.ending is not :lf | :cr_lf)
+    return
+  }
+
+  expect records.events.map(event => event.serial) == serials
+}
