@@ -26,7 +26,8 @@ It exits with 1 if a release is blocked, and with 2 if the arguments or the reco
 
 ## The records
 Write one to a line, in any order, as in [examples/fleet.txt](examples/fleet.txt). Names are single
-words, and case matters. A word that begins with `#` starts a comment.
+words, and case matters. A word that begins with `#` starts a comment. Lines end with LF or CR LF,
+and any other line break inside one is refused.
 
 | Record | Meaning |
 |-|-|

@@ -11,6 +11,7 @@ Unreadable is Shown {
 }
 
 pub table Mistake | message: Str {
+  bad_line_end    | "a line has to end with LF or CR LF"
   unprintable     | "the line has a control character"
   unknown_record  | "expected a model, an event or a log"
   bad_kind        | "a model's kind is aircraft, engine, assembly or part"
@@ -32,6 +33,9 @@ pub fn parse(text: Str) -> Records fails Unreadable {
 }
 
 fn read_line(edit records: Records, line: Int, content: Str) fails Mistake {
+  // An editor may show what follows as a line of its own, which a comment here would swallow.
+  if content.trim().chars.any(is_line_break) { fail :bad_line_end }
+
   // A # inside a word is part of it, so that ENG#1 and ENG#2 don't become the same serial.
   all_words = content.words().list()
   words = all_words[..all_words.find_where(word => word.starts_with("#")) else all_words.size]
@@ -54,6 +58,10 @@ fn read_line(edit records: Records, line: Int, content: Str) fails Mistake {
     }
     else => fail :unknown_record
   }
+}
+
+fn is_line_break(char: Char) -> Bool {
+  char is '\r' | '\u{b}' | '\u{c}' | '\u{85}' | '\u{2028}' | '\u{2029}'
 }
 
 fn read_model(line: Int, name: Str, kind_name: Str, words: [Str]) -> Model fails Mistake {

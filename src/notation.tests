@@ -55,7 +55,7 @@ test "a line that can't be read is refused, and never skipped" {
 
 test "a comment doesn't swallow the record after a lone CR" {
   text = "2020-01-02 D2 acquired as DISK # used\r2020-01-02 D2 installed in E1"
-  expect parse(text) fails Unreadable { line: 1, .. }
+  expect parse(text) fails Unreadable { line: 1, mistake: :bad_line_end }
 }
 
 // Everything that Unicode calls the end of a line.
