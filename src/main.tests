@@ -226,3 +226,26 @@ test "an engine or an aircraft with limits is reported as a part and as an assem
       """)
   })
 }
+
+// All of N1's parts are in its engine, so it can be released for any service.
+const one_engine = """
+  model JET aircraft
+  model FAN engine
+  model DISK part low=20000 high=10000
+  2020-01-01 N1 made as JET
+  2020-01-01 E1 made as FAN
+  2020-01-01 D1 made as DISK
+  2020-01-01 E1 rated low
+  2020-01-01 E1 installed in N1
+  2020-01-01 D1 installed in E1
+  2020-01-01..2021-01-01 N1 flew short=5000
+  """
+
+test "a rating that isn't one word gets no statement" with scenarios {
+  with_tool(() => {
+    write_file("one.txt", one_engine)
+    rating = each("", "short, or 99,000 at long", "short.\nRELEASED:N2", "\u{1b}[2J")
+    outcome = run_command("release one.txt N1 --rating '{rating}' --at 2021-01-01")
+    expect outcome.exit_code == 2 and outcome.stdout == ""
+  })
+}
