@@ -1,3 +1,4 @@
+import shlex
 import server/scenarios { CommandResult, run_command, write_file }
 
 const example: [u8] = embed "../examples/fleet.txt"
@@ -247,5 +248,22 @@ test "a rating that isn't one word gets no statement" with scenarios {
     rating = each("", "short, or 99,000 at long", "short.\nRELEASED:N2", "\u{1b}[2J")
     outcome = run_command("release one.txt N1 --rating '{rating}' --at 2021-01-01")
     expect outcome.exit_code == 2 and outcome.stdout == ""
+  })
+}
+
+test "a statement is for one service, whatever is passed as the rating" (rating: Text)
+    with scenarios {
+  with_tool(() => {
+    write_file("one.txt", one_engine)
+    option = shlex.join(["--rating={rating}"])
+    outcome = run_command("release one.txt N1 {option} --at 2021-01-01")
+    plain = run_command("release one.txt N1 --rating short --at 2021-01-01").stdout
+    if outcome.exit_code == 0 {
+      expect outcome.stdout == plain.replace("short", rating)
+      expect outcome.stdout.words().count() == plain.words().count()
+    } else {
+      expect outcome.exit_code == 2 and outcome.stdout == ""
+      expect rating.is_empty() or not rating.chars.all(char => char is '!'..='~')
+    }
   })
 }
