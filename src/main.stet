@@ -18,8 +18,15 @@ data When {
 }
 
 data Service {
-  at: Text,      // the date (at its start, in UTC) or the RFC 3339 time to answer for
-  rating: Text,  // the service to release it for. An aircraft's engines keep their own ratings
+  at: Text,        // the date (at its start, in UTC) or the RFC 3339 time to answer for
+  rating: Rating,  // the service to release it for. An aircraft's engines keep their own ratings
+}
+
+// A statement names its rating even if no limit is looked up for it, so it can't be just any text.
+type Rating = Text where is_word(it), "has to be one word"
+
+fn is_word(text: Str) -> Bool {
+  not text.is_empty() and text.chars.all(char => char != ' ' and not char.is_unsafe_to_print())
 }
 
 Command is cli.Cli

@@ -1,5 +1,6 @@
 // Words the library's answers for people.
 
+import printf
 import unicode
 import ./assessment { Assessment, Remaining, assess }
 import ./fleet { Fleet, Item }
@@ -36,7 +37,7 @@ pub fn fleet_report(fleet: Fleet, as_of: Moment) -> Text {
     for (period, reason) in missing_evidence(history) { gaps.push([serial, period, reason]) }
   }
 
-  "As of {moment_text(as_of)}\n"
+  line_text("As of {moment_text(as_of)}")
     + section(["Part", "Model", "In", "Life used", "Flights left"], parts, "No life-limited parts.")
     + section(["Assembly", "Rating", "Flights left", "Limited by"], assemblies, "No assemblies.")
     + section(["Part", "Gap", "Reason"], gaps, "No gaps.")
@@ -59,7 +60,8 @@ fn outlook_rows(assessment: Assessment, current_rating: Str?) -> List<List<Text>
 
 // What happened to one part, and the evidence for each period of its life.
 pub fn history_report(item: Item, history: History) -> Text {
-  "History of {item.serial} as of {moment_text(history.as_of)}\nLife used: {life_text(history)}\n"
+  line_text("History of {item.serial} as of {moment_text(history.as_of)}")
+    + line_text("Life used: {life_text(history)}")
     + table_text(["Date", "Event"], event_rows(item, history.as_of))
     + section(
       ["Period", "Log of", "Model", "Flights/limit"],
@@ -113,12 +115,10 @@ pub fn statement_report(statement: Statement) -> Text {
     ])
   }
 
-  """
-    RELEASED: {assessment.serial} as of {moment_text(assessment.as_of)}
-    {statement.flights.with_noun("flight", "flights")} left at {statement.rating}, limited by {statement.limited_by}.
-    Each part below is accounted for since its manufacture.
-
-    """
+  left = statement.flights.with_noun("flight", "flights")
+  line_text("RELEASED: {assessment.serial} as of {moment_text(assessment.as_of)}")
+    + line_text("{left} left at {statement.rating}, limited by {statement.limited_by}.")
+    + line_text("Each part below is accounted for since its manufacture.")
     + table_text(["Part", "Model", "Made", "Life used", "Flights left"], rows.sorted())
 }
 
@@ -126,7 +126,8 @@ pub fn blocked_report(serial: Str, as_of: Moment, blockers: [Blocker]) -> Text {
   rows: List<List<Text>> = blockers
     .sorted_by(blocker => blocker.serial[..])
     .map(blocker => [blocker.serial, problem_text(blocker.problem)])
-  "BLOCKED: {serial} as of {moment_text(as_of)}\n" + table_text(["Serial", "Problem"], rows)
+  line_text("BLOCKED: {serial} as of {moment_text(as_of)}")
+    + table_text(["Serial", "Problem"], rows)
 }
 
 fn problem_text(problem: Problem) -> Text {
@@ -176,6 +177,10 @@ fn gap_text(gap: Gap) -> (Text, Text) {
 
   ("{gap.period}", reason)
 }
+
+// A library's caller can give a name any characters, so they're made safe here as they are in a
+// table.
+fn line_text(text: Str) -> Text { "{printf.replace_control_chars(text)}\n" }
 
 fn section(headings: List<Text>, rows: List<List<Text>>, if_empty: Str) -> Text {
   if rows.is_empty() { "\n{if_empty}\n" } else { table_text(headings, rows) }
