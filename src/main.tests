@@ -267,3 +267,14 @@ test "a statement is for one service, whatever is passed as the rating" (rating:
     }
   })
 }
+
+test "an aircraft's figure doesn't pass for one with its engine at another rating" with scenarios {
+  with_tool(() => {
+    // D1 has only 7,500 flights left at high.
+    write_file("one.txt", one_engine)
+    expect run_command("release one.txt N1 --rating high --at 2021-01-01").stdout.lines()[1]
+      == "15,000 flights left at high with engines at low, limited by D1."
+    expect run_command("release one.txt N1 --rating low --at 2021-01-01").stdout.lines()[1]
+      == "15,000 flights left at low, limited by D1."
+  })
+}
