@@ -11,6 +11,7 @@ import ./notation
 import ./period { Period, moment_text }
 import ./records { Fault, Refusal }
 import ./release { release }
+import ./report { fleet_report, statement_report }
 
 const last_day = 10
 const whole_life = 720
@@ -564,5 +565,37 @@ test "the flights that a statement allows overrun no part, and one more does" (s
 
       expect if extra == 0 { overrun.is_empty() } else { overrun.has(statement.limited_by) }
     }
+  }
+}
+
+// The parts that can't make these flights at any rating that the line names.
+fn overstated(line: Str, flights: Int, assessment: Assessment) -> List<Text> {
+  words = line.replace(",", "").words().map(word => copy word)
+  assessment.parts.filter_map(part => {
+    can_fly = part.model.limits.any((rating, limit) => {
+      words.has(rating) and part.history.life.flights_left(limit) >= flights
+    })
+
+    if can_fly or flights == 0 { none } else { part.history.serial }
+  })
+}
+
+test "every part can make the flights that are printed, at a rating printed with them" (seed: u64) {
+  var rng = random.new(seed)
+  fleet = accepted_fleet(random_world(edit rng).lines) else return
+  assessments = assess(fleet, day(last_day))
+  for _, assessment in assessments {
+    :released(statement) = release(assessment, any_rating(edit rng)) else continue
+    headline = statement_report(statement).lines()[1]
+    expect overstated(headline, statement.flights, assessment) == []
+  }
+
+  report = fleet_report(fleet, day(last_day))
+  assemblies =
+    report.split_text("\n\n").get(2) else panic("a report has a title and three sections")
+  for row in assemblies.lines() {
+    [serial, .., figure, _] = row.words().list() else continue
+    flights = figure.to_int() else continue
+    expect overstated(row, flights, assessments[serial]) == []
   }
 }
