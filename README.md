@@ -14,7 +14,7 @@ part that limits each assembly, and the gaps in the records that block a release
 The last one prints:
 
     RELEASED: N100 as of 2024-01-01
-    7,500 flights left at paved, limited by D-1.
+    7,500 flights left at paved with engines at 27k, limited by D-1.
     Each part below is accounted for since its manufacture.
 
     Part  Model   Made        Life used  Flights left
@@ -22,7 +22,9 @@ The last one prints:
     L-1   LEG     2015-01-01  23/120     48,500 at paved
     S-1   SHAFT   2015-01-01  5/12       14,000 at 27k
 
-It exits with 1 if a release is blocked, and with 2 if the arguments or the records can't be used.
+Engines keep their own ratings, and a figure names them unless all are at the one asked about.
+The command exits with 1 if a release is blocked, and with 2 if the arguments or the records can't
+be used.
 
 ## The records
 Write one to a line, in any order, as in [examples/fleet.txt](examples/fleet.txt). Names are single

@@ -27,13 +27,13 @@ test "reports the example fleet" with scenarios {
       L-1   LEG     N100  23/120        48,500 at paved; 32,333 at gravel
       S-1   SHAFT   E-1   5/12          17,500 at 24k; 14,000 at 27k
 
-      Assembly  Rating         Flights left  Limited by
-      C-1       24k            10,416        D-1
-      C-1       27k            7,500         D-1
-      E-1       24k            10,416        D-1
-      E-1       27k (current)  7,500         D-1
-      N100      gravel         7,500         D-1
-      N100      paved          7,500         D-1
+      Assembly  Rating                      Flights left  Limited by
+      C-1       24k                         10,416        D-1
+      C-1       27k                         7,500         D-1
+      E-1       24k                         10,416        D-1
+      E-1       27k (current)               7,500         D-1
+      N100      gravel with engines at 27k  7,500         D-1
+      N100      paved with engines at 27k   7,500         D-1
 
       Part  Gap                     Reason
       D-2   2021-01-01..2021-07-01  no log of flights or storage
@@ -72,11 +72,11 @@ test "reports an overrun, and each kind of gap" with scenarios {
       Part  Model  In  Life used                   Flights left
       D1    DISK   E1  at least 101/100 (overrun)  at most 0 at low
 
-      Assembly  Rating         Flights left   Limited by
-      E1        low            at most 0      D1
-      E1        max (current)  none approved  D1
-      N1        any            none approved  D1
-      N2        -              no parts       -
+      Assembly  Rating                   Flights left   Limited by
+      E1        low                      at most 0      D1
+      E1        max (current)            none approved  D1
+      N1        any with engines at max  none approved  D1
+      N2        -                        no parts       -
 
       Part  Gap                     Reason
       D1    before 2020-01-01       no record of manufacture
@@ -143,7 +143,7 @@ test "prints a release statement" with scenarios {
   with_tool(() => {
     expect run_command("release fleet.txt N100 --rating paved --at 2024-01-01") == printed("""
       RELEASED: N100 as of 2024-01-01
-      7,500 flights left at paved, limited by D-1.
+      7,500 flights left at paved with engines at 27k, limited by D-1.
       Each part below is accounted for since its manufacture.
 
       Part  Model   Made        Life used  Flights left
@@ -201,10 +201,10 @@ test "an engine or an aircraft with limits is reported as a part and as an assem
       E1    FAN    N1  at least 1/5  at most 800 at low; at most 400 at high
       N1    JET    -   1/4           300 at low
 
-      Assembly  Rating          Flights left  Limited by
-      E1        high (current)  at most 400   E1
-      E1        low             at most 800   E1
-      N1        low             at most 300   N1
+      Assembly  Rating                    Flights left  Limited by
+      E1        high (current)            at most 400   E1
+      E1        low                       at most 800   E1
+      N1        low with engines at high  at most 300   N1
 
       Part  Gap                Reason
       E1    before 2020-01-01  no record of manufacture
@@ -259,8 +259,9 @@ test "a statement is for one service, whatever is passed as the rating" (rating:
     outcome = run_command("release one.txt N1 {option} --at 2021-01-01")
     plain = run_command("release one.txt N1 --rating short --at 2021-01-01").stdout
     if outcome.exit_code == 0 {
-      expect outcome.stdout == plain.replace("short", rating)
-      expect outcome.stdout.words().count() == plain.words().count()
+      service = if rating == "low" { "short with engines at low" } else { "short" }
+      expect outcome.stdout == plain.replace(service, rating)
+      expect rating.words().list() == [rating]
     } else {
       expect outcome.exit_code == 2 and outcome.stdout == ""
       expect rating.is_empty() or not rating.chars.all(char => char is '!'..='~')

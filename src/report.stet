@@ -52,10 +52,22 @@ fn outlook_rows(assessment: Assessment, current_rating: Str?) -> List<List<Text>
   for rating in ratings {
     outlook = assessment.outlook(rating) else return [[assessment.serial, "-", "no parts", "-"]]
     label = if current_rating == rating { "{rating} (current)" } else { rating }
-    rows.push([assessment.serial, label, remaining_text(outlook.remaining), outlook.limited_by])
+    service = label + engines_text(assessment, rating)
+    rows.push([assessment.serial, service, remaining_text(outlook.remaining), outlook.limited_by])
   }
 
   rows
+}
+
+// Engines keep their own ratings, so a figure that depends on any but `rating` has to name them.
+fn engines_text(assessment: Assessment, rating: Str) -> Text {
+  var ratings = Set<Text>()
+  for part in assessment.parts {
+    if part.rating is :engine(engine_rating) { ratings.add(engine_rating) }
+  }
+
+  if ratings.all(each => each == rating) { return "" }
+  " with engines at {ratings.keys().sorted().join(" and ")}"
 }
 
 // What happened to one part, and the evidence for each period of its life.
@@ -116,8 +128,9 @@ pub fn statement_report(statement: Statement) -> Text {
   }
 
   left = statement.flights.with_noun("flight", "flights")
+  service = statement.rating + engines_text(assessment, statement.rating)
   line_text("RELEASED: {assessment.serial} as of {moment_text(assessment.as_of)}")
-    + line_text("{left} left at {statement.rating}, limited by {statement.limited_by}.")
+    + line_text("{left} left at {service}, limited by {statement.limited_by}.")
     + line_text("Each part below is accounted for since its manufacture.")
     + table_text(["Part", "Model", "Made", "Life used", "Flights left"], rows.sorted())
 }
