@@ -6,10 +6,10 @@ part that limits each assembly, and the gaps in the records that block a release
 
 ## The command
 
-    stet build
-    tmp/main report  examples/fleet.txt --at 2024-01-01
-    tmp/main history examples/fleet.txt D-1 --at 2024-01-01
-    tmp/main release examples/fleet.txt N100 --rating paved --at 2024-01-01
+    stet build src/parts-life/main.stet -o tmp/parts-life
+    tmp/parts-life report  examples/fleet.txt --at 2024-01-01
+    tmp/parts-life history examples/fleet.txt D-1 --at 2024-01-01
+    tmp/parts-life release examples/fleet.txt N100 --rating paved --at 2024-01-01
 
 The last one prints:
 
@@ -54,18 +54,16 @@ are then marked "at least" and "at most". Records that contradict each other are
 line. [NOTES.md](NOTES.md) has the finer rules, and the questions that the spec leaves open.
 
 ## The library
-Everything in src/ but main.stet is the library, and does no input or output. Build a `Records` value
-([src/records.stet](src/records.stet)), or parse one from text:
+Add it to your project with `stet add DIR acme/parts_life`, where the scope is your choice.
+[parts_life.stet](parts_life.stet) lists what it offers, and it does no input or output. Build a
+`Records` value ([src/records.stet](src/records.stet)), or parse one from text:
 
 ```stet
-import /src/assessment { assess }
-import /src/fleet { Fleet }
-import /src/notation
-import /src/release { release }
+import acme/parts_life { Fleet, assess, release }
 
 // Fails if the text can't be read, or if its records contradict each other.
 fn flights_released(text: Str, serial: Str, rating: Str, as_of: Moment) -> Int? {
-  fleet = Fleet.new(notation.parse(text))
+  fleet = Fleet.new(parts_life.parse(text))
   assessments = assess(fleet, as_of)
   match release(try assessments.get(serial), rating) {
     :released(statement) => statement.flights
@@ -80,7 +78,7 @@ a `history`, with its `life`, its `gaps`, and the `stretches` that logs account 
 ## What's proved, and what's tested
 The proofs run from a `Records` value to a release statement. They cover the calls that return, so
 that a call doesn't panic or loop forever is only tested. So are reading the notation, the wording of
-reports and the command.
+reports, the command, and the one-line functions in parts_life.stet that pass each call on.
 
 | Proved | Where the proof stops, and tests take over |
 |-|-|
@@ -102,5 +100,6 @@ The tests compare the library with a separate day-by-day model, on random fleets
 records that reach every refusal of an event. Any kind of item can have limits there, and be made late
 or acquired. They also fly each statement's flights, and then one more.
 
+test/from_outside.py adds the library to another project, and runs the sample above there.
 test/size.py checks the built command against Python's fractions, on 225,000 records and 1,200 parts.
 With 1.5 million records and 8,000 parts, a command took about 4 seconds and 850 MB.

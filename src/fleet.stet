@@ -125,12 +125,12 @@ table turn(action: Action) -> Int {
 }
 
 // For a serial that the fleet itself gave out.
-pub fn Fleet.item(self, serial: Str) -> read Item {
+internal fn Fleet.item(self, serial: Str) -> read Item {
   @items.get(serial) else panic("a fleet only stores serials that it knows")
 }
 
 // For a name from an item's timeline.
-pub fn Fleet.model(self, name: Str) -> read Model {
+internal fn Fleet.model(self, name: Str) -> read Model {
   @models.get(name) else panic("a fleet only stores models that it knows")
 }
 

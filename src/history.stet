@@ -58,7 +58,7 @@ pub fn History.is_complete(self) -> Bool {
   @has_manufacture_record and @gaps.is_empty()
 }
 
-pub fn History.trace(fleet: Fleet, part: Item, as_of: Moment) -> History {
+internal fn History.trace(fleet: Fleet, part: Item, as_of: Moment) -> History {
   claim result.is_of(fleet, part, as_of)
 
   var stretches = List<Stretch>(), gaps = List<Gap>()

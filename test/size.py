@@ -4,12 +4,13 @@
 Each aircraft has a daily log for 20 years and two engines of 20 disks. Every year the engines move
 on to the next aircraft and change their rating. Pass the number of aircraft, which is 30 by default.
 """
-import os
 import subprocess
 import sys
+import tempfile
 import time
 from datetime import date, timedelta
 from fractions import Fraction
+from pathlib import Path
 
 aircraft_count = int(sys.argv[1]) if len(sys.argv) > 1 else 30
 engines, disks, years = range(2 * aircraft_count), range(20), range(2000, 2020)
@@ -49,13 +50,16 @@ for engine in engines:
         for disk in disks:
             used[engine, disk] += Fraction(flights_in_year[aircraft, year], limit(disk, rating))
 
-with open("fleet.txt", "w") as file:
-    file.write("\n".join(lines))
+folder = tempfile.TemporaryDirectory()
+program, fleet = Path(folder.name, "parts-life"), Path(folder.name, "fleet.txt")
+fleet.write_text("\n".join(lines))
+library = Path(__file__).resolve().parent.parent
+subprocess.run(["stet", "build", "src/parts-life/main.stet", "-o", program], check=True, cwd=library)
 
 
 def run(command, *arguments):
     start = time.monotonic()
-    argv = [os.environ["PROGRAM"], command, "fleet.txt", *arguments, "--at", "2020-01-01"]
+    argv = [program, command, fleet, *arguments, "--at", "2020-01-01"]
     output = subprocess.run(argv, check=True, stdout=subprocess.PIPE, text=True).stdout
     print(f"{command}: {len(lines):,} records, {len(used):,} parts, {time.monotonic() - start:.1f} s")
     return output

@@ -1,11 +1,6 @@
 import cli
 import io
-import ./assessment { Assessment, assess }
-import ./fleet { Fleet }
-import ./notation
-import ./period { parse_moment }
-import ./release { release }
-import ./report
+import parts_life { Assessment, Fleet, assess, parse_moment, release }
 
 // Works out the life that's left in aircraft parts, and finds the gaps in their records.
 type Command =
@@ -57,7 +52,7 @@ fn run(command: Command) -> u8 {
   match command {
     :report(file, when) => {
       as_of = read_moment(when.at)
-      io.write_stdout(report.fleet_report(load(file), as_of))
+      io.write_stdout(parts_life.fleet_report(load(file), as_of))
       0
     }
     :history(file, serial, when) => {
@@ -65,15 +60,15 @@ fn run(command: Command) -> u8 {
       fleet = load(file)
       assessment = assess_one(fleet, serial, as_of)
       part = assessment.own_part() else fail Trouble.not_life_limited(serial)
-      io.write_stdout(report.history_report(fleet.item(serial), part.history))
+      io.write_stdout(parts_life.history_report(fleet.items[serial], part.history))
       0
     }
     :release(file, serial, service) => {
       as_of = read_moment(service.at)
       decision = release(assess_one(load(file), serial, as_of), service.rating)
       io.write_stdout(match decision {
-        :released(statement) => report.statement_report(statement)
-        :blocked(blockers) => report.blocked_report(serial, as_of, blockers)
+        :released(statement) => parts_life.statement_report(statement)
+        :blocked(blockers) => parts_life.blocked_report(serial, as_of, blockers)
       })
 
       if decision is :released(_) { 0 } else { 1 }
@@ -83,7 +78,7 @@ fn run(command: Command) -> u8 {
 
 fn read_moment(text: Str) -> Moment { parse_moment(text) else fail Trouble.bad_date(text) }
 
-fn load(file: cli.File) -> Fleet { Fleet.new(notation.parse(io.read_text(file.path()))) }
+fn load(file: cli.File) -> Fleet { Fleet.new(parts_life.parse(io.read_text(file.path()))) }
 
 fn assess_one(fleet: Fleet, serial: Str, as_of: Moment) -> Assessment {
   var assessments = assess(fleet, as_of)

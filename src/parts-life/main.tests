@@ -1,7 +1,7 @@
 import shlex
 import server/scenarios { CommandResult, run_command, write_file }
 
-const example: [u8] = embed "../examples/fleet.txt"
+const example: [u8] = embed "../../examples/fleet.txt"
 
 fn with_tool(scene: fn()) {
   files: [(Str, [u8])] = [("fleet.txt", example)]
