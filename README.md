@@ -88,9 +88,9 @@ reports, the command, and the one-line functions in parts_life.stet that pass ea
 | Every flight log that has reached a part by the date asked about, at any depth, is a gap or else counts once and in full, at the nearest engine's rating and the limits of the part's model at the time. No other flights count. | That a log which could be counted isn't called a gap, and each gap's reason. |
 | Every moment since a part was first seen is in a gap, or in a stretch that a log covers. A gap overlaps nothing, and stretches overlap only where no log has flights. | |
 | A part's life used is the exact sum of its stretches' flights over their limits, and adding flights never lowers it. Recording an overhaul changes nothing about any item but its overhaul dates. | That a part's life used never falls from one date to a later one. |
-| The flights left are the most whole flights that keep a part within the life that it has left. | Looking up the part's limit for the service that's asked about. |
+| The flights left are the most whole flights that keep a part within the life that it has left, at its engine's rating or else the one asked about. | Which of a part's limits a report prints. |
 | An assessment has just the life-limited items that are in its item then, and the item itself if it has limits. Each has its own history, limits and engine rating. | That none is listed twice. |
-| An assembly's flights left take none of its parts past its life, and the limiting part can't make one more. The figure is exact only if every history is complete. | Which part is named in a tie, and which ratings a report lists. |
+| An assembly's flights left take none of its parts past its life, and the limiting part can't make one more. The figure is exact just when every part has a record of manufacture and no gap. | Which part is named in a tie, and which ratings a report lists. |
 | An item is released exactly when it has parts, and each has a record of manufacture, no gap and a flight left. The statement gives the outlook's flights and limiting part. | That a blocked release gives every reason. |
 
 Two things that the proofs rely on are checked on every call, which panics if they fail: that reducing

@@ -154,7 +154,18 @@ pub fn Part.flights_left(self, rating: Str) -> Flights? {
 
 // Whether the part has a limit for this service, and these flights would keep it within its life.
 pub spec fn Part.can_fly(self, flights: Int, rating: Str) -> Bool {
-  @limit_under(rating) is some(limit) and @history.life.has_room_for(flights, limit)
+  any own_rating, limit in @model.limits {
+    @counts_at(own_rating, rating) and @history.life.has_room_for(flights, limit)
+  }
+}
+
+// Whether flights that are logged at one rating count at the other for this part.
+pub spec fn Part.counts_at(self, own_rating: Str, logged: Str) -> Bool {
+  @rating == :engine(own_rating) or (@rating == :as_logged and own_rating == logged)
+}
+
+pub spec fn Part.is_documented(self) -> Bool {
+  @history.has_manufacture_record and @history.gaps.is_empty()
 }
 
 // The assessed item itself, if it's life-limited.
@@ -189,10 +200,11 @@ pub fn Assessment.outlook(self, rating: Str) -> Outlook? {
   // limit.
   claim if result is some(outlook) {
     match outlook.remaining {
-      :exactly(_) => every part in @parts { part.history.is_complete() }
-      :at_most(_) => any part in @parts { not part.history.is_complete() }
+      :exactly(_) => every part in @parts { part.is_documented() }
+      :at_most(_) => any part in @parts { not part.is_documented() }
       :no_limit => any part in @parts {
-        part.history.serial == outlook.limited_by and part.limit_under(rating) is none
+        part.history.serial == outlook.limited_by
+          and not any own_rating, _ in part.model.limits { part.counts_at(own_rating, rating) }
       }
     }
   }

@@ -73,9 +73,7 @@ pub fn release(assessment: Assessment, rating: Str) -> Decision {
   :released(Statement { assessment, rating, flights, limited_by: outlook.limited_by })
 }
 
-spec fn is_fit(part: Part, rating: Str) -> Bool {
-  part.history.has_manufacture_record and part.history.gaps.is_empty() and part.can_fly(1, rating)
-}
+spec fn is_fit(part: Part, rating: Str) -> Bool { part.is_documented() and part.can_fly(1, rating) }
 
 fn problems_of(part: Part, rating: Str) -> List<Problem> {
   claim result.is_empty() == is_fit(part, rating)
