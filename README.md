@@ -91,7 +91,7 @@ reports, the command, and the one-line functions in parts_life.stet that pass ea
 | The flights left are the most whole flights that keep a part within the life that it has left, at its engine's rating or else the one asked about. | Which of a part's limits a report prints. |
 | An assessment has just the life-limited items that are in its item then, and the item itself if it has limits. Each has its own history, limits and engine rating. | That none is listed twice. |
 | An assembly's flights left take none of its parts past its life, and the limiting part can't make one more. The figure is exact just when every part has a record of manufacture and no gap. | Which part is named in a tie, and which ratings a report lists. |
-| An item is released exactly when it has parts, and each has a record of manufacture, no gap and a flight left. The statement gives the outlook's flights and limiting part. | That a blocked release gives every reason. |
+| An item is released exactly when it has parts, and each has a record of manufacture, no gap and a flight left. The statement gives the outlook's flights and limiting part. A blocked release gives every problem of every part, and no other. | The order of the problems, and the reason for an item with no parts. |
 
 Two things that the proofs rely on are checked on every call, which panics if they fail: that reducing
 a fraction loses nothing, and that a part is found in an assembly only one way at a time.

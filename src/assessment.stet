@@ -159,6 +159,10 @@ pub spec fn Part.can_fly(self, flights: Int, rating: Str) -> Bool {
   }
 }
 
+pub spec fn Part.has_limit(self, rating: Str) -> Bool {
+  any own_rating, _ in @model.limits { @counts_at(own_rating, rating) }
+}
+
 // Whether flights that are logged at one rating count at the other for this part.
 pub spec fn Part.counts_at(self, own_rating: Str, logged: Str) -> Bool {
   @rating == :engine(own_rating) or (@rating == :as_logged and own_rating == logged)
@@ -203,8 +207,7 @@ pub fn Assessment.outlook(self, rating: Str) -> Outlook? {
       :exactly(_) => every part in @parts { part.is_documented() }
       :at_most(_) => any part in @parts { not part.is_documented() }
       :no_limit => any part in @parts {
-        part.history.serial == outlook.limited_by
-          and not any own_rating, _ in part.model.limits { part.counts_at(own_rating, rating) }
+        part.history.serial == outlook.limited_by and not part.has_limit(rating)
       }
     }
   }

@@ -58,16 +58,17 @@ pub fn release(assessment: Assessment, rating: Str) -> Decision {
 
   claim if result is :blocked(blockers) { not blockers.is_empty() }
 
-  outlook = assessment.outlook(rating)
-    else return :blocked([Blocker { serial: assessment.serial, problem: :no_parts }])
-
-  var blockers = List<Blocker>()
-  for part in assessment.parts {
-    for problem in problems_of(part, rating) {
-      blockers.push(Blocker { serial: part.history.serial, problem })
+  // Every problem of every part is given, and nothing else.
+  claim if result is :blocked(blockers) and not assessment.parts.is_empty() {
+    every blocker: Blocker {
+      blockers.has(blocker) == blocker.is_in(assessment.parts, rating)
     }
   }
 
+  outlook = assessment.outlook(rating)
+    else return :blocked([Blocker { serial: assessment.serial, problem: :no_parts }])
+
+  blockers = assessment.parts.flat_map(part => blockers_of(part, rating))
   if not blockers.is_empty() { return :blocked(blockers) }
   :exactly(flights) = outlook.remaining else panic("parts with no problems have an exact outlook")
   :released(Statement { assessment, rating, flights, limited_by: outlook.limited_by })
@@ -75,8 +76,40 @@ pub fn release(assessment: Assessment, rating: Str) -> Decision {
 
 spec fn is_fit(part: Part, rating: Str) -> Bool { part.is_documented() and part.can_fly(1, rating) }
 
+spec fn Blocker.is_in(self, parts: [Part], rating: Str) -> Bool {
+  any part in parts {
+    part.history.serial == @serial and has_problem(part, @problem, rating)
+  }
+}
+
+spec fn has_problem(part: Part, problem: Problem, rating: Str) -> Bool {
+  opaque
+
+  match problem {
+    :no_parts => false
+    :no_manufacture_record(first_seen) =>
+      not part.history.has_manufacture_record and first_seen == part.history.first_seen
+    :gap(gap) => part.history.gaps.has(gap)
+    :unrated_engine => part.rating == :unrated_engine
+    :no_limit(own_rating) =>
+      part.counts_at(own_rating, rating) and not part.model.limits.has(own_rating)
+    :no_flights_left => part.has_limit(rating) and not part.can_fly(1, rating)
+  }
+}
+
+fn blockers_of(part: Part, rating: Str) -> List<Blocker> {
+  claim result.is_empty() == is_fit(part, rating)
+  claim every blocker: Blocker {
+    result.has(blocker)
+      == (blocker.serial == part.history.serial and has_problem(part, blocker.problem, rating))
+  }
+
+  problems_of(part, rating).map(problem => Blocker { serial: part.history.serial, problem })
+}
+
 fn problems_of(part: Part, rating: Str) -> List<Problem> {
   claim result.is_empty() == is_fit(part, rating)
+  claim every problem: Problem { result.has(problem) == has_problem(part, problem, rating) }
 
   history = part.history
   var problems = List<Problem>()
