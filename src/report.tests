@@ -1,4 +1,4 @@
-import ./helpers { day }
+import ./helpers { day, fleet_with }
 import ./life { Limit }
 import ./records { Action, Event, Model, Records }
 import ./release { release }
@@ -35,4 +35,106 @@ test "no name adds a line to a report, or a character that a terminal would act 
   reports = reports_on(name)
   expect reports.count("\n") == reports_on("1").count("\n")
   expect reports.chars.all(char => char == '\n' or not char.is_unsafe_to_print())
+}
+
+// D1's engine is re-rated, and a second engine with a newer disk joins it. Both change again in
+// February, which is after the date that the tests ask about.
+const two_engines = """
+  2020-01-01..2020-01-06 N1 flew short=2000
+  2020-01-06 E1 rated high
+  2020-01-06 E2 made as FAN
+  2020-01-06 E2 rated low
+  2020-01-06 E2 installed in N1
+  2020-01-06 D2 made as DISK
+  2020-01-06 D2 installed in E2
+  2020-01-06..2020-01-11 N1 flew short=3000
+  2020-02-01 E1 rated low
+  2020-02-01 D2 removed from E2
+  """
+
+test "a report shows things as they were then, and not as they are later" {
+  expect fleet_report(fleet_with(two_engines), day(10)) == """
+    As of 2020-01-11
+
+    Part  Model  In  Life used  Flights left
+    D1    DISK   M1  3/10       14,000 at low; 10,500 at high
+    D2    DISK   E2  3/20       17,000 at low; 12,750 at high
+
+    Assembly  Rating                            Flights left  Limited by
+    E1        high (current)                    10,500        D1
+    E1        low                               14,000        D1
+    E2        high                              12,750        D2
+    E2        low (current)                     17,000        D2
+    M1        high                              10,500        D1
+    M1        low                               14,000        D1
+    N1        any with engines at high and low  10,500        D1
+
+    No gaps.
+
+    """
+}
+
+test "a statement gives each part its own date and rating" {
+  aircraft = assess(fleet_with(two_engines), day(10))["N1"]
+  :released(statement) = release(aircraft, "low") else panic("it has no gaps")
+  expect statement_report(statement) == """
+    RELEASED: N1 as of 2020-01-11
+    10,500 flights left at low with engines at high and low, limited by D1.
+    Each part below is accounted for since its manufacture.
+
+    Part  Model  Made        Life used  Flights left
+    D1    DISK   2020-01-01  3/10       10,500 at high
+    D2    DISK   2020-01-06  3/20       17,000 at low
+
+    """
+}
+
+test "a history lists every rating, and the flights at each" {
+  fleet = fleet_with("""
+    model FAN-L engine low=1000 high=500
+    2020-01-01 E2 made as FAN-L
+    2020-01-01 E2 rated low
+    2020-01-01 E2 installed in N1
+    2020-01-01..2020-01-06 N1 flew short=100
+    2020-01-06 E2 rated high
+    2020-01-06..2020-01-11 N1 flew short=200
+    """)
+
+  expect history_report(fleet.item("E2"), History.trace(fleet, fleet.item("E2"), day(10))) == """
+    History of E2 as of 2020-01-11
+    Life used: 1/2
+
+    Date        Event
+    2020-01-01  made as FAN-L
+    2020-01-01  rated low
+    2020-01-01  installed in N1
+    2020-01-06  rated high
+
+    Period                  Log of  Model  Flights/limit
+    2020-01-01..2020-01-11  N1      FAN-L  100/1000 at low + 200/500 at high
+
+    No gaps.
+
+    """
+}
+
+test "a blocked release lists every gap of every part" {
+  fleet = fleet_with("""
+    2020-01-01 A1 acquired as SEAL
+    2020-01-01 A1 installed in M1
+    2020-01-03..2020-01-06 N1 flew short=1
+    """)
+
+  :blocked(blockers) = release(assess(fleet, day(10))["E1"], "low") else panic("it has gaps")
+  expect blocked_report("E1", day(10), blockers) == """
+    BLOCKED: E1 as of 2020-01-11
+
+    Serial  Problem
+    A1      gap before 2020-01-01: no record of manufacture
+    A1      gap 2020-01-01..2020-01-03: no log of flights or storage
+    A1      gap 2020-01-06..2020-01-11: no log of flights or storage
+    D1      gap 2020-01-01..2020-01-03: no log of flights or storage
+    D1      gap 2020-01-06..2020-01-11: no log of flights or storage
+
+    """
 }
