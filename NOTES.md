@@ -3,6 +3,17 @@
 ## Open questions
 SPEC.md is silent on these. Each has the answer that the program takes for now.
 
+- **Can a part's storage log stand in for its aircraft's missing log?** Yes. A spare with a storage log
+  to 2099 that's installed in 2020 is released in 2026 with no life used, if the aircraft's logs were
+  never entered. The alternative is that a storage log stops being evidence once its item is installed.
+- **Must the logs of two items in one assembly agree?** No. A log is only compared with those of what
+  held its item. So an engine can have flown 7,000 times while a leg on the same aircraft was stored,
+  and the aircraft is released with the leg as new. The alternative is to refuse such logs, or to call
+  that time a gap.
+- **What if a log names a rating other than the engine's?** Nothing is refused. An aircraft's log counts
+  at the engine's rating and an engine's log at its own words, even where the other is harder: 12,000
+  flights that an aircraft logs at `high` count at `low` if its engine is rated `low`. The alternative
+  is a gap wherever the two differ and the part has a limit for both.
 - **Does a modification change what earlier flights cost?** No. A flight costs what the part's model
   allowed when it was flown, and the fraction used carries over. A maker's revision that applies to
   past flights too is entered by changing the model's limits.
@@ -12,7 +23,9 @@ SPEC.md is silent on these. Each has the answer that the program takes for now.
 - **What if a part is moved, modified or re-rated partway through a flight log?** Nobody can tell how
   the flights divide, so they aren't shared out by time. The part has a gap until the log is split.
 - **Is an assembly complete?** The records have no parts list, so a part that was never entered can't
-  be missed. A release statement names every part that it covers.
+  be missed. A release statement names every part that it covers. So an aircraft is released with an
+  engine that has no parts on record, though that engine alone is blocked. The alternative is to block
+  whatever holds such an engine.
 - **Should a history list idle time once, if two logs both cover it?** It lists it under each, since both
   are evidence. So two stretches can overlap, though only where the logs have no flights.
 
@@ -44,6 +57,8 @@ SPEC.md is silent on these. Each has the answer that the program takes for now.
 - Only life-limited items need a full history. An assembly with none in it isn't released.
 - A release is for one rating, and is blocked if a part has no limit for it. An engine can be released
   for a rating other than its current one.
+- The command's `--rating` has to be one word. If engines decide for every part, any word will do.
+- A control character in a name, which only a library's caller can supply, is printed as U+FFFD.
 - If several parts limit an assembly equally, the first serial in byte order is named.
 - A part that was flown past its life is reported as overrun, with 0 flights left.
 - There's no record for scrapping, so a retired part shows a gap from its last log on.
