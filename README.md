@@ -51,7 +51,8 @@ Every moment of a part's life needs a log, of the part or of something that held
 a **gap**, as it does if a log's flights can't be counted exactly: the part was moved, modified or
 re-rated partway through, the log ends after `--at`, or there's no rating or no limit for them. Figures
 are then marked "at least" and "at most". Records that contradict each other are **refused**, with the
-line. [NOTES.md](NOTES.md) has the finer rules, and the questions that the spec leaves open.
+line, but the logs of two items side by side in an assembly aren't compared. [NOTES.md](NOTES.md) has
+the finer rules, and the questions that the spec leaves open.
 
 ## The library
 Add it to your project with `stet add DIR acme/parts_life`, where the scope is your choice.
