@@ -279,3 +279,103 @@ test "an aircraft's figure doesn't pass for one with its engine at another ratin
       == "15,000 flights left at low, limited by D1."
   })
 }
+
+// An engine and a leg, which are spares for a year and are then installed in an aircraft. Lines
+// that follow these are numbered from 14.
+const two_spares = """
+  model JET aircraft
+  model FAN engine
+  model POD assembly
+  model DISK part low=20000 high=10000
+  model LEG part paved=60000 low=50000 high=40000
+  2020-01-01 N1 made as JET
+  2020-01-01 E1 made as FAN
+  2020-01-01 D1 made as DISK
+  2020-01-01 L1 made as LEG
+  2020-01-01 D1 installed in E1
+  2020-01-01 E1 rated low
+  2021-01-01 E1 installed in N1
+  2021-01-01 L1 installed in N1
+  """
+
+// Runs a command on records.txt, as of 2026.
+fn ask(command: Str, arguments: Str = "") -> CommandResult {
+  run_command("{command} records.txt {arguments} --at 2026-01-01")
+}
+
+// The line of a statement that gives its flights, or none if there was no release.
+fn headline(outcome: CommandResult) -> Text? {
+  if outcome.exit_code == 0 { outcome.stdout.lines()[1] } else { none }
+}
+
+fn n1_blocked_by(rows: [Str]) -> CommandResult {
+  printed("BLOCKED: N1 as of 2026-01-01\n\nSerial  Problem\n{rows.join("\n")}", exit_code: 1)
+}
+
+const stored_for_good = """
+  {two_spares}
+  2020-01-01..2099-01-01 E1 stored
+  2020-01-01..2099-01-01 L1 stored
+  """
+
+test "a spare's storage log doesn't stand in for its aircraft's missing logs" with scenarios {
+  with_tool(() => {
+    write_file("records.txt", stored_for_good)
+    expect ask("release", "N1 --rating paved") == n1_blocked_by([
+      "D1      gap 2021-01-01..2026-01-01: no log of flights or storage",
+      "L1      gap 2021-01-01..2026-01-01: no log of flights or storage",
+    ])
+
+    expect headline(run_command("release records.txt N1 --rating paved --at 2021-01-01"))
+      == "20,000 flights left at paved with engines at low, limited by D1."
+  })
+}
+
+test "idle time is listed once, under the outermost item" with scenarios {
+  with_tool(() => {
+    write_file("records.txt", "{stored_for_good}\n2021-01-01..2026-01-01 N1 stored")
+    expect headline(ask("release", "N1 --rating paved"))
+      == "20,000 flights left at paved with engines at low, limited by D1."
+    expect ask("history", "L1") == printed("""
+      History of L1 as of 2026-01-01
+      Life used: 0/1
+
+      Date        Event
+      2020-01-01  made as LEG
+      2021-01-01  installed in N1
+
+      Period                  Log of  Model  Flights/limit
+      2020-01-01..2021-01-01  L1      LEG    idle
+      2021-01-01..2026-01-01  N1      LEG    idle
+
+      No gaps.
+      """)
+  })
+}
+
+test "a storage log that's no evidence still can't contradict a flight log" with scenarios {
+  with_tool(() => {
+    write_file("records.txt", "{stored_for_good}\n2021-01-01..2026-01-01 N1 flew paved=1")
+    expect ask("release", "N1 --rating paved")
+      == refused("line 14: line 16 already accounts for E1 during some of this period")
+  })
+}
+
+test "a leg isn't idle on its own word while the engine beside it flies" with scenarios {
+  with_tool(() => {
+    write_file(
+      "records.txt",
+      """
+        {two_spares}
+        2020-01-01..2021-01-01 E1 stored
+        2021-01-01..2026-01-01 E1 flew low=7000
+        2020-01-01..2026-01-01 L1 flew paved=0
+        """,
+    )
+
+    expect ask("release", "N1 --rating paved")
+      == n1_blocked_by(["L1      gap 2021-01-01..2026-01-01: no log of flights or storage"])
+    expect headline(ask("release", "E1 --rating low"))
+      == "13,000 flights left at low, limited by D1."
+  })
+}
