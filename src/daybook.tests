@@ -148,19 +148,21 @@ fn random_changes(edit rng: random.Rng, edit today: Day, serial: Str, is_new: Bo
 }
 
 // Most logs are for outermost items and end at each change, but some are missing or careless. On a
-// quiet day nothing flies, and an item may have a log as well as what holds it.
+// quiet day nothing flies and the logs are more careless, so that an item may have one as well as
+// what holds it, or instead.
 fn World.add_logs(edit self, edit rng: random.Rng, serial: Str, first_day: Int) {
   var from = first_day
   while from < last_day {
     var until = from + 1
+    is_lax = is_quiet(from) and rng.below(4) == 0
     while until < last_day
         and is_quiet(until) == is_quiet(from)
-        and rng.below(if @days[until] == @days[from] { 2 } else { 15 }) == 0 {
+        and rng.below(if is_lax or @days[until] == @days[from] { 2 } else { 15 }) == 0 {
       until += 1
     }
 
     is_wanted = not @days[from].inside.has(serial) or (is_quiet(from) and rng.below(3) == 0)
-    if is_wanted != (rng.below(200) == 0) {
+    if is_wanted != (rng.below(if is_lax { 4 } else { 200 }) == 0) {
       var counts = List<(Text, Int)>()
       for rating in Set.of(List.filled_by(rng.below(4), _ => any_rating(edit rng))) {
         counts.push((rating, if is_quiet(from) { 0 } else { rng.below(4) * 3 }))
@@ -334,7 +336,9 @@ fn World.trace_of(self, part: Str, as_of: Int) -> Trace {
   var found = Trace {}, logged = Set<Int>()
   for log in @logs {
     aboard = List.filled_by(as_of, number => number).filter(number => {
-      log.from <= number < log.until and @days[number].rating_of(part, log.serial) is not none
+      log.from <= number < log.until
+        and @days[number].rating_of(part, log.serial) is not none
+        and (log.has_flights() or not @days[number].inside.has(log.serial))
     })
 
     logged.extend(aboard)
@@ -358,7 +362,7 @@ fn World.trace_of(self, part: Str, as_of: Int) -> Trace {
   found
 }
 
-// `aboard` has the days of the log on which the part was in its item.
+// `aboard` has the days on which the log is evidence for the part.
 fn World.cost_of(self, log: Log, part: Str, aboard: [Int], as_of: Int) -> Int fails Doubt {
   if aboard.is_empty() or not log.has_flights() { return 0 }
   line = @lines_of(log)[0]
@@ -543,6 +547,26 @@ test "no part ever gets life back, or drops out of sight" (seed: u64) {
 
   expect accepted_fleet(lines.filter(line => not line.ends_with("overhauled"))) is some(plain)
     and lives(plain, day(last_day)) == lives(fleet, day(last_day))
+}
+
+test "no storage log gets a part released from an aircraft whose logs are lost" (seed: u64) {
+  var rng = random.new(seed)
+  world = random_world(edit rng)
+  var lines = world.lines.filter(line => not line.contains(".."))
+  for serial in serials.filter(serial => serial != "A1") {
+    from = world.days.find_where(each => each.models.has(serial)) else panic("it's made in time")
+    lines.push(Log { serial, from, until: 9_999, counts: [] }.text())
+  }
+
+  fleet = accepted_fleet(lines) else panic("idle logs never contradict each other")
+  for _, assessment in assess(fleet, day(last_day)) {
+    if release(assessment, "low") is :blocked(_) { continue }
+    for part in assessment.parts {
+      expect not world.days[..last_day].any(each => {
+        each.rating_of(part.history.serial, "A1") is not none
+      })
+    }
+  }
 }
 
 test "the flights that a statement allows overrun no part, and one more does" (seed: u64) {

@@ -306,6 +306,16 @@ pub spec fn Fleet.has_flight_log(self, serial: Str, moment: Moment) -> Bool {
   any log in @logs_of(serial) { log.period.has(moment) and log.total() > 0 }
 }
 
+pub spec fn Fleet.is_installed(self, serial: Str, moment: Moment) -> Bool {
+  @items.get(serial) is some(item) and item.assemblies.name_at(moment) is not none
+}
+
+// Whether the item's own logs account for it then. An installed item goes wherever its assembly
+// does, so it can't be idle on its own word.
+pub spec fn Fleet.has_evidence(self, serial: Str, moment: Moment) -> Bool {
+  @has_flight_log(serial, moment) or (@has_log(serial, moment) and not @is_installed(serial, moment))
+}
+
 // Whether an item's log only ever overlaps that of something around it when both are idle.
 pub spec fn Fleet.logs_agree(self) -> Bool {
   every serial: Text {

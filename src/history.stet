@@ -91,7 +91,7 @@ internal fn History.trace(fleet: Fleet, part: Item, as_of: Moment) -> History {
         == times_listed(stretches, doubts, moment) + holes.count(hole => hole.has(moment))
     }
 
-    prove if fleet.logs_agree() { lists_once(stretches, gaps, fleet, part, as_of) }
+    prove if fleet.logs_agree() { lists_once(stretches, gaps, part, as_of) }
   }
 
   stretches.sort_by(stretch => stretch.period.from)
@@ -243,7 +243,7 @@ pub spec fn History.is_of(self, fleet: Fleet, part: Item, as_of: Moment) -> Bool
     and @first_seen == part.first_seen
     and @has_manufacture_record == part.has_manufacture_record
     and (every stretch in @stretches { stretch.is_true_to(fleet, part) })
-    and (not fleet.logs_agree() or lists_once(@stretches, @gaps, fleet, part, as_of))
+    and (not fleet.logs_agree() or lists_once(@stretches, @gaps, part, as_of))
 }
 
 // So wherever a log with flights reaches the part, there's a gap or else just one stretch, which is
@@ -273,25 +273,10 @@ pub proof fn every_flight_counts_once(
   }
 }
 
-// Whether each moment is in one stretch or one gap. The exception is time that several logs call
-// idle, which is in a stretch for each of them.
-spec fn lists_once(
-  stretches: [Stretch],
-  gaps: [Gap],
-  fleet: Fleet,
-  part: Item,
-  as_of: Moment,
-) -> Bool {
+// Whether each moment of the part's life is in just one stretch or gap, and no other moment is.
+spec fn lists_once(stretches: [Stretch], gaps: [Gap], part: Item, as_of: Moment) -> Bool {
   every moment: Moment {
-    times = times_listed(stretches, gaps, moment)
-    if not (part.first_seen <= moment < as_of) {
-      times == 0
-    } else if has_flights(fleet, part.serial, moment)
-        or any gap in gaps { gap.period.has(moment) } {
-      times == 1
-    } else {
-      times >= 1
-    }
+    times_listed(stretches, gaps, moment) == (if part.first_seen <= moment < as_of { 1 } else { 0 })
   }
 }
 
@@ -315,7 +300,7 @@ pub spec fn Stretch.is_true_to(self, fleet: Fleet, part: Item) -> Bool {
     if @period.has(moment) {
       part.models.name_at(moment) == @model
         and is_within(fleet, part.serial, @carrier, moment)
-        and fleet.has_log(@carrier, moment)
+        and fleet.has_evidence(@carrier, moment)
     }
   }
 
