@@ -3,13 +3,9 @@
 ## Open questions
 SPEC.md is silent on these. Each has the answer that the program takes for now.
 
-- **Can a part's storage log stand in for its aircraft's missing log?** Yes. A spare with a storage log
-  to 2099 that's installed in 2020 is released in 2026 with no life used, if the aircraft's logs were
-  never entered. The alternative is that a storage log stops being evidence once its item is installed.
 - **Must the logs of two items in one assembly agree?** No. A log is only compared with those of what
-  held its item. So an engine can have flown 7,000 times while a leg on the same aircraft was stored,
-  and the aircraft is released with the leg as new. The alternative is to refuse such logs, or to call
-  that time a gap.
+  held its item. So an engine can have flown 7,000 times while a leg on the same aircraft flew once.
+  The alternative is to refuse such logs, or to call that time a gap.
 - **What if a log names a rating other than the engine's?** Nothing is refused. An aircraft's log counts
   at the engine's rating and an engine's log at its own words, even where the other is harder: 12,000
   flights that an aircraft logs at `high` count at `low` if its engine is rated `low`. The alternative
@@ -26,8 +22,6 @@ SPEC.md is silent on these. Each has the answer that the program takes for now.
   be missed. A release statement names every part that it covers. So an aircraft is released with an
   engine that has no parts on record, though that engine alone is blocked. The alternative is to block
   whatever holds such an engine.
-- **Should a history list idle time once, if two logs both cover it?** It lists it under each, since both
-  are evidence. So two stretches can overlap, though only where the logs have no flights.
 
 ## Rules that must always hold
 1. The life that a part has used is exact: every flight that it made counts once, at the limit for
@@ -38,6 +32,7 @@ SPEC.md is silent on these. Each has the answer that the program takes for now.
 5. Nothing is released while any life-limited part in it has an unexplained gap since manufacture,
    or has no flight left.
 6. An assembly has no more flights left than any part in it.
+7. A part counts as idle only on the word of an item that was installed in nothing then.
 
 ## Other rules
 - An aircraft's flights count at the rating of the nearest engine around a part, and at the logged
@@ -45,7 +40,8 @@ SPEC.md is silent on these. Each has the answer that the program takes for now.
 - An engine's own limit counts its aircraft's flights at the engine's rating too.
 - An engine keeps its rating when it's moved.
 - Two logs that cover the same item at the same time are refused, even if they agree, unless neither
-  has any flights. So enter an engine's own log only for periods that its aircraft's doesn't cover.
+  has any flights. That includes a log with no flights while its item is installed, though it's no
+  evidence then. So enter an engine's own log only for periods that its aircraft's doesn't cover.
 - A log with no flights can be divided, so it may span any change, or end after the date asked about.
 - None of a log's flights count for a part unless all of them can.
 - Events at one moment take effect in this order: manufacture or acquisition, removals, modifications,

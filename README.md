@@ -42,7 +42,7 @@ and any other line break inside one is refused.
 | `2019-02-01 D-1 overhauled` | Noted, and gives no life back. |
 | `2019-03-01 E-1 rated 27k` | The rating at which an engine counts its aircraft's flights. |
 | `2019-04-01..2024-01-01 N100 flew paved=5000 gravel=1000` | A log of all the flights in a period, for an item and whatever was in it. |
-| `2019-01-01..2019-04-01 E-1 stored` | A log with no flights. |
+| `2019-01-01..2019-04-01 E-1 stored` | A log with no flights, as is a `flew` with only zeros. It's evidence for the item and what's in it, but only while the item isn't installed in anything. |
 
 A date means its start in UTC, and a period stops just before its end, so January is
 `2024-01-01..2024-02-01`. A time such as `2024-01-31T14:00:00Z` can stand wherever a date does.
@@ -87,7 +87,7 @@ reports, the command, and the one-line functions in parts_life.stet that pass ea
 | A part's stays in assemblies never overlap, and nor do its models. No modification changes its kind, or whether it's life-limited. | Refusing an impossible installation, such as of an assembly inside itself. |
 | In an accepted fleet, logs that cover one item at the same time have no flights. | |
 | Every flight log that has reached a part by the date asked about, at any depth, is a gap or else counts once and in full, at the nearest engine's rating and the limits of the part's model at the time. No other flights count. | That a log which could be counted isn't called a gap, and each gap's reason. |
-| Every moment since a part was first seen is in a gap, or in a stretch that a log covers. A gap overlaps nothing, and stretches overlap only where no log has flights. | |
+| Every moment since a part was first seen is in just one gap, or one stretch that a log covers. A log with no flights covers only time when its own item was installed in nothing. | That it covers all of that time. |
 | A part's life used is the exact sum of its stretches' flights over their limits, and adding flights never lowers it. Recording an overhaul changes nothing about any item but its overhaul dates. | That a part's life used never falls from one date to a later one. |
 | The flights left are the most whole flights that keep a part within the life that it has left, at its engine's rating or else the one asked about. | Which of a part's limits a report prints. |
 | An assessment has just the life-limited items that are in its item then, and the item itself if it has limits. Each has its own history, limits and engine rating. | That none is listed twice. |

@@ -313,7 +313,8 @@ pub spec fn Fleet.is_installed(self, serial: Str, moment: Moment) -> Bool {
 // Whether the item's own logs account for it then. An installed item goes wherever its assembly
 // does, so it can't be idle on its own word.
 pub spec fn Fleet.has_evidence(self, serial: Str, moment: Moment) -> Bool {
-  @has_flight_log(serial, moment) or (@has_log(serial, moment) and not @is_installed(serial, moment))
+  @has_flight_log(serial, moment)
+    or (@has_log(serial, moment) and not @is_installed(serial, moment))
 }
 
 // Whether an item's log only ever overlaps that of something around it when both are idle.

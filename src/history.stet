@@ -8,7 +8,8 @@ import ./life { Charge, Flights, Life }
 import ./period { Period }
 import ./records { Model, Usage }
 import ./rides {
-  Carrier, RatingSource, Ride, are_apart, carriers_nest, has_ride, is_within, rides_of,
+  Carrier, RatingSource, Ride, are_apart, carriers_nest, has_ride, is_within, only_one_is_outermost,
+  rides_of,
 }
 
 // A period that one carrier's logs account for. It has no charges if the part was idle.
@@ -107,8 +108,8 @@ internal fn History.trace(fleet: Fleet, part: Item, as_of: Moment) -> History {
   }
 }
 
-// Turns each log that reaches the part during a ride into a stretch or a gap. Only the claims use
-// `part`.
+// Turns each log that's evidence for the part during a ride into stretches or a gap. Only the
+// claims use `part`.
 fn read_logs(
   fleet: Fleet,
   part: Item,
@@ -129,39 +130,86 @@ fn read_logs(
   }
 
   model = fleet.model(ride.model)
-  logs = fleet.item(ride.carrier).logbook.during(ride.period)
+  carrier = fleet.item(ride.carrier)
+  logs = carrier.logbook.during(ride.period)
   for done, log in logs {
     invariant every moment: Moment {
       times_listed(stretches, gaps, moment)
         == times_listed(old stretches, old gaps, moment)
-          + (if ride.period.has(moment) and any each in logs[..done] { each.period.has(moment) } {
-            1
-          } else {
-            0
-          })
+          + (if is_logged(ride, fleet, moment)
+              and any each in logs[..done] { each.period.has(moment) } {
+                1
+              } else {
+                0
+              })
     }
 
     invariant every gap in gaps { is_flown(gap, fleet, part) }
     invariant every stretch in stretches { stretch.is_true_to(fleet, part) }
 
     period = log.period.overlap(ride.period) else panic("a logbook gives only logs that overlap")
+    if log.is_idle() {
+      // An installed item goes wherever its assembly does, so it can't be idle on its own word.
+      vacancies = carrier.assemblies.vacancies(period)
+      spec before = stretches
+      for added, vacancy in vacancies {
+        invariant every stretch in stretches { stretch.is_true_to(fleet, part) }
+        invariant every moment: Moment {
+          stretches.count(stretch => stretch.period.has(moment))
+            == before.count(stretch => stretch.period.has(moment))
+              + vacancies[..added].count(each => each.has(moment))
+        }
+
+        proof idle_log_is_true(fleet, part, ride, log, vacancy)
+        add_stretch(fleet, part, ride, vacancy, [], edit stretches)
+      }
+
+      continue
+    }
+
     charges = charges_for(log, ride, model, as_of) catch reason {
       gaps.push(Gap { period, reason })
       continue
     }
 
-    spec piece = Stretch { period, carrier: ride.carrier, model: ride.model, charges }
-    proof one_log_is_true(fleet, part, ride, log, piece)
-    spec before = stretches
-    if edit stretches.last() is some(last) and last.leads_into(period, ride) {
-      last.extend(period, charges)
-      proof two_are_true(fleet, part, before[before.size - 1], piece, last)
-    } else {
-      var stretch = Stretch { period, carrier: ride.carrier, model: ride.model, charges: [] }
-      stretch.extend(period, charges)
-      proof one_log_is_true(fleet, part, ride, log, stretch)
-      stretches.push(stretch)
-    }
+    proof flight_log_is_true(fleet, part, ride, log, stretch_of(ride, period, charges))
+    add_stretch(fleet, part, ride, period, charges, edit stretches)
+  }
+}
+
+// Adds a period to the last stretch if it follows on, or else begins another. Only the claims use
+// `fleet` and `part`.
+fn add_stretch(
+  fleet: Fleet,
+  part: Item,
+  ride: Ride,
+  period: Period,
+  charges: List<Charge>,
+  edit stretches: List<Stretch>,
+) {
+  proved require stretch_of(ride, period, charges).is_true_to(fleet, part)
+  proved require every stretch in stretches { stretch.is_true_to(fleet, part) }
+  claim every stretch in stretches { stretch.is_true_to(fleet, part) }
+  claim every moment: Moment {
+    stretches.count(stretch => stretch.period.has(moment))
+      == (old stretches).count(stretch => stretch.period.has(moment))
+        + (if period.has(moment) { 1 } else { 0 })
+  }
+
+  spec before = stretches
+  if edit stretches.last() is some(last) and last.leads_into(period, ride) {
+    last.extend(period, charges)
+    proof two_are_true(
+      fleet,
+      part,
+      before[before.size - 1],
+      stretch_of(ride, period, charges),
+      last,
+    )
+  } else {
+    var stretch = Stretch { period, carrier: ride.carrier, model: ride.model, charges: [] }
+    stretch.extend(period, charges)
+    stretches.push(stretch)
   }
 }
 

@@ -63,15 +63,17 @@ test "time off the aircraft is a gap until a log of the part or its assembly exp
 
   expect history_of("D1", lines).gaps == [Gap { period: days(3, 10), reason: :no_log }]
 
+  // D1 and M1 are still installed, so only E1 can say that they were idle.
   holder = each("D1", "M1", "E1")
   stored = history_of("D1", "{lines}\n2020-01-04..2021-01-01 {holder} stored")
-  expect "{stored.life}" == "1/100" and stored.is_complete()
+  expect "{stored.life}" == "1/100" and stored.is_complete() == (holder == "E1")
+  expect stored.is_complete() or stored.gaps == history_of("D1", lines).gaps
 
   lent = history_of("D1", "{lines}\n2020-01-04..2020-01-11 {holder} flew high=150")
   expect "{lent.life}" == "1/50" and lent.is_complete()
 }
 
-test "stretches overlap where two logs both say idle, and no flight counts twice" {
+test "where two logs both say idle, only the outer one is listed" {
   history = history_of(
     "D1",
     """
@@ -83,7 +85,35 @@ test "stretches overlap where two logs both say idle, and no flight counts twice
   )
 
   expect history.stretches.map(stretch => (stretch.carrier, stretch.period))
-    == [("N1", days(0, 6)), ("E1", days(3, 10))]
+    == [("N1", days(0, 6)), ("E1", days(6, 10))]
+  expect "{history.life}" == "1/4" and history.is_complete()
+}
+
+test "an idle log covers what's in its item each time that the item is in nothing" {
+  history = history_of(
+    "D1",
+    """
+      2020-01-01..2099-01-01 E1 {each("stored", "flew low=0 high=0")}
+      2020-01-03 E1 removed from N1
+      2020-01-05 E1 installed in N1
+      2020-01-08 E1 removed from N1
+      """,
+  )
+
+  expect history.stretches.map(stretch => stretch.period) == [days(2, 4), days(7, 10)]
+  expect history.gaps == [days(0, 2), days(4, 7)].map(period => Gap { period, reason: :no_log })
+}
+
+test "a log with flights counts whole, though its item is installed partway through" {
+  history = history_of(
+    "D1",
+    """
+      2020-01-01..2020-01-11 E1 flew low=5000
+      2020-01-03 E1 removed from N1
+      2020-01-05 E1 installed in N1
+      """,
+  )
+
   expect "{history.life}" == "1/4" and history.is_complete()
 }
 

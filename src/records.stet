@@ -27,7 +27,8 @@ pub type Action =
 pub data Event { line: Int, at: Moment, serial: Text, action: Action }
 
 // A log of all the flights that an item made in a period, by rating. It has none if the item was
-// stored. It's evidence for the item, and for whatever was inside it.
+// stored. It's evidence for the item and for whatever was inside it, but if it has no flights, only
+// while the item was installed in nothing.
 pub data Usage { line: Int, serial: Text, period: Period, flights: Map<Text, Flights> }
 
 pub spec fn Usage.total(self) -> Int { @flights.values().sum() }

@@ -130,6 +130,16 @@ pub fn Timeline.during(self, period: Period) -> List<(Text, Period)> {
   found
 }
 
+// The parts of a period that no stay covers, earliest first.
+pub fn Timeline.vacancies(self, period: Period) -> List<Period> {
+  claim every moment: Moment {
+    result.count(vacancy => vacancy.has(moment))
+      == (if period.has(moment) and @name_at(moment) is none { 1 } else { 0 })
+  }
+
+  period.uncovered_by(@during(period).map(((_, cut)) => cut))
+}
+
 fn Timeline.ended_by(self, moment: Moment) -> Size {
   claim result <= @stays.size
   claim every at, stay in @stays {

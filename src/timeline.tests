@@ -19,6 +19,13 @@ test "stays are cut down to the period that's asked for" {
   expect timeline.during(days(5, 7)).is_empty()
 }
 
+test "the vacancies are the time before, between and after the stays" {
+  var timeline = in_two_engines()
+  expect timeline.vacancies(days(0, 9)) == [days(0, 2), days(5, 7)]
+  expect timeline.vacancies(days(2, 5)).is_empty()
+  expect timeline.end(day(8)) and timeline.vacancies(days(6, 9)) == [days(6, 7), days(8, 9)]
+}
+
 test "a stay can't begin during another, or end as it begins" {
   var timeline = in_two_engines()
   expect not timeline.begin("E3", day(8))

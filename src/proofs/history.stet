@@ -62,8 +62,26 @@ spec fn counted_at(flights: SpecMap<Text, Flights>, source: RatingSource, rating
   }
 }
 
-proof fn one_log_is_true(fleet: Fleet, part: Item, ride: Ride, log: Usage, stretch: Stretch) {
-  require is_exact(ride, fleet, part)
+spec fn stretch_of(ride: Ride, period: Period, charges: List<Charge>) -> Stretch {
+  Stretch { period, carrier: ride.carrier, model: ride.model, charges }
+}
+
+proof fn idle_log_is_true(fleet: Fleet, part: Item, ride: Ride, log: Usage, period: Period) {
+  require is_exact(ride, fleet, part), log.total() == 0
+  require any each in fleet.logs_of(ride.carrier) { identical(each, log) }
+  require every moment: Moment {
+    if period.has(moment) {
+      log.period.has(moment)
+        and ride.period.has(moment)
+        and not fleet.is_installed(ride.carrier, moment)
+    }
+  }
+
+  claim stretch_of(ride, period, []).is_true_to(fleet, part)
+}
+
+proof fn flight_log_is_true(fleet: Fleet, part: Item, ride: Ride, log: Usage, stretch: Stretch) {
+  require is_exact(ride, fleet, part), log.total() > 0
   require any each in fleet.logs_of(ride.carrier) { identical(each, log) }
   require stretch.carrier == ride.carrier, stretch.model == ride.model
   require stretch.period.from == max(log.period.from, ride.period.from)
@@ -98,7 +116,7 @@ proof fn two_are_true(fleet: Fleet, part: Item, first: Stretch, second: Stretch,
 }
 
 spec fn is_logged(ride: Ride, fleet: Fleet, moment: Moment) -> Bool {
-  ride.period.has(moment) and fleet.has_log(ride.carrier, moment)
+  ride.period.has(moment) and fleet.has_evidence(ride.carrier, moment)
 }
 
 spec fn is_flown(gap: Gap, fleet: Fleet, part: Item) -> Bool {
@@ -136,25 +154,22 @@ proof fn few_are_logged(fleet: Fleet, part: Item, within: Period, rides: [Ride])
   }
 
   claim every moment: Moment {
-    if fleet.logs_agree() and has_flights(fleet, part.serial, moment) {
-      rides.count(ride => is_logged(ride, fleet, moment)) <= 1
-    }
+    if fleet.logs_agree() { rides.count(ride => is_logged(ride, fleet, moment)) <= 1 }
   } by {
-    prove every flying: Carrier {
-      if flying.carries(fleet, part.serial, moment)
-          and fleet.has_flight_log(flying.serial, moment) {
-        every ride in rides {
-          if is_logged(ride, fleet, moment) { ride.carrier == flying.serial }
+    prove every one in rides {
+      every other in rides {
+        if is_logged(one, fleet, moment) and is_logged(other, fleet, moment) {
+          one.carrier == other.carrier
         }
       }
     } by {
-      prove every ride in rides {
-        if is_logged(ride, fleet, moment) { ride.carrier == flying.serial }
-      } by {
-        spec carrier = Carrier { serial: ride.carrier, rating: ride.rating }
-        prove has_ride(rides, carrier, ride.model, moment)
-        only_one_logs(fleet, part.serial, moment, flying, carrier)
-      }
+      spec first = Carrier { serial: one.carrier, rating: one.rating }
+      spec second = Carrier { serial: other.carrier, rating: other.rating }
+      prove has_ride(rides, first, one.model, moment)
+      prove has_ride(rides, second, other.model, moment)
+      only_one_logs(fleet, part.serial, moment, first, second)
+      only_one_logs(fleet, part.serial, moment, second, first)
+      only_one_is_outermost(fleet, part.serial, moment, first, second)
     }
   }
 }

@@ -137,6 +137,26 @@ pub proof fn carriers_nest(
   }
 }
 
+// Of an item's carriers, only one is installed in nothing.
+pub proof fn only_one_is_outermost(
+  fleet: Fleet,
+  serial: Str,
+  moment: Moment,
+  one: Carrier,
+  other: Carrier,
+) {
+  claim if one.carries(fleet, serial, moment)
+      and other.carries(fleet, serial, moment)
+      and not fleet.is_installed(one.serial, moment)
+      and not fleet.is_installed(other.serial, moment) {
+    one.serial == other.serial
+  } by {
+    carriers_nest(fleet, serial, moment, one, other)
+    nothing_is_above(fleet, one.serial, moment, 1)
+    nothing_is_above(fleet, other.serial, moment, 1)
+  }
+}
+
 proof fn higher_carries_lower(fleet: Fleet, serial: Str, moment: Moment, low: Int, high: Int) {
   decreases max(high - low, 0)
   claim if low <= high
