@@ -379,3 +379,80 @@ test "a leg isn't idle on its own word while the engine beside it flies" with sc
       == "13,000 flights left at low, limited by D1."
   })
 }
+
+// The spares' year in store, and then the aircraft's log on line 16.
+fn flown_by_n1(counts: Str) -> Text {
+  """
+    {two_spares}
+    2020-01-01..2021-01-01 E1 stored
+    2020-01-01..2021-01-01 L1 stored
+    2021-01-01..2026-01-01 N1 flew {counts}
+    """
+}
+
+test "flights at a harder rating than the engine's are a gap, for its parts alone" with scenarios {
+  with_tool(() => {
+    write_file("records.txt", flown_by_n1("paved=100 high=12000"))
+    reason = "the log on line 16 has flights at high, but its engine is rated low"
+    expect ask("release", "N1 --rating paved")
+      == n1_blocked_by(["D1      gap 2021-01-01..2026-01-01: {reason}"])
+    expect ask("report") == printed("""
+      As of 2026-01-01
+
+      Part  Model  In  Life used     Flights left
+      D1    DISK   E1  at least 0/1  at most 20,000 at low; at most 10,000 at high
+      L1    LEG    N1  181/600       41,900 at paved; 34,916 at low; 27,933 at high
+
+      Assembly  Rating                     Flights left    Limited by
+      E1        high                       at most 10,000  D1
+      E1        low (current)              at most 20,000  D1
+      N1        high with engines at low   none approved   D1
+      N1        low                        at most 20,000  D1
+      N1        paved with engines at low  at most 20,000  D1
+
+      Part  Gap                     Reason
+      D1    2021-01-01..2026-01-01  {reason}
+      """)
+  })
+}
+
+const gentle_flights = "paved=1000 low=2000 high=0"
+
+test "an aircraft isn't released at a harder rating than its engine's" with scenarios {
+  with_tool(() => {
+    write_file("records.txt", flown_by_n1(gentle_flights))
+    expect ask("release", "N1 --rating high")
+      == n1_blocked_by(["D1      its engine is rated low, and high is harder"])
+    expect headline(ask("release", "N1 --rating paved"))
+      == "17,000 flights left at paved with engines at low, limited by D1."
+    expect headline(ask("release", "N1 --rating low"))
+      == "17,000 flights left at low, limited by D1."
+    expect headline(ask("release", "E1 --rating high"))
+      == "8,500 flights left at high, limited by D1."
+    expect ask("report") == printed("""
+      As of 2026-01-01
+
+      Part  Model  In  Life used  Flights left
+      D1    DISK   E1  3/20       17,000 at low; 8,500 at high
+      L1    LEG    N1  17/300     56,600 at paved; 47,166 at low; 37,733 at high
+
+      Assembly  Rating                     Flights left   Limited by
+      E1        high                       8,500          D1
+      E1        low (current)              17,000         D1
+      N1        high with engines at low   none approved  D1
+      N1        low                        17,000         D1
+      N1        paved with engines at low  17,000         D1
+
+      No gaps.
+      """)
+  })
+}
+
+test "a gentler rating than the engine's counts at the engine's" with scenarios {
+  with_tool(() => {
+    write_file("records.txt", flown_by_n1(gentle_flights).replace("rated low", "rated high"))
+    expect ask("history", "D1").stdout.lines()[1] == "Life used: 3/10"
+    expect headline(ask("release", "N1 --rating low"))
+      == "7,000 flights left at low with engines at high, limited by D1."
+  })
+}
