@@ -51,6 +51,13 @@ table cost_of_flight(model: Str, rating: Str) -> Int? {
 
 fn has_limits(model: Str) -> Bool { cost_of_flight(model, "low") is not none }
 
+// Whether the model has a lower limit at this rating than at its engine's.
+fn costs_more(model: Str, rating: Str, engine_rating: Str) -> Bool {
+  cost_of_flight(model, rating) is some(cost)
+    and cost_of_flight(model, engine_rating) is some(usual)
+    and cost > usual
+}
+
 fn are_alike(model: Str, other: Str) -> Bool {
   model[0] == other[0] and has_limits(model) == has_limits(other)
 }
@@ -386,6 +393,12 @@ fn World.cost_of(self, log: Log, part: Str, aboard: [Int], as_of: Int) -> Int fa
       * (cost_of_flight(model, rating) else fail Doubt { reason: "no_limit({line}, {rating})" })
   }
 
+  for (logged, flights) in log.counts {
+    if flights > 0 and costs_more(model, logged, source) {
+      fail Doubt { reason: "harder_rating({line}, {logged}, {source})" }
+    }
+  }
+
   cost
 }
 
@@ -426,11 +439,14 @@ fn World.check(self, assessment: Assessment, as_of: Int, rating: Str, edit seen:
     expect part.model.name == today.models[serial]
 
     source = today.rating_of(serial, assessment.serial) else panic("it's in there")
-    cost = cost_of_flight(today.models[serial], if source == "logged" { rating } else { source })
+    is_too_hard = costs_more(today.models[serial], rating, source)
+    counted = if source == "logged" { rating } else { source }
+    cost = if is_too_hard { none } else { cost_of_flight(today.models[serial], counted) }
     left.push((cost.map(each => max(whole_life - expected.used, 0) / each) else -1, serial))
     is_complete = is_complete and expected.gaps.is_empty() and not today.acquired.has(serial)
 
     for (_, reason) in expected.gaps { seen.add(reason.cut('(').0) }
+    if is_too_hard { seen.add("too_hard") }
     if expected.used > 0 { seen.add("used_{serial[..1]}") }
     if expected.used > whole_life { seen.add("overrun") }
     if today.acquired.has(serial) { seen.add("acquired") }
@@ -486,7 +502,7 @@ test "the random fleets reach every outcome" {
 
   outcomes = """
     refused released blocked acquired overrun used_A used_E used_M used_D
-    no_log spans_a_change unfinished_log unrated_engine no_limit
+    no_log spans_a_change unfinished_log unrated_engine no_limit harder_rating too_hard
     """
 
   expect outcomes.words().filter(outcome => (counts.get(outcome) else 0) < 20).is_empty()
@@ -565,6 +581,27 @@ test "no storage log gets a part released from an aircraft whose logs are lost" 
       expect not world.days[..last_day].any(each => {
         each.rating_of(part.history.serial, "A1") is not none
       })
+    }
+  }
+}
+
+test "no part is charged less than its flights cost at their logged ratings" (seed: u64) {
+  var rng = random.new(seed)
+  world = random_world(edit rng)
+  fleet = accepted_fleet(world.lines) else return
+  for _, assessment in assess(fleet, day(last_day)) {
+    history = (assessment.own_part() else continue).history
+    for stretch in history.stretches {
+      logs = world.logs.filter(log => {
+        log.serial == stretch.carrier
+          and stretch.period.from <= day(log.from) < stretch.period.until
+      })
+
+      logged = logs
+        .flat_map(log => log.counts)
+        .sum(((rating, flights)) => { flights * (cost_of_flight(stretch.model, rating) else 0) })
+
+      expect stretch.charges.sum(charge => charge.flights * whole_life / charge.limit) >= logged
     }
   }
 }

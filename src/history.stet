@@ -366,8 +366,25 @@ pub spec fn Stretch.is_true_to(self, fleet: Fleet, part: Item) -> Bool {
       and model.limits.get(charge.rating) == charge.limit
   }
 
-  is_logged and has_whole_logs and has_own_limits and every rating: Text {
+  is_cautious = every log in logs {
+    if log.period.overlaps(@period) { is_never_undercharged(log, fleet, part, @carrier) }
+  }
+
+  is_logged and has_whole_logs and has_own_limits and is_cautious and every rating: Text {
     flights_at(@charges, rating) == flights_logged(fleet, part, @carrier, @period, rating)
+  }
+}
+
+// Whether none of the log's flights counts at a higher limit than the part has for the rating that
+// it was logged at. Only an engine can make them count at another.
+spec fn is_never_undercharged(log: Usage, fleet: Fleet, part: Item, carrier: Str) -> Bool {
+  every logged: Text, counted: Text {
+    by_engine = Carrier { serial: carrier, rating: :engine(counted) }
+    if (log.flights.get(logged) else 0) > 0
+        and by_engine.carries(fleet, part.serial, log.period.from)
+        and fleet.model_at(part, log.period.from) is some(model) {
+      model.allows_no_more(counted, logged)
+    }
   }
 }
 

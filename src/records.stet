@@ -15,6 +15,15 @@ pub data Model { line: Int, name: Text, kind: Kind, limits: Map<Text, Limit> }
 
 pub fn Model.is_life_limited(self) -> Bool { not @limits.is_empty() }
 
+// Whether the limit at one rating is no higher than at the other, if there's a limit for both.
+pub spec fn Model.allows_no_more(self, rating: Str, other: Str) -> Bool {
+  if @limits.get(rating) is some(limit) and @limits.get(other) is some(other_limit) {
+    limit <= other_limit
+  } else {
+    true
+  }
+}
+
 pub type Action =
   | made(model: Text)
   | acquired(model: Text)  // first seen, with no record of its manufacture

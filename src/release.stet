@@ -15,6 +15,13 @@ pub type Statement {
   claim not @assessment.parts.is_empty() and @flights >= 1
   claim every part in @assessment.parts { part.can_fly(@flights, @rating) }
 
+  // They can make them at the rating that it states too, whatever their engines are rated.
+  claim every part in @assessment.parts {
+    if part.model.limits.get(@rating) is some(limit) {
+      part.history.life.has_room_for(@flights, limit)
+    }
+  }
+
   // The part that it names can't make one flight more.
   claim any part in @assessment.parts {
     part.history.serial == @limited_by and not part.can_fly(@flights + 1, @rating)
