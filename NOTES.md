@@ -6,10 +6,9 @@ SPEC.md is silent on these. Each has the answer that the program takes for now.
 - **Must the logs of two items in one assembly agree?** No. A log is only compared with those of what
   held its item. So an engine can have flown 7,000 times while a leg on the same aircraft flew once.
   The alternative is to refuse such logs, or to call that time a gap.
-- **What if a log names a rating other than the engine's?** Nothing is refused. An aircraft's log counts
-  at the engine's rating and an engine's log at its own words, even where the other is harder: 12,000
-  flights that an aircraft logs at `high` count at `low` if its engine is rated `low`. The alternative
-  is a gap wherever the two differ and the part has a limit for both.
+- **Should a report list the ratings that are too hard for an aircraft's engines?** It lists only those
+  of the parts outside the engines. If there are none, its one row is for "any" rating, though a release
+  at a harder one than an engine's is blocked. The alternative is a "none approved" row for each of those.
 - **Does a modification change what earlier flights cost?** No. A flight costs what the part's model
   allowed when it was flown, and the fraction used carries over. A maker's revision that applies to
   past flights too is entered by changing the model's limits.
@@ -33,10 +32,14 @@ SPEC.md is silent on these. Each has the answer that the program takes for now.
    or has no flight left.
 6. An assembly has no more flights left than any part in it.
 7. A part counts as idle only on the word of an item that was installed in nothing then.
+8. No flight is charged at a higher limit than the part has for the rating that it was logged at.
 
 ## Other rules
 - An aircraft's flights count at the rating of the nearest engine around a part, and at the logged
-  rating if there's none. A log of an engine, or of something in it, counts at the ratings that it names.
+  rating if there's none. A log of an engine, or of something in it, counts at the ratings that it names,
+  whatever the engine is rated.
+- A log is a gap for a harder rating only if there's no other reason, and the gap names the first such
+  rating that has flights in the log. Other parts still count that log.
 - An engine's own limit counts its aircraft's flights at the engine's rating too.
 - An engine keeps its rating when it's moved.
 - Two logs that cover the same item at the same time are refused, even if they agree, unless neither
@@ -52,8 +55,10 @@ SPEC.md is silent on these. Each has the answer that the program takes for now.
 - A modification can't change an item's kind, or whether it's life-limited.
 - Only life-limited items need a full history. An assembly with none in it isn't released.
 - A release is for one rating, and is blocked if a part has no limit for it. An engine can be released
-  for a rating other than its current one.
-- The command's `--rating` has to be one word. If engines decide for every part, any word will do.
+  for a rating other than its current one, even a harder one, if it's asked about alone.
+- A part that's worn out at its engine's rating, and is asked about at a harder one, has both problems.
+- The command's `--rating` has to be one word. If engines decide for every part, any word will do
+  that isn't a harder rating.
 - A control character in a name, which only a library's caller can supply, is printed as U+FFFD.
 - If several parts limit an assembly equally, the first serial in byte order is named.
 - A part that was flown past its life is reported as overrun, with 0 flights left.

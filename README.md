@@ -22,7 +22,9 @@ The last one prints:
     L-1   LEG     2015-01-01  23/120     48,500 at paved
     S-1   SHAFT   2015-01-01  5/12       14,000 at 27k
 
-Engines keep their own ratings, and a figure names them unless all are at the one asked about.
+Engines keep their own ratings, and a figure names them unless all are at the one asked about. A rating
+is **harder** than an engine's, for a part in it, if the part's model has a lower limit there. A release
+at a harder rating is blocked, and the report's row for it says "none approved".
 The command exits with 1 if a release is blocked, and with 2 if the arguments or the records can't
 be used.
 
@@ -49,10 +51,11 @@ A date means its start in UTC, and a period stops just before its end, so Januar
 
 Every moment of a part's life needs a log, of the part or of something that held it. Without one it has
 a **gap**, as it does if a log's flights can't be counted exactly: the part was moved, modified or
-re-rated partway through, the log ends after `--at`, or there's no rating or no limit for them. Figures
-are then marked "at least" and "at most". Records that contradict each other are **refused**, with the
-line, but the logs of two items side by side in an assembly aren't compared. [NOTES.md](NOTES.md) has
-the finer rules, and the questions that the spec leaves open.
+re-rated partway through, the log ends after `--at`, there's no rating or no limit for them, or some
+were at a harder rating than its engine's. Figures are then marked "at least" and "at most". Records
+that contradict each other are **refused**, with the line, but the logs of two items side by side in an
+assembly aren't compared. [NOTES.md](NOTES.md) has the finer rules, and the questions that the spec
+leaves open.
 
 ## The library
 Add it to your project with `stet add DIR acme/parts_life`, where the scope is your choice.
@@ -86,13 +89,13 @@ reports, the command, and the one-line functions in parts_life.stet that pass ea
 | A fleet has just the events in its records, with every model and every log that has flights. So only a record of manufacture gives a part one, and a serial can't be made twice. | That sound records are accepted, that no storage log is lost, and the line and reason of a refusal. |
 | A part's stays in assemblies never overlap, and nor do its models. No modification changes its kind, or whether it's life-limited. | Refusing an impossible installation, such as of an assembly inside itself. |
 | In an accepted fleet, logs that cover one item at the same time have no flights. | |
-| Every flight log that has reached a part by the date asked about, at any depth, is a gap or else counts once and in full, at the nearest engine's rating and the limits of the part's model at the time. No other flights count. | That a log which could be counted isn't called a gap, and each gap's reason. |
+| Every flight log that has reached a part by the date asked about, at any depth, is a gap or else counts once and in full, at the nearest engine's rating and the limits of the part's model at the time. No other flights count, and none at a higher limit than the part has for the rating that it was logged at. | That a log which could be counted isn't called a gap, and each gap's reason. |
 | Every moment since a part was first seen is in just one gap, or one stretch that a log covers. A log with no flights covers only time when its own item was installed in nothing. | That it covers all of that time. |
 | A part's life used is the exact sum of its stretches' flights over their limits, and adding flights never lowers it. Recording an overhaul changes nothing about any item but its overhaul dates. | That a part's life used never falls from one date to a later one. |
-| The flights left are the most whole flights that keep a part within the life that it has left, at its engine's rating or else the one asked about. | Which of a part's limits a report prints. |
+| The flights left are the most whole flights that keep a part within the life that it has left, at its engine's rating or else the one asked about. There's no figure at a harder rating than its engine's. | Which of a part's limits a report prints. |
 | An assessment has just the life-limited items that are in its item then, and the item itself if it has limits. Each has its own history, limits and engine rating. | That none is listed twice. |
 | An assembly's flights left take none of its parts past its life, and the limiting part can't make one more. The figure is exact just when every part has a record of manufacture and no gap. | Which part is named in a tie, and which ratings a report lists. |
-| An item is released exactly when it has parts, and each has a record of manufacture, no gap and a flight left. The statement gives the outlook's flights and limiting part. A blocked release gives every problem of every part, and no other. | The order of the problems, and the reason for an item with no parts. |
+| An item is released exactly when it has parts, and each has a record of manufacture, no gap and a flight left at that rating. The statement gives the outlook's flights and limiting part, and those flights also fit any limit that a part has for the stated rating. A blocked release gives every problem of every part, and no other. | The order of the problems, and the reason for an item with no parts. |
 
 Two things that the proofs rely on are checked on every call, which panics if they fail: that reducing
 a fraction loses nothing, and that a part is found in an assembly only one way at a time.

@@ -23,7 +23,7 @@ pub data Outlook { limited_by: Text, remaining: Remaining }
 pub type Remaining =
   | exactly(Flights)
   | at_most(Flights)  // Some part has a gap, in which it may have used any amount of life.
-  | no_limit          // The limiting part has no limit for this service, so it may not fly in it.
+  | no_limit          // The limiting part may not fly in this service. See `Part.limit_under`.
 
 // Assesses every item that exists by then, by its serial.
 pub fn assess(fleet: Fleet, as_of: Moment) -> Map<Text, Assessment> {
@@ -138,8 +138,10 @@ pub fn Part.rating_under(self, rating: Str) -> Text? {
   }
 }
 
+// It's none if the part has no limit at that rating, or if `rating` is harder than its engine's.
 pub fn Part.limit_under(self, rating: Str) -> Limit? {
-  @model.limits.get(try @rating_under(rating))
+  own_rating = try @rating_under(rating)
+  if @model.is_harder(rating, own_rating) { none } else { @model.limits.get(own_rating) }
 }
 
 pub fn Part.flights_left(self, rating: Str) -> Flights? {
@@ -155,12 +157,16 @@ pub fn Part.flights_left(self, rating: Str) -> Flights? {
 // Whether the part has a limit for this service, and these flights would keep it within its life.
 pub spec fn Part.can_fly(self, flights: Int, rating: Str) -> Bool {
   any own_rating, limit in @model.limits {
-    @counts_at(own_rating, rating) and @history.life.has_room_for(flights, limit)
+    @counts_at(own_rating, rating)
+      and @model.allows_no_more(own_rating, rating)
+      and @history.life.has_room_for(flights, limit)
   }
 }
 
 pub spec fn Part.has_limit(self, rating: Str) -> Bool {
-  any own_rating, _ in @model.limits { @counts_at(own_rating, rating) }
+  any own_rating, _ in @model.limits {
+    @counts_at(own_rating, rating) and @model.allows_no_more(own_rating, rating)
+  }
 }
 
 // Whether flights that are logged at one rating count at the other for this part.
@@ -177,7 +183,8 @@ pub fn Assessment.own_part(self) -> read Part? {
   @parts.first_where(part => part.history.serial == @serial)
 }
 
-// The ratings that the outlook depends on. There are none if engines decide for every part.
+// The ratings of the parts that count flights as they're logged. There are none if engines decide
+// for every part.
 pub fn Assessment.ratings(self) -> List<Text> {
   var ratings = Set<Text>()
   for part in @parts {

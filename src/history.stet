@@ -24,6 +24,7 @@ pub type Reason =
   | unfinished_log(line: Int)  // This log ends after the moment that was asked about.
   | unrated_engine(line: Int)
   | no_limit(line: Int, rating: Text)
+  | harder_rating(line: Int, rating: Text, engine_rating: Text)
 
 pub type History {
   pub readonly serial: Text,
@@ -225,6 +226,7 @@ fn charges_for(log: Usage, ride: Ride, model: Model, as_of: Moment) -> List<Char
   }
 
   claim if succeeds { are_charged(result, log, ride) } else { log.total() > 0 }
+  claim if succeeds { suits_engine(log, ride, model) }
 
   var charges = List<Charge>()
   for logged_rating, flights in log.flights {
@@ -248,6 +250,10 @@ fn charges_for(log: Usage, ride: Ride, model: Model, as_of: Moment) -> List<Char
     }
 
     limit = model.limits.get(rating) else fail :no_limit(log.line, rating)
+    if model.is_harder(logged_rating, rating) {
+      fail :harder_rating(log.line, logged_rating, rating)
+    }
+
     charges.push(Charge { rating, flights, limit })
   }
 

@@ -162,3 +162,50 @@ test "flights with no rating or no limit are a gap, and never free" {
   expect history_of("D1", "{lines}\n2020-01-01 E2 rated max").gaps
     == [Gap { period: days(1, 10), reason: :no_limit(1, "max") }]
 }
+
+fn harder(period: Period, line: Int, rating: Str) -> Gap {
+  Gap { period, reason: :harder_rating(line, rating, "low") }
+}
+
+test "a log with any flight at a harder rating than the engine's counts for nothing" {
+  lines = """
+    2020-01-01..2020-01-06 N1 flew low=1000 high=0
+    2020-01-06..2020-01-11 N1 flew low=1000 high=1
+    2020-01-01 S1 made as SEAL
+    2020-01-01 S1 installed in M1
+    """
+
+  history = history_of("D1", lines)
+  expect history.gaps == [harder(days(5, 10), 2, "high")] and "{history.life}" == "1/20"
+
+  // A seal has no limit at high, so for it those flights count at low.
+  expect history_of("S1", lines).is_complete() and "{history_of("S1", lines).life}" == "2001/1000"
+}
+
+test "what's harder depends on the part's model when it flew" {
+  history = history_of(
+    "D1",
+    """
+      2020-01-01..2020-01-06 N1 flew high=100
+      2020-01-06..2020-01-11 N1 flew high=100
+      model EVEN part low=1000 high={each(1000, 1001)}
+      2020-01-06 D1 modified to EVEN
+      """,
+  )
+
+  expect history.gaps == [harder(days(0, 5), 1, "high")] and "{history.life}" == "1/10"
+}
+
+test "a gap names the log's first harder rating, unless there's another reason" {
+  model =
+    "model TRI part low=9 high=8 max=7\n2020-01-01 D2 made as TRI\n2020-01-01 D2 installed in E1"
+  log = "2020-01-01..2020-01-11 N1 flew max=0 low=1 high=1"
+  expect history_of("D2", "{log}\n{model}").gaps == [harder(days(0, 10), 1, "high")]
+  expect history_of("D2", "2020-01-01..2020-01-11 N1 flew max=1 high=1\n{model}").gaps
+    == [harder(days(0, 10), 1, "max")]
+
+  expect history_of("D1", "2020-01-01..2020-01-12 N1 flew high=1").gaps
+    == [Gap { period: days(0, 10), reason: :unfinished_log(1) }]
+  expect history_of("D1", "{log}\n2020-01-05 D1 modified to DISK-B").gaps
+    == [days(0, 4), days(4, 10)].map(period => Gap { period, reason: :spans_a_change(1) })
+}

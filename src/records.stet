@@ -15,6 +15,12 @@ pub data Model { line: Int, name: Text, kind: Kind, limits: Map<Text, Limit> }
 
 pub fn Model.is_life_limited(self) -> Bool { not @limits.is_empty() }
 
+// Whether a flight at this rating would be undercharged if it counted at the engine's.
+pub fn Model.is_harder(self, rating: Str, engine_rating: Str) -> Bool {
+  limit = @limits.get(rating) else return false
+  @limits.get(engine_rating) is some(usual) and limit < usual
+}
+
 // Whether the limit at one rating is no higher than at the other, if there's a limit for both.
 pub spec fn Model.allows_no_more(self, rating: Str, other: Str) -> Bool {
   if @limits.get(rating) is some(limit) and @limits.get(other) is some(other_limit) {

@@ -46,6 +46,7 @@ pub type Problem =
   | gap(Gap)
   | unrated_engine
   | no_limit(rating: Text)
+  | harder_rating(rating: Text, engine_rating: Text)
   | no_flights_left
 
 // Releases the item for service at this rating, or gives every reason why not.
@@ -100,7 +101,12 @@ spec fn has_problem(part: Part, problem: Problem, rating: Str) -> Bool {
     :unrated_engine => part.rating == :unrated_engine
     :no_limit(own_rating) =>
       part.counts_at(own_rating, rating) and not part.model.limits.has(own_rating)
-    :no_flights_left => part.has_limit(rating) and not part.can_fly(1, rating)
+    :harder_rating(asked, engine_rating) => asked == rating
+      and part.rating == :engine(engine_rating)
+      and not part.model.allows_no_more(engine_rating, rating)
+    :no_flights_left => any own_rating, limit in part.model.limits {
+      part.counts_at(own_rating, rating) and not part.history.life.has_room_for(1, limit)
+    }
   }
 }
 
@@ -125,10 +131,11 @@ fn problems_of(part: Part, rating: Str) -> List<Problem> {
   }
 
   for gap in history.gaps { problems.push(:gap(gap)) }
-  match (part.rating_under(rating), part.flights_left(rating)) {
-    (none, _) => problems.push(:unrated_engine)
-    (some(own_rating), none) => problems.push(:no_limit(own_rating))
-    (_, some(flights)) => if flights == 0 { problems.push(:no_flights_left) }
+  own_rating = part.rating_under(rating) else return problems + [:unrated_engine]
+  if part.model.is_harder(rating, own_rating) { problems.push(:harder_rating(rating, own_rating)) }
+  match part.flights_left(own_rating) {
+    none => problems.push(:no_limit(own_rating))
+    some(flights) => if flights == 0 { problems.push(:no_flights_left) }
   }
 
   problems

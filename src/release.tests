@@ -72,3 +72,24 @@ test "an engine or an aircraft that has used up its own limit isn't released" {
   lines = "model OLD {kind} low=9\n2020-01-01 X1 made as OLD\n2020-01-01..2020-01-11 X1 flew low=9"
   expect problems("X1", "low", lines) == [("X1", :no_flights_left)]
 }
+
+test "a harder rating than the engine's blocks each part that it's harder for" {
+  lines = """
+    {flown(5)}
+    model EVEN part low=1000 high=1000
+    2020-01-11 D2 made as DISK-B
+    2020-01-11 D2 installed in E1
+    2020-01-11 S1 made as {each("SEAL", "EVEN")}
+    2020-01-11 S1 installed in E1
+    """
+
+  harder: Problem = :harder_rating("high", "low")
+  expect problems("N1", "high", lines).sorted_by(((serial, _)) => serial[..])
+    == [("D1", harder), ("D2", harder)]
+  expect decide("N1", "low", lines) is :released(_)
+}
+
+test "a worn-out part is reported at a harder rating too" {
+  expect problems("N1", "high", flown(20_000))
+    == [("D1", :harder_rating("high", "low")), ("D1", :no_flights_left)]
+}

@@ -150,6 +150,8 @@ fn problem_text(problem: Problem) -> Text {
     :no_parts => return "no life-limited parts are on record in it"
     :unrated_engine => return "its engine has no rating"
     :no_limit(rating) => return "it has no limit at {rating}"
+    :harder_rating(rating, engine_rating) =>
+      return "its engine is rated {engine_rating}, and {rating} is harder"
     :no_flights_left => return "it has no flights left"
   }
 
@@ -186,6 +188,8 @@ fn gap_text(gap: Gap) -> (Text, Text) {
     :unfinished_log(line) => "the log on line {line} ends later"
     :unrated_engine(line) => "its engine has no rating for the flights on line {line}"
     :no_limit(line, rating) => "it has no limit at {rating} for the flights on line {line}"
+    :harder_rating(line, rating, engine_rating) =>
+      "the log on line {line} has flights at {rating}, but its engine is rated {engine_rating}"
   }
 
   ("{gap.period}", reason)

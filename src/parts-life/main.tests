@@ -228,7 +228,7 @@ test "an engine or an aircraft with limits is reported as a part and as an assem
   })
 }
 
-// All of N1's parts are in its engine, so it can be released for any service.
+// All of N1's parts are in its engine, so it can be released for any service but a harder one.
 const one_engine = """
   model JET aircraft
   model FAN engine
@@ -258,11 +258,12 @@ test "a statement is for one service, whatever is passed as the rating" (rating:
     option = shlex.join(["--rating={rating}"])
     outcome = run_command("release one.txt N1 {option} --at 2021-01-01")
     plain = run_command("release one.txt N1 --rating short --at 2021-01-01").stdout
+    expect (outcome.exit_code == 1) == (rating == "high")
     if outcome.exit_code == 0 {
       service = if rating == "low" { "short with engines at low" } else { "short" }
       expect outcome.stdout == plain.replace(service, rating)
       expect rating.words().list() == [rating]
-    } else {
+    } else if rating != "high" {
       expect outcome.exit_code == 2 and outcome.stdout == ""
       expect rating.is_empty() or not rating.chars.all(char => char is '!'..='~')
     }
@@ -273,8 +274,10 @@ test "an aircraft's figure doesn't pass for one with its engine at another ratin
   with_tool(() => {
     // D1 has only 7,500 flights left at high.
     write_file("one.txt", one_engine)
-    expect run_command("release one.txt N1 --rating high --at 2021-01-01").stdout.lines()[1]
-      == "15,000 flights left at high with engines at low, limited by D1."
+    expect run_command("release one.txt N1 --rating high --at 2021-01-01").stdout.lines()[3..]
+      == ["D1      its engine is rated low, and high is harder"]
+    expect run_command("release one.txt N1 --rating short --at 2021-01-01").stdout.lines()[1]
+      == "15,000 flights left at short with engines at low, limited by D1."
     expect run_command("release one.txt N1 --rating low --at 2021-01-01").stdout.lines()[1]
       == "15,000 flights left at low, limited by D1."
   })

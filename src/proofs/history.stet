@@ -52,6 +52,12 @@ spec fn are_charged(charges: [Charge], log: Usage, ride: Ride) -> Bool {
   }
 }
 
+spec fn suits_engine(log: Usage, ride: Ride, model: Model) -> Bool {
+  every logged, flights in log.flights {
+    if flights > 0 and ride.rating is :engine(counted) { model.allows_no_more(counted, logged) }
+  }
+}
+
 spec fn counted_at(flights: SpecMap<Text, Flights>, source: RatingSource, rating: Str) -> Int {
   if source == :as_logged {
     flights.get(rating) else 0
@@ -87,6 +93,8 @@ proof fn flight_log_is_true(fleet: Fleet, part: Item, ride: Ride, log: Usage, st
   require stretch.period.from == max(log.period.from, ride.period.from)
   require stretch.period.until == min(log.period.until, ride.period.until)
   require are_charged(stretch.charges, log, ride)
+  require fleet.model_at(part, stretch.period.from) is some(model)
+    and suits_engine(log, ride, model)
   require every charge in stretch.charges {
     fleet.model_at(part, stretch.period.from) is some(model)
       and model.limits.get(charge.rating) == charge.limit
