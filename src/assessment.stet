@@ -4,7 +4,7 @@ import ./fleet { Fleet, Item }
 import ./history { History }
 import ./life { Flights, Limit }
 import ./records { Model }
-import ./rides { Carrier, RatingSource, carriers_at }
+import ./rides { Carrier, RatingSource, carriers_at, is_within }
 
 // `parts` has the life-limited items at any depth inside this one, and itself if it's life-limited.
 // Only `assess` can make or change one, so a caller can't leave a part out of a release.
@@ -117,6 +117,19 @@ spec fn is_listed(
       lists(assessments, carrier.serial, item.serial)
     }
   }
+}
+
+// Whether it's an engine by then, and neither it nor anything in it is life-limited.
+pub spec fn is_empty_engine(fleet: Fleet, serial: Str, as_of: Moment) -> Bool {
+  fleet.items.get(serial) is some(engine)
+    and engine.kind == :engine
+    and engine.first_seen <= as_of
+    and every _, item in fleet.items {
+      if fleet.model_at(item, as_of) is some(model)
+          and is_within(fleet, item.serial, serial, as_of) {
+        model.limits.is_empty()
+      }
+    }
 }
 
 // Whether the part is in that item, and has its own model, rating and history.

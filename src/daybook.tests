@@ -92,6 +92,13 @@ fn Day.rating_of(self, part: Str, carrier: Str) -> Text? {
   @ratings.get(engine) else "unrated"
 }
 
+// The life-limited items that are in this one, or are this one.
+fn Day.parts_in(self, holder: Str) -> List<Str> {
+  serials.sorted().filter(part => {
+    @rating_of(part, holder) is not none and has_limits(@models[part])
+  })
+}
+
 fn date(number: Int) -> Text { moment_text(day(number)) }
 
 fn any_rating(edit rng: random.Rng) -> Str {
@@ -424,13 +431,18 @@ fn each_day(period: Period, label: Str) -> List<(Int, Text)> {
 // Checks one assessment against the model, and notes what it had in `seen`.
 fn World.check(self, assessment: Assessment, as_of: Int, rating: Str, edit seen: Set<Text>) {
   today = @days[as_of]
-  parts = serials.sorted().filter(part => {
-    today.rating_of(part, assessment.serial) is not none and has_limits(today.models[part])
-  })
-
+  parts = today.parts_in(assessment.serial)
   expect assessment.parts.map(part => part.history.serial).sorted().join(" ") == parts.join(" ")
 
-  var left = List<(Int, Text)>(), is_complete = true
+  empty_engines = serials.filter(serial => {
+    serial.starts_with("E")
+      and today.rating_of(serial, assessment.serial) is not none
+      and today.parts_in(serial).is_empty()
+  })
+
+  if not parts.is_empty() and not empty_engines.is_empty() { seen.add("empty_engine") }
+
+  var left = List<(Int, Text)>(), is_complete = empty_engines.is_empty()
   for part in assessment.parts {
     serial = part.history.serial
     expected = @trace_of(serial, as_of)
@@ -454,6 +466,15 @@ fn World.check(self, assessment: Assessment, as_of: Int, rating: Str, edit seen:
 
   decision = release(assessment, rating)
   seen.add(if decision is :released(_) { "released" } else { "blocked" })
+  if decision is :blocked(blockers) {
+    empty = serials.filter(serial => {
+      empty_engines.has(serial) or (serial == assessment.serial and parts.is_empty())
+    })
+
+    rows = blockers.filter(blocker => blocker.problem == :no_parts).map(blocker => blocker.serial)
+    expect rows.sorted().join(" ") == empty.sorted().join(" ")
+  }
+
   (flights, limited_by) = left.min() else {
     expect decision is :blocked(_) and assessment.outlook(rating) is none
     return
@@ -502,7 +523,7 @@ test "the random fleets reach every outcome" {
 
   outcomes = """
     refused released blocked acquired overrun used_A used_E used_M used_D
-    no_log spans_a_change unfinished_log unrated_engine no_limit harder_rating too_hard
+    no_log spans_a_change unfinished_log unrated_engine no_limit harder_rating too_hard empty_engine
     """
 
   expect outcomes.words().filter(outcome => (counts.get(outcome) else 0) < 20).is_empty()
@@ -603,6 +624,22 @@ test "no part is charged less than its flights cost at their logged ratings" (se
 
       expect stretch.charges.sum(charge => charge.flights * whole_life / charge.limit) >= logged
     }
+  }
+}
+
+test "an engine with no parts on record grounds all that's around it, and no more" (seed: u64) {
+  var rng = random.new(seed)
+  world = random_world(edit rng)
+  today = world.days[last_day]
+  holder = serials[rng.below(6)]
+  added = ["E9 made as E", "E9 rated low", "E9 installed in {holder}"]
+  before = assess(accepted_fleet(world.lines) else return, day(last_day))
+  fleet = accepted_fleet(world.lines + added.map(line => "{date(last_day)} {line}"))
+    else panic("no log is of the new engine")
+  after = assess(fleet, day(last_day))
+  for serial in serials {
+    expect (release(after[serial], "low") is :released(_))
+      == (release(before[serial], "low") is :released(_) and not today.chain(holder).has(serial))
   }
 }
 

@@ -1,8 +1,10 @@
 // Decides whether an item can have a release statement.
 
-import ./assessment { Assessment, Part }
+import ./assessment { Assessment, Part, assess, is_empty_engine }
+import ./fleet { Fleet }
 import ./history { Gap }
 import ./life { Flights }
+import ./rides { is_within }
 
 // Only `release` can make one.
 pub type Statement {
@@ -80,6 +82,20 @@ pub fn release(assessment: Assessment, rating: Str) -> Decision {
   if not blockers.is_empty() { return :blocked(blockers) }
   :exactly(flights) = outlook.remaining else panic("parts with no problems have an exact outlook")
   :released(Statement { assessment, rating, flights, limited_by: outlook.limited_by })
+}
+
+pub proof fn no_empty_engine_is_released(
+  fleet: Fleet,
+  as_of: Moment,
+  engine: Str,
+  holder: Str,
+  rating: Str,
+) {
+  require is_empty_engine(fleet, engine, as_of), is_within(fleet, engine, holder, as_of)
+
+  claim if assess(fleet, as_of).get(holder) is some(assessment) {
+    release(assessment, rating) is :blocked(_)
+  }
 }
 
 spec fn is_fit(part: Part, rating: Str) -> Bool { part.is_documented() and part.can_fly(1, rating) }
