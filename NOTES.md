@@ -18,9 +18,7 @@ SPEC.md is silent on these. Each has the answer that the program takes for now.
 - **What if a part is moved, modified or re-rated partway through a flight log?** Nobody can tell how
   the flights divide, so they aren't shared out by time. The part has a gap until the log is split.
 - **Is an assembly complete?** The records have no parts list, so a part that was never entered can't
-  be missed. A release statement names every part that it covers. So an aircraft is released with an
-  engine that has no parts on record, though that engine alone is blocked. The alternative is to block
-  whatever holds such an engine.
+  be missed. A release statement names every part that it covers.
 
 ## Rules that must always hold
 1. The life that a part has used is exact: every flight that it made counts once, at the limit for
@@ -33,6 +31,7 @@ SPEC.md is silent on these. Each has the answer that the program takes for now.
 6. An assembly has no more flights left than any part in it.
 7. A part counts as idle only on the word of an item that was installed in nothing then.
 8. No flight is charged at a higher limit than the part has for the rating that it was logged at.
+9. Nothing is released while it holds an engine with no life-limited part on record.
 
 ## Other rules
 - An aircraft's flights count at the rating of the nearest engine around a part, and at the logged
@@ -53,7 +52,10 @@ SPEC.md is silent on these. Each has the answer that the program takes for now.
 - An answer includes the events at its own moment. Later records don't count toward it, but are still
   refused if they contradict each other.
 - A modification can't change an item's kind, or whether it's life-limited.
-- Only life-limited items need a full history. An assembly with none in it isn't released.
+- Only life-limited items need a full history. An assembly with none in it isn't released, but
+  blocks nothing around it unless it's an engine. If it holds an empty engine, each has its own row.
+- An empty engine marks only the figures of the assemblies around it "at most". A holder that has limits
+  keeps its own figures as a part, and one with no parts at all is still reported as "no parts".
 - A release is for one rating, and is blocked if a part has no limit for it. An engine can be released
   for a rating other than its current one, even a harder one, if it's asked about alone.
 - A part that's worn out at its engine's rating, and is asked about at a harder one, has both problems.

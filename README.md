@@ -25,6 +25,9 @@ The last one prints:
 Engines keep their own ratings, and a figure names them unless all are at the one asked about. A rating
 is **harder** than an engine's, for a part in it, if the part's model has a lower limit there. A release
 at a harder rating is blocked, and the report's row for it says "none approved".
+An engine with no life-limited part in it and no limits of its own is **empty**. It blocks whatever holds
+it, at any depth, and the report marks that holder's figures "at most".
+
 The command exits with 1 if a release is blocked, and with 2 if the arguments or the records can't
 be used.
 
@@ -93,9 +96,9 @@ reports, the command, and the one-line functions in parts_life.stet that pass ea
 | Every moment since a part was first seen is in just one gap, or one stretch that a log covers. A log with no flights covers only time when its own item was installed in nothing. | That it covers all of that time. |
 | A part's life used is the exact sum of its stretches' flights over their limits, and adding flights never lowers it. Recording an overhaul changes nothing about any item but its overhaul dates. | That a part's life used never falls from one date to a later one. |
 | The flights left are the most whole flights that keep a part within the life that it has left, at its engine's rating or else the one asked about. There's no figure at a harder rating than its engine's. | Which of a part's limits a report prints. |
-| An assessment has just the life-limited items that are in its item then, and the item itself if it has limits. Each has its own history, limits and engine rating. | That none is listed twice. |
-| An assembly's flights left take none of its parts past its life, and the limiting part can't make one more. The figure is exact just when every part has a record of manufacture and no gap. | Which part is named in a tie, and which ratings a report lists. |
-| An item is released exactly when it has parts, and each has a record of manufacture, no gap and a flight left at that rating. The statement gives the outlook's flights and limiting part, and those flights also fit any limit that a part has for the stated rating. A blocked release gives every problem of every part, and no other. | The order of the problems, and the reason for an item with no parts. |
+| An assessment has just the life-limited items that are in its item then, and the item itself if it has limits. Each has its own history, limits and engine rating. It also has just the empty engines there. | That none is listed twice. |
+| An assembly's flights left take none of its parts past its life, and the limiting part can't make one more. The figure is exact just when every part has a record of manufacture and no gap, and no engine is empty. | Which part is named in a tie, and which ratings a report lists. |
+| An item is released exactly when it has parts, it holds no empty engine, and each part has a record of manufacture, no gap and a flight left at that rating. The statement gives the outlook's flights and limiting part, and those flights also fit any limit that a part has for the stated rating. A blocked release gives every problem of every part, each empty engine, and the item itself if it has no parts, and nothing else. | The order of the problems, and that none is given twice. |
 
 Two things that the proofs rely on are checked on every call, which panics if they fail: that reducing
 a fraction loses nothing, and that a part is found in an assembly only one way at a time.

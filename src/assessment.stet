@@ -7,11 +7,13 @@ import ./records { Model }
 import ./rides { Carrier, RatingSource, carriers_at, is_within }
 
 // `parts` has the life-limited items at any depth inside this one, and itself if it's life-limited.
-// Only `assess` can make or change one, so a caller can't leave a part out of a release.
+// `empty_engines` has the engines with no such parts, whether they're inside it or are the item
+// itself. Only `assess` can make or change one, so a caller can't leave a part out of a release.
 pub type Assessment {
   pub readonly serial: Text,
   pub readonly as_of: Moment,
   pub readonly parts: List<Part>,
+  pub readonly empty_engines: List<Text>,
 }
 
 // A life-limited item, as seen from the item that's assessed. Every assembly above it shares its
@@ -22,7 +24,7 @@ pub data Outlook { limited_by: Text, remaining: Remaining }
 
 pub type Remaining =
   | exactly(Flights)
-  | at_most(Flights)  // Some part has a gap, in which it may have used any amount of life.
+  | at_most(Flights)  // Some part has a gap, or some engine has no parts on record.
   | no_limit          // The limiting part may not fly in this service. See `Part.limit_under`.
 
 // Assesses every item that exists by then, by its serial.
@@ -32,17 +34,25 @@ pub fn assess(fleet: Fleet, as_of: Moment) -> Map<Text, Assessment> {
   // No life-limited item is left out, whatever its kind and however deep it sits.
   claim every _, item in fleet.items { is_listed(result, fleet, item, as_of) }
 
+  claim every holder: Text, engine: Text {
+    lists_empty(result, holder, engine) == holds_empty(fleet, holder, engine, as_of)
+  }
+
   var assessments = Map<Text, Assessment>()
   for serial, item in fleet.items {
-    invariant every _, assessment in assessments { assessment.parts.is_empty() }
+    invariant every _, assessment in assessments {
+      assessment.parts.is_empty() and assessment.empty_engines.is_empty()
+    }
 
     if item.first_seen <= as_of {
-      assessments[serial] = Assessment { serial, as_of, parts: [] }
+      assessments[serial] = Assessment { serial, as_of, parts: [], empty_engines: [] }
     }
   }
 
   for _, item in fleet.items {
     invariant covers(assessments, fleet, as_of)
+
+    invariant every holder: Text, engine: Text { not lists_empty(assessments, holder, engine) }
 
     // An item stays listed while the later ones are added.
     invariant every serial, done in fleet.items {
@@ -50,6 +60,17 @@ pub fn assess(fleet: Fleet, as_of: Moment) -> Map<Text, Assessment> {
     }
 
     add_if_limited(edit assessments, fleet, item, as_of)
+  }
+
+  for _, item in fleet.items {
+    invariant covers(assessments, fleet, as_of)
+    invariant every _, each in fleet.items { is_listed(assessments, fleet, each, as_of) }
+    invariant every holder: Text, engine: Text {
+      lists_empty(assessments, holder, engine)
+        == (not _rest.has(engine) and holds_empty(fleet, holder, engine, as_of))
+    }
+
+    add_if_empty(edit assessments, fleet, item, as_of)
   }
 
   assessments
@@ -68,6 +89,10 @@ fn add_if_limited(
     if lists(old assessments, serial, part) { lists(assessments, serial, part) }
   }
 
+  claim every holder: Text, engine: Text {
+    lists_empty(assessments, holder, engine) == lists_empty(old assessments, holder, engine)
+  }
+
   model = Frozen.of(copy fleet.model(item.models.at(as_of) else return))
   if not model.is_life_limited() { return }
 
@@ -81,6 +106,43 @@ fn add_if_limited(
     }
 
     assessments[carrier.serial].parts.push(Part { history, model, rating: carrier.rating })
+  }
+}
+
+// For use once every part has been added.
+fn add_if_empty(edit assessments: Map<Text, Assessment>, fleet: Fleet, item: Item, as_of: Moment) {
+  proved require identical(fleet.items.get(item.serial), item), covers(assessments, fleet, as_of)
+  proved require every _, each in fleet.items { is_listed(assessments, fleet, each, as_of) }
+  claim covers(assessments, fleet, as_of)
+  claim every serial: Text, part: Text {
+    if lists(old assessments, serial, part) { lists(assessments, serial, part) }
+  }
+
+  claim every holder: Text, engine: Text {
+    lists_empty(assessments, holder, engine)
+      == (lists_empty(old assessments, holder, engine)
+        or (engine == item.serial and holds_empty(fleet, holder, engine, as_of)))
+  }
+
+  is_empty =
+    item.kind == :engine and assessments.get(item.serial) is some(own) and own.parts.is_empty()
+  prove is_empty == is_empty_engine(fleet, item.serial, as_of)
+  if not is_empty { return }
+
+  carriers = carriers_at(fleet, item.serial, as_of)
+  for done, carrier in carriers {
+    invariant covers(assessments, fleet, as_of)
+    invariant every serial: Text, part: Text {
+      if lists(old assessments, serial, part) { lists(assessments, serial, part) }
+    }
+
+    invariant every holder: Text, engine: Text {
+      lists_empty(assessments, holder, engine)
+        == (lists_empty(old assessments, holder, engine)
+          or (engine == item.serial and any each in carriers[..done] { each.serial == holder }))
+    }
+
+    assessments[carrier.serial].empty_engines.push(item.serial)
   }
 }
 
@@ -117,6 +179,14 @@ spec fn is_listed(
       lists(assessments, carrier.serial, item.serial)
     }
   }
+}
+
+spec fn lists_empty(assessments: Map<Text, Assessment>, holder: Str, engine: Str) -> Bool {
+  assessments.get(holder) is some(assessment) and assessment.empty_engines.has(engine)
+}
+
+spec fn holds_empty(fleet: Fleet, holder: Str, engine: Str, as_of: Moment) -> Bool {
+  is_empty_engine(fleet, engine, as_of) and is_within(fleet, engine, holder, as_of)
 }
 
 // Whether it's an engine by then, and neither it nor anything in it is life-limited.
@@ -220,12 +290,13 @@ pub fn Assessment.outlook(self, rating: Str) -> Outlook? {
       }
   }
 
-  // The figure is exact just when every history is complete, and is missing only for want of a
-  // limit.
+  // The figure is exact just when every history is complete and no engine is empty. It's missing
+  // only for want of a limit.
   claim if result is some(outlook) {
     match outlook.remaining {
-      :exactly(_) => every part in @parts { part.is_documented() }
-      :at_most(_) => any part in @parts { not part.is_documented() }
+      :exactly(_) => @empty_engines.is_empty() and every part in @parts { part.is_documented() }
+      :at_most(_) => not @empty_engines.is_empty()
+        or any part in @parts { not part.is_documented() }
       :no_limit => any part in @parts {
         part.history.serial == outlook.limited_by and not part.has_limit(rating)
       }
@@ -235,8 +306,9 @@ pub fn Assessment.outlook(self, rating: Str) -> Outlook? {
   // A part with no limit comes before one with no flights left.
   left = @parts.map(part => (part.flights_left(rating), part.history.serial[..]))
   (fewest, limited_by) = try left.min_by(((flights, serial)) => (flights else -1, serial))
+  is_complete = @empty_engines.is_empty() and @parts.all(part => part.history.is_complete())
   remaining: Remaining = match fewest {
-    some(flights) if @parts.all(part => part.history.is_complete()) => :exactly(flights)
+    some(flights) if is_complete => :exactly(flights)
     some(flights) => :at_most(flights)
     none => :no_limit
   }

@@ -29,6 +29,8 @@ pub type Statement {
     part.history.serial == @limited_by and not part.can_fly(@flights + 1, @rating)
   }
 
+  claim @assessment.empty_engines.is_empty()
+
   // Every part has evidence for every moment since it was made.
   claim every part in @assessment.parts {
     part.history.has_manufacture_record and every moment: Moment {
@@ -43,7 +45,7 @@ pub type Decision = released(Statement) | blocked(List<Blocker>)
 pub data Blocker { serial: Text, problem: Problem }
 
 pub type Problem =
-  | no_parts  // An assembly whose parts were never entered would otherwise pass.
+  | no_parts  // An item whose parts were never entered would otherwise pass.
   | no_manufacture_record(first_seen: Moment)
   | gap(Gap)
   | unrated_engine
@@ -54,7 +56,9 @@ pub type Problem =
 // Releases the item for service at this rating, or gives every reason why not.
 pub fn release(assessment: Assessment, rating: Str) -> Decision {
   claim (result is :released(_))
-    == (not assessment.parts.is_empty() and every part in assessment.parts { is_fit(part, rating) })
+    == (not assessment.parts.is_empty()
+      and assessment.empty_engines.is_empty()
+      and every part in assessment.parts { is_fit(part, rating) })
   claim if result is :released(statement) {
     identical(statement.assessment, assessment) and statement.rating == rating
   }
@@ -68,18 +72,18 @@ pub fn release(assessment: Assessment, rating: Str) -> Decision {
 
   claim if result is :blocked(blockers) { not blockers.is_empty() }
 
-  // Every problem of every part is given, and nothing else.
-  claim if result is :blocked(blockers) and not assessment.parts.is_empty() {
-    every blocker: Blocker {
-      blockers.has(blocker) == blocker.is_in(assessment.parts, rating)
-    }
+  // Every problem is given, and nothing else.
+  claim if result is :blocked(blockers) {
+    every blocker: Blocker { blockers.has(blocker) == blocker.is_in(assessment, rating) }
   }
 
-  outlook = assessment.outlook(rating)
-    else return :blocked([Blocker { serial: assessment.serial, problem: :no_parts }])
-
-  blockers = assessment.parts.flat_map(part => blockers_of(part, rating))
+  var empty = assessment.empty_engines
+  if assessment.parts.is_empty() { empty.push_unique(assessment.serial) }
+  blockers = empty.map(serial => Blocker { serial, problem: :no_parts })
+    + assessment.parts.flat_map(part => blockers_of(part, rating))
   if not blockers.is_empty() { return :blocked(blockers) }
+
+  outlook = assessment.outlook(rating) else panic("an item with parts has an outlook")
   :exactly(flights) = outlook.remaining else panic("parts with no problems have an exact outlook")
   :released(Statement { assessment, rating, flights, limited_by: outlook.limited_by })
 }
@@ -100,8 +104,11 @@ pub proof fn no_empty_engine_is_released(
 
 spec fn is_fit(part: Part, rating: Str) -> Bool { part.is_documented() and part.can_fly(1, rating) }
 
-spec fn Blocker.is_in(self, parts: [Part], rating: Str) -> Bool {
-  any part in parts {
+spec fn Blocker.is_in(self, assessment: Assessment, rating: Str) -> Bool {
+  is_empty = assessment.empty_engines.has(@serial)
+    or (@serial == assessment.serial and assessment.parts.is_empty())
+
+  (is_empty and @problem == :no_parts) or any part in assessment.parts {
     part.history.serial == @serial and has_problem(part, @problem, rating)
   }
 }

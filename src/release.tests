@@ -93,3 +93,37 @@ test "a worn-out part is reported at a harder rating too" {
   expect problems("N1", "high", flown(20_000))
     == [("D1", :harder_rating("high", "low")), ("D1", :no_flights_left)]
 }
+
+const two_empty_engines = """
+  2020-01-11 E2 made as FAN
+  2020-01-11 E3 made as FAN
+  2020-01-11 M2 made as CORE
+  2020-01-11 M2 installed in E3
+  2020-01-11 E2 installed in M1
+  2020-01-11 E3 installed in N1
+  """
+
+test "each empty engine is given, beside any other problem" {
+  lines = "{flown(20_000)}\n{two_empty_engines}"
+  expect problems("N1", "low", lines)
+    == [("E2", :no_parts), ("E3", :no_parts), ("D1", :no_flights_left)]
+  expect problems(each("E1", "M1"), "low", lines) == [("E2", :no_parts), ("D1", :no_flights_left)]
+}
+
+test "a holder with no parts at all is given as well as its empty engines" {
+  lines = "{flown(5)}\n{two_empty_engines}\n2020-01-11 D1 removed from M1"
+  expect problems("N1", "low", lines).sorted_by(((serial, _)) => serial[..])
+    == [("E1", :no_parts), ("E2", :no_parts), ("E3", :no_parts), ("N1", :no_parts)]
+}
+
+test "an engine with a limit of its own isn't empty" {
+  lines = """
+    {flown(5)}
+    model FAN-L engine low=9
+    2020-01-11 E2 made as FAN-L
+    2020-01-11 E2 rated low
+    2020-01-11 E2 installed in N1
+    """
+
+  expect decide("N1", "low", lines) is :released(statement) and statement.flights == 9
+}
