@@ -1,24 +1,11 @@
 # Notes
 
 ## Open questions
-SPEC.md is silent on these. Each has the answer that the program takes for now.
+SPEC.md is silent on this one, so here is the answer that the program takes for now.
 
-- **Must the logs of two items in one assembly agree?** No. A log is only compared with those of what
-  held its item. So an engine can have flown 7,000 times while a leg on the same aircraft flew once.
-  The alternative is to refuse such logs, or to call that time a gap.
 - **Should a report list the ratings that are too hard for an aircraft's engines?** It lists only those
   of the parts outside the engines. If there are none, its one row is for "any" rating, though a release
   at a harder one than an engine's is blocked. The alternative is a "none approved" row for each of those.
-- **Does a modification change what earlier flights cost?** No. A flight costs what the part's model
-  allowed when it was flown, and the fraction used carries over. A maker's revision that applies to
-  past flights too is entered by changing the model's limits.
-- **What explains a gap?** Only a record that says how many flights there were: a flight log or a
-  storage record, for the part or for an assembly that held it. A remark doesn't, and a part that's
-  off an aircraft isn't assumed to be idle.
-- **What if a part is moved, modified or re-rated partway through a flight log?** Nobody can tell how
-  the flights divide, so they aren't shared out by time. The part has a gap until the log is split.
-- **Is an assembly complete?** The records have no parts list, so a part that was never entered can't
-  be missed. A release statement names every part that it covers.
 
 ## Rules that must always hold
 1. The life that a part has used is exact: every flight that it made counts once, at the limit for
@@ -34,9 +21,14 @@ SPEC.md is silent on these. Each has the answer that the program takes for now.
 9. Nothing is released while it holds an engine with no life-limited part on record.
 
 ## Other rules
+- A modification changes only what later flights cost, and the fraction used carries over. A maker's
+  revision that applies to past flights too is entered by changing the model's limits.
+- Only a log explains a gap. A remark doesn't, and a part that's off an aircraft isn't assumed to be idle.
+- A log with flights is never shared out by time. If a part is moved, modified or re-rated partway
+  through one, it has a gap until the log is split.
 - An aircraft's flights count at the rating of the nearest engine around a part, and at the logged
   rating if there's none. A log of an engine, or of something in it, counts at the ratings that it names,
-  whatever the engine is rated.
+  whatever the engine is rated. For the parts of an engine inside another, the inner one's rating decides.
 - A log is a gap for a harder rating only if there's no other reason, and the gap names the first such
   rating that has flights in the log. Other parts still count that log.
 - An engine's own limit counts its aircraft's flights at the engine's rating too.

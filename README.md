@@ -23,8 +23,9 @@ The last one prints:
     S-1   SHAFT   2015-01-01  5/12       14,000 at 27k
 
 Engines keep their own ratings, and a figure names them unless all are at the one asked about. A rating
-is **harder** than an engine's, for a part in it, if the part's model has a lower limit there. A release
-at a harder rating is blocked, and the report's row for it says "none approved".
+is **harder** than an engine's, for a part in it, if the part's model has a lower limit there. Whatever
+holds the engine isn't released at a harder rating, and a report's row for one says "none approved".
+
 An engine with no life-limited part in it and no limits of its own is **empty**. It blocks whatever holds
 it, at any depth, and the report marks that holder's figures "at most".
 
@@ -56,9 +57,14 @@ Every moment of a part's life needs a log, of the part or of something that held
 a **gap**, as it does if a log's flights can't be counted exactly: the part was moved, modified or
 re-rated partway through, the log ends after `--at`, there's no rating or no limit for them, or some
 were at a harder rating than its engine's. Figures are then marked "at least" and "at most". Records
-that contradict each other are **refused**, with the line, but the logs of two items side by side in an
-assembly aren't compared. [NOTES.md](NOTES.md) has the finer rules, and the questions that the spec
-leaves open.
+that contradict each other are **refused**, with the line. [NOTES.md](NOTES.md) has the finer rules, and
+the question that the spec leaves open.
+
+There are two limits to what a release can tell you:
+- **The flight logs of items side by side aren't compared.** An engine can have flown 7,000 times while
+  a leg on the same aircraft flew once, and both logs are believed.
+- **There's no parts list.** A part that was never entered can't be missed, unless that leaves an engine
+  empty or the item with no parts at all. So check the parts that a statement names.
 
 ## The library
 Add it to your project with `stet add DIR acme/parts_life`, where the scope is your choice.
@@ -95,7 +101,7 @@ reports, the command, and the one-line functions in parts_life.stet that pass ea
 | Every flight log that has reached a part by the date asked about, at any depth, is a gap or else counts once and in full, at the nearest engine's rating and the limits of the part's model at the time. No other flights count, and none at a higher limit than the part has for the rating that it was logged at. | That a log which could be counted isn't called a gap, and each gap's reason. |
 | Every moment since a part was first seen is in just one gap, or one stretch that a log covers. A log with no flights covers only time when its own item was installed in nothing. | That it covers all of that time. |
 | A part's life used is the exact sum of its stretches' flights over their limits, and adding flights never lowers it. Recording an overhaul changes nothing about any item but its overhaul dates. | That a part's life used never falls from one date to a later one. |
-| The flights left are the most whole flights that keep a part within the life that it has left, at its engine's rating or else the one asked about. There's no figure at a harder rating than its engine's. | Which of a part's limits a report prints. |
+| The flights left are the most whole flights that keep a part within the life that it has left, at its engine's rating or else the one asked about. It's allowed none at a harder rating than its engine's. | Which of a part's limits a report prints, and that a harder rating gives "none approved" and not 0. |
 | An assessment has just the life-limited items that are in its item then, and the item itself if it has limits. Each has its own history, limits and engine rating. It also has just the empty engines there. | That none is listed twice. |
 | An assembly's flights left take none of its parts past its life, and the limiting part can't make one more. The figure is exact just when every part has a record of manufacture and no gap, and no engine is empty. | Which part is named in a tie, and which ratings a report lists. |
 | An item is released exactly when it has parts, it holds no empty engine, and each part has a record of manufacture, no gap and a flight left at that rating. The statement gives the outlook's flights and limiting part, and those flights also fit any limit that a part has for the stated rating. A blocked release gives every problem of every part, each empty engine, and the item itself if it has no parts, and nothing else. | The order of the problems, and that none is given twice. |

@@ -127,3 +127,14 @@ test "an engine with a limit of its own isn't empty" {
 
   expect decide("N1", "low", lines) is :released(statement) and statement.flights == 9
 }
+
+test "the flight logs of items side by side aren't compared" {
+  lines = """
+    2020-01-01 L1 made as LEG
+    2020-01-01 L1 installed in N1
+    2020-01-01..2020-01-11 L1 flew short=1
+    2020-01-01..2020-01-11 E1 flew low=7000
+    """
+
+  expect decide("N1", "short", lines) is :released(statement) and statement.flights == 13_000
+}
