@@ -52,8 +52,6 @@ pub fn assess(fleet: Fleet, as_of: Moment) -> Map<Text, Assessment> {
   for _, item in fleet.items {
     invariant covers(assessments, fleet, as_of)
 
-    invariant every holder: Text, engine: Text { not lists_empty(assessments, holder, engine) }
-
     // An item stays listed while the later ones are added.
     invariant every serial, done in fleet.items {
       _rest.has(serial) or is_listed(assessments, fleet, done, as_of)
@@ -63,8 +61,6 @@ pub fn assess(fleet: Fleet, as_of: Moment) -> Map<Text, Assessment> {
   }
 
   for _, item in fleet.items {
-    invariant covers(assessments, fleet, as_of)
-    invariant every _, each in fleet.items { is_listed(assessments, fleet, each, as_of) }
     invariant every holder: Text, engine: Text {
       lists_empty(assessments, holder, engine)
         == (not _rest.has(engine) and holds_empty(fleet, holder, engine, as_of))
