@@ -154,6 +154,13 @@ fn problems_of(part: Part, rating: Str) -> List<Problem> {
   }
 
   for gap in history.gaps { problems.push(:gap(gap)) }
+
+  // Settling the history's problems first makes the proof quicker.
+  prove every problem: Problem {
+    problems.has(problem)
+      == (problem is :no_manufacture_record(_) | :gap(_) and has_problem(part, problem, rating))
+  }
+
   own_rating = part.rating_under(rating) else return problems + [:unrated_engine]
   if part.model.is_harder(rating, own_rating) { problems.push(:harder_rating(rating, own_rating)) }
   match part.flights_left(own_rating) {
