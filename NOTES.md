@@ -1,11 +1,7 @@
 # Notes
 
 ## Open questions
-SPEC.md is silent on this one, so here is the answer that the program takes for now.
-
-- **Should a report list the ratings that are too hard for an aircraft's engines?** It lists only those
-  of the parts outside the engines. If there are none, its one row is for "any" rating, though a release
-  at a harder one than an engine's is blocked. The alternative is a "none approved" row for each of those.
+There are none.
 
 ## Rules that must always hold
 1. The life that a part has used is exact: every flight that it made counts once, at the limit for
@@ -19,13 +15,16 @@ SPEC.md is silent on this one, so here is the answer that the program takes for 
 7. A part counts as idle only on the word of an item that was installed in nothing then.
 8. No flight is charged at a higher limit than the part has for the rating that it was logged at.
 9. Nothing is released while it holds an engine with no life-limited part on record.
+10. A reading never loses, invents or doubles a flight. A log's pieces add up to it, and the logs between
+    two known totals, if they cover all that time, add up to the difference.
+11. Readings that can't all be true along with the aircraft's logs are never accepted.
 
 ## Other rules
 - A modification changes only what later flights cost, and the fraction used carries over. A maker's
   revision that applies to past flights too is entered by changing the model's limits.
 - Only a log explains a gap. A remark doesn't, and a part that's off an aircraft isn't assumed to be idle.
 - A log with flights is never shared out by time. If a part is moved, modified or re-rated partway
-  through one, it has a gap until the log is split.
+  through one, it has a gap until the log is split, by hand or by a reading.
 - An aircraft's flights count at the rating of the nearest engine around a part, and at the logged
   rating if there's none. A log of an engine, or of something in it, counts at the ratings that it names,
   whatever the engine is rated. For the parts of an engine inside another, the inner one's rating decides.
@@ -41,8 +40,16 @@ SPEC.md is silent on this one, so here is the answer that the program takes for 
 - Events at one moment take effect in this order: manufacture or acquisition, removals, modifications,
   ratings and overhauls, and then installations. To install and then remove a part on one day, or to
   give an item two models or two ratings on one day, write times.
-- An answer includes the events at its own moment. Later records don't count toward it, but are still
-  refused if they contradict each other.
+- An answer includes the events at its own moment. Later records count toward it only by splitting logs
+  and working them out, but are still refused if they contradict each other.
+- Pieces and worked-out logs count under every rule as if they were written so. A piece with no flights
+  is an idle log, and a worked-out log can be refused for overlapping that of something in the aircraft.
+- A piece keeps its log's line and order of ratings. A worked-out log takes both from the first reading
+  at or after its end, which is the one on the lowest line in a tie.
+- A gap's reason that speaks of "the flights on line 21" is worded the same for a worked-out log.
+- A contradiction is reported at the earliest reading of any aircraft, by time and then line, that can't
+  be true along with the logs and the readings before it. It names the first wrong rating in byte order.
+  A reading of something that isn't an aircraft, or doesn't exist yet, is reported before that.
 - A modification can't change an item's kind, or whether it's life-limited.
 - Only life-limited items need a full history. An assembly with none in it isn't released, but
   blocks nothing around it unless it's an engine. If it holds an empty engine, each has its own row.
@@ -54,7 +61,9 @@ SPEC.md is silent on this one, so here is the answer that the program takes for 
 - The command's `--rating` has to be one word. If engines decide for every part, any word will do
   that isn't a harder rating.
 - A control character in a name, which only a library's caller can supply, is printed as U+FFFD.
+- If engines decide for every part of an assembly, a report gives it a "none approved" row for each rating
+  that's harder for some part, in byte order, and then one for "any other". With none, its row is for "any".
 - If several parts limit an assembly equally, the first serial in byte order is named.
 - A part that was flown past its life is reported as overrun, with 0 flights left.
 - There's no record for scrapping, so a retired part shows a gap from its last log on.
-- All the logs together can have at most 2^63 - 1 flights.
+- All the logs together, written and worked out, can have at most 2^63 - 1 flights.
