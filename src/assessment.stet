@@ -273,6 +273,19 @@ pub fn Assessment.ratings(self) -> List<Text> {
   ratings.keys().sorted()
 }
 
+// The ratings that are harder than its engine's for some part, in byte order.
+pub fn Assessment.harder_ratings(self) -> List<Text> {
+  var ratings = Set<Text>()
+  for part in @parts {
+    :engine(engine_rating) = part.rating else continue
+    for rating, _ in part.model.limits {
+      if part.model.is_harder(rating, engine_rating) { ratings.add(rating) }
+    }
+  }
+
+  ratings.keys().sorted()
+}
+
 // How many more flights the item can be logged for at this rating, and which part runs out first.
 // A tie goes to the first serial. Returns none if there are no life-limited parts.
 pub fn Assessment.outlook(self, rating: Str) -> Outlook? {

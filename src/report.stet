@@ -48,7 +48,11 @@ fn outlook_rows(assessment: Assessment, current_rating: Str?) -> List<List<Text>
 
   // An engine's own rating is shown even if no part has a limit for it.
   if current_rating is some(current) { ratings.push_unique(current) }
-  if ratings.is_empty() { ratings.push("any") }
+  if ratings.is_empty() {
+    ratings = assessment.harder_ratings()
+    ratings.push(if ratings.is_empty() { "any" } else { "any other" })
+  }
+
   for rating in ratings {
     outlook = assessment.outlook(rating) else return [[assessment.serial, "-", "no parts", "-"]]
     label = if current_rating == rating { "{rating} (current)" } else { rating }

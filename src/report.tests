@@ -60,18 +60,35 @@ test "a report shows things as they were then, and not as they are later" {
     D1    DISK   M1  3/10       14,000 at low; 10,500 at high
     D2    DISK   E2  3/20       17,000 at low; 12,750 at high
 
-    Assembly  Rating                            Flights left  Limited by
-    E1        high (current)                    10,500        D1
-    E1        low                               14,000        D1
-    E2        high                              12,750        D2
-    E2        low (current)                     17,000        D2
-    M1        high                              10,500        D1
-    M1        low                               14,000        D1
-    N1        any with engines at high and low  10,500        D1
+    Assembly  Rating                                  Flights left   Limited by
+    E1        high (current)                          10,500         D1
+    E1        low                                     14,000         D1
+    E2        high                                    12,750         D2
+    E2        low (current)                           17,000         D2
+    M1        high                                    10,500         D1
+    M1        low                                     14,000         D1
+    N1        high with engines at high and low       none approved  D2
+    N1        any other with engines at high and low  10,500         D1
 
     No gaps.
 
     """
+}
+
+test "each harder rating has one row, in byte order, even if it's called any" {
+  fleet = fleet_with("""
+    model HUB part max=5 low=9 high=8 any=7 Top=6 even=9 soft=10
+    2020-01-01 H1 made as HUB
+    2020-01-01 H1 installed in E1
+    """)
+
+  expect fleet_report(fleet, day(0)).lines().filter(row => row.starts_with("N1")) == [
+    "N1        Top with engines at low        none approved  H1",
+    "N1        any with engines at low        none approved  H1",
+    "N1        high with engines at low       none approved  D1",
+    "N1        max with engines at low        none approved  H1",
+    "N1        any other with engines at low  9              H1",
+  ]
 }
 
 test "a statement gives each part its own date and rating" {

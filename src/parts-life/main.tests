@@ -502,3 +502,56 @@ test "an empty assembly blocks nothing around it" with scenarios {
       == "17,000 flights left at paved with engines at low, limited by D1."
   })
 }
+
+// N1's engine is swapped in the middle of February. Lines that follow these are numbered from 21.
+const engine_swap = """
+  model JET aircraft
+  model FAN engine
+  model DISK part low=20000 high=10000
+  model LEG part paved=60000 gravel=40000
+  2024-01-01 N1 made as JET
+  2024-01-01 L1 made as LEG
+  2024-01-01 E1 made as FAN
+  2024-01-01 D1 made as DISK
+  2024-01-01 E2 made as FAN
+  2024-01-01 D2 made as DISK
+  2024-01-01 D1 installed in E1
+  2024-01-01 D2 installed in E2
+  2024-01-01 E1 rated low
+  2024-01-01 E2 rated high
+  2024-01-01 L1 installed in N1
+  2024-01-01 E1 installed in N1
+  2024-02-14 E1 removed from N1
+  2024-02-14 E2 installed in N1
+  2024-01-01..2024-02-14 E2 stored
+  2024-02-14..2025-01-01 E1 stored
+  """
+
+// Runs a command on swap.txt.
+fn ask_swap(command: Str, arguments: Str = "", at: Str = "2024-04-01") -> CommandResult {
+  run_command("{command} swap.txt {arguments} --at {at}")
+}
+
+// The rows of the first table that has this heading, with a bar between cells.
+fn rows_under(heading: Str, outcome: CommandResult) -> List<Text> {
+  found = outcome.stdout.split_text("\n\n").first_where(each => each.cut('\n').0.contains(heading))
+    else return []
+  found.lines()[1..].map(row => {
+    row.split_text("  ").map(cell => cell.trim()).filter(cell => cell != "").join(" | ")
+  })
+}
+
+test "a report lists the ratings that are too hard for an aircraft's engines" with scenarios {
+  with_tool(() => {
+    write_file("swap.txt", engine_swap.lines().filter(line => not line.contains("L1")).join("\n"))
+    before = rows_under("Assembly", ask_swap("report", at: "2024-01-01"))
+    expect before.filter(row => row.starts_with("N1")) == [
+      "N1 | high with engines at low | none approved | D1",
+      "N1 | any other with engines at low | 20,000 | D1",
+    ]
+
+    after = rows_under("Assembly", ask_swap("report", at: "2024-02-14"))
+    expect after.filter(row => row.starts_with("N1"))
+      == ["N1 | any with engines at high | 10,000 | D2"]
+  })
+}
