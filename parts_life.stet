@@ -23,6 +23,7 @@ pub type Kind = records.Kind
 pub type Event = records.Event
 pub type Action = records.Action
 pub type Usage = records.Usage
+pub type Reading = records.Reading
 pub type Period = period.Period
 pub type Flights = life.Flights
 pub type Limit = life.Limit

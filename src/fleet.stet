@@ -4,7 +4,7 @@
 part proofs/fleet
 
 import ./logbook { Logbook }
-import ./records { Action, Event, Fault, Kind, Model, Records, Refusal, Usage }
+import ./records { Action, Event, Fault, Kind, Model, Reading, Records, Refusal, Usage }
 import ./rides { Carrier, rides_of }
 import ./timeline { Timeline, unbroken_has_name }
 
@@ -69,6 +69,7 @@ pub fn Fleet.new(records: Records) -> Fleet fails Refusal {
   fleet.replay(records.events.sorted_by(each => (each.at, turn(each.action))))
   refuse_overflow(records.logs)
   fleet.file_all(records.logs.sorted_by(each => each.period.from))
+  fleet.check_readings(records.readings.sorted_by(each => (each.at, each.line)))
   for done, log in records.logs {
     invariant every checked in records.logs[..done] { fleet.is_checked(checked) }
 
@@ -102,6 +103,12 @@ fn Fleet.file_all(edit self, logs: [Usage]) fails Refusal {
     invariant @has_same_events_as(old self)
 
     @file(log) catch fault { fail Refusal { line: log.line, fault } }
+  }
+}
+
+fn Fleet.check_readings(self, readings: [Reading]) fails Refusal {
+  for reading in readings {
+    @check_subject(reading) catch fault { fail Refusal { line: reading.line, fault } }
   }
 }
 
@@ -237,6 +244,12 @@ fn Fleet.file(edit self, log: Usage) fails Fault {
   edit item = @items.get(log.serial) else fail :unknown_serial(log.serial)
   if log.period.from < item.first_seen { fail :unknown_serial(log.serial) }
   item.logbook.add(log)
+}
+
+fn Fleet.check_subject(self, reading: Reading) fails Fault {
+  item = @items.get(reading.serial) else fail :unknown_serial(reading.serial)
+  if item.kind != :aircraft { fail :not_an_aircraft(reading.serial) }
+  if reading.at < item.first_seen { fail :unknown_serial(reading.serial) }
 }
 
 // An item's own log mustn't contradict the log of anything that held it at the time.

@@ -127,3 +127,14 @@ test "a part can't be stored, or have flights of its own, while its aircraft's l
   expect refusal_of("2020-01-01..2020-02-01 N1 stored\n2020-01-01..2020-02-01 D1 stored")
     == "accepted"
 }
+
+test "a reading is of an aircraft that exists by then" {
+  serial = each("E1", "M1", "D1")
+  expect refusal_of("2020-02-01 {serial} had flown low=1")
+    == "line 1: {serial} isn't an aircraft, so it can't have a reading"
+  expect refusal_of("2019-12-31 N1 had flown low=0")
+    == "line 1: N1 hasn't been made or acquired by then"
+  expect refusal_of("2020-01-01 N2 had flown low=0")
+    == "line 1: N2 hasn't been made or acquired by then"
+  expect refusal_of("2020-01-01 N1 had flown low=0") == "accepted"
+}

@@ -2,7 +2,7 @@
 
 import ./life { Flights, Limit }
 import ./period { Period, parse_moment }
-import ./records { Action, Event, Kind, Model, Records, Usage }
+import ./records { Action, Event, Kind, Model, Reading, Records, Usage }
 
 pub data Unreadable { line: Int, mistake: Mistake }
 
@@ -51,6 +51,12 @@ fn read_line(edit records: Records, line: Int, content: Str) fails Mistake {
       serial,
       period: read_period(when),
       flights: read_counts(words[3..]),
+    })
+    [when, serial, "had", "flown", _, ..] => records.readings.push(Reading {
+      line,
+      at: read_moment(when),
+      serial,
+      totals: read_counts(words[4..]),
     })
     [when, serial, ..] => {
       action = read_action(words[2..]) else fail :unknown_record

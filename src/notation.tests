@@ -31,6 +31,12 @@ test "reads logs of flights and of storage" {
     == [Usage { line: 1, serial: "E1", period: days(0, 1), flights: Map() }]
 }
 
+test "reads an aircraft's totals" {
+  totals = Map<Text, Flights>.of_pairs([("short", 90), ("rough", 0)])
+  expect parse("2020-01-02T06:00:00Z N1 had flown short=90 rough=0").readings
+    == [Reading { line: 1, at: day(1) + 6h, serial: "N1", totals }]
+}
+
 fn mistake_in(text: Str) -> Mistake? {
   _ = parse(text) catch e { return e.mistake }
   none
@@ -45,6 +51,9 @@ test "a line that can't be read is refused, and never skipped" {
   expect mistake_in("2020-01-01..2020-01-09 N1 stored low=5") == :unknown_record
   expect mistake_in("2020-01-01..2020-01-01 N1 stored") == :bad_period
   expect mistake_in("2020-01-01 N1 flew low=5") == :bad_period
+  expect mistake_in("2020-01-01 N1 had flown") == :unknown_record
+  expect mistake_in("2020-01-01..2020-01-09 N1 had flown low=5") == :bad_moment
+  expect mistake_in("2020-01-01 N1 had flown low=-5") == :bad_count
   expect mistake_in("model DISK wheel low=1") == :bad_kind
   expect mistake_in("model DISK part low=0") == :bad_limit
   expect mistake_in("model DISK part low=1 low=2") == :repeated_rating

@@ -66,8 +66,16 @@ pub spec fn Usage.is_cut_from(self, whole: Usage) -> Bool {
 // disagree or would count the same flights twice.
 pub fn Usage.contradicts(self, other: Usage) -> Bool { not (@is_idle() and other.is_idle()) }
 
+// An aircraft's flights from its manufacture up to a moment. A rating that's left out has none.
+pub data Reading { line: Int, at: Moment, serial: Text, totals: Map<Text, Flights> }
+
 // The order of the records in each list has no meaning.
-pub data Records { models: List<Model> = [], events: List<Event> = [], logs: List<Usage> = [] }
+pub data Records {
+  models: List<Model> = [],
+  events: List<Event> = [],
+  logs: List<Usage> = [],
+  readings: List<Reading> = [],
+}
 
 pub data Refusal { line: Int, fault: Fault }
 
@@ -87,6 +95,7 @@ pub type Fault =
   | holds_nothing(serial: Text)
   | inside_itself(serial: Text)
   | not_an_engine(serial: Text)
+  | not_an_aircraft(serial: Text)
   | unlike_model(serial: Text, model: Text)
   | two_changes_at_once(serial: Text)
   | overlapping_logs(serial: Text, other_line: Int)
@@ -105,6 +114,7 @@ fn Fault.message(self) -> Text {
     :holds_nothing(serial) => "{serial} is a part, and nothing can be installed in it"
     :inside_itself(serial) => "{serial} would be inside itself"
     :not_an_engine(serial) => "{serial} isn't an engine, so it has no rating of its own"
+    :not_an_aircraft(serial) => "{serial} isn't an aircraft, so it can't have a reading"
     :unlike_model(serial, model) =>
       "{serial} can't become a {model}, which would change its kind or whether it's life-limited"
     :two_changes_at_once(serial) => "{serial} is given two models or two ratings at the same moment"
