@@ -3,6 +3,7 @@
 
 part proofs/fleet
 
+import ./estimate { Contradiction }
 import ./logbook { Logbook }
 import ./records { Action, Event, Fault, Kind, Model, Reading, Records, Refusal, Usage }
 import ./rides { Carrier, rides_of }
@@ -109,6 +110,16 @@ fn Fleet.file_all(edit self, logs: [Usage]) fails Refusal {
 fn Fleet.check_readings(self, readings: [Reading]) fails Refusal {
   for reading in readings {
     @check_subject(reading) catch fault { fail Refusal { line: reading.line, fault } }
+  }
+
+  var contradictions = List<Contradiction>()
+  for serial, own in readings.group_by(reading => reading.serial) {
+    estimate.check(@item(serial), own) catch found { contradictions.push(found) }
+  }
+
+  if contradictions.min_by(each => (each.reading.at, each.reading.line)) is some(first) {
+    fault: Fault = :impossible_reading(first.reading.serial, first.rating)
+    fail Refusal { line: first.reading.line, fault }
   }
 }
 

@@ -555,3 +555,43 @@ test "a report lists the ratings that are too hard for an aircraft's engines" wi
       == ["N1 | any with engines at high | 10,000 | D2"]
   })
 }
+
+const january = "2024-01-01..2024-02-01 N1 flew paved=150"
+const february = "2024-02-01..2024-03-01 N1 flew paved=120 gravel=20"
+const march = "2024-03-01..2024-04-01 N1 flew paved=130"
+const at_swap = "2024-02-14 N1 had flown paved=195 gravel=5"
+
+fn write_swap(lines: [Str]) { write_file("swap.txt", "{engine_swap}\n{lines.join("\n")}") }
+
+// Expects the records to be refused, whatever date is asked about.
+fn expect_refusal(lines: [Str], message: Str) {
+  write_swap(lines)
+  for at in ["2023-01-01", "2024-02-14", "2024-04-01"] {
+    expect ask_swap("report", at: at) == refused(message)
+  }
+}
+
+fn wrong_total(line: Int, rating: Str) -> Text {
+  "line {line}: the total for N1 at {rating} can't be true, given its logs and earlier records"
+}
+
+test "a reading that can't be true is refused" with scenarios {
+  with_tool(() => {
+    (reading, message) = each(
+      ("2024-02-14 N1 had flown paved=149 gravel=5", wrong_total(24, "paved")),
+      ("2024-02-14 N1 had flown paved=179 gravel=21", wrong_total(24, "gravel")),
+      ("2024-04-01 N1 had flown paved=401 gravel=20", wrong_total(24, "paved")),
+    )
+
+    expect_refusal([january, february, march, reading], message)
+    expect_refusal(["2024-04-01 N1 had flown paved=400", at_swap], wrong_total(21, "gravel"))
+    expect_refusal(
+      [february, "2024-04-01 N1 had flown paved=119 gravel=20"],
+      wrong_total(22, "paved"),
+    )
+    expect_refusal(
+      [january, february, march, "2024-02-14 E1 had flown low=200"],
+      "line 24: E1 isn't an aircraft, so it can't have a reading",
+    )
+  })
+}

@@ -1,0 +1,24 @@
+// An aircraft's flights so far, rating by rating.
+
+import ./life { Flights }
+
+// A rating that's left out has no flights.
+pub type Counts = Map<Text, Flights>
+
+pub fn count_at(counts: Counts, rating: Str) -> Flights { counts.get(rating) else 0 }
+
+// A reading fits in an Int, and so do all the logs together, but their sum may not.
+pub type Totals { counts: Map<Text, i128> = Map() }
+
+pub fn Totals.new() -> Totals { Totals {} }
+
+pub fn Totals.at(self, rating: Str) -> i128 { @counts.get(rating) else 0 }
+
+// The ratings that have any flights.
+pub fn Totals.ratings(self) -> List<Text> { @counts.keys() }
+
+pub fn Totals.add(edit self, flights: Counts) {
+  for rating, count in flights {
+    if count > 0 { @counts.get_or_insert(rating, 0) += count }
+  }
+}
