@@ -1,20 +1,48 @@
-// Compares an aircraft's readings with its logs, to find how few flights can be missing from the
-// logs. Refuses the readings if no number would make them all true.
+// Compares an aircraft's readings with its logs, to find where its totals are known and how few
+// flights the logs can have left out. Refuses the readings if no number would make them all true.
 
 import ./fleet { Item }
 import ./life { Flights }
+import ./period { Period }
 import ./records { Reading, Usage }
 import ./totals { Counts, Totals, count_at }
 
 // The first reading that can't be true along with the logs and the readings before it.
 pub data Contradiction { reading: Reading, rating: Text }
 
+// The fewest flights that the logs can have left out. They're exact between two known totals.
+pub data Estimate {
+  opening: Counts = Map(),     // before the aircraft was first seen
+  unlogged: List<Usage> = [],  // for periods that have no log and no reading inside them
+  known: Set<Moment> = Set(),  // the ends of logs, and of those periods, where totals are known
+}
+
 // The readings are the aircraft's own, in order of time and then line.
-pub fn check(aircraft: Item, readings: [Reading]) fails Contradiction {
-  var totals = Totals.new()
-  for at, run in runs_of(aircraft, readings) {
-    _ = run.fewest_unlogged(edit totals, is_new: at == 0 and aircraft.has_manufacture_record)
+pub fn Estimate.new(aircraft: Item, readings: [Reading]) -> Estimate fails Contradiction {
+  var found = Estimate {}, totals = Totals.new()
+  runs = runs_of(aircraft, readings)
+  for at, run in runs {
+    is_new = at == 0 and aircraft.has_manufacture_record
+    flights = run.fewest_unlogged(edit totals, is_new)
+    if at == 0 {
+      found.opening = flights
+    } else if run.readings.first() is some(first) {
+      period = Period { from: runs[at - 1].until, until: run.from }
+      found.unlogged.push(Usage { line: first.line, serial: aircraft.serial, period, flights })
+    }
+
+    if is_new or run.readings.any(reading => run.is_settled_by(reading)) {
+      found.known.add(run.from)
+      for log in run.logs { found.known.add(log.period.until) }
+    }
   }
+
+  found
+}
+
+// Whether the totals are known at both ends of a log's period, or an unlogged one.
+pub fn Estimate.knows(self, period: Period) -> Bool {
+  @known.has(period.from) and @known.has(period.until)
 }
 
 // Logs that meet end to end, with the readings in them and at their ends. A reading that touches no
@@ -80,6 +108,12 @@ fn Run.fewest_unlogged(self, edit totals: Totals, is_new: Bool) -> Counts fails 
   totals.add(flights)
   for log in logs { totals.add(log.flights) }
   flights
+}
+
+// A reading gives the totals all through its run, unless it's inside a log with flights.
+fn Run.is_settled_by(self, reading: Reading) -> Bool {
+  log = @log_around(reading.at) else return true
+  log.is_idle()
 }
 
 // The log that has begun before this moment, and ends after it.

@@ -5,6 +5,7 @@ part proofs/fleet
 
 import ./estimate { Contradiction }
 import ./logbook { Logbook }
+import ./readings { settled_logbook }
 import ./records { Action, Event, Fault, Kind, Model, Reading, Records, Refusal, Usage }
 import ./rides { Carrier, rides_of }
 import ./timeline { Timeline, unbroken_has_name }
@@ -70,7 +71,7 @@ pub fn Fleet.new(records: Records) -> Fleet fails Refusal {
   fleet.replay(records.events.sorted_by(each => (each.at, turn(each.action))))
   refuse_overflow(records.logs)
   fleet.file_all(records.logs.sorted_by(each => each.period.from))
-  fleet.check_readings(records.readings.sorted_by(each => (each.at, each.line)))
+  fleet.apply_readings(records.readings.sorted_by(each => (each.at, each.line)))
   for done, log in records.logs {
     invariant every checked in records.logs[..done] { fleet.is_checked(checked) }
 
@@ -107,14 +108,17 @@ fn Fleet.file_all(edit self, logs: [Usage]) fails Refusal {
   }
 }
 
-fn Fleet.check_readings(self, readings: [Reading]) fails Refusal {
+fn Fleet.apply_readings(edit self, readings: [Reading]) fails Refusal {
   for reading in readings {
     @check_subject(reading) catch fault { fail Refusal { line: reading.line, fault } }
   }
 
   var contradictions = List<Contradiction>()
   for serial, own in readings.group_by(reading => reading.serial) {
-    estimate.check(@item(serial), own) catch found { contradictions.push(found) }
+    @items[serial].logbook = settled_logbook(@item(serial), own) catch found {
+      contradictions.push(found)
+      continue
+    }
   }
 
   if contradictions.min_by(each => (each.reading.at, each.reading.line)) is some(first) {

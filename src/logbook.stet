@@ -33,6 +33,19 @@ pub fn Logbook.add(edit self, log: Usage) fails Fault {
   if Period.between(start, log.period.until) is some(period) { @logs.push(Usage { ..log, period }) }
 }
 
+// For logs that are in order, and overlap neither each other nor those already here.
+internal fn Logbook.append(edit self, logs: [Usage]) {
+  claim identical(@logs, old @logs + logs)
+
+  for log in logs {
+    if @logs.last() is some(last) and log.period.from < last.period.until {
+      panic("a log is only appended after the last one has ended")
+    }
+
+    @logs.push(log)
+  }
+}
+
 // The logs that overlap a period. The first and the last may reach outside it.
 pub fn Logbook.during(self, period: Period) -> [Usage] {
   claim result

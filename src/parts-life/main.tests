@@ -595,3 +595,49 @@ test "a reading that can't be true is refused" with scenarios {
     )
   })
 }
+
+// Each part's serial and its life used, from the report.
+fn lives_used() -> List<Text> {
+  rows_under("Life used", ask_swap("report")).map(row => {
+    cells = row.split_text(" | ").list()
+    "{cells[0]} {cells[3]}"
+  })
+}
+
+fn n1_problems() -> List<Text> {
+  rows_under("Problem", ask_swap("release", "N1 --rating paved"))
+}
+
+// Expects the answers for 200 flights before the swap and 220 after it.
+fn expect_settled_swap() {
+  expect ask_swap("report").stdout.ends_with("No gaps.\n")
+  expect lives_used() == ["D1 1/100", "D2 11/500", "L1 43/6000"]
+  expect headline(ask_swap("release", "N1 --rating paved"))
+    == "9,780 flights left at paved with engines at high, limited by D2."
+  expect headline(ask_swap("release", "E1 --rating low", "2024-02-14"))
+    == "19,800 flights left at low, limited by D1."
+}
+
+test "a reading at a swap splits the month's log" with scenarios {
+  with_tool(() => {
+    write_swap([january, february, march])
+    unsplit = ask_swap("history", "L1")
+    write_swap([january, february, march, at_swap, each("", at_swap)])
+    expect_settled_swap()
+    expect ask_swap("history", "L1") == unsplit
+  })
+}
+
+const spans = "spans a move, a modification or a new rating"
+
+test "an acquired aircraft's log is split only once its totals are known" with scenarios {
+  with_tool(() => {
+    acquired = engine_swap.replace("N1 made", "N1 acquired")
+    lines =
+      "{acquired}\n{january}\n{february}\n{march}\n2024-02-14 N1 had flown paved=9195 gravel=5"
+    write_file("swap.txt", lines)
+    expect n1_problems() == ["D2 | gap 2024-02-14..2024-03-01: the log on line 22 {spans}"]
+    write_file("swap.txt", "{lines}\n2024-01-01 N1 had flown paved=9000")
+    expect_settled_swap()
+  })
+}
