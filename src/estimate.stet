@@ -28,7 +28,13 @@ pub fn Estimate.new(aircraft: Item, readings: [Reading]) -> Estimate fails Contr
       found.opening = flights
     } else if run.readings.first() is some(first) {
       period = Period { from: runs[at - 1].until, until: run.from }
-      found.unlogged.push(Usage { line: first.line, serial: aircraft.serial, period, flights })
+      found.unlogged.push(Usage {
+        line: first.line,
+        serial: aircraft.serial,
+        period,
+        flights,
+        is_worked_out: true,
+      })
     }
 
     if is_new or run.readings.any(reading => run.is_settled_by(reading)) {

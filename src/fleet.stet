@@ -69,9 +69,10 @@ pub fn Fleet.new(records: Records) -> Fleet fails Refusal {
   }
 
   fleet.replay(records.events.sorted_by(each => (each.at, turn(each.action))))
-  refuse_overflow(records.logs)
+  written_flights = count_flights(records.logs, 0)
   fleet.file_all(records.logs.sorted_by(each => each.period.from))
   fleet.apply_readings(records.readings.sorted_by(each => (each.at, each.line)))
+  if not records.readings.is_empty() { _ = count_flights(fleet.worked_out_logs(), written_flights) }
   for done, log in records.logs {
     invariant every checked in records.logs[..done] { fleet.is_checked(checked) }
 
@@ -127,15 +128,27 @@ fn Fleet.apply_readings(edit self, readings: [Reading]) fails Refusal {
   }
 }
 
-// No part counts a log twice, so after this its own totals fit in an Int.
-fn refuse_overflow(logs: [Usage]) fails Refusal {
-  var total = 0
+fn Fleet.worked_out_logs(self) -> List<Usage> {
+  var logs = List<Usage>()
+  for _, item in @items {
+    logs.append(item.logbook.logs.filter(log => log.is_worked_out))
+  }
+
+  logs.sorted_by(log => log.line)
+}
+
+// No part counts a log twice, so once every log has been counted here, its own totals fit in an
+// Int.
+fn count_flights(logs: [Usage], so_far: Int) -> Int fails Refusal {
+  var total = so_far
   for log in logs {
     for _, count in log.flights {
       total = total.checked_add(count)
         else fail Refusal { line: log.line, fault: :too_many_flights }
     }
   }
+
+  total
 }
 
 // The order of events at the same moment, which lets a part be swapped on one date.

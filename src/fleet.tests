@@ -115,6 +115,16 @@ test "flights that can't be added up are refused" {
     == "line 1: the logs add up to more than 9,223,372,036,854,775,807 flights"
 }
 
+test "worked-out flights count toward that limit, and a log's pieces count once" {
+  most = "2020-02-01 N1 had flown short=9223372036854775807"
+  expect refusal_of("{most}\n2020-02-01..2020-03-01 N1 flew short=1")
+    == "line 1: the logs add up to more than 9,223,372,036,854,775,807 flights"
+  expect refusal_of("{most} rough=1")
+    == "line 1: the logs add up to more than 9,223,372,036,854,775,807 flights"
+  expect refusal_of("{most}\n2020-01-01..2020-03-01 N1 flew short=9223372036854775807")
+    == "accepted"
+}
+
 test "a part can't be stored, or have flights of its own, while its aircraft's log covers it" {
   flying = "2020-01-01..2020-02-01 N1 flew short=9"
   expect refusal_of("{flying}\n2020-01-31..2020-03-01 D1 {each("stored", "flew low=9")}")

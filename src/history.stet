@@ -13,10 +13,20 @@ import ./rides {
 }
 
 // A period that one carrier's logs account for. It has no charges if the part was idle.
-pub data Stretch { period: Period, carrier: Text, model: Text, charges: List<Charge> }
+pub data Stretch {
+  period: Period,
+  carrier: Text,
+  model: Text,
+  charges: List<Charge>,
+  is_worked_out: Bool = false,  // Its logs were all worked out from readings, or else none was.
+}
 
 // A period whose flights aren't known. Nothing in it has been counted.
-pub data Gap { period: Period, reason: Reason }
+pub data Gap {
+  period: Period,
+  reason: Reason,
+  is_worked_out: Bool = false,  // The reason's line is a reading that a log was worked out from.
+}
 
 pub type Reason =
   | no_log
@@ -162,28 +172,29 @@ fn read_logs(
         }
 
         proof idle_log_is_true(fleet, part, ride, log, vacancy)
-        add_stretch(fleet, part, ride, vacancy, [], edit stretches)
+        add_stretch(fleet, part, ride, log, vacancy, [], edit stretches)
       }
 
       continue
     }
 
     charges = charges_for(log, ride, model, as_of) catch reason {
-      gaps.push(Gap { period, reason })
+      gaps.push(Gap { period, reason, is_worked_out: log.is_worked_out })
       continue
     }
 
     proof flight_log_is_true(fleet, part, ride, log, stretch_of(ride, period, charges))
-    add_stretch(fleet, part, ride, period, charges, edit stretches)
+    add_stretch(fleet, part, ride, log, period, charges, edit stretches)
   }
 }
 
-// Adds a period to the last stretch if it follows on, or else begins another. Only the claims use
-// `fleet` and `part`.
+// Adds a period of a log to the last stretch if it follows on, or else begins another. Only the
+// claims use `fleet` and `part`.
 fn add_stretch(
   fleet: Fleet,
   part: Item,
   ride: Ride,
+  log: Usage,
   period: Period,
   charges: List<Charge>,
   edit stretches: List<Stretch>,
@@ -198,7 +209,7 @@ fn add_stretch(
   }
 
   spec before = stretches
-  if edit stretches.last() is some(last) and last.leads_into(period, ride) {
+  if edit stretches.last() is some(last) and last.leads_into(period, ride, log) {
     last.extend(period, charges)
     proof two_are_true(
       fleet,
@@ -208,7 +219,14 @@ fn add_stretch(
       last,
     )
   } else {
-    var stretch = Stretch { period, carrier: ride.carrier, model: ride.model, charges: [] }
+    var stretch = Stretch {
+      period,
+      carrier: ride.carrier,
+      model: ride.model,
+      charges: [],
+      is_worked_out: log.is_worked_out,
+    }
+
     stretch.extend(period, charges)
     stretches.push(stretch)
   }
@@ -260,8 +278,11 @@ fn charges_for(log: Usage, ride: Ride, model: Model, as_of: Moment) -> List<Char
   charges
 }
 
-fn Stretch.leads_into(self, period: Period, ride: Ride) -> Bool {
-  @period.until == period.from and @carrier == ride.carrier and @model == ride.model
+fn Stretch.leads_into(self, period: Period, ride: Ride, log: Usage) -> Bool {
+  @period.until == period.from
+    and @carrier == ride.carrier
+    and @model == ride.model
+    and @is_worked_out == log.is_worked_out
 }
 
 // Keeps one charge for each rating, so that years of daily logs make one short stretch.

@@ -1,4 +1,5 @@
-// Splits an aircraft's logs at its readings, wherever its totals are known.
+// Splits an aircraft's logs at its readings and works out the missing ones, wherever its totals are
+// known.
 
 import ./estimate { Contradiction, Estimate }
 import ./fleet { Item }
@@ -17,8 +18,10 @@ pub fn settled_logbook(aircraft: Item, readings: [Reading]) -> Logbook fails Con
   totals.add(guess.opening)
   for span in spans.sorted_by(each => each.log.period.from) {
     pieces = split(span.log, readings, edit totals)
-    if span.is_written {
-      settled.append(if guess.knows(span.log.period) { pieces } else { [span.log] })
+    if guess.knows(span.log.period) {
+      settled.append(pieces)
+    } else if span.is_written {
+      settled.append([span.log])
     }
   }
 

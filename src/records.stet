@@ -44,7 +44,13 @@ pub data Event { line: Int, at: Moment, serial: Text, action: Action }
 // A log of all the flights that an item made in a period, by rating. It has none if the item was
 // stored. It's evidence for the item and for whatever was inside it, but if it has no flights, only
 // while the item was installed in nothing.
-pub data Usage { line: Int, serial: Text, period: Period, flights: Map<Text, Flights> }
+pub data Usage {
+  line: Int,
+  serial: Text,
+  period: Period,
+  flights: Map<Text, Flights>,
+  is_worked_out: Bool = false,  // A fleet made it from readings, and `line` is one of theirs.
+}
 
 pub spec fn Usage.total(self) -> Int { @flights.values().sum() }
 

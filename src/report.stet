@@ -112,7 +112,8 @@ fn event_rows(item: Item, as_of: Moment) -> List<List<Text>> {
 fn stretch_row(stretch: Stretch) -> List<Text> {
   charges = stretch.charges.map(charge => "{charge.flights}/{charge.limit} at {charge.rating}")
   flights: Text = if charges.is_empty() { "idle" } else { charges.join(" + ") }
-  ["{stretch.period}", stretch.carrier, stretch.model, flights]
+  source = if stretch.is_worked_out { "{stretch.carrier} (by readings)" } else { stretch.carrier }
+  ["{stretch.period}", source, stretch.model, flights]
 }
 
 pub fn statement_report(statement: Statement) -> Text {
@@ -186,14 +187,15 @@ fn origin_text(first_seen: Moment) -> (Text, Text) {
 }
 
 fn gap_text(gap: Gap) -> (Text, Text) {
+  the_log = if gap.is_worked_out { "the log worked out from" } else { "the log on" }
   reason: Text = match gap.reason {
     :no_log => "no log of flights or storage"
-    :spans_a_change(line) => "the log on line {line} spans a move, a modification or a new rating"
-    :unfinished_log(line) => "the log on line {line} ends later"
+    :spans_a_change(line) => "{the_log} line {line} spans a move, a modification or a new rating"
+    :unfinished_log(line) => "{the_log} line {line} ends later"
     :unrated_engine(line) => "its engine has no rating for the flights on line {line}"
     :no_limit(line, rating) => "it has no limit at {rating} for the flights on line {line}"
     :harder_rating(line, rating, engine_rating) =>
-      "the log on line {line} has flights at {rating}, but its engine is rated {engine_rating}"
+      "{the_log} line {line} has flights at {rating}, but its engine is rated {engine_rating}"
   }
 
   ("{gap.period}", reason)

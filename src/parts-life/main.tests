@@ -641,3 +641,79 @@ test "an acquired aircraft's log is split only once its totals are known" with s
     expect_settled_swap()
   })
 }
+
+const at_last = "2024-04-01 N1 had flown paved=400 gravel=20"
+const no_log = "no log of flights or storage"
+
+fn stretches_of(serial: Str) -> List<Text> { rows_under("Log of", ask_swap("history", serial)) }
+
+test "readings alone account for the time between them" with scenarios {
+  with_tool(() => {
+    write_swap([at_swap, at_last])
+    expect_settled_swap()
+    expect stretches_of("D1") == [
+      "2024-01-01..2024-02-14 | N1 (by readings) | DISK | 200/20000 at low",
+      "2024-02-14..2024-04-01 | E1 | DISK | idle",
+    ]
+
+    with_both = ask_swap("history", "D1")
+    write_swap([at_swap])
+    expect ask_swap("history", "D1") == with_both
+    expect n1_problems()
+      == ["D2", "L1"].map(part => "{part} | gap 2024-02-14..2024-04-01: {no_log}")
+
+    write_swap([at_last])
+    expect lives_used().has("L1 43/6000")
+    expect n1_problems()
+      == ["D2 | gap 2024-02-14..2024-04-01: the log worked out from line 21 {spans}"]
+    expect rows_under("Reason", ask_swap("history", "L1", "2024-03-01"))
+      == ["2024-01-01..2024-03-01 | the log worked out from line 21 ends later"]
+  })
+}
+
+test "a later reading settles an earlier log, and the month that's missing before it"
+    with scenarios {
+  with_tool(() => {
+    write_swap([february, march, at_swap])
+    expect n1_problems() == [
+      "D2 | gap 2024-02-14..2024-03-01: the log on line 21 {spans}",
+      "L1 | gap 2024-01-01..2024-02-01: {no_log}",
+    ]
+
+    write_swap([february, march, at_swap, at_last])
+    expect_settled_swap()
+    expect stretches_of("L1") == [
+      "2024-01-01..2024-02-01 | N1 (by readings) | LEG | 150/60000 at paved",
+      "2024-02-01..2024-04-01 | N1 | LEG | 250/60000 at paved + 20/40000 at gravel",
+    ]
+  })
+}
+
+test "a reading in storage gives the totals at both ends of it" with scenarios {
+  with_tool(() => {
+    write_swap([
+      "2024-02-10..2024-02-20 N1 stored",
+      at_swap,
+      "2024-04-01 N1 had flown paved=195 gravel=5",
+    ])
+
+    expect ask_swap("report").stdout.ends_with("No gaps.\n")
+    expect lives_used() == ["D1 1/100", "D2 0/1", "L1 27/8000"]
+    expect headline(ask_swap("release", "N1 --rating paved"))
+      == "10,000 flights left at paved with engines at high, limited by D2."
+  })
+}
+
+test "a worked-out log is held to the rules for ratings and overlaps" with scenarios {
+  with_tool(() => {
+    write_swap(["2024-02-14 N1 had flown paved=195 high=5"])
+    reason = "the log worked out from line 21 has flights at high, but its engine is rated low"
+    expect rows_under("Problem", ask_swap("release", "E1 --rating low", "2024-02-14"))
+      == ["D1 | gap 2024-01-01..2024-02-14: {reason}"]
+
+    expect_refusal(
+      [at_swap, at_last, "2024-01-01..2024-02-14 E1 flew low=200"],
+      "line 23: line 21 already accounts for E1 during some of this period",
+    )
+  })
+}
