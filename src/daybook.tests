@@ -4,7 +4,7 @@
 import random
 import ./assessment { Assessment, Remaining, assess }
 import ./fleet { Fleet }
-import ./helpers { day }
+import ./helpers { day, days }
 import ./history { History }
 import ./life { Life }
 import ./notation
@@ -19,6 +19,8 @@ const whole_life = 720
 // The first letter of a serial or a model is its kind: an aircraft, an engine, a module or a disk.
 const serials: [Str; 9] = ["A1", "A2", "E1", "E2", "M1", "M2", "D1", "D2", "D3"]
 const models: [Str; 9] = ["A", "A-L", "E", "E-L", "E-B", "M", "M-L", "D", "D-B"]
+const aircraft: [Str; 2] = ["A1", "A2"]
+const all_ratings: [Str; 3] = ["high", "low", "max"]
 const catalog = """
   model A aircraft
   model A-L aircraft low=90 high=72
@@ -70,8 +72,23 @@ type Day {
   ratings: Map<Text, Text> = Map(),
 }
 
-type Log { serial: Text, from: Int, until: Int, counts: List<(Text, Int)> }
-type World { days: List<Day> = [], logs: List<Log> = [], lines: List<Text> = [] }
+type Log {
+  serial: Text,
+  from: Int,
+  until: Int,
+  counts: List<(Text, Int)>,
+  origin: Text? = none,  // the line that a piece or a worked-out log comes from
+  is_worked_out: Bool = false,
+}
+
+type Reading { serial: Text, number: Int, counts: List<(Text, Int)> }
+
+type World {
+  days: List<Day> = [],
+  logs: List<Log> = [],
+  readings: List<Reading> = [],
+  lines: List<Text> = [],
+}
 
 fn Log.has_flights(self) -> Bool { @counts.sum(((_, flights)) => flights) > 0 }
 
@@ -198,9 +215,73 @@ fn World.add_log(edit self, log: Log) {
 }
 
 fn Log.text(self) -> Text {
-  counts = @counts.map(((rating, flights)) => "{rating}={flights}").join(" ")
   verb = if @counts.is_empty() { "stored" } else { "flew" }
-  "{date(@from)}..{date(@until)} {@serial} {verb} {counts}"
+  "{date(@from)}..{date(@until)} {@serial} {verb} {counts_text(@counts)}"
+}
+
+fn Reading.text(self) -> Text { "{date(@number)} {@serial} had flown {counts_text(@counts)}" }
+
+fn counts_text(counts: [(Text, Int)]) -> Text {
+  counts.map(((rating, flights)) => "{rating}={flights}").join(" ")
+}
+
+fn flights_at(counts: [(Text, Int)], rating: Str) -> Int {
+  counts.sum(((each, flights)) => if each == rating { flights } else { 0 })
+}
+
+// Its aircraft have readings, and logs that take no notice of changes.
+fn world_with_readings(edit rng: random.Rng) -> World {
+  var world = random_world(edit rng)
+  world.lines.retain(line => not line.contains(".."))
+  for log in replace(edit world.logs, []) {
+    // An installed item's log is likely to clash with a long one of its aircraft.
+    is_wanted = not world.days[log.from].inside.has(log.serial) or rng.below(5) == 0
+    if is_wanted and not log.serial.starts_with("A") { world.add_log(log) }
+  }
+
+  for serial in aircraft { world.fly(edit rng, serial) }
+  rng.shuffle(edit world.lines)
+  world
+}
+
+// Draws an aircraft's true totals for each day, and records some of them. A few readings are wrong.
+fn World.fly(edit self, edit rng: random.Rng, serial: Str) {
+  first_day = @first_day(serial)
+  is_used = @lines.any(line => line.contains("{serial} acquired"))
+  var truth = Map<(Int, Text), Int>()
+  for rating in all_ratings {
+    var total = if is_used { rng.below(3) } else { 0 }
+    for number in first_day..=last_day {
+      truth[(number, rating)] = total
+      if not is_quiet(number) and any_rating(edit rng) == rating { total += rng.below(4) }
+    }
+  }
+
+  var from = first_day, ratings = all_ratings
+  while from < last_day {
+    until = min(from + 1 + rng.below(4), last_day)
+    rng.shuffle(edit ratings)
+    counts = ratings.map(rating => (copy rating, truth[(until, rating)] - truth[(from, rating)]))
+    log = Log { serial, from, until, counts }
+    if rng.below(3) > 0 { @add_log(log) }
+    if not log.has_flights() and rng.below(2) == 0 { @add_log(Log { ..log, until: from + 1 }) }
+    from = until
+  }
+
+  for _ in 0..rng.below(6) {
+    number = first_day + rng.below(last_day + 1 - first_day)
+    rng.shuffle(edit ratings)
+    var counts = ratings.map(rating => (copy rating, truth[(number, rating)]))
+    if rng.below(10) == 0 { counts[0].1 = max(counts[0].1 + rng.below(7) - 3, 0) }
+    if counts[2].1 == 0 { counts.truncate(2) }
+    reading = Reading { serial, number, counts }
+    @lines.push(reading.text())
+    @readings.push(reading)
+  }
+}
+
+fn World.first_day(self, serial: Str) -> Int {
+  @days.find_where(each => each.models.has(serial)) else panic("it's made in time")
 }
 
 // Adds a record with no regard for the others, so that it's often impossible.
@@ -284,6 +365,111 @@ fn Day.apply(edit self, serial: Str, verb: Str, name: Str, edit changed: Set<Tex
   }
 }
 
+// Fails at the earliest reading that can't be true, or else splits and fills in the logs.
+fn World.apply_readings(edit self) fails Refusal {
+  @readings = @readings.sorted_by(reading => (reading.number, @line_of(reading)))
+  for at, reading in @readings {
+    for rating in all_ratings {
+      if not @could_fly(reading.serial, rating, @readings[..at + 1]) {
+        fail Refusal { line: @line_of(reading), fault: :impossible_reading(reading.serial, rating) }
+      }
+    }
+  }
+
+  for serial in aircraft {
+    readings = @readings.filter(reading => reading.serial == serial)
+    known = @known_totals(serial, readings)
+    worked_out = @worked_out_logs(serial, readings, known)
+    @logs = @logs.flat_map(log => log.pieces(serial, readings, known)) + worked_out
+  }
+}
+
+fn World.line_of(self, reading: Reading) -> Int {
+  1 + (@lines.find(reading.text()) else panic("it was written down"))
+}
+
+// Raises each day's total from 0 as far as the records force it, and then sees if they're all true.
+fn World.could_fly(self, serial: Str, rating: Str, all_readings: [Reading]) -> Bool {
+  logs = @logs.filter(log => log.serial == serial)
+  readings = all_readings.filter(reading => reading.serial == serial)
+  var totals = List.filled(last_day + 1, 0), before = List<Int>()
+  for reading in readings { totals[reading.number] = flights_at(reading.counts, rating) }
+  while totals != before {
+    before = totals
+    for number in 0..last_day { totals[number + 1] = max(totals[number + 1], totals[number]) }
+    for log in logs {
+      flights = flights_at(log.counts, rating)
+      totals[log.from] = max(totals[log.from], totals[log.until] - flights)
+      totals[log.until] = totals[log.from] + flights
+    }
+  }
+
+  readings.all(reading => totals[reading.number] == flights_at(reading.counts, rating))
+    and (@days[last_day].acquired.has(serial) or totals[@first_day(serial)] == 0)
+}
+
+// An aircraft's totals, on the days when they're known.
+type Known = Map<Int, List<(Text, Int)>>
+
+fn World.known_totals(self, serial: Str, readings: [Reading]) -> Known {
+  var known = Known()
+  if not @days[last_day].acquired.has(serial) { known[@first_day(serial)] = [] }
+  for reading in readings { known[reading.number] = reading.counts }
+  for _ in 0..last_day {
+    for log in @logs.filter(each => each.serial == serial) {
+      spread(edit known, log.from, log.until, log.counts)
+      if log.has_flights() { continue }
+      for number in log.from..log.until { spread(edit known, number, log.until, []) }
+    }
+  }
+
+  known
+}
+
+// With these flights between two days, the totals on either give those on the other.
+fn spread(edit known: Known, earlier: Int, later: Int, counts: [(Text, Int)]) {
+  for (source, target, sign) in [(earlier, later, 1), (later, earlier, -1)] {
+    totals = known.get(source) else continue
+    known[target] = all_ratings.map(rating => {
+      (copy rating, flights_at(totals, rating) + sign * flights_at(counts, rating))
+    })
+  }
+}
+
+// The difference of two known totals, with its ratings in the order of `like`.
+fn difference(known: Known, from: Int, until: Int, like: [(Text, Int)]) -> List<(Text, Int)> {
+  like.map(((rating, _)) => {
+    (rating, flights_at(known[until], rating) - flights_at(known[from], rating))
+  })
+}
+
+fn Log.pieces(self, serial: Str, readings: [Reading], known: Known) -> List<Log> {
+  if @serial != serial or not known.has(@from) { return [self] }
+  var pieces = List<Log>(), from = @from
+  for until in @from + 1..=@until {
+    if until < @until and not readings.any(reading => reading.number == until) { continue }
+    counts = difference(known, from, until, @counts)
+    pieces.push(Log { serial, from, until, counts, origin: @text() })
+    from = until
+  }
+
+  pieces
+}
+
+fn World.worked_out_logs(self, serial: Str, readings: [Reading], known: Known) -> List<Log> {
+  var logs = List<Log>()
+  numbers = known.keys().sorted()
+  for at, from in numbers {
+    until = numbers.get(at + 1) else break
+    if @logs.any(log => log.serial == serial and log.from < until and from < log.until) { continue }
+    next = readings.first_where(each => each.number >= until) else panic("nothing else gives it")
+    counts = difference(known, from, until, next.counts)
+    logs.push(Log { serial, from, until, counts, origin: next.text(), is_worked_out: true })
+  }
+
+  logs
+}
+
 // Each refusal that the logs deserve. The library may give any one of them.
 fn World.faults_in_logs(self) -> List<Refusal> {
   var refusals = List<Refusal>()
@@ -319,7 +505,7 @@ fn World.contradicts(self, log: Log, outer: Log) -> Bool {
 
 // Two logs can be the same, word for word.
 fn World.lines_of(self, log: Log) -> List<Int> {
-  text = log.text()
+  text = log.origin else log.text()
   List.filled_by(@lines.size, index => index + 1).filter(line => @lines[line - 1] == text)
 }
 
@@ -327,6 +513,7 @@ fn World.lines_of(self, log: Log) -> List<Int> {
 fn World.load(edit self) -> Fleet fails Refusal {
   deserved: List<Refusal> = {
     @replay()
+    if not @readings.is_empty() { @apply_readings() }
     @faults_in_logs()
   } catch refusal {
     [refusal]
@@ -357,13 +544,14 @@ fn World.trace_of(self, part: Str, as_of: Int) -> Trace {
 
     logged.extend(aboard)
     cost = @cost_of(log, part, aboard, as_of) catch doubt {
-      found.gaps.append(aboard.map(number => (number, doubt.reason)))
+      found.gaps.append(aboard.map(number => (number, marked(doubt.reason, log.is_worked_out))))
       continue
     }
 
     found.used += cost
     for number in aboard {
-      found.accounted.add((number, "{log.serial} {@days[number].models[part]}"))
+      label = marked("{log.serial} {@days[number].models[part]}", log.is_worked_out)
+      found.accounted.add((number, label))
     }
   }
 
@@ -374,6 +562,10 @@ fn World.trace_of(self, part: Str, as_of: Int) -> Trace {
   }
 
   found
+}
+
+fn marked(label: Str, is_worked_out: Bool) -> Text {
+  if is_worked_out { "{label} by readings" } else { label }
 }
 
 // `aboard` has the days on which the log is evidence for the part.
@@ -413,11 +605,12 @@ fn Trace.check(self, history: History) {
   common = @used.gcd(whole_life)
   expect "{history.life}" == "{@used / common}/{whole_life / common}"
   expect history.life.is_overrun() == (@used > whole_life)
-  expect @gaps.sorted()
-    == history.gaps.flat_map(gap => each_day(gap.period, "{gap.reason}".replace("\"", "")))
+  expect @gaps.sorted() == history.gaps.flat_map(gap => {
+    each_day(gap.period, marked("{gap.reason}".replace("\"", ""), gap.is_worked_out))
+  })
 
   accounted = history.stretches.flat_map(stretch => {
-    each_day(stretch.period, "{stretch.carrier} {stretch.model}")
+    each_day(stretch.period, marked("{stretch.carrier} {stretch.model}", stretch.is_worked_out))
   })
 
   expect @accounted.keys().sorted() == accounted.sorted()
@@ -497,11 +690,36 @@ fn World.check(self, assessment: Assessment, as_of: Int, rating: Str, edit seen:
   }
 }
 
+// Checks an aircraft's logs with flights, even those that no part counts.
+fn World.check_logs(self, fleet: Fleet, serial: Str, edit seen: Set<Text>) {
+  logs = @logs.filter(log => log.serial == serial and log.has_flights()).sorted_by(log => log.from)
+  filed = fleet.items[serial].logbook.logs.filter(log => log.flights.values().sum() > 0)
+  expect filed.map(log => log.period) == logs.map(log => days(log.from, log.until))
+  for at, log in logs {
+    expect filed[at].line == @lines_of(log)[0] and filed[at].is_worked_out == log.is_worked_out
+    for rating in all_ratings {
+      expect (filed[at].flights.get(rating) else 0) == flights_at(log.counts, rating)
+    }
+
+    if log.is_worked_out { seen.add("worked_out") }
+    if at > 0 and not log.is_worked_out and filed[at - 1].line == filed[at].line {
+      seen.add("split")
+    }
+
+    if @readings.any(each => each.serial == serial and log.from < each.number < log.until) {
+      seen.add("left_whole")
+    }
+  }
+}
+
+fn fault_name(refusal: Refusal) -> Text { "{refusal.fault}".cut('(').0 }
+
 // Returns the kinds of case that the fleet had.
-fn compare(seed: u64) -> Set<Text> {
+fn compare(seed: u64, draw: fn(edit random.Rng) -> World) -> Set<Text> {
   var rng = random.new(seed), seen = Set<Text>()
-  var world = random_world(edit rng)
-  fleet = world.load() catch _ { return Set.of(["refused"]) }
+  var world = draw(edit rng)
+  fleet = world.load() catch refusal { return Set.of(["refused", fault_name(refusal)]) }
+  for serial in aircraft { world.check_logs(fleet, serial, edit seen) }
   for as_of in [rng.below(last_day), last_day] {
     assessments = assess(fleet, day(as_of))
     expect assessments.keys().sorted() == world.days[as_of].models.keys().sorted()
@@ -513,12 +731,12 @@ fn compare(seed: u64) -> Set<Text> {
   seen
 }
 
-test "agrees with a day-by-day model" (seed: u64) { _ = compare(seed) }
+test "agrees with a day-by-day model" (seed: u64) { _ = compare(seed, random_world) }
 
 test "the random fleets reach every outcome" {
   var counts = Map<Text, Int>()
   for seed in 0..400 {
-    for outcome in compare(u64(seed)) { counts.increment(outcome) }
+    for outcome in compare(u64(seed), random_world) { counts.increment(outcome) }
   }
 
   outcomes = """
@@ -529,12 +747,30 @@ test "the random fleets reach every outcome" {
   expect outcomes.words().filter(outcome => (counts.get(outcome) else 0) < 20).is_empty()
 }
 
+test "agrees with the model when there are readings" (seed: u64) {
+  _ = compare(seed, world_with_readings)
+}
+
+test "the random readings reach every outcome" {
+  var counts = Map<Text, Int>()
+  for seed in 0..400 {
+    for outcome in compare(u64(seed), world_with_readings) { counts.increment(outcome) }
+  }
+
+  outcomes = """
+    split left_whole worked_out impossible_reading overlapping_logs released blocked
+    no_log spans_a_change unfinished_log harder_rating
+    """
+
+  expect outcomes.words().filter(outcome => (counts.get(outcome) else 0) < 20).is_empty()
+}
+
 // Returns the name of the fault, if the record is refused.
 fn try_careless_record(seed: u64) -> Text {
   var rng = random.new(seed)
   var world = random_world(edit rng)
   world.add_careless_record(edit rng)
-  _ = world.load() catch refusal { return "{refusal.fault}".cut('(').0 }
+  _ = world.load() catch refusal { return fault_name(refusal) }
   "accepted"
 }
 
@@ -570,7 +806,8 @@ fn lives(fleet: Fleet, as_of: Moment) -> Map<Text, Life> {
 
 test "no part ever gets life back, or drops out of sight" (seed: u64) {
   var rng = random.new(seed)
-  lines = random_world(edit rng).lines
+  lines =
+    (if each(false, true) { world_with_readings(edit rng) } else { random_world(edit rng) }).lines
   fleet = accepted_fleet(lines) else return
   for half_days in 0..2 * last_day {
     now = day(0) + 12h * half_days
@@ -591,8 +828,7 @@ test "no storage log gets a part released from an aircraft whose logs are lost" 
   world = random_world(edit rng)
   var lines = world.lines.filter(line => not line.contains(".."))
   for serial in serials.filter(serial => serial != "A1") {
-    from = world.days.find_where(each => each.models.has(serial)) else panic("it's made in time")
-    lines.push(Log { serial, from, until: 9_999, counts: [] }.text())
+    lines.push(Log { serial, from: world.first_day(serial), until: 9_999, counts: [] }.text())
   }
 
   fleet = accepted_fleet(lines) else panic("idle logs never contradict each other")
