@@ -27,6 +27,14 @@ fn main() {
   assessments = assess(fleet, as_of + 48h)
   history = assessments["D1"].parts[0].history
   Console.print("{history.life} {history.gaps[0].period}")
+
+  by_readings = Fleet.new(parts_life.Records {
+    models: [parts_life.Model { line: 1, name: "JET", kind: :aircraft, limits }],
+    events: [parts_life.Event { line: 2, at: as_of, serial: "N1", action: :made("JET") }],
+    readings: [parts_life.Reading { line: 3, at: period.until, serial: "N1", totals: flights }],
+  })
+
+  Console.print("{assess(by_readings, period.until)["N1"].parts[0].history.life}")
 }
 """
 
@@ -36,4 +44,4 @@ with tempfile.TemporaryDirectory() as folder:
     subprocess.run(["stet", "add", library, "acme/parts_life"], check=True, cwd=user)
     (user / "src/main.stet").write_text(sample + main)
     run = subprocess.run(["stet", "run", "src/main.stet"], check=True, cwd=user, stdout=subprocess.PIPE)
-    assert run.stdout == b"20\n1/4 2020-01-02..2020-01-03\n", run.stdout
+    assert run.stdout == b"20\n1/4 2020-01-02..2020-01-03\n1/4\n", run.stdout

@@ -3,6 +3,7 @@
 
 Each aircraft has a daily log for 20 years and two engines of 20 disks. Every year the engines move
 on to the next aircraft and change their rating. Pass the number of aircraft, which is 30 by default.
+Then it does the same with a reading for every day, and expects the same answers.
 """
 import subprocess
 import sys
@@ -25,15 +26,22 @@ lines = ["model JET aircraft", "model FAN engine", "model CORE assembly"]
 for disk in disks:
     lines.append(f"model DISK{disk} part " + " ".join(f"{r}={limit(disk, r)}" for r in ratings))
 
-flights_in_year = {}
+flights_in_year, with_readings = {}, []
 for aircraft in range(aircraft_count):
     lines.append(f"2000-01-01 N{aircraft} made as JET")
-    day = date(2000, 1, 1)
+    day, total = date(2000, 1, 1), 0
     while day.year in years:
         flights = (day.toordinal() + aircraft) % 7
         flights_in_year[aircraft, day.year] = flights_in_year.get((aircraft, day.year), 0) + flights
         lines.append(f"{day}..{day + timedelta(1)} N{aircraft} flew line={flights}")
-        day += timedelta(1)
+        day, total = day + timedelta(1), total + flights
+
+        # Beside their readings, a third keep their daily logs, a third have one log and a third none.
+        with_readings.append(f"{day} N{aircraft} had flown line={total}")
+        if aircraft % 3 == 0:
+            with_readings.append(lines[-1])
+    if aircraft % 3 == 1:
+        with_readings.append(f"2000-01-01..{day} N{aircraft} flew line={total}")
 
 used = {(engine, disk): Fraction(0) for engine in engines for disk in disks}
 for engine in engines:
@@ -69,7 +77,8 @@ def flights_left(engine, disk, rating):
     return int((1 - used[engine, disk]) * limit(disk, rating))
 
 
-rows = {" ".join(row.split()) for row in run("report").splitlines()}
+report = run("report")
+rows = {" ".join(row.split()) for row in report.splitlines()}
 assert "No gaps." in rows
 for (engine, disk), life in used.items():
     left = "; ".join(f"{flights_left(engine, disk, r):,} at {r}" for r in ratings)
@@ -77,4 +86,10 @@ for (engine, disk), life in used.items():
 
 assert f"Life used: {used[0, 0]}\n" in run("history", "D0-0")
 fewest = min(flights_left(0, disk, "high") for disk in disks)
+assert f"\n{fewest:,} flights left at high" in run("release", "E0", "--rating", "high")
+
+lines = [line for line in lines if " flew " not in line] + with_readings
+fleet.write_text("\n".join(lines))
+assert run("report") == report
+assert f"Life used: {used[0, 0]}\n" in run("history", "D0-0")
 assert f"\n{fewest:,} flights left at high" in run("release", "E0", "--rating", "high")
