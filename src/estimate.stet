@@ -1,6 +1,7 @@
 // Compares an aircraft's readings with its logs, to find where its totals are known and how few
 // flights the logs can have left out. Refuses the readings if no number would make them all true.
 
+import ./account { are_in_order }
 import ./fleet { Item }
 import ./life { Flights }
 import ./period { Period }
@@ -19,6 +20,12 @@ pub data Estimate {
 
 // The readings are the aircraft's own, in order of time and then line.
 pub fn Estimate.new(aircraft: Item, readings: [Reading]) -> Estimate fails Contradiction {
+  proved require are_in_order(readings)
+  proved require every log in aircraft.logbook.logs { aircraft.first_seen <= log.period.from }
+  claim if succeeds {
+    every log in result.unlogged { aircraft.first_seen <= log.period.from }
+  }
+
   var found = Estimate {}, totals = Totals.new()
   runs = runs_of(aircraft, readings)
   for at, run in runs {
@@ -28,13 +35,7 @@ pub fn Estimate.new(aircraft: Item, readings: [Reading]) -> Estimate fails Contr
       found.opening = flights
     } else if run.readings.first() is some(first) {
       period = Period { from: runs[at - 1].until, until: run.from }
-      found.unlogged.push(Usage {
-        line: first.line,
-        serial: aircraft.serial,
-        period,
-        flights,
-        is_worked_out: true,
-      })
+      found.unlogged.push(Usage { line: first.line, serial: aircraft.serial, period, flights })
     }
 
     if is_new or run.readings.any(reading => run.is_settled_by(reading)) {
@@ -57,11 +58,21 @@ type Run { from: Moment, until: Moment, logs: [Usage], readings: [Reading] }
 
 // The runs up to the last that has a reading.
 fn runs_of(aircraft: Item, all_readings: [Reading]) -> List<Run> {
+  proved require are_in_order(all_readings)
+  proved require every log in aircraft.logbook.logs { aircraft.first_seen <= log.period.from }
+  claim every run in result { aircraft.first_seen <= run.until }
+
   var runs = List<Run>(), from = aircraft.first_seen
   var logs = aircraft.logbook.logs[..], readings = all_readings
   loop {
+    invariant aircraft.first_seen <= from and are_in_order(readings)
+    invariant every log in logs { aircraft.first_seen <= log.period.from }
+    invariant every run in runs { aircraft.first_seen <= run.until }
+
     var until = from, log_count = 0
     while logs.get(log_count) is some(log) and log.period.from == until {
+      invariant from <= until
+
       until = log.period.until
       log_count += 1
     }

@@ -3,11 +3,12 @@
 
 part proofs/fleet
 
+import ./account { are_in_order }
 import ./estimate { Contradiction }
 import ./logbook { Logbook }
-import ./readings { settled_logbook }
+import ./readings { are_settled, settled_logbook }
 import ./records { Action, Event, Fault, Kind, Model, Reading, Records, Refusal, Usage }
-import ./rides { Carrier, rides_of }
+import ./rides { Carrier, nothing_is_above, rides_of }
 import ./timeline { Timeline, unbroken_has_name }
 
 // Anything with a serial number, from an aircraft down to a part.
@@ -47,6 +48,8 @@ pub type Fleet { models: Map<Text, Model> = Map(), pub readonly items: Map<Text,
     every log in item.logbook.logs { item.first_seen <= log.period.from }
   }
 
+  claim every _, item in @items { item.kind != :aircraft or item.assemblies.stays.is_empty() }
+
 pub fn Fleet.new(records: Records) -> Fleet fails Refusal {
   // The fleet has every event in the records, and no other.
   claim if succeeds {
@@ -55,7 +58,14 @@ pub fn Fleet.new(records: Records) -> Fleet fails Refusal {
     }
   }
 
-  claim if succeeds { result.has_filed(records.logs) and result.logs_agree() }
+  // It has the logs in the records, which are changed only by an aircraft's own readings.
+  claim if succeeds {
+    any written: Fleet {
+      written.has_filed(records.logs) and result.is_settled_from(written, records.readings)
+    }
+  }
+
+  claim if succeeds { result.logs_agree() }
   claim if succeeds {
     every model in records.models { identical(result.models.get(model.name), model) }
   }
@@ -71,12 +81,20 @@ pub fn Fleet.new(records: Records) -> Fleet fails Refusal {
   fleet.replay(records.events.sorted_by(each => (each.at, turn(each.action))))
   written_flights = count_flights(records.logs, 0)
   fleet.file_all(records.logs.sorted_by(each => each.period.from))
+  spec as_written = fleet
   fleet.apply_readings(records.readings.sorted_by(each => (each.at, each.line)))
+  prove fleet.is_settled_from(as_written, records.readings)
   if not records.readings.is_empty() { _ = count_flights(fleet.worked_out_logs(), written_flights) }
   for done, log in records.logs {
     invariant every checked in records.logs[..done] { fleet.is_checked(checked) }
 
     fleet.check_against_carriers(log) catch fault { fail Refusal { line: log.line, fault } }
+  }
+
+  prove every serial: Text {
+    every log in fleet.logs_of(serial) { fleet.agrees_with_carriers(serial, log) }
+  } by {
+    nothing_carries_an_aircraft(fleet, serial)
   }
 
   fleet
@@ -110,22 +128,51 @@ fn Fleet.file_all(edit self, logs: [Usage]) fails Refusal {
 }
 
 fn Fleet.apply_readings(edit self, readings: [Reading]) fails Refusal {
-  for reading in readings {
+  proved require are_in_order(readings)
+  claim @has_same_events_as(old self)
+  claim if succeeds { @is_settled_from(old self, readings) }
+
+  for done, reading in readings {
+    invariant every each in readings[..done] { @items.get(each.serial)?.kind == :aircraft }
+
     @check_subject(reading) catch fault { fail Refusal { line: reading.line, fault } }
   }
 
   var contradictions = List<Contradiction>()
-  for serial, own in readings.group_by(reading => reading.serial) {
-    @items[serial].logbook = settled_logbook(@item(serial), own) catch found {
-      contradictions.push(found)
-      continue
+  by_aircraft = readings.group_by(reading => reading.serial)
+  for serial, own in by_aircraft {
+    invariant @has_same_events_as(old self)
+    invariant every each: Text {
+      if by_aircraft.has(each) and not _rest.has(each) {
+        not contradictions.is_empty() or @has_settled(each, old self, readings)
+      } else {
+        identical(@items.get(each), (old @items).get(each))
+      }
     }
+
+    prove every reading in readings {
+      reading.serial != serial or any each in own { identical(each, reading) }
+    }
+
+    @settle(serial, own) catch found { contradictions.push(found) }
   }
 
   if contradictions.min_by(each => (each.reading.at, each.reading.line)) is some(first) {
     fault: Fault = :impossible_reading(first.reading.serial, first.rating)
     fail Refusal { line: first.reading.line, fault }
   }
+}
+
+fn Fleet.settle(edit self, serial: Str, readings: [Reading]) fails Contradiction {
+  proved require are_in_order(readings), @items.get(serial)?.kind == :aircraft
+  claim @has_same_events_as(old self)
+  claim every other: Text {
+    other == serial or identical(@items.get(other), (old @items).get(other))
+  }
+
+  claim if succeeds { @has_settled(serial, old self, readings) }
+
+  @items[serial].logbook = settled_logbook(@item(serial), readings)
 }
 
 fn Fleet.worked_out_logs(self) -> List<Usage> {
@@ -388,4 +435,23 @@ spec fn Fleet.has_filed(self, logs: [Usage]) -> Bool {
       kept.serial == serial and any log in logs { kept.is_cut_from(log) }
     }
   }
+}
+
+// Whether each aircraft with readings has had its logs settled, and every other item is as it was.
+spec fn Fleet.is_settled_from(self, written: Fleet, readings: [Reading]) -> Bool {
+  every serial: Text {
+    if any reading in readings { reading.serial == serial } {
+      @has_settled(serial, written, readings)
+    } else {
+      identical(@items.get(serial), written.items.get(serial))
+    }
+  }
+}
+
+spec fn Fleet.has_settled(self, serial: Str, written: Fleet, readings: [Reading]) -> Bool {
+  written.items.get(serial) is some(before)
+    and before.kind == :aircraft
+    and @items.get(serial) is some(after)
+    and identical(after, Item { ..before, logbook: after.logbook })
+    and are_settled(after.logbook.logs, before, readings)
 }

@@ -18,7 +18,24 @@ pub fn Totals.at(self, rating: Str) -> i128 { @counts.get(rating) else 0 }
 pub fn Totals.ratings(self) -> List<Text> { @counts.keys() }
 
 pub fn Totals.add(edit self, flights: Counts) {
+  claim every rating: Text {
+    @at(rating) == (old self).at(rating) + count_at(flights, rating)
+  }
+
   for rating, count in flights {
+    invariant every each: Text {
+      @at(each) + (_rest.get(each) else 0) == (old self).at(each) + count_at(flights, each)
+    }
+
     if count > 0 { @counts.get_or_insert(rating, 0) += count }
   }
+}
+
+pub fn Totals.are(self, counts: Counts) -> Bool {
+  claim if result {
+    every rating: Text { @at(rating) == count_at(counts, rating) }
+  }
+
+  @counts.all((rating, total) => total == count_at(counts, rating))
+    and counts.all((rating, count) => count == @at(rating))
 }

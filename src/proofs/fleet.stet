@@ -14,6 +14,16 @@ pub proof fn always_has_model(fleet: Fleet, serial: Str) {
   }
 }
 
+proof fn nothing_carries_an_aircraft(fleet: Fleet, serial: Str) {
+  claim every carrier: Carrier, moment: Moment {
+    if fleet.items.get(serial)?.kind == :aircraft and carrier.carries(fleet, serial, moment) {
+      carrier.serial == serial
+    }
+  } by {
+    if fleet.items.get(serial)?.kind == :aircraft { nothing_is_above(fleet, serial, moment, 1) }
+  }
+}
+
 spec fn Fleet.has_no_logs(self) -> Bool {
   every _, item in @items { item.logbook.logs.is_empty() }
 }

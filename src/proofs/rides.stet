@@ -104,7 +104,7 @@ proof fn carries_at(fleet: Fleet, serial: Str, moment: Moment, levels: Levels) {
   }
 }
 
-proof fn nothing_is_above(fleet: Fleet, serial: Str, moment: Moment, top: Int) {
+pub proof fn nothing_is_above(fleet: Fleet, serial: Str, moment: Moment, top: Int) {
   require carrier_above(fleet, serial, moment, top) is none
 
   claim every levels: Levels {

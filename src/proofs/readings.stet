@@ -1,0 +1,107 @@
+// Why the logs that `settled_logbook` builds lose, invent and double no flight.
+
+part of readings
+
+spec fn are_pieces_of(pieces: [Usage], whole: Usage) -> Bool {
+  pieces.last()?.period.until == whole.period.until
+    and (every piece in pieces { is_piece_of(piece, whole) })
+    and cover(pieces, whole)
+    and every rating: Text { sum_at(pieces, rating) == count_at(whole.flights, rating) }
+}
+
+spec fn are_apart(logs: [Usage]) -> Bool {
+  every later in 0..logs.size {
+    every earlier in 0..later { logs[earlier].period.until <= logs[later].period.from }
+  }
+}
+
+// Whether the logs add up to this one, and no later ones can change that.
+spec fn is_closed(logs: [Usage], whole: Usage) -> Bool {
+  add_up_to(logs, whole) and logs.last() is some(last) and whole.period.until <= last.period.until
+}
+
+spec fn are_done(spans: [Span], settled: [Usage], possible: [Usage]) -> Bool {
+  are_kept = every span in spans {
+    if span.is_written {
+      is_closed(possible, span.log) and add_up_to(settled, span.log) and cover(settled, span.log)
+    }
+  }
+
+  are_kept and every log in settled {
+    is_closed(possible, log) and any span in spans { is_piece_of(log, span.log) }
+  }
+}
+
+proof fn later_logs_add_nothing(logs: [Usage], later: [Usage], whole: Usage) {
+  require add_up_to(logs, whole), every log in later { whole.period.until <= log.period.from }
+
+  claim add_up_to(logs + later, whole)
+}
+
+proof fn pieces_add_up(earlier: [Usage], pieces: [Usage], whole: Usage) {
+  require are_pieces_of(pieces, whole),
+    every log in earlier { log.period.until <= whole.period.from }
+
+  claim add_up_to(earlier + pieces, whole)
+}
+
+proof fn each_adds_up(logs: [Usage], at: Int) {
+  require are_apart(logs), 0 <= at < logs.size
+
+  claim add_up_to(logs, logs[at])
+
+  pieces_add_up(logs[..at], [logs[at]], logs[at])
+  later_logs_add_nothing(logs[..at] + [logs[at]], logs[at + 1..], logs[at])
+  prove identical(logs[..at] + [logs[at]] + logs[at + 1..], logs)
+}
+
+proof fn one_more_is_done(
+  spans: [Span],
+  settled: [Usage],
+  possible: [Usage],
+  next: Span,
+  kept: [Usage],
+  pieces: [Usage],
+) {
+  require are_done(spans, settled, possible), are_pieces_of(pieces, next.log)
+  require are_apart(possible + pieces)
+  require identical(kept, pieces)
+    or (if next.is_written { identical(kept, [next.log]) } else { kept.is_empty() })
+
+  claim are_done(spans + [next], settled + kept, possible + pieces)
+
+  prove any piece in pieces { piece.period.has(next.log.period.from) }
+  prove every at, piece in pieces {
+    identical((possible + pieces)[possible.size + at], piece)
+      and is_closed(possible + pieces, piece)
+  } by {
+    each_adds_up(possible + pieces, possible.size + at)
+  }
+
+  prove every log in possible { log.period.until <= next.log.period.from }
+
+  pieces_add_up(possible, pieces, next.log)
+  prove every log in kept {
+    is_closed(possible + pieces, log) and is_piece_of(log, next.log)
+  }
+
+  if next.is_written {
+    pieces_add_up(settled, kept, next.log)
+    prove cover(settled + kept, next.log)
+  }
+
+  prove every log in settled { is_closed(possible + pieces, log) } by {
+    later_logs_add_nothing(possible, pieces, log)
+  }
+
+  prove every span in spans {
+    if span.is_written {
+      is_closed(possible + pieces, span.log)
+        and add_up_to(settled + kept, span.log)
+        and cover(settled + kept, span.log)
+    }
+  } by {
+    later_logs_add_nothing(possible, pieces, span.log)
+    later_logs_add_nothing(settled, kept, span.log)
+  }
+}
