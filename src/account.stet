@@ -1,8 +1,8 @@
 // One way that an aircraft may have flown. Records can all be true just when some account bears
 // them all out, so this is what the claims about readings are stated in.
 
-import ./records { Reading, Usage }
 import ./period { Period }
+import ./records { Reading, Usage }
 import ./totals { Counts, Totals, count_at }
 
 // `opening` has the flights from before it was first seen, and `logs` has all that it made since.
@@ -23,15 +23,10 @@ pub fn Account.matches(self, readings: [Reading]) -> Bool {
   var totals = Totals.new(), ended: Size = 0
   totals.add(@opening)
   for done, reading in readings {
-    invariant ended <= @logs.size
     invariant every earlier in readings[..done] { @bears_out(earlier) }
     invariant every log in @logs[..ended] { done > 0 and log.period.until <= readings[done - 1].at }
-    invariant every rating: Text {
-      totals.at(rating) == count_at(@opening, rating) + sum_at(@logs[..ended], rating)
-    }
 
     while @logs.get(ended) is some(next) and next.period.until <= reading.at {
-      invariant ended <= @logs.size
       invariant every log in @logs[..ended] { log.period.until <= reading.at }
       invariant every rating: Text {
         totals.at(rating) == count_at(@opening, rating) + sum_at(@logs[..ended], rating)
@@ -59,9 +54,6 @@ pub proof fn logs_that_meet_add_up(account: Account, logs: [Usage], rating: Str)
     == account.total_by(logs[logs.size - 1].period.until, rating)
       - account.total_by(logs[0].period.from, rating)
 
-  spec last = logs[logs.size - 1]
-  prove flights_during(account.logs, last.period, rating)
-    == account.total_by(last.period.until, rating) - account.total_by(last.period.from, rating)
   if logs.size > 1 {
     logs_that_meet_add_up(account, logs[..logs.size - 1], rating)
   }

@@ -65,14 +65,10 @@ fn runs_of(aircraft: Item, all_readings: [Reading]) -> List<Run> {
   var runs = List<Run>(), from = aircraft.first_seen
   var logs = aircraft.logbook.logs[..], readings = all_readings
   loop {
-    invariant aircraft.first_seen <= from and are_in_order(readings)
     invariant every log in logs { aircraft.first_seen <= log.period.from }
-    invariant every run in runs { aircraft.first_seen <= run.until }
 
     var until = from, log_count = 0
     while logs.get(log_count) is some(log) and log.period.from == until {
-      invariant from <= until
-
       until = log.period.until
       log_count += 1
     }

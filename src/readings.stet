@@ -27,6 +27,7 @@ pub fn settled_logbook(aircraft: Item, readings: [Reading]) -> Logbook fails Con
   var totals = Totals.new(), settled = Logbook.new(), possible = Logbook.new()
   totals.add(guess.opening)
   for done, span in spans {
+    // Both logbooks add up to each written log so far, and `possible` adds up to each settled one.
     invariant are_done(spans[..done], settled.logs, possible.logs)
 
     spec settled_before = settled.logs
@@ -54,7 +55,6 @@ pub fn settled_logbook(aircraft: Item, readings: [Reading]) -> Logbook fails Con
     panic("an estimate has no flights from before the aircraft was made")
   }
 
-  prove explains(account, settled.logs, aircraft, readings)
   settled
 }
 

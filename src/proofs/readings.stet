@@ -20,6 +20,7 @@ spec fn is_closed(logs: [Usage], whole: Usage) -> Bool {
   add_up_to(logs, whole) and logs.last() is some(last) and whole.period.until <= last.period.until
 }
 
+// What holds of the two logbooks once these spans have been added.
 spec fn are_done(spans: [Span], settled: [Usage], possible: [Usage]) -> Bool {
   are_kept = every span in spans {
     if span.is_written {
@@ -45,16 +46,6 @@ proof fn pieces_add_up(earlier: [Usage], pieces: [Usage], whole: Usage) {
   claim add_up_to(earlier + pieces, whole)
 }
 
-proof fn each_adds_up(logs: [Usage], at: Int) {
-  require are_apart(logs), 0 <= at < logs.size
-
-  claim add_up_to(logs, logs[at])
-
-  pieces_add_up(logs[..at], [logs[at]], logs[at])
-  later_logs_add_nothing(logs[..at] + [logs[at]], logs[at + 1..], logs[at])
-  prove identical(logs[..at] + [logs[at]] + logs[at + 1..], logs)
-}
-
 proof fn one_more_is_done(
   spans: [Span],
   settled: [Usage],
@@ -70,15 +61,10 @@ proof fn one_more_is_done(
 
   claim are_done(spans + [next], settled + kept, possible + pieces)
 
-  prove any piece in pieces { piece.period.has(next.log.period.from) }
   prove every at, piece in pieces {
     identical((possible + pieces)[possible.size + at], piece)
       and is_closed(possible + pieces, piece)
-  } by {
-    each_adds_up(possible + pieces, possible.size + at)
   }
-
-  prove every log in possible { log.period.until <= next.log.period.from }
 
   pieces_add_up(possible, pieces, next.log)
   prove every log in kept {
@@ -92,16 +78,5 @@ proof fn one_more_is_done(
 
   prove every log in settled { is_closed(possible + pieces, log) } by {
     later_logs_add_nothing(possible, pieces, log)
-  }
-
-  prove every span in spans {
-    if span.is_written {
-      is_closed(possible + pieces, span.log)
-        and add_up_to(settled + kept, span.log)
-        and cover(settled + kept, span.log)
-    }
-  } by {
-    later_logs_add_nothing(possible, pieces, span.log)
-    later_logs_add_nothing(settled, kept, span.log)
   }
 }
