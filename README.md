@@ -49,6 +49,7 @@ and any other line break inside one is refused.
 | `2019-03-01 E-1 rated 27k` | The rating at which an engine counts its aircraft's flights. |
 | `2019-04-01..2024-01-01 N100 flew paved=5000 gravel=1000` | A log of all the flights in a period, for an item and whatever was in it. |
 | `2019-01-01..2019-04-01 E-1 stored` | A log with no flights, as is a `flew` with only zeros. It's evidence for the item and what's in it, but only while the item isn't installed in anything. |
+| `2021-02-14 N100 had flown paved=6950 gravel=400` | A reading: an aircraft's totals from its manufacture up to that moment. A rating that's left out is 0. |
 
 A date means its start in UTC, and a period stops just before its end, so January is
 `2024-01-01..2024-02-01`. A time such as `2024-01-31T14:00:00Z` can stand wherever a date does.
@@ -57,14 +58,32 @@ Every moment of a part's life needs a log, of the part or of something that held
 a **gap**, as it does if a log's flights can't be counted exactly: the part was moved, modified or
 re-rated partway through, the log ends after `--at`, there's no rating or no limit for them, or some
 were at a harder rating than its engine's. Figures are then marked "at least" and "at most". Records
-that contradict each other are **refused**, with the line. [NOTES.md](NOTES.md) has the finer rules, and
-the question that the spec leaves open.
+that contradict each other are **refused**, with the line. [NOTES.md](NOTES.md) has the finer rules.
 
 There are two limits to what a release can tell you:
 - **The flight logs of items side by side aren't compared.** An engine can have flown 7,000 times while
   a leg on the same aircraft flew once, and both logs are believed.
 - **There's no parts list.** A part that was never entered can't be missed, unless that leaves an engine
   empty or the item with no parts at all. So check the parts that a statement names.
+
+### Readings
+If an engine is swapped partway through its aircraft's log, add a reading at the swap. An aircraft's
+totals are **known**:
+- at each reading, and at its manufacture, where they're 0, but not at an acquisition
+- at one end of a log, if they're known at the other, and so on through logs that meet
+- throughout a log with no flights, if they're known anywhere in it.
+
+A log whose totals are known is split at each reading inside it. A period with no log, from one known
+total to the next, gets a **worked-out** log of the difference, which a history lists as "N100 (by
+readings)". Both count as if they were written so, even if they rest on records later than `--at`.
+Flights from before an aircraft was acquired count for nothing.
+
+**Nothing else is inferred,** even where only one answer is possible. A reading inside a log with flights
+doesn't give the totals at that log's ends, so by itself it neither splits the log nor fills the time
+beside it. Add a reading at one of the ends.
+
+Whether or not totals are known, the records are refused if no flights could make all of an aircraft's
+logs and readings true. The refusal names the earliest reading that can't be, and a wrong rating.
 
 ## The library
 Add it to your project with `stet add DIR acme/parts_life`, where the scope is your choice.
@@ -95,7 +114,9 @@ reports, the command, and the one-line functions in parts_life.stet that pass ea
 
 | Proved | Where the proof stops, and tests take over |
 |-|-|
-| A fleet has just the events in its records, with every model and every log that has flights. So only a record of manufacture gives a part one, and a serial can't be made twice. | That sound records are accepted, that no storage log is lost, and the line and reason of a refusal. |
+| A fleet has just the events in its records, with every model and every log that has flights. So only a record of manufacture gives a part one, and a serial can't be made twice. Logs are split or added only for an aircraft that has readings. | That sound records are accepted, that no storage log is lost, and the line and reason of a refusal. |
+| A log's pieces cover it, keep its line and add up to it, rating by rating. Any other log that readings add is marked as worked out, and overlaps none of them. | Where totals are known, and so which logs are split and which periods are filled. A worked-out log's line, and the marks on gaps and stretches. |
+| If readings are accepted, there are flights that make them and all of the aircraft's logs true, before and after splitting and filling, starting from 0 at its manufacture. So logs that cover the time between two known totals add up to the difference. This rests on a check, as below. | That readings which could all be true are accepted, that others are refused before that check, and the reading and rating that are named. |
 | A part's stays in assemblies never overlap, and nor do its models. No modification changes its kind, or whether it's life-limited. | Refusing an impossible installation, such as of an assembly inside itself. |
 | In an accepted fleet, logs that cover one item at the same time have no flights. | |
 | Every flight log that has reached a part by the date asked about, at any depth, is a gap or else counts once and in full, at the nearest engine's rating and the limits of the part's model at the time. No other flights count, and none at a higher limit than the part has for the rating that it was logged at. | That a log which could be counted isn't called a gap, and each gap's reason. |
@@ -106,13 +127,16 @@ reports, the command, and the one-line functions in parts_life.stet that pass ea
 | An assembly's flights left take none of its parts past its life, and the limiting part can't make one more. The figure is exact just when every part has a record of manufacture and no gap, and no engine is empty. | Which part is named in a tie, and which ratings a report lists. |
 | An item is released exactly when it has parts, it holds no empty engine, and each part has a record of manufacture, no gap and a flight left at that rating. The statement gives the outlook's flights and limiting part, and those flights also fit any limit that a part has for the stated rating. A blocked release gives every problem of every part, each empty engine, and the item itself if it has no parts, and nothing else. | The order of the problems, and that none is given twice. |
 
-Two things that the proofs rely on are checked on every call, which panics if they fail: that reducing
-a fraction loses nothing, and that a part is found in an assembly only one way at a time.
+Three things that the proofs rely on are checked on every call, which panics if they fail: that reducing
+a fraction loses nothing, that a part is found in an assembly only one way at a time, and that the
+flights supposed for an aircraft's unlogged time overlap no log and make every reading true.
 
 The tests compare the library with a separate day-by-day model, on random fleets and on careless
 records that reach every refusal of an event. Any kind of item can have limits there, and be made late
-or acquired. They also fly each statement's flights, and then one more.
+or acquired, and aircraft can have readings, some of them wrong. They also fly each statement's
+flights, and then one more.
 
 test/from_outside.py adds the library to another project, and runs the sample above there.
-test/size.py checks the built command against Python's fractions, on 225,000 records and 1,200 parts.
-With 1.5 million records and 8,000 parts, a command took about 4 seconds and 850 MB.
+test/size.py checks the built command against Python's fractions, on 225,000 records and 1,200 parts,
+and again with daily readings. With 1.5 million records and 8,000 parts, a command took about 4 seconds
+and 870 MB. With 2 million, of which 1.5 million were readings, it took about 4.5 seconds and 1.2 GB.

@@ -127,6 +127,7 @@ fn Fleet.file_all(edit self, logs: [Usage]) fails Refusal {
   }
 }
 
+// Splits and fills in the aircraft's logs. The readings are in order of time and then line.
 fn Fleet.apply_readings(edit self, readings: [Reading]) fails Refusal {
   proved require are_in_order(readings)
   claim @has_same_events_as(old self)
