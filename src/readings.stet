@@ -23,6 +23,9 @@ pub fn settled_logbook(aircraft: Item, readings: [Reading]) -> Logbook fails Con
   guess = Estimate.new(aircraft, readings)
   spans = in_order(aircraft.logbook.logs, guess.unlogged)
 
+  // Saying this first makes the proof of the second claim quicker.
+  prove every span in spans { aircraft.first_seen <= span.log.period.from }
+
   // `possible` has every span in pieces, whether or not its totals are known.
   var totals = Totals.new(), settled = Logbook.new(), possible = Logbook.new()
   totals.add(guess.opening)
