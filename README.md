@@ -139,4 +139,4 @@ flights, and then one more.
 test/from_outside.py adds the library to another project, and runs the sample above there.
 test/size.py checks the built command against Python's fractions, on 225,000 records and 1,200 parts,
 and again with daily readings. With 1.5 million records and 8,000 parts, a command took about 4 seconds
-and 870 MB. With 2 million, of which 1.5 million were readings, it took about 4.5 seconds and 1.2 GB.
+and 870 MB. With 2 million, of which 1.5 million were readings, it took 4 to 7 seconds and 1.2 GB.

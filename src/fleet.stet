@@ -332,8 +332,13 @@ fn Fleet.check_subject(self, reading: Reading) fails Fault {
 fn Fleet.check_against_carriers(self, log: Usage) fails Fault {
   claim if succeeds { @is_checked(log) }
 
+  // Most logs are an aircraft's, and nothing holds one of those.
+  item = @item(log.serial)
+  proof nothing_carries_an_aircraft(self, log.serial)
+  if item.kind == :aircraft { return }
+
   proof always_has_model(self, log.serial)
-  rides = rides_of(self, @item(log.serial), log.period)
+  rides = rides_of(self, item, log.period)
   for done, ride in rides {
     invariant every earlier in rides[..done] {
       every other in @logs_of(earlier.carrier) {
