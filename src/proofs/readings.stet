@@ -67,14 +67,8 @@ proof fn one_more_is_done(
   }
 
   pieces_add_up(possible, pieces, next.log)
-  prove every log in kept {
-    is_closed(possible + pieces, log) and is_piece_of(log, next.log)
-  }
 
-  if next.is_written {
-    pieces_add_up(settled, kept, next.log)
-    prove cover(settled + kept, next.log)
-  }
+  if next.is_written { pieces_add_up(settled, kept, next.log) }
 
   prove every log in settled { is_closed(possible + pieces, log) } by {
     later_logs_add_nothing(possible, pieces, log)
