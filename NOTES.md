@@ -1,7 +1,12 @@
 # Notes
 
 ## Open questions
-There are none.
+Should records be refused if they scrap a part that's still installed, install a scrapped part, or give
+one flights? The ticket for scrapping doesn't list those refusals, and says that a scrapped part is left
+out of every answer and that its history stops. On such records that would break rules 1, 5 and 6 below:
+scrapping a worn-out disk would release the engine that still holds it. So they're accepted, and:
+- While a scrapped part is installed, it blocks everything around it, and leaves that no flights.
+- A log with flights that reaches a part after its scrapping still counts, or is a gap, as for any part.
 
 ## Rules that must always hold
 1. The life that a part has used is exact: every flight that it made counts once, at the limit for
@@ -18,6 +23,8 @@ There are none.
 10. A reading never loses, invents or doubles a flight. A log's pieces add up to it, and the logs between
     two known totals, if they cover all that time, add up to the difference.
 11. Readings that can't all be true along with the aircraft's logs are never accepted.
+12. Once a part is scrapped, its own release is always blocked.
+13. If the records are accepted, a scrapping changes no answer for an earlier moment.
 
 ## Other rules
 - A modification changes only what later flights cost, and the fraction used carries over. A maker's
@@ -38,8 +45,8 @@ There are none.
 - A log with no flights can be divided, so it may span any change, or end after the date asked about.
 - None of a log's flights count for a part unless all of them can.
 - Events at one moment take effect in this order: manufacture or acquisition, removals, modifications,
-  ratings and overhauls, and then installations. To install and then remove a part on one day, or to
-  give an item two models or two ratings on one day, write times.
+  ratings and overhauls, installations, and then scrappings. To install and then remove a part on one
+  day, or to give an item two models or two ratings on one day, write times.
 - An answer includes the events at its own moment. Later records count toward it only by splitting logs
   and working them out, but are still refused if they contradict each other.
 - Pieces and worked-out logs count under every rule as if they were written so. A piece with no flights
@@ -65,5 +72,7 @@ There are none.
   that's harder for some part, in byte order, and then one for "any other". With none, its row is for "any".
 - If several parts limit an assembly equally, the first serial in byte order is named.
 - A part that was flown past its life is reported as overrun, with 0 flights left.
-- There's no record for scrapping, so a retired part shows a gap from its last log on.
+- A scrapped part has 0 flights left, but its release says "it has no flights left" only if it's worn out.
+- Scrapping doesn't remove a part from its assembly. Until it's removed, a report names it only where it
+  limits an assembly, as "D1 (scrapped)". Its history lists no move after the scrapping.
 - All the logs together, written and worked out, can have at most 2^63 - 1 flights.
