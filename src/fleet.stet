@@ -22,6 +22,7 @@ pub data Item {
   ratings: Timeline = Timeline.new(),
   overhauls: List<Moment> = [],
   logbook: Logbook = Logbook.new(),
+  scrapped_at: Moment? = none,
 }
 
 pub type Fleet { models: Map<Text, Model> = Map(), pub readonly items: Map<Text, Item> = Map() }
@@ -205,6 +206,7 @@ table turn(action: Action) -> Int {
   :removed(_)                              => 1
   :modified(_) or :rated(_) or :overhauled => 2
   :installed(_)                            => 3
+  :scrapped                                => 4
 }
 
 // For a serial that the fleet itself gave out.
@@ -239,6 +241,7 @@ fn Fleet.apply(edit self, event: Event) fails Fault {
     :modified(model) => @modify(event.serial, model, event.at)
     :rated(rating) => @rate(event.serial, rating, event.at)
     :overhauled => @overhaul(event.serial, event.at)
+    :scrapped => @scrap(event.serial, event.at)
   }
 }
 
@@ -284,6 +287,7 @@ fn Fleet.remove(edit self, serial: Str, assembly: Str, at: Moment) fails Fault {
 fn Fleet.modify(edit self, serial: Str, model_name: Str, at: Moment) fails Fault {
   model = @models.get(model_name) else fail :unknown_model(model_name)
   edit item = @items.get(serial) else fail :unknown_serial(serial)
+  if item.scrapped_at is not none { fail :already_scrapped(serial) }
   before = @models[item.models.current() else panic("an item always has a model")]
 
   // A part that lost its limits would drop out of every report, however much life it had used.
@@ -311,7 +315,15 @@ fn Fleet.overhaul(edit self, serial: Str, at: Moment) fails Fault {
   }
 
   edit item = @items.get(serial) else fail :unknown_serial(serial)
+  if item.scrapped_at is not none { fail :already_scrapped(serial) }
   item.overhauls.push(at)
+}
+
+fn Fleet.scrap(edit self, serial: Str, at: Moment) fails Fault {
+  edit item = @items.get(serial) else fail :unknown_serial(serial)
+  if item.kind != :part { fail :not_a_part(serial) }
+  if item.scrapped_at is not none { fail :already_scrapped(serial) }
+  item.scrapped_at = at
 }
 
 fn Fleet.file(edit self, log: Usage) fails Fault {
@@ -370,6 +382,7 @@ pub spec fn Item.shows(self, at: Moment, action: Action) -> Bool {
     :removed(assembly) => @assemblies.has_end(assembly, at)
     :rated(rating) => @ratings.has_start(rating, at)
     :overhauled => @overhauls.has(at)
+    :scrapped => @scrapped_at == at
   }
 }
 

@@ -148,3 +148,33 @@ test "a reading is of an aircraft that exists by then" {
     == "line 1: N2 hasn't been made or acquired by then"
   expect refusal_of("2020-01-01 N1 had flown low=0") == "accepted"
 }
+
+test "only a part that exists by then can be scrapped" {
+  serial = each("N1", "E1", "M1", "C1")
+  limited = "model CASE assembly low=9000\n2020-01-01 C1 made as CASE"
+  expect refusal_of("2020-02-01 {serial} scrapped\n{limited}")
+    == "line 1: {serial} isn't a part, so it can't be scrapped"
+  expect refusal_of("2019-12-31 D1 scrapped") == "line 1: D1 hasn't been made or acquired by then"
+}
+
+test "a scrapped part can't be scrapped, modified, overhauled or made again" {
+  scrapping = "2020-02-01 D1 scrapped"
+  change = each("scrapped", "modified to DISK-B", "overhauled")
+  expect refusal_of("2020-02-02 D1 {change}\n{scrapping}") == "line 1: D1 has been scrapped by then"
+  expect refusal_of("{scrapping}\n{scrapping}") == "line 2: D1 has been scrapped by then"
+  expect refusal_of("2020-02-02 D1 made as DISK\n{scrapping}")
+    == "line 1: D1 has already been made or acquired"
+}
+
+test "a scrapping comes last among the events at its moment" {
+  fleet = fleet_with("""
+    2020-01-06 D1 scrapped
+    2020-01-06 D1 overhauled
+    2020-01-06 D1 modified to DISK-B
+    2020-01-06 D1 removed from M1
+    2020-01-06 D2 scrapped
+    2020-01-06 D2 made as DISK
+    """)
+
+  expect fleet.item(each("D1", "D2")).scrapped_at == day(5)
+}

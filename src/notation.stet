@@ -86,6 +86,7 @@ fn read_action(words: [Str]) -> Action? {
     ["modified", "to", model] => :modified(model)
     ["rated", rating] => :rated(rating)
     ["overhauled"] => :overhauled
+    ["scrapped"] => :scrapped
     else => none
   }
 }

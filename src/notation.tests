@@ -15,10 +15,12 @@ test "reads each kind of event" {
     2020-01-02 D2 modified to DISK-B
     2020-01-02 E1 rated high
     2020-01-02T06:00:00Z E1 overhauled
+    2020-01-02 D2 scrapped
     """).events
 
   expect events[0] == Event { line: 1, at: day(1), serial: "D#1", action: :made("DISK") }
   expect events[6] == Event { line: 7, at: day(1) + 6h, serial: "E1", action: :overhauled }
+  expect events[7] == Event { line: 8, at: day(1), serial: "D2", action: :scrapped }
   expect events[1..6].map(event => event.action)
     == [:acquired("DISK"), :installed("E1"), :removed("E1"), :modified("DISK-B"), :rated("high")]
 }

@@ -38,6 +38,7 @@ pub type Action =
   | rated(rating: Text)
   | overhauled
   | installed(assembly: Text)
+  | scrapped
 
 pub data Event { line: Int, at: Moment, serial: Text, action: Action }
 
@@ -102,6 +103,8 @@ pub type Fault =
   | inside_itself(serial: Text)
   | not_an_engine(serial: Text)
   | not_an_aircraft(serial: Text)
+  | not_a_part(serial: Text)
+  | already_scrapped(serial: Text)
   | unlike_model(serial: Text, model: Text)
   | two_changes_at_once(serial: Text)
   | overlapping_logs(serial: Text, other_line: Int)
@@ -122,6 +125,8 @@ fn Fault.message(self) -> Text {
     :inside_itself(serial) => "{serial} would be inside itself"
     :not_an_engine(serial) => "{serial} isn't an engine, so it has no rating of its own"
     :not_an_aircraft(serial) => "{serial} isn't an aircraft, so it can't have a reading"
+    :not_a_part(serial) => "{serial} isn't a part, so it can't be scrapped"
+    :already_scrapped(serial) => "{serial} has been scrapped by then"
     :unlike_model(serial, model) =>
       "{serial} can't become a {model}, which would change its kind or whether it's life-limited"
     :two_changes_at_once(serial) => "{serial} is given two models or two ratings at the same moment"

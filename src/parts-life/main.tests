@@ -717,3 +717,44 @@ test "a worked-out log is held to the rules for ratings and overlaps" with scena
     )
   })
 }
+
+// D1 comes out of E1 with 1,000 flights left. Lines that follow these are numbered from 12.
+const retired_disk = """
+  model FAN engine
+  model DISK part low=20000 high=10000
+  2020-01-01 E1 made as FAN
+  2020-01-01 E1 rated low
+  2020-01-01 D1 made as DISK
+  2020-01-01 D1 installed in E1
+  2020-01-01..2024-01-01 E1 flew low=19000
+  2024-01-01 D1 removed from E1
+  2024-01-01 D2 made as DISK
+  2024-01-01 D2 installed in E1
+  2024-01-01..2025-01-01 E1 flew low=1000
+  """
+
+fn write_retired(lines: [Str]) {
+  write_file("retired.txt", "{retired_disk}\n{lines.join("\n")}")
+}
+
+fn ask_retired(command: Str, arguments: Str = "", at: Str = "2025-01-01") -> CommandResult {
+  run_command("{command} retired.txt {arguments} --at {at}")
+}
+
+test "an impossible scrapping, or work on a scrapped part, is refused at any date" with scenarios {
+  (line, message) = each(
+    ("2025-01-01 E1 scrapped", "E1 isn't a part, so it can't be scrapped"),
+    ("2023-06-01 D2 scrapped", "D2 hasn't been made or acquired by then"),
+    ("2024-06-01 D1 scrapped", "D1 has been scrapped by then"),
+    ("2024-06-01 D1 overhauled", "D1 has been scrapped by then"),
+    ("2024-06-01 D1 modified to DISK", "D1 has been scrapped by then"),
+    ("2024-06-01 D1 made as DISK", "D1 has already been made or acquired"),
+  )
+
+  with_tool(() => {
+    write_retired(["2024-01-01 D1 scrapped", line])
+    for at in ["2021-01-01", "2025-01-01"] {
+      expect ask_retired("report", at: at) == refused("line 13: {message}")
+    }
+  })
+}
