@@ -6,6 +6,7 @@ part proofs/fleet
 import ./account { are_in_order }
 import ./estimate { Contradiction }
 import ./logbook { Logbook }
+import ./period { Period }
 import ./readings { are_settled, settled_logbook }
 import ./records { Action, Event, Fault, Kind, Model, Reading, Records, Refusal, Usage }
 import ./rides { Carrier, nothing_is_above, rides_of }
@@ -23,6 +24,16 @@ pub data Item {
   overhauls: List<Moment> = [],
   logbook: Logbook = Logbook.new(),
   scrapped_at: Moment? = none,
+}
+
+// A scrapping counts from its own moment on.
+pub fn Item.is_scrapped_by(self, moment: Moment) -> Bool {
+  @scrapped_at is some(at) and at <= moment
+}
+
+// As much of a period as comes before any scrapping.
+internal fn Item.before_scrapping(self, period: Period) -> Period? {
+  Period.between(period.from, min(period.until, @scrapped_at else period.until))
 }
 
 pub type Fleet { models: Map<Text, Model> = Map(), pub readonly items: Map<Text, Item> = Map() }

@@ -1,5 +1,6 @@
 // Traces one life-limited part back to manufacture: the flights that it made, the life that they
-// used, and the periods that lack evidence.
+// used, and the periods that lack evidence. Once it's scrapped it needs no logs, but any flights
+// that are logged for it still count.
 
 part proofs/history
 
@@ -41,13 +42,14 @@ pub type History {
   pub readonly first_seen: Moment,
   pub readonly has_manufacture_record: Bool,
   pub readonly as_of: Moment,
+  pub readonly scrapped_at: Moment?,  // It's none until the part has been scrapped.
   pub readonly stretches: List<Stretch>,
   pub readonly gaps: List<Gap>,
   pub readonly life: Life,
 }
   // No moment of a part's history is passed over in silence.
   claim every moment: Moment {
-    if @first_seen <= moment < @as_of {
+    if @first_seen <= moment < (@scrapped_at else @as_of) {
       @accounts_for(moment) or any gap in @gaps { gap.period.has(moment) }
     }
   }
@@ -63,7 +65,7 @@ pub spec fn History.accounts_for(self, moment: Moment) -> Bool {
 pub fn History.is_complete(self) -> Bool {
   claim if result {
     @has_manufacture_record and every moment: Moment {
-      if @first_seen <= moment < @as_of { @accounts_for(moment) }
+      if @first_seen <= moment < (@scrapped_at else @as_of) { @accounts_for(moment) }
     }
   }
 
@@ -91,7 +93,7 @@ internal fn History.trace(fleet: Fleet, part: Item, as_of: Moment) -> History {
 
     proof few_are_logged(fleet, part, lifetime, rides)
     logged = stretches.map(stretch => stretch.period) + gaps.map(gap => gap.period)
-    holes = lifetime.uncovered_by(logged)
+    holes = part.before_scrapping(lifetime).map(needed => needed.uncovered_by(logged)) else []
     spec doubts = gaps
     prove every moment: Moment {
       (any period in logged { period.has(moment) }) == (times_listed(stretches, gaps, moment) > 0)
@@ -113,14 +115,14 @@ internal fn History.trace(fleet: Fleet, part: Item, as_of: Moment) -> History {
     first_seen: part.first_seen,
     has_manufacture_record: part.has_manufacture_record,
     as_of,
+    scrapped_at: if part.is_scrapped_by(as_of) { part.scrapped_at } else { none },
     stretches,
     gaps: gaps.sorted_by(gap => gap.period.from),
     life,
   }
 }
 
-// Turns each log that's evidence for the part during a ride into stretches or a gap. Only the
-// claims use `part`.
+// Turns each log that's evidence for the part during a ride into stretches or a gap.
 fn read_logs(
   fleet: Fleet,
   part: Item,
@@ -161,7 +163,7 @@ fn read_logs(
     period = log.period.overlap(ride.period) else panic("a logbook gives only logs that overlap")
     if log.is_idle() {
       // An installed item goes wherever its assembly does, so it can't be idle on its own word.
-      vacancies = carrier.assemblies.vacancies(period)
+      vacancies = carrier.assemblies.vacancies(part.before_scrapping(period) else continue)
       spec before = stretches
       for added, vacancy in vacancies {
         invariant every stretch in stretches { stretch.is_true_to(fleet, part) }

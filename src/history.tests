@@ -209,3 +209,34 @@ test "a gap names the log's first harder rating, unless there's another reason" 
   expect history_of("D1", "{log}\n2020-01-05 D1 modified to DISK-B").gaps
     == [days(0, 4), days(4, 10)].map(period => Gap { period, reason: :spans_a_change(1) })
 }
+
+test "a scrapped part needs no more logs, and a storage log stops counting" {
+  history = history_of(
+    "D1",
+    """
+      2020-01-01..2020-01-04 N1 flew short=200
+      2020-01-04 D1 removed from M1
+      2020-01-04..{each("2020-01-06", "2020-01-08", "2020-02-01")} D1 stored
+      2020-01-06 D1 scrapped
+      2020-01-09..2020-01-10 D1 stored
+      """,
+  )
+
+  expect history.stretches.map(stretch => stretch.period) == [days(0, 3), days(3, 5)]
+  expect "{history.life}" == "1/100" and history.is_complete() and history.scrapped_at == day(5)
+}
+
+test "flights that are logged for a scrapped part still count, or are a gap" {
+  lines = """
+    2020-01-03 D1 scrapped
+    2020-01-01..2020-01-04 N1 flew short=200
+    2020-01-05 D1 removed from M1
+    2020-01-06..2020-01-08 D1 flew low=200
+    """
+
+  history = history_of("D1", lines)
+  expect history.stretches.map(stretch => stretch.period) == [days(0, 3), days(5, 7)]
+  expect "{history.life}" == "1/50" and history.is_complete()
+  expect history_of("D1", "{lines}\n2020-01-09..2020-02-01 D1 flew low=1").gaps
+    == [Gap { period: days(8, 10), reason: :unfinished_log(5) }]
+}

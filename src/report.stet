@@ -104,8 +104,10 @@ fn event_rows(item: Item, as_of: Moment) -> List<List<Text>> {
   for stay in item.ratings.stays { events.push((stay.from, "rated {stay.name}")) }
   for at in item.overhauls { events.push((at, "overhauled")) }
   for stay in item.assemblies.stays { events.push((stay.from, "installed in {stay.name}")) }
+  if item.scrapped_at is some(at) { events.push((at, "scrapped")) }
 
-  events.retain(((at, _)) => at <= as_of)
+  last = min(as_of, item.scrapped_at else as_of)
+  events.retain(((at, _)) => at <= last)
   events.sorted_by(((at, _)) => at).map(((at, event)) => [moment_text(at), event])
 }
 

@@ -758,3 +758,47 @@ test "an impossible scrapping, or work on a scrapped part, is refused at any dat
     }
   })
 }
+
+test "a history stops where its part was scrapped" with scenarios {
+  with_tool(() => {
+    write_retired(["2024-01-01 D1 scrapped", each("", "2025-01-01 D1 installed in E1")])
+    expect ask_retired("history", "D1") == printed("""
+      History of D1 as of 2025-01-01
+      Life used: 19/20
+
+      Date        Event
+      2020-01-01  made as DISK
+      2020-01-01  installed in E1
+      2024-01-01  removed from E1
+      2024-01-01  scrapped
+
+      Period                  Log of  Model  Flights/limit
+      2020-01-01..2024-01-01  E1      DISK   19000/20000 at low
+
+      No gaps.
+      """)
+  })
+}
+
+const scrapped_in_march = "2024-03-01 D1 scrapped"
+const stored_on = "2024-01-01..2026-01-01 D1 stored"
+const scrapped_on_arrival = "2024-06-01 D3 scrapped\n2024-06-01 D3 acquired as DISK"
+
+test "a scrapped part's history keeps its earlier gaps and logs" with scenarios {
+  with_tool(() => {
+    write_retired([scrapped_in_march])
+    unlogged = ask_retired("history", "D1")
+    expect headline(unlogged) == "Life used: at least 19/20"
+    expect rows_under("Reason", unlogged)
+      == ["2024-01-01..2024-03-01 | no log of flights or storage"]
+
+    write_retired([scrapped_in_march, stored_on])
+    stored = ask_retired("history", "D1")
+    expect headline(stored) == "Life used: 19/20" and stored.stdout.ends_with("No gaps.\n")
+    expect rows_under("Log of", stored).last() == "2024-01-01..2024-03-01 | D1 | DISK | idle"
+
+    write_retired([scrapped_on_arrival])
+    expect rows_under("Event", ask_retired("history", "D3"))
+      == ["2024-06-01 | acquired as DISK", "2024-06-01 | scrapped"]
+  })
+}
