@@ -7,6 +7,7 @@ import ./records { Model }
 import ./rides { Carrier, RatingSource, carriers_at, is_within }
 
 // `parts` has the life-limited items at any depth inside this one, and itself if it's life-limited.
+// A scrapped part is in there too until it's removed, or scrapping it would release its holders.
 // `empty_engines` has the engines with no such parts, whether they're inside it or are the item
 // itself. Only `assess` can make or change one, so a caller can't leave a part out of a release.
 pub type Assessment {
@@ -230,12 +231,14 @@ pub fn Part.flights_left(self, rating: Str) -> Flights? {
     }
   }
 
-  @history.life.flights_left(try @limit_under(rating))
+  limit = try @limit_under(rating)
+  if @history.scrapped_at is none { @history.life.flights_left(limit) } else { 0 }
 }
 
-// Whether the part has a limit for this service, and these flights would keep it within its life.
+// Whether the part isn't scrapped, has a limit for this service, and would be within its life after
+// these flights.
 pub spec fn Part.can_fly(self, flights: Int, rating: Str) -> Bool {
-  any own_rating, limit in @model.limits {
+  @history.scrapped_at is none and any own_rating, limit in @model.limits {
     @counts_at(own_rating, rating)
       and @model.allows_no_more(own_rating, rating)
       and @history.life.has_room_for(flights, limit)

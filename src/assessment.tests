@@ -92,3 +92,9 @@ test "the last moment that there is can be asked about" {
   expect assess(fleet_with(worn_leg), end_of_time)["N1"].outlook("rough")
     == limited("L1", :at_most(10_000))
 }
+
+test "a scrapped part has no flights left, and nor has anything that still holds it" {
+  (serial, rating) = each(("N1", "short"), ("E1", "low"), ("D1", "high"))
+  expect assessment_of(serial, "{worn_leg}\n2020-01-11 D1 scrapped").outlook(rating)
+    == limited("D1", :exactly(0))
+}

@@ -46,6 +46,7 @@ pub data Blocker { serial: Text, problem: Problem }
 
 pub type Problem =
   | no_parts  // An item whose parts were never entered would otherwise pass.
+  | scrapped(at: Moment)
   | no_manufacture_record(first_seen: Moment)
   | gap(Gap)
   | unrated_engine
@@ -118,6 +119,7 @@ spec fn has_problem(part: Part, problem: Problem, rating: Str) -> Bool {
 
   match problem {
     :no_parts => false
+    :scrapped(at) => part.history.scrapped_at == at
     :no_manufacture_record(first_seen) =>
       not part.history.has_manufacture_record and first_seen == part.history.first_seen
     :gap(gap) => part.history.gaps.has(gap)
@@ -149,6 +151,7 @@ fn problems_of(part: Part, rating: Str) -> List<Problem> {
 
   history = part.history
   var problems = List<Problem>()
+  if history.scrapped_at is some(at) { problems.push(:scrapped(at)) }
   if not history.has_manufacture_record {
     problems.push(:no_manufacture_record(history.first_seen))
   }
@@ -158,14 +161,15 @@ fn problems_of(part: Part, rating: Str) -> List<Problem> {
   // Settling the history's problems first makes the proof quicker.
   prove every problem: Problem {
     problems.has(problem)
-      == (problem is :no_manufacture_record(_) | :gap(_) and has_problem(part, problem, rating))
+      == (problem is :scrapped(_) | :no_manufacture_record(_) | :gap(_)
+        and has_problem(part, problem, rating))
   }
 
   own_rating = part.rating_under(rating) else return problems + [:unrated_engine]
   if part.model.is_harder(rating, own_rating) { problems.push(:harder_rating(rating, own_rating)) }
-  match part.flights_left(own_rating) {
+  match part.model.limits.get(own_rating) {
     none => problems.push(:no_limit(own_rating))
-    some(flights) => if flights == 0 { problems.push(:no_flights_left) }
+    some(limit) => if history.life.flights_left(limit) == 0 { problems.push(:no_flights_left) }
   }
 
   problems

@@ -138,3 +138,22 @@ test "the flight logs of items side by side aren't compared" {
 
   expect decide("N1", "short", lines) is :released(statement) and statement.flights == 13_000
 }
+
+test "a scrapped part blocks whatever still holds it, and nothing once it's removed" {
+  spare = "2020-01-11 D2 made as DISK\n2020-01-11 D2 installed in M1"
+  lines = "{flown(5)}\n{spare}\n2020-01-11 D1 scrapped"
+  serial = each("N1", "E1", "M1")
+  expect problems(serial, "low", lines) == [("D1", :scrapped(day(10)))]
+  expect decide(serial, "low", "{lines}\n2020-01-11 D1 removed from M1") is :released(statement)
+    and statement.flights == 20_000
+}
+
+test "a scrapped part's other problems follow" {
+  expect problems(each("E1", "D1"), "low", "{flown(20_000)}\n2020-01-11 D1 scrapped")
+    == [("D1", :scrapped(day(10))), ("D1", :no_flights_left)]
+  expect problems(each("E1", "D1"), "max", "2020-01-03 D1 scrapped") == [
+    ("D1", :scrapped(day(2))),
+    ("D1", :gap(Gap { period: days(0, 2), reason: :no_log })),
+    ("D1", :no_limit("max")),
+  ]
+}

@@ -154,6 +154,7 @@ fn problem_text(problem: Problem) -> Text {
   (period, reason) = match problem {
     :no_manufacture_record(first_seen) => origin_text(first_seen)
     :gap(gap) => gap_text(gap)
+    :scrapped(at) => return "it was scrapped on {moment_text(at)}"
     :no_parts => return "no life-limited parts are on record in it"
     :unrated_engine => return "its engine has no rating"
     :no_limit(rating) => return "it has no limit at {rating}"

@@ -802,3 +802,42 @@ test "a scrapped part's history keeps its earlier gaps and logs" with scenarios 
       == ["2024-06-01 | acquired as DISK", "2024-06-01 | scrapped"]
   })
 }
+
+fn why_blocked(serial: Str, at: Str = "2025-01-01") -> List<Text> {
+  outcome = ask_retired("release", "{serial} --rating low", at)
+  expect outcome.exit_code == 1
+  rows_under("Problem", outcome)
+}
+
+test "a scrapped part's release is blocked, and says so first" with scenarios {
+  with_tool(() => {
+    write_retired(["2024-01-01 D1 scrapped"])
+    for at in ["2024-01-01", "2025-01-01"] {
+      expect why_blocked("D1", at) == ["D1 | it was scrapped on 2024-01-01"]
+    }
+
+    write_retired([scrapped_in_march])
+    expect why_blocked("D1") == [
+      "D1 | it was scrapped on 2024-03-01",
+      "D1 | gap 2024-01-01..2024-03-01: no log of flights or storage",
+    ]
+
+    write_retired([scrapped_on_arrival])
+    expect why_blocked("D3") == [
+      "D3 | it was scrapped on 2024-06-01",
+      "D3 | gap before 2024-06-01: no record of manufacture",
+    ]
+
+    write_retired(["2024-03-01T14:00:00Z D1 scrapped", stored_on])
+    expect why_blocked("D1") == ["D1 | it was scrapped on 2024-03-01T14:00:00Z"]
+  })
+}
+
+test "a part can be released until the moment when it's scrapped" with scenarios {
+  with_tool(() => {
+    write_retired([scrapped_in_march, stored_on])
+    expect headline(ask_retired("release", "D1 --rating low", "2024-02-29"))
+      == "1,000 flights left at low, limited by D1."
+    expect why_blocked("D1", "2024-03-01") == ["D1 | it was scrapped on 2024-03-01"]
+  })
+}
