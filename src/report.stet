@@ -8,7 +8,7 @@ import ./history { Gap, History, Stretch }
 import ./period { moment_text }
 import ./release { Blocker, Problem, Statement }
 
-// Every life-limited part, every assembly that has any, and every gap.
+// Every life-limited part that isn't scrapped, every assembly that has any, and every gap.
 pub fn fleet_report(fleet: Fleet, as_of: Moment) -> Text {
   var parts = List<List<Text>>(), assemblies = List<List<Text>>(), gaps = List<List<Text>>()
   assessments = assess(fleet, as_of)
@@ -16,9 +16,10 @@ pub fn fleet_report(fleet: Fleet, as_of: Moment) -> Text {
     assessment = assessments[serial]
     item = fleet.item(serial)
     if item.kind != :part {
-      assemblies.append(outlook_rows(assessment, item.ratings.at(as_of)))
+      assemblies.append(outlook_rows(fleet, assessment, item.ratings.at(as_of)))
     }
 
+    if item.is_scrapped_by(as_of) { continue }
     part = assessment.own_part() else continue
     history = part.history
     bound = if history.is_complete() { "" } else { "at most " }
@@ -43,7 +44,7 @@ pub fn fleet_report(fleet: Fleet, as_of: Moment) -> Text {
     + section(["Part", "Gap", "Reason"], gaps, "No gaps.")
 }
 
-fn outlook_rows(assessment: Assessment, current_rating: Str?) -> List<List<Text>> {
+fn outlook_rows(fleet: Fleet, assessment: Assessment, current_rating: Str?) -> List<List<Text>> {
   var ratings = assessment.ratings(), rows = List<List<Text>>()
 
   // An engine's own rating is shown even if no part has a limit for it.
@@ -57,7 +58,11 @@ fn outlook_rows(assessment: Assessment, current_rating: Str?) -> List<List<Text>
     outlook = assessment.outlook(rating) else return [[assessment.serial, "-", "no parts", "-"]]
     label = if current_rating == rating { "{rating} (current)" } else { rating }
     service = label + engines_text(assessment, rating)
-    rows.push([assessment.serial, service, remaining_text(outlook.remaining), outlook.limited_by])
+
+    // A scrapped part has no row of its own to explain the figure.
+    is_scrapped = fleet.item(outlook.limited_by).is_scrapped_by(assessment.as_of)
+    limited_by = if is_scrapped { "{outlook.limited_by} (scrapped)" } else { outlook.limited_by }
+    rows.push([assessment.serial, service, remaining_text(outlook.remaining), limited_by])
   }
 
   rows

@@ -841,3 +841,72 @@ test "a part can be released until the moment when it's scrapped" with scenarios
     expect why_blocked("D1", "2024-03-01") == ["D1 | it was scrapped on 2024-03-01"]
   })
 }
+
+test "a report leaves out a scrapped part, with all of its gaps" with scenarios {
+  lines = each(
+    "2024-01-01 D1 scrapped",
+    scrapped_in_march,
+    "{scrapped_in_march}\n{stored_on}",
+    "{scrapped_in_march}\n{scrapped_on_arrival}",
+  )
+
+  with_tool(() => {
+    write_retired([lines])
+    expect headline(ask_retired("release", "E1 --rating low"))
+      == "19,000 flights left at low, limited by D2."
+    expect ask_retired("report") == printed("""
+      As of 2025-01-01
+
+      Part  Model  In  Life used  Flights left
+      D2    DISK   E1  1/20       19,000 at low; 9,500 at high
+
+      Assembly  Rating         Flights left  Limited by
+      E1        high           9,500         D2
+      E1        low (current)  19,000        D2
+
+      No gaps.
+      """)
+  })
+}
+
+test "a part leaves the report at the moment when it's scrapped" with scenarios {
+  with_tool(() => {
+    write_retired(["2024-01-01 D1 scrapped"])
+    expect ask_retired("report", at: "2023-12-31T23:59:59Z").stdout.contains("D1")
+    expect rows_under("Life used", ask_retired("report", at: "2024-01-01"))
+      == ["D2 | DISK | E1 | 0/1 | 20,000 at low; 10,000 at high"]
+
+    write_retired([scrapped_on_arrival])
+    report = ask_retired("report").stdout
+    expect report.contains("D1") and not report.contains("D3")
+  })
+}
+
+test "a scrapping changes no answer for an earlier date" with scenarios {
+  (command, arguments) = each(("report", ""), ("history", "D1"), ("release", "D1 --rating low"))
+  with_tool(() => {
+    write_retired([])
+    without = ask_retired(command, arguments, "2024-02-01")
+    write_retired([scrapped_in_march])
+    expect ask_retired(command, arguments, "2024-02-01") == without
+  })
+}
+
+test "an engine that still holds a scrapped part has no flights left" with scenarios {
+  with_tool(() => {
+    write_retired(["2024-01-01 D1 scrapped", "2025-01-01 D1 installed in E1"])
+    expect why_blocked("E1") == ["D1 | it was scrapped on 2024-01-01"]
+    expect ask_retired("report") == printed("""
+      As of 2025-01-01
+
+      Part  Model  In  Life used  Flights left
+      D2    DISK   E1  1/20       19,000 at low; 9,500 at high
+
+      Assembly  Rating         Flights left  Limited by
+      E1        high           0             D1 (scrapped)
+      E1        low (current)  0             D1 (scrapped)
+
+      No gaps.
+      """)
+  })
+}
