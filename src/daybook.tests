@@ -10,8 +10,8 @@ import ./life { Life }
 import ./notation
 import ./period { Period, moment_text }
 import ./records { Fault, Refusal }
-import ./release { release }
-import ./report { fleet_report, statement_report }
+import ./release { Problem, release }
+import ./report { blocked_report, fleet_report, history_report, statement_report }
 
 const last_day = 10
 const whole_life = 720
@@ -20,6 +20,7 @@ const whole_life = 720
 const serials: [Str; 9] = ["A1", "A2", "E1", "E2", "M1", "M2", "D1", "D2", "D3"]
 const models: [Str; 9] = ["A", "A-L", "E", "E-L", "E-B", "M", "M-L", "D", "D-B"]
 const aircraft: [Str; 2] = ["A1", "A2"]
+const disks: [Str; 3] = ["D1", "D2", "D3"]
 const all_ratings: [Str; 3] = ["high", "low", "max"]
 const catalog = """
   model A aircraft
@@ -70,6 +71,7 @@ type Day {
   acquired: Set<Text> = Set(),
   inside: Map<Text, Text> = Map(),
   ratings: Map<Text, Text> = Map(),
+  scrapped: Set<Text> = Set(),
 }
 
 type Log {
@@ -280,6 +282,36 @@ fn World.fly(edit self, edit rng: random.Rng, serial: Str) {
   }
 }
 
+// Most of its disks are scrapped. Some are taken out for good, and the rest go on moving and
+// flying.
+fn world_with_scrappings(edit rng: random.Rng) -> World {
+  var world = if rng.below(4) == 0 { world_with_readings(edit rng) } else { random_world(edit rng) }
+  for serial in disks {
+    if rng.below(3) == 0 { continue }
+    first_day = world.first_day(serial)
+    number = first_day + rng.below(last_day + 1 - first_day)
+    world.drop_events(serial, "modified overhauled", number + 1)
+    if rng.below(3) > 0 {
+      world.drop_events(serial, "installed removed", number)
+      if world.days.get(number - 1) is some(eve) and eve.inside.get(serial) is some(outer) {
+        world.lines.push("{date(number)} {serial} removed from {outer}")
+      }
+    }
+
+    world.lines.push("{date(number)} {serial} scrapped")
+  }
+
+  rng.shuffle(edit world.lines)
+  world
+}
+
+fn World.drop_events(edit self, serial: Str, verbs: Str, from: Int) {
+  @lines.retain(line => {
+    words = line.words().list()
+    not (words[0] >= date(from) and words[1] == serial and verbs.contains(words[2]))
+  })
+}
+
 fn World.first_day(self, serial: Str) -> Int {
   @days.find_where(each => each.models.has(serial)) else panic("it's made in time")
 }
@@ -290,7 +322,7 @@ fn World.add_careless_record(edit self, edit rng: random.Rng) {
   serial = if rng.below(20) == 0 { "D9" } else { serials[rng.below(serials.size)] }
   other = if rng.below(20) == 0 { "M9" } else { serials[rng.below(serials.size)] }
   model = if rng.below(10) == 0 { "D-9" } else { models[rng.below(models.size)] }
-  change: Text = match rng.below(10) {
+  change: Text = match rng.below(11) {
     0 => "{["made", "acquired"][rng.below(2)]} as {model}"
     1 | 2 => "installed in {other}"
     3 => "removed from {@days[number].inside.get(serial) else other}"
@@ -299,6 +331,7 @@ fn World.add_careless_record(edit self, edit rng: random.Rng) {
     6 => "modified to {@days[number].models.get(serial) else model}"
     7 => "rated {any_rating(edit rng)}"
     8 => "overhauled"
+    9 => "scrapped"
     else => {
       counts: List<(Text, Int)> = [("low", rng.below(2)), ("high", rng.below(2))]
       @add_log(Log { serial, from: number, until: number + 1, counts })
@@ -315,7 +348,13 @@ fn World.replay(edit self) fails Refusal {
   for number in 0..=last_day {
     var changed = Set<Text>()
     prefix = "{date(number)} "
-    for verbs in ["made acquired", "removed", "modified rated overhauled", "installed"] {
+    for verbs in [
+      "made acquired",
+      "removed",
+      "modified rated overhauled",
+      "installed",
+      "scrapped",
+    ] {
       for index, line in @lines {
         words = (line.strip_prefix(prefix) else continue).words().list()
         if not verbs.contains(words[1]) { continue }
@@ -341,6 +380,10 @@ fn Day.apply(edit self, serial: Str, verb: Str, name: Str, edit changed: Set<Tex
   }
 
   if not is_new and not @models.has(serial) { fail :unknown_serial(serial) }
+  if verb is "scrapped" | "modified" | "overhauled" and @scrapped.has(serial) {
+    fail :already_scrapped(serial)
+  }
+
   match verb {
     "made" | "acquired" | "modified" => {
       if not is_new and not are_alike(name, @models[serial]) { fail :unlike_model(serial, name) }
@@ -361,6 +404,10 @@ fn Day.apply(edit self, serial: Str, verb: Str, name: Str, edit changed: Set<Tex
       @inside[serial] = name
     }
     "removed" => if @inside.swap_remove(serial) != name { fail :not_installed(serial, name) }
+    "scrapped" => {
+      if not @models[serial].starts_with("D") { fail :not_a_part(serial) }
+      @scrapped.add(serial)
+    }
     else => {}
   }
 }
@@ -493,6 +540,17 @@ fn World.faults_in_logs(self) -> List<Refusal> {
   refusals
 }
 
+fn World.has_sound_logbooks(self) -> Bool {
+  for at, log in @logs {
+    if not @days[log.from].models.has(log.serial)
+        or @logs[..at].any(other => other.serial == log.serial and @contradicts(log, other)) {
+      return false
+    }
+  }
+
+  true
+}
+
 fn World.contradicts(self, log: Log, outer: Log) -> Bool {
   for number in max(log.from, outer.from)..min(log.until, outer.until) {
     if @days[number].chain(log.serial).has(outer.serial) {
@@ -513,7 +571,9 @@ fn World.lines_of(self, log: Log) -> List<Int> {
 fn World.load(edit self) -> Fleet fails Refusal {
   deserved: List<Refusal> = {
     @replay()
-    if not @readings.is_empty() { @apply_readings() }
+
+    // Readings can only be compared with logs that each item could have by itself.
+    if not @readings.is_empty() and @has_sound_logbooks() { @apply_readings() }
     @faults_in_logs()
   } catch refusal {
     [refusal]
@@ -540,6 +600,7 @@ fn World.trace_of(self, part: Str, as_of: Int) -> Trace {
       log.from <= number < log.until
         and @days[number].rating_of(part, log.serial) is not none
         and (log.has_flights() or not @days[number].inside.has(log.serial))
+        and (log.has_flights() or not @days[number].scrapped.has(part))
     })
 
     logged.extend(aboard)
@@ -556,6 +617,7 @@ fn World.trace_of(self, part: Str, as_of: Int) -> Trace {
   }
 
   for number in 0..as_of {
+    if @days[number].scrapped.has(part) { break }
     if @days[number].models.has(part) and not logged.has(number) {
       found.gaps.push((number, "no_log"))
     }
@@ -647,7 +709,8 @@ fn World.check(self, assessment: Assessment, as_of: Int, rating: Str, edit seen:
     is_too_hard = costs_more(today.models[serial], rating, source)
     counted = if source == "logged" { rating } else { source }
     cost = if is_too_hard { none } else { cost_of_flight(today.models[serial], counted) }
-    left.push((cost.map(each => max(whole_life - expected.used, 0) / each) else -1, serial))
+    unused = if today.scrapped.has(serial) { 0 } else { max(whole_life - expected.used, 0) }
+    left.push((cost.map(each => unused / each) else -1, serial))
     is_complete = is_complete and expected.gaps.is_empty() and not today.acquired.has(serial)
 
     for (_, reason) in expected.gaps { seen.add(reason.cut('(').0) }
@@ -655,6 +718,12 @@ fn World.check(self, assessment: Assessment, as_of: Int, rating: Str, edit seen:
     if expected.used > 0 { seen.add("used_{serial[..1]}") }
     if expected.used > whole_life { seen.add("overrun") }
     if today.acquired.has(serial) { seen.add("acquired") }
+    if today.scrapped.has(serial) {
+      seen.add(if today.inside.has(serial) { "scrapped_in_place" } else { "scrapped" })
+      if expected.accounted.any(((number, _)) => @days[number].scrapped.has(serial)) {
+        seen.add("flown_as_scrap")
+      }
+    }
   }
 
   decision = release(assessment, rating)
@@ -666,6 +735,11 @@ fn World.check(self, assessment: Assessment, as_of: Int, rating: Str, edit seen:
 
     rows = blockers.filter(blocker => blocker.problem == :no_parts).map(blocker => blocker.serial)
     expect rows.sorted().join(" ") == empty.sorted().join(" ")
+  }
+
+  if today.scrapped.has(assessment.serial) {
+    number = @days.find_where(each => each.scrapped.has(assessment.serial)) else panic("it was")
+    expect decision is :blocked(blockers) and blockers[0].problem == Problem.scrapped(day(number))
   }
 
   (flights, limited_by) = left.min() else {
@@ -765,25 +839,45 @@ test "the random readings reach every outcome" {
   expect outcomes.words().filter(outcome => (counts.get(outcome) else 0) < 20).is_empty()
 }
 
+test "agrees with the model when parts are scrapped" (seed: u64) {
+  _ = compare(seed, world_with_scrappings)
+}
+
+test "the random scrappings reach every outcome" {
+  var counts = Map<Text, Int>()
+  for seed in 0..200 {
+    for outcome in compare(u64(seed), world_with_scrappings) { counts.increment(outcome) }
+  }
+
+  outcomes = "scrapped scrapped_in_place flown_as_scrap released blocked no_log spans_a_change"
+  expect outcomes.words().filter(outcome => (counts.get(outcome) else 0) < 20).is_empty()
+}
+
 // Returns the name of the fault, if the record is refused.
-fn try_careless_record(seed: u64) -> Text {
+fn try_careless_record(seed: u64, draw: fn(edit random.Rng) -> World) -> Text {
   var rng = random.new(seed)
-  var world = random_world(edit rng)
+  var world = draw(edit rng)
   world.add_careless_record(edit rng)
   _ = world.load() catch refusal { return fault_name(refusal) }
   "accepted"
 }
 
-test "refuses just the records that the model does" (seed: u64) { _ = try_careless_record(seed) }
+test "refuses just the records that the model does" (seed: u64) {
+  _ = try_careless_record(seed, random_world)
+  _ = try_careless_record(seed, world_with_scrappings)
+}
 
 test "the careless records reach every refusal of an event or a log's period" {
   var counts = Map<Text, Int>()
-  for seed in 0..1_000 { counts.increment(try_careless_record(u64(seed))) }
+  for seed in 0..1_000 {
+    counts.increment(try_careless_record(u64(seed), random_world))
+    counts.increment(try_careless_record(u64(seed), world_with_scrappings))
+  }
 
   outcomes = """
     accepted unknown_model repeated_serial unknown_serial already_installed not_installed
     installed_aircraft holds_nothing inside_itself not_an_engine unlike_model two_changes_at_once
-    overlapping_logs
+    overlapping_logs not_a_part already_scrapped
     """
 
   expect outcomes.words().filter(outcome => (counts.get(outcome) else 0) < 10).is_empty()
@@ -931,5 +1025,61 @@ test "every part can make the flights that are printed, at a rating printed with
     [serial, .., figure, _] = row.words().list() else continue
     flights = figure.to_int() else continue
     expect overstated(row, flights, assessments[serial]) == []
+  }
+}
+
+// All that can be printed for one moment.
+fn answers(fleet: Fleet, as_of: Moment) -> List<Text> {
+  var texts: List<Text> = [fleet_report(fleet, as_of)]
+  for serial, assessment in assess(fleet, as_of) {
+    texts.push(match release(assessment, "low") {
+      :released(statement) => statement_report(statement)
+      :blocked(blockers) => blocked_report(serial, as_of, blockers)
+    })
+
+    part = assessment.own_part() else continue
+    texts.push(history_report(fleet.items[serial], part.history))
+  }
+
+  texts
+}
+
+test "a scrapping changes no earlier answer, gives no life back and frees nothing" (seed: u64) {
+  var rng = random.new(seed)
+  var lines = world_with_scrappings(edit rng).lines
+  fleet = accepted_fleet(lines) else return
+  index = lines.find_where(line => line.ends_with("scrapped")) else return
+
+  // A blank line keeps the others' numbers.
+  scrapping = replace(edit lines[index], "")
+  without = accepted_fleet(lines) else panic("no record needs a scrapping")
+  for number in 0..=last_day {
+    now = day(number)
+    expect answers(fleet, now - 1ms) == answers(without, now - 1ms)
+    if scrapping.starts_with(date(number)) { break }
+  }
+
+  end = day(last_day)
+  expect lives(fleet, end) == lives(without, end)
+  before = assess(without, end)
+  for serial, assessment in assess(fleet, end) {
+    if release(assessment, "low") is :blocked(_) { continue }
+    expect release(before[serial], "low") is :released(_)
+    expect not before[serial].parts.any(part => scrapping.contains(part.history.serial))
+  }
+}
+
+test "a report loses no part or gap but those of scrapped parts" (seed: u64) {
+  var rng = random.new(seed)
+  var world = world_with_scrappings(edit rng)
+  fleet = world.load() catch _ { return }
+  as_of = rng.below(last_day + 1)
+  today = world.days[as_of]
+  sections = fleet_report(fleet, day(as_of)).split_text("\n\n").list()
+  for serial, model in today.models {
+    is_listed = has_limits(model) and not today.scrapped.has(serial)
+    has_gap = today.acquired.has(serial) or not world.trace_of(serial, as_of).gaps.is_empty()
+    expect sections[1].contains("\n{serial} ") == is_listed
+    expect sections[3].contains("\n{serial} ") == (is_listed and has_gap)
   }
 }
