@@ -35,6 +35,12 @@ fn main() {
   })
 
   Console.print("{assess(by_readings, period.until)["N1"].parts[0].history.life}")
+
+  var records = parts_life.parse(text)
+  records.events.push(parts_life.Event { line: 3, at: as_of, serial: "D1", action: :scrapped })
+  if release(assess(Fleet.new(records), as_of)["D1"], "low") is :blocked(blockers) {
+    Console.print(parts_life.blocked_report("D1", as_of, blockers).lines()[3])
+  }
 }
 """
 
@@ -44,4 +50,5 @@ with tempfile.TemporaryDirectory() as folder:
     subprocess.run(["stet", "add", library, "acme/parts_life"], check=True, cwd=user)
     (user / "src/main.stet").write_text(sample + main)
     run = subprocess.run(["stet", "run", "src/main.stet"], check=True, cwd=user, stdout=subprocess.PIPE)
-    assert run.stdout == b"20\n1/4 2020-01-02..2020-01-03\n1/4\n", run.stdout
+    expected = b"20\n1/4 2020-01-02..2020-01-03\n1/4\nD1      it was scrapped on 2020-01-01\n"
+    assert run.stdout == expected, run.stdout

@@ -3,7 +3,8 @@
 
 Each aircraft has a daily log for 20 years and two engines of 20 disks. Every year the engines move
 on to the next aircraft and change their rating. Pass the number of aircraft, which is 30 by default.
-Then it does the same with a reading for every day, and expects the same answers.
+Then it does the same with a reading for every day, and expects the same answers. Last, it
+scraps as many spare disks again, which have gaps, and expects the same report.
 """
 import subprocess
 import sys
@@ -92,4 +93,13 @@ lines = [line for line in lines if " flew " not in line] + with_readings
 fleet.write_text("\n".join(lines))
 assert run("report") == report
 assert f"Life used: {used[0, 0]}\n" in run("history", "D0-0")
+assert f"\n{fewest:,} flights left at high" in run("release", "E0", "--rating", "high")
+
+for engine, disk in used:
+    spare = f"S{engine}-{disk}"
+    lines += [f"2000-01-01 {spare} made as DISK{disk}", f"2010-01-01 {spare} scrapped"]
+    lines.append(f"2005-01-01..2030-01-01 {spare} stored")
+fleet.write_text("\n".join(lines))
+assert run("report") == report
+assert "\n2005-01-01..2010-01-01 " in run("history", "S0-0")
 assert f"\n{fewest:,} flights left at high" in run("release", "E0", "--rating", "high")
