@@ -33,6 +33,11 @@ pub fn Item.is_scrapped_by(self, moment: Moment) -> Bool {
 
 // As much of a period as comes before any scrapping.
 internal fn Item.before_scrapping(self, period: Period) -> Period? {
+  claim every moment: Moment {
+    (result is some(cut) and cut.has(moment))
+      == (period.has(moment) and not @is_scrapped_by(moment))
+  }
+
   Period.between(period.from, min(period.until, @scrapped_at else period.until))
 }
 
@@ -61,6 +66,10 @@ pub type Fleet { models: Map<Text, Model> = Map(), pub readonly items: Map<Text,
   }
 
   claim every _, item in @items { item.kind != :aircraft or item.assemblies.stays.is_empty() }
+
+  // Only a part is scrapped, and a part always has limits.
+  claim every _, item in @items { item.kind == :part or item.scrapped_at is none }
+  claim every _, model in @models { model.kind != :part or not model.limits.is_empty() }
 
 pub fn Fleet.new(records: Records) -> Fleet fails Refusal {
   // The fleet has every event in the records, and no other.
@@ -331,6 +340,21 @@ fn Fleet.overhaul(edit self, serial: Str, at: Moment) fails Fault {
 }
 
 fn Fleet.scrap(edit self, serial: Str, at: Moment) fails Fault {
+  // Any part can be scrapped, once, whatever its life and its gaps.
+  claim succeeds
+    == ((old @items).get(serial) is some(before)
+      and before.kind == :part
+      and before.scrapped_at is none)
+
+  // A scrapping is noted, and changes nothing else about any item.
+  claim every other: Text {
+    match (old @items).get(other) {
+      some(before) => @items.get(other) is some(after)
+        and identical(after, Item { ..before, scrapped_at: after.scrapped_at })
+      none => not @items.has(other)
+    }
+  }
+
   edit item = @items.get(serial) else fail :unknown_serial(serial)
   if item.kind != :part { fail :not_a_part(serial) }
   if item.scrapped_at is not none { fail :already_scrapped(serial) }

@@ -4,7 +4,7 @@
 
 part proofs/history
 
-import ./fleet { Fleet, Item }
+import ./fleet { Fleet, Item, always_has_model }
 import ./life { Charge, Flights, Life }
 import ./period { Period }
 import ./records { Model, Usage }
@@ -73,6 +73,7 @@ pub fn History.is_complete(self) -> Bool {
 }
 
 internal fn History.trace(fleet: Fleet, part: Item, as_of: Moment) -> History {
+  proved require identical(fleet.items.get(part.serial), part)
   claim result.is_of(fleet, part, as_of)
 
   var stretches = List<Stretch>(), gaps = List<Gap>()
@@ -82,7 +83,7 @@ internal fn History.trace(fleet: Fleet, part: Item, as_of: Moment) -> History {
     for done, ride in rides {
       invariant every moment: Moment {
         times_listed(stretches, gaps, moment)
-          == rides[..done].count(each => is_logged(each, fleet, moment))
+          == rides[..done].count(each => is_logged(each, fleet, part, moment))
       }
 
       invariant every gap in gaps { is_flown(gap, fleet, part) }
@@ -92,6 +93,8 @@ internal fn History.trace(fleet: Fleet, part: Item, as_of: Moment) -> History {
     }
 
     proof few_are_logged(fleet, part, lifetime, rides)
+    proof always_has_model(fleet, part.serial)
+    proof only_flights_are_logged(fleet, part, lifetime, rides)
     logged = stretches.map(stretch => stretch.period) + gaps.map(gap => gap.period)
     holes = part.before_scrapping(lifetime).map(needed => needed.uncovered_by(logged)) else []
     spec doubts = gaps
@@ -105,7 +108,18 @@ internal fn History.trace(fleet: Fleet, part: Item, as_of: Moment) -> History {
         == times_listed(stretches, doubts, moment) + holes.count(hole => hole.has(moment))
     }
 
-    prove if fleet.logs_agree() { lists_once(stretches, gaps, part, as_of) }
+    prove every moment: Moment {
+      holes.count(hole => hole.has(moment))
+        == (if lifetime.has(moment)
+            and not part.is_scrapped_by(moment)
+            and times_listed(stretches, doubts, moment) == 0 {
+              1
+            } else {
+              0
+            })
+    }
+
+    prove if fleet.logs_agree() { lists_once(stretches, gaps, fleet, part, as_of) }
   }
 
   stretches.sort_by(stretch => stretch.period.from)
@@ -139,7 +153,7 @@ fn read_logs(
   claim every moment: Moment {
     times_listed(stretches, gaps, moment)
       == times_listed(old stretches, old gaps, moment)
-        + (if is_logged(ride, fleet, moment) { 1 } else { 0 })
+        + (if is_logged(ride, fleet, part, moment) { 1 } else { 0 })
   }
 
   model = fleet.model(ride.model)
@@ -149,7 +163,7 @@ fn read_logs(
     invariant every moment: Moment {
       times_listed(stretches, gaps, moment)
         == times_listed(old stretches, old gaps, moment)
-          + (if is_logged(ride, fleet, moment)
+          + (if is_logged(ride, fleet, part, moment)
               and any each in logs[..done] { each.period.has(moment) } {
                 1
               } else {
@@ -319,8 +333,9 @@ pub spec fn History.is_of(self, fleet: Fleet, part: Item, as_of: Moment) -> Bool
     and @as_of == as_of
     and @first_seen == part.first_seen
     and @has_manufacture_record == part.has_manufacture_record
+    and @scrapped_at == (if part.scrapped_at is some(at) and at <= as_of { at } else { none })
     and (every stretch in @stretches { stretch.is_true_to(fleet, part) })
-    and (not fleet.logs_agree() or lists_once(@stretches, @gaps, part, as_of))
+    and (not fleet.logs_agree() or lists_once(@stretches, @gaps, fleet, part, as_of))
 }
 
 // So wherever a log with flights reaches the part, there's a gap or else just one stretch, which is
@@ -351,9 +366,18 @@ pub proof fn every_flight_counts_once(
 }
 
 // Whether each moment of the part's life is in just one stretch or gap, and no other moment is.
-spec fn lists_once(stretches: [Stretch], gaps: [Gap], part: Item, as_of: Moment) -> Bool {
+// Once it's scrapped, only the time in which a log with flights reaches it is listed.
+spec fn lists_once(
+  stretches: [Stretch],
+  gaps: [Gap],
+  fleet: Fleet,
+  part: Item,
+  as_of: Moment,
+) -> Bool {
   every moment: Moment {
-    times_listed(stretches, gaps, moment) == (if part.first_seen <= moment < as_of { 1 } else { 0 })
+    is_listed = part.first_seen <= moment < as_of
+      and (not part.is_scrapped_by(moment) or has_flights(fleet, part.serial, moment))
+    times_listed(stretches, gaps, moment) == (if is_listed { 1 } else { 0 })
   }
 }
 

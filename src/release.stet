@@ -1,10 +1,10 @@
 // Decides whether an item can have a release statement.
 
 import ./assessment { Assessment, Part, assess, is_empty_engine }
-import ./fleet { Fleet }
+import ./fleet { Fleet, always_has_model }
 import ./history { Gap }
 import ./life { Flights }
-import ./rides { is_within }
+import ./rides { carries_itself, is_within }
 
 // Only `release` can make one.
 pub type Statement {
@@ -30,6 +30,7 @@ pub type Statement {
   }
 
   claim @assessment.empty_engines.is_empty()
+  claim every part in @assessment.parts { part.history.scrapped_at is none }
 
   // Every part has evidence for every moment since it was made.
   claim every part in @assessment.parts {
@@ -100,6 +101,40 @@ pub proof fn no_empty_engine_is_released(
 
   claim if assess(fleet, as_of).get(holder) is some(assessment) {
     release(assessment, rating) is :blocked(_)
+  }
+}
+
+// The holder can be the part itself.
+pub proof fn no_scrapped_part_is_released(
+  fleet: Fleet,
+  scrapped_at: Moment,
+  as_of: Moment,
+  serial: Str,
+  holder: Str,
+  rating: Str,
+) {
+  require fleet.shows(serial, scrapped_at, :scrapped), scrapped_at <= as_of
+  require holder == serial or is_within(fleet, serial, holder, as_of)
+
+  claim if assess(fleet, as_of) returns assessments
+      and assessments.has(serial)
+      and assessments.get(holder) is some(assessment) {
+    release(assessment, rating) is :blocked(_)
+  }
+
+  always_has_model(fleet, serial)
+  carries_itself(fleet, serial)
+  prove if fleet.items.get(serial) is some(item) and item.first_seen <= as_of {
+    fleet.model_at(item, as_of) is some(model) and not model.limits.is_empty()
+  }
+
+  prove is_within(fleet, serial, holder, as_of)
+  prove if assess(fleet, as_of) returns assessments
+      and assessments.has(serial)
+      and assessments.get(holder) is some(assessment) {
+    any part in assessment.parts {
+      part.history.serial == serial and part.history.scrapped_at is not none
+    }
   }
 }
 

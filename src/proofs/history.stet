@@ -123,8 +123,10 @@ proof fn two_are_true(fleet: Fleet, part: Item, first: Stretch, second: Stretch,
   claim both.is_true_to(fleet, part)
 }
 
-spec fn is_logged(ride: Ride, fleet: Fleet, moment: Moment) -> Bool {
-  ride.period.has(moment) and fleet.has_evidence(ride.carrier, moment)
+spec fn is_logged(ride: Ride, fleet: Fleet, part: Item, moment: Moment) -> Bool {
+  ride.period.has(moment)
+    and fleet.has_evidence(ride.carrier, moment)
+    and (not part.is_scrapped_by(moment) or fleet.has_flight_log(ride.carrier, moment))
 }
 
 spec fn is_flown(gap: Gap, fleet: Fleet, part: Item) -> Bool {
@@ -152,7 +154,9 @@ proof fn few_are_logged(fleet: Fleet, part: Item, within: Period, rides: [Ride])
   require are_rides_of(rides, fleet, part, within)
 
   claim every moment: Moment {
-    if not within.has(moment) { rides.count(ride => is_logged(ride, fleet, moment)) == 0 }
+    if not within.has(moment) {
+      rides.count(ride => is_logged(ride, fleet, part, moment)) == 0
+    }
   } by {
     prove every ride in rides {
       if ride.period.has(moment) {
@@ -162,11 +166,13 @@ proof fn few_are_logged(fleet: Fleet, part: Item, within: Period, rides: [Ride])
   }
 
   claim every moment: Moment {
-    if fleet.logs_agree() { rides.count(ride => is_logged(ride, fleet, moment)) <= 1 }
+    if fleet.logs_agree() {
+      rides.count(ride => is_logged(ride, fleet, part, moment)) <= 1
+    }
   } by {
     prove every one in rides {
       every other in rides {
-        if is_logged(one, fleet, moment) and is_logged(other, fleet, moment) {
+        if is_logged(one, fleet, part, moment) and is_logged(other, fleet, part, moment) {
           one.carrier == other.carrier
         }
       }
@@ -178,6 +184,44 @@ proof fn few_are_logged(fleet: Fleet, part: Item, within: Period, rides: [Ride])
       only_one_logs(fleet, part.serial, moment, first, second)
       only_one_logs(fleet, part.serial, moment, second, first)
       only_one_is_outermost(fleet, part.serial, moment, first, second)
+    }
+  }
+}
+
+// Once a part is scrapped, it has a log just when one with flights reaches it.
+proof fn only_flights_are_logged(fleet: Fleet, part: Item, within: Period, rides: [Ride]) {
+  require are_rides_of(rides, fleet, part, within)
+  require every moment: Moment {
+    if within.has(moment) { part.models.name_at(moment) is not none }
+  }
+
+  claim every moment: Moment {
+    if within.has(moment) and part.is_scrapped_by(moment) {
+      (rides.count(ride => is_logged(ride, fleet, part, moment)) > 0)
+        == has_flights(fleet, part.serial, moment)
+    }
+  } by {
+    prove every ride in rides {
+      if is_logged(ride, fleet, part, moment) and part.is_scrapped_by(moment) {
+        has_flights(fleet, part.serial, moment)
+      }
+    } by {
+      prove has_ride(
+        rides,
+        Carrier { serial: ride.carrier, rating: ride.rating },
+        ride.model,
+        moment,
+      )
+    }
+
+    prove every carrier: Carrier {
+      if within.has(moment)
+          and carrier.carries(fleet, part.serial, moment)
+          and fleet.has_flight_log(carrier.serial, moment) {
+        any ride in rides { is_logged(ride, fleet, part, moment) }
+      }
+    } by {
+      prove part.models.name_at(moment) is some(model) and has_ride(rides, carrier, model, moment)
     }
   }
 }
