@@ -46,6 +46,7 @@ and any other line break inside one is refused.
 | `2019-01-01 D-1 removed from C-1` | What's inside an item goes with it. |
 | `2019-02-01 D-1 modified to DISK-B` | Later flights count at the new model's limits. |
 | `2019-02-01 D-1 overhauled` | Noted, and gives no life back. |
+| `2024-01-01 D-1 scrapped` | The end of a part. Only an item whose kind is `part` can be scrapped. |
 | `2019-03-01 E-1 rated 27k` | The rating at which an engine counts its aircraft's flights. |
 | `2019-04-01..2024-01-01 N100 flew paved=5000 gravel=1000` | A log of all the flights in a period, for an item and whatever was in it. |
 | `2019-01-01..2019-04-01 E-1 stored` | A log with no flights, as is a `flew` with only zeros. It's evidence for the item and what's in it, but only while the item isn't installed in anything. |
@@ -65,6 +66,15 @@ There are two limits to what a release can tell you:
   a leg on the same aircraft flew once, and both logs are believed.
 - **There's no parts list.** A part that was never entered can't be missed, unless that leaves an engine
   empty or the item with no parts at all. So check the parts that a statement names.
+
+### Scrapping
+From the moment when it's scrapped, a part needs no more logs, and a report leaves it out with all of
+its gaps. Its history stops there, and its own release is blocked. It can't be scrapped again, modified
+or overhauled, and its serial stays taken.
+
+**Record its removal too,** which can be on the same date. While the records have a scrapped part
+installed, whatever holds it has no flights left and isn't released. Any flights that are logged for the
+part after its scrapping still show in its history.
 
 ### Readings
 If an engine is swapped partway through its aircraft's log, add a reading at the swap. An aircraft's
@@ -120,12 +130,13 @@ reports, the command, and the one-line functions in parts_life.stet that pass ea
 | A part's stays in assemblies never overlap, and nor do its models. No modification changes its kind, or whether it's life-limited. | Refusing an impossible installation, such as of an assembly inside itself. |
 | In an accepted fleet, logs that cover one item at the same time have no flights. | |
 | Every flight log that has reached a part by the date asked about, at any depth, is a gap or else counts once and in full, at the nearest engine's rating and the limits of the part's model at the time. No other flights count, and none at a higher limit than the part has for the rating that it was logged at. | That a log which could be counted isn't called a gap, and each gap's reason. |
-| Every moment since a part was first seen is in just one gap, or one stretch that a log covers. A log with no flights covers only time when its own item was installed in nothing. | That it covers all of that time. |
+| Every moment from when a part was first seen until any scrapping is in just one gap, or one stretch that a log covers. After a scrapping, just the time that logs with flights reach is listed. A log with no flights covers only time when its own item was installed in nothing. | That it covers all of that time. |
 | A part's life used is the exact sum of its stretches' flights over their limits, and adding flights never lowers it. Recording an overhaul changes nothing about any item but its overhaul dates. | That a part's life used never falls from one date to a later one. |
-| The flights left are the most whole flights that keep a part within the life that it has left, at its engine's rating or else the one asked about. It's allowed none at a harder rating than its engine's. | Which of a part's limits a report prints, and that a harder rating gives "none approved" and not 0. |
+| The flights left are the most whole flights that keep a part within the life that it has left, at its engine's rating or else the one asked about. It's allowed none at a harder rating than its engine's, or once it's scrapped. | Which of a part's limits a report prints, and that a harder rating gives "none approved" and not 0. |
 | An assessment has just the life-limited items that are in its item then, and the item itself if it has limits. Each has its own history, limits and engine rating. It also has just the empty engines there. | That none is listed twice. |
 | An assembly's flights left take none of its parts past its life, and the limiting part can't make one more. The figure is exact just when every part has a record of manufacture and no gap, and no engine is empty. | Which part is named in a tie, and which ratings a report lists. |
-| An item is released exactly when it has parts, it holds no empty engine, and each part has a record of manufacture, no gap and a flight left at that rating. The statement gives the outlook's flights and limiting part, and those flights also fit any limit that a part has for the stated rating. A blocked release gives every problem of every part, each empty engine, and the item itself if it has no parts, and nothing else. | The order of the problems, and that none is given twice. |
+| An item is released exactly when it has parts, it holds no empty engine, and each part has a record of manufacture, no gap and a flight left at that rating, and isn't scrapped. The statement gives the outlook's flights and limiting part, and those flights also fit any limit that a part has for the stated rating. A blocked release gives every problem of every part, each empty engine, and the item itself if it has no parts, and nothing else. | The order of the problems, and that none is given twice. |
+| Once a part is scrapped, neither it nor anything that holds it is released. Only a part can be scrapped, and only once. Recording it changes nothing about any item but that part's scrapping date, and a history for an earlier moment doesn't have that date. | That every answer for an earlier moment is the same as without it, that later work on the part is refused, and what a report or a history's list of events leaves out. |
 
 Three things that the proofs rely on are checked on every call, which panics if they fail: that reducing
 a fraction loses nothing, that a part is found in an assembly only one way at a time, and that the
@@ -133,10 +144,11 @@ flights supposed for an aircraft's unlogged time overlap no log and make every r
 
 The tests compare the library with a separate day-by-day model, on random fleets and on careless
 records that reach every refusal of an event. Any kind of item can have limits there, and be made late
-or acquired, and aircraft can have readings, some of them wrong. They also fly each statement's
-flights, and then one more.
+or acquired, aircraft can have readings, some of them wrong, and parts can be scrapped, installed or not.
+They also fly each statement's flights, and then one more.
 
 test/from_outside.py adds the library to another project, and runs the sample above there.
 test/size.py checks the built command against Python's fractions, on 225,000 records and 1,200 parts,
-and again with daily readings. With 1.5 million records and 8,000 parts, a command took about 4 seconds
-and 870 MB. With 2 million, of which 1.5 million were readings, it took 4 to 7 seconds and 1.2 GB.
+and again with daily readings and with scrapped spares. With 1.5 million records and 8,000 parts, a
+command took about 4 seconds and 870 MB. With 2 million, of which 1.5 million were readings, it took
+4 to 7 seconds and 1.2 GB.
