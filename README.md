@@ -118,29 +118,43 @@ An assessment's `outlook(rating)` gives the flights left and the limiting part. 
 a `history`, with its `life`, its `gaps`, and the `stretches` that logs account for.
 
 ## What's proved, and what's tested
-The proofs run from a `Records` value to a release statement. They cover the calls that return, so
-that a call doesn't panic or loop forever is only tested. So are reading the notation, the wording of
-reports, the command, and the one-line functions in parts_life.stet that pass each call on.
+The proofs run from a `Records` value to the decision on a release. These are only tested, for every
+rule below:
+- reading the notation, the command, and the one-line functions in parts_life.stet that pass each call on
+- what a report prints: its words, its figures, and which rows it has, in what order
+- that sound records are accepted, and the line and reason of a refusal
+- that a call doesn't panic or loop forever.
 
-| Proved | Where the proof stops, and tests take over |
+| Proved | Only tested |
 |-|-|
-| A fleet has just the events in its records, with every model and every log that has flights. So only a record of manufacture gives a part one, and a serial can't be made twice. Logs are split or added only for an aircraft that has readings. | That sound records are accepted, that no storage log is lost, and the line and reason of a refusal. |
-| A log's pieces cover it, keep its line and add up to it, rating by rating. Any other log that readings add is marked as worked out, and overlaps none of them. | Where totals are known, and so which logs are split and which periods are filled. A worked-out log's line, and the marks on gaps and stretches. |
-| If readings are accepted, there are flights that make them and all of the aircraft's logs true, before and after splitting and filling, starting from 0 at its manufacture. So logs that cover the time between two known totals add up to the difference. This rests on a check, as below. | That readings which could all be true are accepted, that others are refused before that check, and the reading and rating that are named. |
-| A part's stays in assemblies never overlap, and nor do its models. No modification changes its kind, or whether it's life-limited. | Refusing an impossible installation, such as of an assembly inside itself. |
-| In an accepted fleet, logs that cover one item at the same time have no flights. | |
-| Every flight log that has reached a part by the date asked about, at any depth, is a gap or else counts once and in full, at the nearest engine's rating and the limits of the part's model at the time. No other flights count, and none at a higher limit than the part has for the rating that it was logged at. | That a log which could be counted isn't called a gap, and each gap's reason. |
-| Every moment from when a part was first seen until any scrapping is in just one gap, or one stretch that a log covers. After a scrapping, just the time that logs with flights reach is listed. A log with no flights covers only time when its own item was installed in nothing. | That it covers all of that time. |
-| A part's life used is the exact sum of its stretches' flights over their limits, and adding flights never lowers it. Recording an overhaul changes nothing about any item but its overhaul dates. | That a part's life used never falls from one date to a later one. |
-| The flights left are the most whole flights that keep a part within the life that it has left, at its engine's rating or else the one asked about. It's allowed none at a harder rating than its engine's, or once it's scrapped. | Which of a part's limits a report prints, and that a harder rating gives "none approved" and not 0. |
-| An assessment has just the life-limited items that are in its item then, and the item itself if it has limits. Each has its own history, limits and engine rating. It also has just the empty engines there. | That none is listed twice. |
-| An assembly's flights left take none of its parts past its life, and the limiting part can't make one more. The figure is exact just when every part has a record of manufacture and no gap, and no engine is empty. | Which part is named in a tie, and which ratings a report lists. |
-| An item is released exactly when it has parts, it holds no empty engine, and each part has a record of manufacture, no gap and a flight left at that rating, and isn't scrapped. The statement gives the outlook's flights and limiting part, and those flights also fit any limit that a part has for the stated rating. A blocked release gives every problem of every part, each empty engine, and the item itself if it has no parts, and nothing else. | The order of the problems, and that none is given twice. |
-| Once a part is scrapped, neither it nor anything that holds it is released. Only a part can be scrapped, and only once. Recording it changes nothing about any item but that part's scrapping date, and a history for an earlier moment doesn't have that date. | That every answer for an earlier moment is the same as without it, that later work on the part is refused, and what a report or a history's list of events leaves out. |
+| A fleet has just the events in its records, with every model and every log that has flights. A serial can't be made twice. | That no storage log is lost. |
+| Logs are split or added only for an aircraft that has readings. A log's pieces cover it, keep its line and add up to it, rating by rating. An added log is marked as worked out, and overlaps no other log of the aircraft. | Where totals are known, and so which logs are split and which periods are filled. A worked-out log's line, and how a history marks it. |
+| If an aircraft's readings are accepted, they and its own logs can all be true together, starting from 0 at its manufacture. So its logs between two known totals, if they cover all that time, add up to the difference. | That readings which can't be true get a refusal and not a panic. |
+| A part is never in two assemblies at once, and never has two models at once. No modification changes its kind, or whether it's life-limited. | Refusing an impossible installation, such as of an assembly inside itself. |
+| Two logs never cover one item at the same time, unless neither has flights. | |
+| Every flight log that has reached a part by the date asked about, at any depth, is a gap or else counts once and in full, at the limits of the part's model at the time. No other flights count. | That a log which could be counted isn't called a gap, and each gap's reason. |
+| An aircraft's flights count at the rating of the nearest engine around a part, or as logged if there's none. A log of that engine, or of something in it, counts as logged, whatever the engine is rated. If the part has a limit for the rating that a flight was logged at, the flight never counts at a higher one. | |
+| Every moment from when a part was first seen until any scrapping is listed just once, in a gap or under a log. After a scrapping, just the time that logs with flights reach is listed. A log with no flights covers only time when its own item was installed in nothing. | That a log with no flights covers all the time that it should. |
+| A part's life used is the exact sum of its counted flights over their limits, and adding flights never lowers it. An overhaul changes nothing but the item's overhaul dates. | That a part's life used never falls from one date to a later one. |
+| A part's flights left are the most whole flights that keep it within its life, at the rating asked about. If you ask about something that holds its engine, they're at the engine's rating instead, and it has none at a harder one. A scrapped part has none. | That a harder rating gives "none approved" and not 0. |
+| An item's assessment has just the life-limited parts and the empty engines that are in it then, and the item itself if it's one of those. Each part has its own history, limits and engine rating. | That none is listed twice. |
+| Going by the flights that were counted, an assembly's flights left take none of its parts past its life, and the limiting part can't make one more. The figure is exact just when every part has a record of manufacture and no gap, and no engine is empty. | Which part is named in a tie. |
+| An item is released exactly when it has parts, it holds no empty engine, and each part has a record of manufacture, no gap and a flight left. The statement gives the item's flights left and limiting part. Those flights also fit any limit that a part has for the stated rating. | |
+| A blocked release gives every problem of every part, each empty engine, and the item itself if it has no parts, and nothing else. | The order of the problems, and that none is given twice. |
+| Once a part is scrapped, neither it nor anything that holds it is released. Only a part can be scrapped, and only once. A scrapping changes nothing but that part's scrapping date, and a history for an earlier moment doesn't have that date. | That every answer for an earlier moment is the same as without it, and that later work on the part is refused. |
 
-Three things that the proofs rely on are checked on every call, which panics if they fail: that reducing
-a fraction loses nothing, that a part is found in an assembly only one way at a time, and that the
-flights supposed for an aircraft's unlogged time overlap no log and make every reading true.
+Two things that you might expect from those rules don't hold. [REVIEWS.md](REVIEWS.md) has examples.
+- **A reading isn't compared with the logs of the engines and parts in the aircraft,** unless it gives a
+  worked-out log that overlaps them. So a part can be released on its engine's logs, though a reading
+  shows that it flew more.
+- **A rating that an engine's part has no limit for is never harder,** even if it's a misspelling. The
+  aircraft's flights at it count at the engine's rating, and the aircraft can be released for it.
+
+Three things that the proofs rely on are checked on every call, which panics if they fail:
+- that reducing a fraction loses nothing
+- that a part is found in an assembly only one way at a time
+- that the flights supposed for an aircraft's unlogged time overlap no log and make every reading true.
+  The rule that accepted readings can all be true rests on this.
 
 The tests compare the library with a separate day-by-day model, on random fleets and on careless
 records that reach every refusal of an event. Any kind of item can have limits there, and be made late
