@@ -69,3 +69,56 @@ here is for `2020-01-01..2024-01-01`.
   the logs, it took under 30 s and up to 4.2 GB. With no `rated` lines, so that each flight log is a gap
   for each part, one part's history took 14 s and 6.9 GB. A report on just 2,400 such parts took 7.7 GB,
   and had 15 million lines.
+
+## 2027-01-09, a second review, at c481b6c
+No new bug was found. The one above is still there, and its input gives the same release. The cases
+below add to the same nine lines, and ask `--at 2024-01-01`.
+
+### More for the owner to decide
+Each follows a ticket, README.md or NOTES.md, and could hurt a user.
+
+9. **A scrapped part that went on flying leaves no trace in the report, once it's removed.** Add the lines
+   below. D1's history says "5/4 (overrun)", with 5,000 flights after its scrapping. The report doesn't
+   name D1, and says "No gaps." This bears on the open question in NOTES.md: should such records be refused?
+
+       2020-01-01..2022-01-01 N1 flew low=20000
+       2022-01-01 D1 scrapped
+       2022-01-01..2024-01-01 N1 flew low=5000
+       2024-01-01 D1 removed from E1
+
+10. **A reading with a wrong year, far in the future, closes a gap.** With `2020-01-01..2022-01-01 N1 flew
+    low=1000` and `2022-01-01 N1 had flown low=1000`, N1 is blocked for the two years with no log. Type 2204
+    for the reading's year, and those years are worked out as idle, and N1 is released with 19,000 flights.
+    Only D1's history shows that this rests on readings, and it gives neither their dates nor their lines.
+11. **Removing a worn-out part releases its aircraft, with nothing in its place.** Give E1 a second disk
+    with life left, and fly D1 to its limit. N1 is blocked. Add just `2024-01-01 D1 removed from E1`, and
+    it's released. README.md warns of a part that was never entered, but not of one that was never replaced.
+12. **An invisible character makes a new serial.** After D1 is worn out, removed and scrapped, a `D1` that's
+    pasted with a zero-width space (U+200B) after it can be made and installed. N1 is released, "limited by
+    D1" to the eye. The same lines without that character are refused. Should names refuse such characters?
+13. **Joining two files can lose a record.** If the first ends in a comment with no line end, `cat` makes
+    the second's first line part of that comment. With `2020-01-01..2024-01-01 N1 flew paved=15000`, losing
+    `2020-01-02 E1 rated high` that way turns a blocked N1 into one that's released with 5,000 flights.
+14. **A retired aircraft or engine that has limits of its own keeps a growing gap,** since only a `part` can
+    be scrapped. That's the clutter that the ticket for scrapping set out to remove.
+15. **The library leaves two checks to its caller.** `Part.flights_left` gives a plain number for a part
+    with a gap, where `outlook` says `at_most`. And `history_report` doesn't check that its arguments
+    match: given E1 and D1's history, it prints D1's life under "History of E1".
+
+One line of NOTES.md says too much. A rated engine that holds only another engine gets just its "(current)"
+row in a report, with no "none approved" or "any other" row. That's what the ticket for readings asks,
+and its release at a harder rating is blocked, so it isn't counted as a bug.
+
+### What was tried, and held
+- The printed answers for 20,000 careless random fleets, against a new model in Python. They had missing
+  logs and limits, unrated, empty and nested engines, acquisitions, scrappings and wrong readings. Every row
+  agreed in 15,223 reports, 5,895 statements and 39,774 blocked releases, with each gap's period, reason and
+  line, and each tie. So did 2,227 refusals of a reading, with their line and rating, which the model found
+  by solving the totals as inequalities, and 2,550 refusals of overlapping logs.
+- One thing at a time, up to 100,000 of it: moves, re-ratings, modifications, overhauls, overlapping storage
+  logs, equal readings, readings inside one log, empty engines, aircraft, parts on one shelf, and scrappings.
+  Also 500 ratings, and 2,000 different limits for one part. No command took over a second.
+- The command with a pipe, a link, a folder, Latin-1 text, a byte order mark in mid-file, times finer than a
+  microsecond, and missing or extra arguments. If `--rating` or `--at` is given twice, the last one counts.
+- From another project: no records at all, and the earliest and latest moments. The compiler refused each
+  try to edit a fleet or an assessment, or to forge one of those, a history or a statement from JSON.
