@@ -910,3 +910,92 @@ test "an engine that still holds a scrapped part has no flights left" with scena
       """)
   })
 }
+
+// A new aircraft with one engine and one disk. Lines that follow these are numbered from 10.
+const one_disk = """
+  model JET aircraft
+  model FAN engine
+  model DISK part low=20000 high=10000
+  2020-01-01 N1 made as JET
+  2020-01-01 E1 made as FAN
+  2020-01-01 E1 rated low
+  2020-01-01 D1 made as DISK
+  2020-01-01 D1 installed in E1
+  2020-01-01 E1 installed in N1
+  """
+
+fn write_disk(lines: [Str], opening: Str = one_disk) {
+  write_file("disk.txt", "{opening}\n{lines.join("\n")}\n")
+}
+
+fn ask_disk(command: Str, arguments: Str = "", at: Str = "2024-01-01") -> CommandResult {
+  run_command("{command} disk.txt {arguments} --at {at}")
+}
+
+fn release_at_low(serial: Str = "N1") -> CommandResult {
+  ask_disk("release", "{serial} --rating low")
+}
+
+fn left_at_low(flights: Str) -> Text { "{flights} flights left at low, limited by D1." }
+
+// Expects disk.txt to be refused, whatever is asked.
+fn expect_disk_refused(message: Str) {
+  for at in ["2024-01-01", "2020-06-01", "2019-01-01"] {
+    expect ask_disk("release", "N1 --rating low", at) == refused(message)
+    expect ask_disk("history", "D1", at) == refused(message)
+    expect ask_disk("report", at: at) == refused(message)
+  }
+}
+
+// E1's own logs fill two holes in N1's.
+const patched_logs = """
+  2020-01-01..2021-01-01 E1 flew low=900
+  2021-01-01..2022-01-01 N1 flew low=6000
+  2022-01-01..2024-01-01 E1 flew low=6000
+  """
+
+fn already_read(line: Int, serial: Str) -> Text {
+  "line {line}: the readings of N1 already account for {serial} during some of this period"
+}
+
+test "an engine's or a disk's own flights are refused where its aircraft has readings"
+    with scenarios {
+  (first_log, total, serial) = each(
+    ("E1 flew low=900", 21_000, "E1"),
+    ("E1 flew low=9000", 21_000, "E1"),
+    ("E1 flew low=900", 6_000, "E1"),
+    ("D1 flew low=900", 21_000, "D1"),
+  )
+
+  with_tool(() => {
+    logs = patched_logs.replace("E1 flew low=900", first_log)
+    write_disk([logs, "2024-01-01 N1 had flown low={total}"])
+    expect_disk_refused(already_read(10, serial))
+  })
+}
+
+test "an engine's own flights count with no reading, after the last, or off the aircraft"
+    with scenarios {
+  with_tool(() => {
+    write_disk([patched_logs])
+    expect headline(release_at_low()) == left_at_low("7,100")
+
+    logs = "2020-01-01..2022-01-01 N1 flew low=900\n2022-01-01..2024-01-01 E1 flew low=6000"
+    write_disk([logs, "2022-01-01 N1 had flown low=900"])
+    expect headline(release_at_low()) == left_at_low("13,100")
+    write_disk([logs, "2024-01-01 N1 had flown low=950", "2022-01-01 E1 removed from N1"])
+    expect headline(release_at_low("E1")) == left_at_low("13,100")
+  })
+}
+
+test "an acquired aircraft's readings account for its engine from the first of them"
+    with scenarios {
+  with_tool(() => {
+    acquired = one_disk.replace("N1 made", "N1 acquired")
+    lines = "{patched_logs}\n2024-01-01 N1 had flown low=21000"
+    write_disk([lines], acquired)
+    expect headline(release_at_low()) == left_at_low("7,100")
+    write_disk([lines, "2021-07-01 N1 had flown low=12000"], acquired)
+    expect_disk_refused(already_read(12, "E1"))
+  })
+}
