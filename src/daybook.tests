@@ -282,6 +282,27 @@ fn World.fly(edit self, edit rng: random.Rng, serial: Str) {
   }
 }
 
+// Where an aircraft has no log, what's in it often has one of its own, with any number of flights.
+fn world_with_patched_logs(edit rng: random.Rng) -> World {
+  var world = world_with_readings(edit rng)
+  for from in 0..last_day {
+    today = copy world.days[from]
+    for serial, holder in today.inside {
+      is_logged = world.logs.any(log => {
+        log.from <= from < log.until and today.chain(serial).has(log.serial)
+      })
+
+      is_aboard = today.chain(holder).any(outer => aircraft.has(outer))
+      if is_logged or not is_aboard or is_quiet(from) or rng.below(8) == 0 { continue }
+      if today.inside.has(holder) and rng.below(8) > 0 { continue }
+      world.add_log(Log { serial, from, until: from + 1, counts: [("low", min(rng.below(8), 1))] })
+    }
+  }
+
+  rng.shuffle(edit world.lines)
+  world
+}
+
 // Most of its disks are scrapped. Some are taken out for good, and the rest go on moving and
 // flying.
 fn world_with_scrappings(edit rng: random.Rng) -> World {
@@ -537,7 +558,26 @@ fn World.faults_in_logs(self) -> List<Refusal> {
     }
   }
 
-  refusals
+  if refusals.is_empty() { @logs_under_readings() } else { refusals }
+}
+
+// The lowest line that gives an item flights on a day that its aircraft's readings account for.
+fn World.logs_under_readings(self) -> List<Refusal> {
+  var refusals = List<Refusal>()
+  for log in @logs.filter(each => each.has_flights()) {
+    for number in log.from..log.until {
+      for outer in @days[number].chain(log.serial)[1..] {
+        read_on = @readings.filter(each => each.serial == outer).map(each => each.number)
+        has_begun = not @days[number].acquired.has(outer) or read_on.any(each => each <= number)
+        if has_begun and read_on.any(each => number < each) {
+          fault: Fault = :covered_by_readings(log.serial, outer)
+          refusals.push(Refusal { line: @lines_of(log)[0], fault })
+        }
+      }
+    }
+  }
+
+  refusals.filter(refusal => refusals.all(other => refusal.line <= other.line))
 }
 
 fn World.has_sound_logbooks(self) -> Bool {
@@ -839,6 +879,20 @@ test "the random readings reach every outcome" {
   expect outcomes.words().filter(outcome => (counts.get(outcome) else 0) < 20).is_empty()
 }
 
+test "agrees with the model when other logs fill the holes in an aircraft's" (seed: u64) {
+  _ = compare(seed, world_with_patched_logs)
+}
+
+test "the random patched logs reach every outcome" {
+  var counts = Map<Text, Int>()
+  for seed in 0..300 {
+    for outcome in compare(u64(seed), world_with_patched_logs) { counts.increment(outcome) }
+  }
+
+  outcomes = "covered_by_readings overlapping_logs worked_out released blocked"
+  expect outcomes.words().filter(outcome => (counts.get(outcome) else 0) < 20).is_empty()
+}
+
 test "agrees with the model when parts are scrapped" (seed: u64) {
   _ = compare(seed, world_with_scrappings)
 }
@@ -934,6 +988,39 @@ test "no storage log gets a part released from an aircraft whose logs are lost" 
       })
     }
   }
+}
+
+// The disk is aboard throughout. Its aircraft's logs and readings are true, but on any day the log
+// may be missing, or be one of something aboard that has too few flights.
+test "no part is released with fewer flights than its aircraft made between readings" (seed: u64) {
+  var rng = random.new(seed)
+  is_made = rng.below(2) == 0
+  var events: List<Text> = ["A1 {if is_made { "made" } else { "acquired" }} as A", "E1 rated low"]
+  for (serial, holder) in [("E1", "A1"), ("M1", "E1"), ("D1", "M1")] {
+    events.append(["{serial} made as {serial[..1]}", "{serial} installed in {holder}"])
+  }
+
+  var lines = events.map(event => "{date(0)} {event}"), total = 0
+  var known: List<Int> = if is_made { [0] } else { [] }
+  for from in 0..last_day {
+    flights = 2 + rng.below(3)
+    total += flights
+    serial = ["A1", "A1", "A1", "E1", "M1", "D1"][rng.below(6)]
+    counts: List<(Text, Int)> = [("low", if serial == "A1" { flights } else { rng.below(2) + 1 })]
+    if rng.below(20) > 0 {
+      lines.push(Log { serial, from, until: from + 1, counts }.text())
+    }
+
+    if rng.below(6) == 0 {
+      lines.push(Reading { serial: "A1", number: from + 1, counts: [("low", total)] }.text())
+      known.push(total)
+    }
+  }
+
+  fleet = accepted_fleet(lines) else return
+  :released(statement) = release(assess(fleet, day(last_day))["D1"], "low") else return
+  [first, .., last] = known else return
+  expect statement.flights <= 60 - (last - first)
 }
 
 test "no part is charged less than its flights cost at their logged ratings" (seed: u64) {

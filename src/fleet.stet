@@ -88,6 +88,10 @@ pub fn Fleet.new(records: Records) -> Fleet fails Refusal {
 
   claim if succeeds { result.logs_agree() }
   claim if succeeds {
+    every log in records.logs { result.defers_to(records.readings, log) }
+  }
+
+  claim if succeeds {
     every model in records.models { identical(result.models.get(model.name), model) }
   }
 
@@ -476,6 +480,28 @@ pub spec fn Fleet.agrees_with_carriers(self, serial: Str, log: Usage) -> Bool {
       }
     }
   }
+}
+
+// Whether the log gives its item no flights while the readings of an aircraft around it account for
+// them.
+spec fn Fleet.defers_to(self, readings: [Reading], log: Usage) -> Bool {
+  every carrier: Carrier, moment: Moment {
+    if log.period.has(moment)
+        and carrier.serial != log.serial
+        and carrier.carries(self, log.serial, moment)
+        and @is_read_at(readings, carrier.serial, moment) {
+      log.total() == 0
+    }
+  }
+}
+
+// Whether the aircraft's totals were read later, and it had been made or read by then.
+spec fn Fleet.is_read_at(self, readings: [Reading], serial: Str, moment: Moment) -> Bool {
+  is_made =
+    @items.get(serial) is some(item) and item.has_manufacture_record and item.first_seen <= moment
+
+  (any reading in readings { reading.serial == serial and moment < reading.at })
+    and (is_made or any reading in readings { reading.serial == serial and reading.at <= moment })
 }
 
 // Whether every log with flights is filed under its serial, and nothing else is but idle logs.

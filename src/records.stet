@@ -108,6 +108,7 @@ pub type Fault =
   | unlike_model(serial: Text, model: Text)
   | two_changes_at_once(serial: Text)
   | overlapping_logs(serial: Text, other_line: Int)
+  | covered_by_readings(serial: Text, aircraft: Text)
   | impossible_reading(serial: Text, rating: Text)
   | too_many_flights
 
@@ -132,6 +133,8 @@ fn Fault.message(self) -> Text {
     :two_changes_at_once(serial) => "{serial} is given two models or two ratings at the same moment"
     :overlapping_logs(serial, other_line) =>
       "line {other_line} already accounts for {serial} during some of this period"
+    :covered_by_readings(serial, aircraft) =>
+      "the readings of {aircraft} already account for {serial} during some of this period"
     :impossible_reading(serial, rating) =>
       "the total for {serial} at {rating} can't be true, given its logs and earlier records"
     :too_many_flights => "the logs add up to more than {Int.max_value().with_commas()} flights"
