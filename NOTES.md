@@ -25,6 +25,8 @@ scrapping a worn-out disk would release the engine that still holds it. So they'
 11. Readings that can't all be true along with the aircraft's logs are never accepted.
 12. Once a part is scrapped, its own release is always blocked.
 13. If the records are accepted, a scrapping changes no answer for an earlier moment.
+14. Once a part has been aboard from one known total to another, it's never released with fewer flights
+    counted than its aircraft made between them.
 
 ## Other rules
 - A modification changes only what later flights cost, and the fraction used carries over. A maker's
@@ -41,7 +43,10 @@ scrapping a worn-out disk would release the engine that still holds it. So they'
 - An engine keeps its rating when it's moved.
 - Two logs that cover the same item at the same time are refused, even if they agree, unless neither
   has any flights. That includes a log with no flights while its item is installed, though it's no
-  evidence then. So enter an engine's own log only for periods that its aircraft's doesn't cover.
+  evidence then. So enter an engine's own log only for periods that its aircraft's logs and readings don't
+  account for.
+- If no logs overlap, the lowest line that readings already account for is refused. If those of several
+  aircraft do, it names the first in byte order.
 - A log with no flights can be divided, so it may span any change, or end after the date asked about.
 - None of a log's flights count for a part unless all of them can.
 - Events at one moment take effect in this order: manufacture or acquisition, removals, modifications,

@@ -95,6 +95,10 @@ beside it. Add a reading at one of the ends.
 Whether or not totals are known, the records are refused if no flights could make all of an aircraft's
 logs and readings true. The refusal names the earliest reading that can't be, and a wrong rating.
 
+From an aircraft's manufacture, or its first reading if it was acquired, until its last reading, **only
+its own logs give flights to what's in it.** Another item's log with flights is refused if it covers any
+of that time while the item is aboard, at any depth, even if the figures agree.
+
 ## The library
 Add it to your project with `stet add DIR acme/parts_life`, where the scope is your choice.
 [parts_life.stet](parts_life.stet) lists what it offers, and it does no input or output. Build a
@@ -132,6 +136,7 @@ rule below:
 | If an aircraft's readings are accepted, they and its own logs can all be true together, starting from 0 at its manufacture. So its logs between two known totals, if they cover all that time, add up to the difference. | That readings which can't be true get a refusal and not a panic. |
 | A part is never in two assemblies at once, and never has two models at once. No modification changes its kind, or whether it's life-limited. | Refusing an impossible installation, such as of an assembly inside itself. |
 | Two logs never cover one item at the same time, unless neither has flights. | |
+| From an aircraft's manufacture, or else its first reading, until its last reading, no accepted log of an item that's aboard has flights. | That a part is never released with fewer flights than its aircraft's totals show for its time aboard. |
 | Every flight log that has reached a part by the date asked about, at any depth, is a gap or else counts once and in full, at the limits of the part's model at the time. No other flights count. | That a log which could be counted isn't called a gap, and each gap's reason. |
 | An aircraft's flights count at the rating of the nearest engine around a part, or as logged if there's none. A log of that engine, or of something in it, counts as logged, whatever the engine is rated. If the part has a limit for the rating that a flight was logged at, the flight never counts at a higher one. | |
 | Every moment from when a part was first seen until any scrapping is listed just once, in a gap or under a log. After a scrapping, just the time that logs with flights reach is listed. A log with no flights covers only time when its own item was installed in nothing. | That a log with no flights covers all the time that it should. |
@@ -143,12 +148,9 @@ rule below:
 | A blocked release gives every problem of every part, each empty engine, and the item itself if it has no parts, and nothing else. | The order of the problems, and that none is given twice. |
 | Once a part is scrapped, neither it nor anything that holds it is released. Only a part can be scrapped, and only once. A scrapping changes nothing but that part's scrapping date, and a history for an earlier moment doesn't have that date. | That every answer for an earlier moment is the same as without it, and that later work on the part is refused. |
 
-Two things that you might expect from those rules don't hold. [REVIEWS.md](REVIEWS.md) has examples.
-- **A reading isn't compared with the logs of the engines and parts in the aircraft,** unless it gives a
-  worked-out log that overlaps them. So a part can be released on its engine's logs, though a reading
-  shows that it flew more.
-- **A rating that an engine's part has no limit for is never harder,** even if it's a misspelling. The
-  aircraft's flights at it count at the engine's rating, and the aircraft can be released for it.
+One thing that you might expect from those rules doesn't hold. **A rating that an engine's part has no
+limit for is never harder,** even if it's a misspelling. The aircraft's flights at it count at the
+engine's rating, and the aircraft can be released for it. [REVIEWS.md](REVIEWS.md) has an example.
 
 Three things that the proofs rely on are checked on every call, which panics if they fail:
 - that reducing a fraction loses nothing

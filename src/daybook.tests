@@ -284,11 +284,13 @@ fn World.fly(edit self, edit rng: random.Rng, serial: Str) {
 
 // Where an aircraft has no log, what's in it often has one of its own, with any number of flights.
 fn world_with_patched_logs(edit rng: random.Rng) -> World {
-  var world = world_with_readings(edit rng)
+  var world = world_with_readings(edit rng), settled = copy world
+  settled.replay() catch _ { return world }
+  settled.apply_readings() catch _ { return world }
   for from in 0..last_day {
-    today = copy world.days[from]
+    today = settled.days[from]
     for serial, holder in today.inside {
-      is_logged = world.logs.any(log => {
+      is_logged = (world.logs + settled.logs).any(log => {
         log.from <= from < log.until and today.chain(serial).has(log.serial)
       })
 

@@ -1,4 +1,4 @@
-import ./helpers { day, days, fleet_with }
+import ./helpers { day, days, fleet_with, records_with }
 
 fn refusal_of(lines: Str) -> Text {
   _ = fleet_with(lines) catch e { return "{e}" }
@@ -177,4 +177,48 @@ test "a scrapping comes last among the events at its moment" {
     """)
 
   expect fleet.item(each("D1", "D2")).scrapped_at == day(5)
+}
+
+fn already_read(line: Int, serial: Str, aircraft: Str = "N1") -> Text {
+  "line {line}: the readings of {aircraft} already account for {serial} during some of this period"
+}
+
+// N1's totals aren't known in February, so no log is worked out on either side of it.
+const read_in_april = "2020-02-01..2020-03-01 N1 flew short=5\n2020-04-01 N1 had flown short=20"
+
+test "readings account for what's aboard up to their last moment, and only against flights" {
+  serial = each("E1", "M1", "D1")
+  expect refusal_of("2020-03-31T23:59:59Z..2020-05-01 {serial} flew low=1\n{read_in_april}")
+    == already_read(1, serial)
+  expect refusal_of("2020-04-01..2020-05-01 {serial} flew low=1\n{read_in_april}") == "accepted"
+  expect refusal_of("2020-03-01..2020-05-01 {serial} flew low=0\n{read_in_april}") == "accepted"
+}
+
+test "the lowest line that readings account for is named, unless some logs overlap" {
+  lines = """
+    2020-03-01..2020-04-01 M1 flew low=1
+    2020-01-01..2020-02-01 E1 flew low=1
+    {read_in_april}
+    """
+
+  expect refusal_of(lines) == already_read(1, "M1")
+  expect refusal_of("{lines}\n2020-02-01..2020-03-01 D1 stored")
+    == "line 5: line 3 already accounts for D1 during some of this period"
+
+  // A caller's logs can be in any order.
+  var records = records_with(lines)
+  records.logs.reverse()
+  expect Fleet.new(records) fails Refusal { line: 1, .. }
+}
+
+test "a log that two aircraft's readings account for names the first in byte order" {
+  expect refusal_of("""
+    2020-03-01..2020-04-01 E1 flew low=1
+    2020-03-15 E1 removed from N1
+    2020-03-15 E1 installed in A1
+    2020-01-01 A1 made as JET
+    {read_in_april}
+    {read_in_april.replace("N1", "A1")}
+    """)
+    == already_read(1, "E1", "A1")
 }

@@ -1,6 +1,7 @@
 import ./fleet { Fleet }
 import ./notation
 import ./period { Period }
+import ./records { Records }
 
 // Day 0 is 2020-01-01.
 pub fn day(number: Int) -> Moment { Moment.from_seconds(1_577_836_800) + 24h * number }
@@ -9,8 +10,8 @@ pub fn days(from: Int, until: Int) -> Period { Period { from: day(from), until: 
 
 // Reads the records of a test, after some models and an aircraft N1 that has an engine E1, which
 // has a module M1, which has a disk D1. A test's own lines are numbered from 1.
-pub fn fleet_with(lines: Str) -> Fleet {
-  Fleet.new(notation.parse("""
+pub fn records_with(lines: Str) -> Records {
+  notation.parse("""
     {lines}
     model JET aircraft
     model FAN engine
@@ -27,5 +28,7 @@ pub fn fleet_with(lines: Str) -> Fleet {
     2020-01-01 E1 installed in N1
     2020-01-01 M1 installed in E1
     2020-01-01 D1 installed in M1
-    """))
+    """)
 }
+
+pub fn fleet_with(lines: Str) -> Fleet { Fleet.new(records_with(lines)) }

@@ -9,8 +9,8 @@ import ./life { Charge, Flights, Life }
 import ./period { Period }
 import ./records { Model, Usage }
 import ./rides {
-  Carrier, RatingSource, Ride, are_apart, carriers_nest, has_ride, is_within, only_one_is_outermost,
-  rides_of,
+  Carrier, RatingSource, Ride, are_rides_of, carriers_nest, has_ride, is_within,
+  only_one_is_outermost, rides_of,
 }
 
 // A period that one carrier's logs account for. It has no charges if the part was idle.

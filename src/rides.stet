@@ -213,3 +213,12 @@ pub spec fn are_apart(rides: [Ride]) -> Bool {
     }
   }
 }
+
+pub spec fn are_rides_of(rides: [Ride], fleet: Fleet, item: Item, within: Period) -> Bool {
+  are_apart(rides) and every carrier: Carrier, model: Text, moment: Moment {
+    has_ride(rides, carrier, model, moment)
+      == (within.has(moment)
+        and item.models.name_at(moment) == model
+        and carrier.carries(fleet, item.serial, moment))
+  }
+}

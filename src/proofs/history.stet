@@ -13,15 +13,6 @@ spec fn is_exact(ride: Ride, fleet: Fleet, part: Item) -> Bool {
   }
 }
 
-spec fn are_rides_of(rides: [Ride], fleet: Fleet, part: Item, within: Period) -> Bool {
-  are_apart(rides) and every carrier: Carrier, model: Text, moment: Moment {
-    has_ride(rides, carrier, model, moment)
-      == (within.has(moment)
-        and part.models.name_at(moment) == model
-        and carrier.carries(fleet, part.serial, moment))
-  }
-}
-
 proof fn rides_are_exact(fleet: Fleet, part: Item, within: Period, rides: [Ride]) {
   require are_rides_of(rides, fleet, part, within)
 
