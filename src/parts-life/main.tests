@@ -999,3 +999,50 @@ test "an acquired aircraft's readings account for its engine from the first of t
     expect_disk_refused(already_read(12, "E1"))
   })
 }
+
+const all_along = "2020-01-01..2024-01-01"
+
+test "a log, a reading or an engine with an unknown rating is refused" with scenarios {
+  line = each(
+    "{all_along} N1 flew High=15000",
+    "{all_along} N1 flew low=5 High=0",
+    "2024-01-01 N1 had flown High=15000",
+    "2024-01-01 E1 rated High",
+  )
+
+  with_tool(() => {
+    write_disk([line])
+    expect_disk_refused("line 10: there's no rating High")
+    write_disk(["{all_along} N1 flew high=15000"], one_disk.replace(" high=10000", ""))
+    expect_disk_refused("line 10: there's no rating high")
+  })
+}
+
+const paved_log = "{all_along} N1 flew paved=15000"
+
+test "a rating is known if it's declared, or if any model has a limit for it" with scenarios {
+  declaration =
+    each("rating paved", "rating paved\nrating paved\nrating low", "model LEG part paved=60000")
+
+  with_tool(() => {
+    write_disk([paved_log])
+    expect_disk_refused("line 10: there's no rating paved")
+    write_disk([paved_log, declaration])
+    expect headline(ask_disk("release", "N1 --rating paved"))
+      == "5,000 flights left at paved with engines at low, limited by D1."
+  })
+}
+
+test "a release at an unknown rating is blocked, after the item's other problems" with scenarios {
+  (serial, rows) = each(
+    ("N1", "N1 | there's no rating High"),
+    ("E1", "D1 | it has no limit at High; E1 | there's no rating High"),
+    ("D1", "D1 | it has no limit at High; D1 | there's no rating High"),
+  )
+
+  with_tool(() => {
+    write_disk([paved_log, each("model LEG part paved=60000", "rating paved")])
+    outcome = ask_disk("release", "{serial} --rating High")
+    expect outcome.exit_code == 1 and rows_under("Problem", outcome).join("; ") == rows
+  })
+}
