@@ -1046,6 +1046,34 @@ test "no part is charged less than its flights cost at their logged ratings" (se
   }
 }
 
+test "a rating that's misspelled on any lines is refused at the first of them" (seed: u64) {
+  var rng = random.new(seed)
+  var lines = world_with_readings(edit rng).lines
+  if accepted_fleet(lines) is none { return }
+
+  rating = any_rating(edit rng)
+  for edit line in lines {
+    if rng.below(4) == 0 { line = line.replace(" {rating}", " {rating.upper_ascii()}") }
+  }
+
+  index = lines.find_where(line => line.contains(rating.upper_ascii())) else return
+  records = notation.parse("{lines.join("\n")}\n{catalog}")
+  _ = Fleet.new(records) catch refusal {
+    expect refusal == Refusal { line: index + 1, fault: :unknown_rating(rating.upper_ascii()) }
+    return
+  }
+
+  panic("the misspelling was accepted")
+}
+
+test "nothing is released at a rating that no record makes known" (seed: u64, rating: Text) {
+  var rng = random.new(seed)
+  fleet = accepted_fleet(random_world(edit rng).lines) else return
+  for _, assessment in assess(fleet, day(rng.below(last_day + 1))) {
+    expect all_ratings.has(rating) or release(assessment, rating) is :blocked(_)
+  }
+}
+
 test "an engine with no parts on record grounds all that's around it, and no more" (seed: u64) {
   var rng = random.new(seed)
   world = random_world(edit rng)

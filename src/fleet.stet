@@ -95,6 +95,11 @@ pub fn Fleet.new(records: Records) -> Fleet fails Refusal {
     every model in records.models { identical(result.models.get(model.name), model) }
   }
 
+  // No flight is logged, read or counted at an unknown rating.
+  claim if succeeds {
+    every rating: Text { records.knows(rating) or not records.mentions(rating) }
+  }
+
   var fleet = Fleet {}
   for done, model in records.models {
     invariant fleet.items.is_empty()

@@ -82,6 +82,18 @@ pub data Records {
   events: List<Event> = [],
   logs: List<Usage> = [],
   readings: List<Reading> = [],
+  ratings: List<Text> = [],  // These are known even if no model has a limit for them.
+}
+
+pub spec fn Records.knows(self, rating: Str) -> Bool {
+  @ratings.has(rating) or any model in @models { model.limits.has(rating) }
+}
+
+// Whether a log, a reading or an event names the rating, even with no flights.
+pub spec fn Records.mentions(self, rating: Str) -> Bool {
+  (any log in @logs { log.flights.has(rating) })
+    or (any reading in @readings { reading.totals.has(rating) })
+    or any event in @events { event.action is :rated(named) and named == rating }
 }
 
 pub data Refusal { line: Int, fault: Fault }
@@ -94,6 +106,7 @@ pub type Fault =
   | repeated_model(model: Text)
   | no_limits(model: Text)
   | unknown_model(model: Text)
+  | unknown_rating(rating: Text)
   | repeated_serial(serial: Text)
   | unknown_serial(serial: Text)
   | already_installed(serial: Text, assembly: Text)
@@ -117,6 +130,7 @@ fn Fault.message(self) -> Text {
     :repeated_model(model) => "the model {model} is declared twice"
     :no_limits(model) => "the part {model} needs at least one limit"
     :unknown_model(model) => "there's no model {model}"
+    :unknown_rating(rating) => "there's no rating {rating}"
     :repeated_serial(serial) => "{serial} has already been made or acquired"
     :unknown_serial(serial) => "{serial} hasn't been made or acquired by then"
     :already_installed(serial, assembly) => "{serial} is still in {assembly}"

@@ -4,6 +4,7 @@ import ./assessment { Assessment, Part, assess, is_empty_engine }
 import ./fleet { Fleet, always_has_model }
 import ./history { Gap }
 import ./life { Flights }
+import ./records { Records }
 import ./rides { carries_itself, is_within }
 
 // Only `release` can make one.
@@ -135,6 +136,20 @@ pub proof fn no_scrapped_part_is_released(
     any part in assessment.parts {
       part.history.serial == serial and part.history.scrapped_at is not none
     }
+  }
+}
+
+pub proof fn nothing_is_released_at_an_unknown_rating(
+  records: Records,
+  as_of: Moment,
+  serial: Str,
+  rating: Str,
+) {
+  require not records.knows(rating)
+
+  claim if Fleet.new(records) returns fleet
+      and assess(fleet, as_of).get(serial) is some(assessment) {
+    release(assessment, rating) is :blocked(_)
   }
 }
 
