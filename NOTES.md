@@ -27,6 +27,7 @@ scrapping a worn-out disk would release the engine that still holds it. So they'
 13. If the records are accepted, a scrapping changes no answer for an earlier moment.
 14. Once a part has been aboard from one known total to another, it's never released with fewer flights
     counted than its aircraft made between them.
+15. No flight is counted, and nothing is released, at an unknown rating.
 
 ## Other rules
 - A modification changes only what later flights cost, and the fraction used carries over. A maker's
@@ -70,11 +71,15 @@ scrapping a worn-out disk would release the engine that still holds it. So they'
 - A release is for one rating, and is blocked if a part has no limit for it. An engine can be released
   for a rating other than its current one, even a harder one, if it's asked about alone.
 - A part that's worn out at its engine's rating, and is asked about at a harder one, has both problems.
-- The command's `--rating` has to be one word. If engines decide for every part, any word will do
-  that isn't a harder rating.
+- The command's `--rating` has to be one word. If engines decide for every part, any known rating will
+  do that isn't a harder one.
+- The lowest line with an unknown rating is refused, for the first such rating on it. That's reported in
+  place of a reading that can't be true, since it may be the cause, and otherwise after every other fault.
+- Only a release is blocked at an unknown rating. `outlook` and `flights_left` still give a caller figures.
 - A control character in a name, which only a library's caller can supply, is printed as U+FFFD.
-- If engines decide for every part of an assembly, a report gives it a "none approved" row for each rating
-  that's harder for some part, in byte order, and then one for "any other". With none, its row is for "any".
+- If engines decide for every part of an assembly, and it isn't a rated engine itself, a report gives it a
+  "none approved" row for each rating that's harder for some part, in byte order, and then one for "any
+  other". With none, its row is for "any". Both mean a known rating.
 - If several parts limit an assembly equally, the first serial in byte order is named.
 - A part that was flown past its life is reported as overrun, with 0 flights left.
 - A scrapped part has 0 flights left, but its release says "it has no flights left" only if it's worn out.

@@ -40,6 +40,7 @@ and any other line break inside one is refused.
 | Record | Meaning |
 |-|-|
 | `model DISK part 24k=20000 27k=15000` | A model, its kind and its limit at each rating. The kinds are `aircraft`, `engine`, `assembly` and `part`. A part needs limits, and the others may have them. |
+| `rating paved` | Makes a rating known, though no model has a limit for it. It may be repeated, or name one that has limits. |
 | `2015-01-01 D-1 made as DISK` | Manufacture. |
 | `2015-01-01 D-1 acquired as DISK` | First seen, with no record of manufacture. That blocks release. |
 | `2015-01-01 D-1 installed in C-1` | Assemblies nest to any depth. |
@@ -51,6 +52,9 @@ and any other line break inside one is refused.
 | `2019-04-01..2024-01-01 N100 flew paved=5000 gravel=1000` | A log of all the flights in a period, for an item and whatever was in it. |
 | `2019-01-01..2019-04-01 E-1 stored` | A log with no flights, as is a `flew` with only zeros. It's evidence for the item and what's in it, but only while the item isn't installed in anything. |
 | `2021-02-14 N100 had flown paved=6950 gravel=400` | A reading: an aircraft's totals from its manufacture up to that moment. A rating that's left out is 0. |
+
+A rating is **known** if some model has a limit for it, or a `rating` record declares it. A log, a reading
+or a `rated` event that names any other is refused, even with 0 flights, and a release at one is blocked.
 
 A date means its start in UTC, and a period stops just before its end, so January is
 `2024-01-01..2024-02-01`. A time such as `2024-01-31T14:00:00Z` can stand wherever a date does.
@@ -132,6 +136,7 @@ rule below:
 | Proved | Only tested |
 |-|-|
 | A fleet has just the events in its records, with every model and every log that has flights. A serial can't be made twice. | That no storage log is lost. |
+| No accepted log, reading or `rated` event names an unknown rating, and nothing is released at one. | |
 | Logs are split or added only for an aircraft that has readings. A log's pieces cover it, keep its line and add up to it, rating by rating. An added log is marked as worked out, and overlaps no other log of the aircraft. | Where totals are known, and so which logs are split and which periods are filled. A worked-out log's line, and how a history marks it. |
 | If an aircraft's readings are accepted, they and its own logs can all be true together, starting from 0 at its manufacture. So its logs between two known totals, if they cover all that time, add up to the difference. | That readings which can't be true get a refusal and not a panic. |
 | A part is never in two assemblies at once, and never has two models at once. No modification changes its kind, or whether it's life-limited. | Refusing an impossible installation, such as of an assembly inside itself. |
@@ -144,13 +149,13 @@ rule below:
 | A part's flights left are the most whole flights that keep it within its life, at the rating asked about. If you ask about something that holds its engine, they're at the engine's rating instead, and it has none at a harder one. A scrapped part has none. | That a harder rating gives "none approved" and not 0. |
 | An item's assessment has just the life-limited parts and the empty engines that are in it then, and the item itself if it's one of those. Each part has its own history, limits and engine rating. | That none is listed twice. |
 | Going by the flights that were counted, an assembly's flights left take none of its parts past its life, and the limiting part can't make one more. The figure is exact just when every part has a record of manufacture and no gap, and no engine is empty. | Which part is named in a tie. |
-| An item is released exactly when it has parts, it holds no empty engine, and each part has a record of manufacture, no gap and a flight left. The statement gives the item's flights left and limiting part. Those flights also fit any limit that a part has for the stated rating. | |
-| A blocked release gives every problem of every part, each empty engine, and the item itself if it has no parts, and nothing else. | The order of the problems, and that none is given twice. |
+| An item is released exactly when the rating is known, it has parts, it holds no empty engine, and each part has a record of manufacture, no gap and a flight left. The statement gives the item's flights left and limiting part. Those flights also fit any limit that a part has for the stated rating. | |
+| A blocked release gives every problem of every part, each empty engine, and the item itself if it has no parts or the rating is unknown, and nothing else. | The order of the problems, and that none is given twice. |
 | Once a part is scrapped, neither it nor anything that holds it is released. Only a part can be scrapped, and only once. A scrapping changes nothing but that part's scrapping date, and a history for an earlier moment doesn't have that date. | That every answer for an earlier moment is the same as without it, and that later work on the part is refused. |
 
-One thing that you might expect from those rules doesn't hold. **A rating that an engine's part has no
-limit for is never harder,** even if it's a misspelling. The aircraft's flights at it count at the
-engine's rating, and the aircraft can be released for it. [REVIEWS.md](REVIEWS.md) has an example.
+One thing that you might expect from those rules doesn't hold. **A known rating that an engine's part has
+no limit for is never harder.** The aircraft's flights at it count at the engine's rating, and the
+aircraft can be released for it. So don't declare a misspelling to get it accepted.
 
 Three things that the proofs rely on are checked on every call, which panics if they fail:
 - that reducing a fraction loses nothing

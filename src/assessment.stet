@@ -15,6 +15,7 @@ pub type Assessment {
   pub readonly as_of: Moment,
   pub readonly parts: List<Part>,
   pub readonly empty_engines: List<Text>,
+  pub readonly known_ratings: Frozen<Set<Text>>,  // the fleet's, which every assessment shares
 }
 
 // A life-limited item, as seen from the item that's assessed. Every assembly above it shares its
@@ -46,7 +47,13 @@ pub fn assess(fleet: Fleet, as_of: Moment) -> Map<Text, Assessment> {
     }
 
     if item.first_seen <= as_of {
-      assessments[serial] = Assessment { serial, as_of, parts: [], empty_engines: [] }
+      assessments[serial] = Assessment {
+        serial,
+        as_of,
+        parts: [],
+        empty_engines: [],
+        known_ratings: fleet.known_ratings,
+      }
     }
   }
 
@@ -151,6 +158,7 @@ spec fn covers(assessments: Map<Text, Assessment>, fleet: Fleet, as_of: Moment) 
       some(assessment) => exists
         and assessment.serial == serial
         and assessment.as_of == as_of
+        and identical(assessment.known_ratings, fleet.known_ratings)
         and every part in assessment.parts { part.belongs_in(serial, fleet, as_of) }
       none => not exists
     }

@@ -7,6 +7,7 @@ import ./account { are_in_order }
 import ./estimate { Contradiction }
 import ./logbook { Logbook }
 import ./period { Period }
+import ./ratings { check_ratings, known_ratings }
 import ./readings { are_settled, settled_logbook }
 import ./records { Action, Event, Fault, Kind, Model, Reading, Records, Refusal, Usage }
 import ./rides { Carrier, Ride, are_rides_of, has_ride, nothing_is_above, rides_of }
@@ -41,7 +42,11 @@ internal fn Item.before_scrapping(self, period: Period) -> Period? {
   Period.between(period.from, min(period.until, @scrapped_at else period.until))
 }
 
-pub type Fleet { models: Map<Text, Model> = Map(), pub readonly items: Map<Text, Item> = Map() }
+pub type Fleet {
+  models: Map<Text, Model> = Map(),
+  pub readonly items: Map<Text, Item> = Map(),
+  pub readonly known_ratings: Frozen<Set<Text>>,
+}
   claim every serial, item in @items { item.serial == serial }
 
   // An item has a model from when it was first seen, and an engine never loses its rating.
@@ -100,7 +105,11 @@ pub fn Fleet.new(records: Records) -> Fleet fails Refusal {
     every rating: Text { records.knows(rating) or not records.mentions(rating) }
   }
 
-  var fleet = Fleet {}
+  claim if succeeds {
+    every rating: Text { result.known_ratings.has(rating) == records.knows(rating) }
+  }
+
+  var fleet = Fleet { known_ratings: Frozen.of(known_ratings(records)) }
   for done, model in records.models {
     invariant fleet.items.is_empty()
     invariant every each in records.models[..done] { identical(fleet.models.get(each.name), each) }
@@ -112,10 +121,16 @@ pub fn Fleet.new(records: Records) -> Fleet fails Refusal {
   written_flights = count_flights(records.logs, 0)
   fleet.file_all(records.logs.sorted_by(each => each.period.from))
   spec as_written = fleet
-  fleet.apply_readings(records.readings.sorted_by(each => (each.at, each.line)))
+  fleet.apply_readings(records.readings.sorted_by(each => (each.at, each.line))) catch refusal {
+    // A misspelled rating can be why a total is wrong.
+    if refusal.fault is :impossible_reading(_, _) { check_ratings(records, fleet.known_ratings) }
+    fail refusal
+  }
+
   prove fleet.is_settled_from(as_written, records.readings)
   if not records.readings.is_empty() { _ = count_flights(fleet.worked_out_logs(), written_flights) }
   fleet.check_logs(records.logs, records.readings)
+  check_ratings(records, fleet.known_ratings)
   prove every serial: Text {
     every log in fleet.logs_of(serial) { fleet.agrees_with_carriers(serial, log) }
   } by {

@@ -222,3 +222,11 @@ test "a log that two aircraft's readings account for names the first in byte ord
     """)
     == already_read(1, "E1", "A1")
 }
+
+test "the first unknown rating on the lowest line is named, in place of a total that it upsets" {
+  log = "2020-01-01..2020-02-01 N1 flew short=1 Short=2 Rough=0"
+  expect refusal_of("2020-03-01 E1 rated Low\n{log}") == "line 1: there's no rating Low"
+  expect refusal_of("2020-02-01 N1 had flown short=3\n{log}") == "line 2: there's no rating Short"
+  expect refusal_of("{log}\n2020-01-01..2020-02-01 D1 stored")
+    == "line 2: line 1 already accounts for D1 during some of this period"
+}

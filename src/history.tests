@@ -34,6 +34,7 @@ test "a part outside any engine counts the kind of service that's logged" {
       2020-01-01 L1 made as LEG
       2020-01-01 L1 installed in N1
       2020-01-01..2020-01-11 N1 flew short=6000 rough=4000 ferry=0
+      rating ferry
       """,
   )
 
@@ -159,7 +160,7 @@ test "flights with no rating or no limit are a gap, and never free" {
     """
 
   expect history_of("D1", lines).gaps == [Gap { period: days(1, 10), reason: :unrated_engine(1) }]
-  expect history_of("D1", "{lines}\n2020-01-01 E2 rated max").gaps
+  expect history_of("D1", "{lines}\n2020-01-01 E2 rated max\nrating max").gaps
     == [Gap { period: days(1, 10), reason: :no_limit(1, "max") }]
 }
 
@@ -206,7 +207,7 @@ test "a gap names the log's first harder rating, unless there's another reason" 
 
   expect history_of("D1", "2020-01-01..2020-01-12 N1 flew high=1").gaps
     == [Gap { period: days(0, 10), reason: :unfinished_log(1) }]
-  expect history_of("D1", "{log}\n2020-01-05 D1 modified to DISK-B").gaps
+  expect history_of("D1", "{log}\n2020-01-05 D1 modified to DISK-B\nrating max").gaps
     == [days(0, 4), days(4, 10)].map(period => Gap { period, reason: :spans_a_change(1) })
 }
 

@@ -45,6 +45,7 @@ fn read_line(edit records: Records, line: Int, content: Str) fails Mistake {
 
   match words {
     [] => {}
+    ["rating", name] => records.ratings.push(name)
     ["model", name, kind, ..] => records.models.push(read_model(line, name, kind, words[3..]))
     [when, serial, "flew", _, ..] | [when, serial, "stored"] => records.logs.push(Usage {
       line,

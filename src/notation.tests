@@ -39,6 +39,12 @@ test "reads an aircraft's totals" {
     == [Reading { line: 1, at: day(1) + 6h, serial: "N1", totals }]
 }
 
+test "reads declared ratings" {
+  expect parse("rating paved # runways\nrating 27k\nrating paved").ratings
+    == ["paved", "27k", "paved"]
+  expect mistake_in(each("rating", "rating paved gravel")) == :unknown_record
+}
+
 fn mistake_in(text: Str) -> Mistake? {
   _ = parse(text) catch e { return e.mistake }
   none

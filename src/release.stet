@@ -30,6 +30,7 @@ pub type Statement {
     part.history.serial == @limited_by and not part.can_fly(@flights + 1, @rating)
   }
 
+  claim @assessment.known_ratings.has(@rating)
   claim @assessment.empty_engines.is_empty()
   claim every part in @assessment.parts { part.history.scrapped_at is none }
 
@@ -55,12 +56,14 @@ pub type Problem =
   | no_limit(rating: Text)
   | harder_rating(rating: Text, engine_rating: Text)
   | no_flights_left
+  | unknown_rating(rating: Text)  // This is given for the item that was asked about.
 
 // Releases the item for service at this rating, or gives every reason why not.
 pub fn release(assessment: Assessment, rating: Str) -> Decision {
   claim (result is :released(_))
     == (not assessment.parts.is_empty()
       and assessment.empty_engines.is_empty()
+      and assessment.known_ratings.has(rating)
       and every part in assessment.parts { is_fit(part, rating) })
   claim if result is :released(statement) {
     identical(statement.assessment, assessment) and statement.rating == rating
@@ -82,8 +85,12 @@ pub fn release(assessment: Assessment, rating: Str) -> Decision {
 
   var empty = assessment.empty_engines
   if assessment.parts.is_empty() { empty.push_unique(assessment.serial) }
-  blockers = empty.map(serial => Blocker { serial, problem: :no_parts })
+  var blockers = empty.map(serial => Blocker { serial, problem: :no_parts })
     + assessment.parts.flat_map(part => blockers_of(part, rating))
+  if not assessment.known_ratings.has(rating) {
+    blockers.push(Blocker { serial: assessment.serial, problem: :unknown_rating(rating) })
+  }
+
   if not blockers.is_empty() { return :blocked(blockers) }
 
   outlook = assessment.outlook(rating) else panic("an item with parts has an outlook")
@@ -159,8 +166,13 @@ spec fn Blocker.is_in(self, assessment: Assessment, rating: Str) -> Bool {
   is_empty = assessment.empty_engines.has(@serial)
     or (@serial == assessment.serial and assessment.parts.is_empty())
 
-  (is_empty and @problem == :no_parts) or any part in assessment.parts {
-    part.history.serial == @serial and has_problem(part, @problem, rating)
+  match @problem {
+    :no_parts => is_empty
+    :unknown_rating(asked) =>
+      @serial == assessment.serial and asked == rating and not assessment.known_ratings.has(rating)
+    else => any part in assessment.parts {
+      part.history.serial == @serial and has_problem(part, @problem, rating)
+    }
   }
 }
 
@@ -168,7 +180,7 @@ spec fn has_problem(part: Part, problem: Problem, rating: Str) -> Bool {
   opaque
 
   match problem {
-    :no_parts => false
+    :no_parts | :unknown_rating(_) => false
     :scrapped(at) => part.history.scrapped_at == at
     :no_manufacture_record(first_seen) =>
       not part.history.has_manufacture_record and first_seen == part.history.first_seen

@@ -151,9 +151,15 @@ test "a scrapped part blocks whatever still holds it, and nothing once it's remo
 test "a scrapped part's other problems follow" {
   expect problems(each("E1", "D1"), "low", "{flown(20_000)}\n2020-01-11 D1 scrapped")
     == [("D1", :scrapped(day(10))), ("D1", :no_flights_left)]
-  expect problems(each("E1", "D1"), "max", "2020-01-03 D1 scrapped") == [
+  expect problems(each("E1", "D1"), "max", "2020-01-03 D1 scrapped\nrating max") == [
     ("D1", :scrapped(day(2))),
     ("D1", :gap(Gap { period: days(0, 2), reason: :no_log })),
     ("D1", :no_limit("max")),
   ]
+}
+
+test "an unknown rating is given once, for the item asked about, after all else" {
+  unknown: Problem = :unknown_rating("Low")
+  expect problems("N1", "Low", flown(20_000)) == [("D1", :no_flights_left), ("N1", unknown)]
+  expect problems("E2", "Low", "2020-01-11 E2 made as FAN") == [("E2", :no_parts), ("E2", unknown)]
 }

@@ -166,6 +166,7 @@ fn problem_text(problem: Problem) -> Text {
     :harder_rating(rating, engine_rating) =>
       return "its engine is rated {engine_rating}, and {rating} is harder"
     :no_flights_left => return "it has no flights left"
+    :unknown_rating(rating) => return "there's no rating {rating}"
   }
 
   "gap {period}: {reason}"

@@ -19,7 +19,7 @@ fn reports_on(name: Str) -> Text {
   ]
 
   events = actions.map(((serial, action)) => Event { line: 0, at: day(0), serial, action })
-  fleet = Fleet.new(Records { models, events })
+  fleet = Fleet.new(Records { models, events, ratings: ["S{name}"] })
   aircraft = assess(fleet, day(0))["N{name}"]
   :released(statement) = release(aircraft, "S{name}") else panic("it's new")
   :blocked(blockers) = release(assess(fleet, day(1))["N{name}"], name) else panic("it has a gap")

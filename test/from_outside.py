@@ -17,11 +17,12 @@ fn main() {
 
   limits = Map<Text, parts_life.Limit>.of_pairs([("low", 20)])
   period = parts_life.Period { from: as_of, until: as_of + 24h }
-  flights = Map<Text, parts_life.Flights>.of_pairs([("low", 5)])
+  flights = Map<Text, parts_life.Flights>.of_pairs([("low", 5), ("paved", 0)])
   fleet = Fleet.new(parts_life.Records {
     models: [parts_life.Model { line: 1, name: "DISK", kind: :part, limits }],
     events: [parts_life.Event { line: 2, at: as_of, serial: "D1", action: :made("DISK") }],
     logs: [parts_life.Usage { line: 3, serial: "D1", period, flights }],
+    ratings: ["paved"],
   })
 
   assessments = assess(fleet, as_of + 48h)
@@ -32,6 +33,7 @@ fn main() {
     models: [parts_life.Model { line: 1, name: "JET", kind: :aircraft, limits }],
     events: [parts_life.Event { line: 2, at: as_of, serial: "N1", action: :made("JET") }],
     readings: [parts_life.Reading { line: 3, at: period.until, serial: "N1", totals: flights }],
+    ratings: ["paved"],
   })
 
   Console.print("{assess(by_readings, period.until)["N1"].parts[0].history.life}")

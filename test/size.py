@@ -23,7 +23,7 @@ def limit(disk, rating):
     return 60_013 + 101 * disk - 7_001 * ratings.index(rating)
 
 
-lines = ["model JET aircraft", "model FAN engine", "model CORE assembly"]
+lines = ["model JET aircraft", "model FAN engine", "model CORE assembly", "rating line"]
 for disk in disks:
     lines.append(f"model DISK{disk} part " + " ".join(f"{r}={limit(disk, r)}" for r in ratings))
 

@@ -61,6 +61,8 @@ const troubled = """
   2020-03-15 E1 rated max
   2020-04-01..2020-05-01 N1 flew short=1
   2020-05-01..2020-07-01 N1 flew short=1
+  rating short
+  rating max
   """
 
 test "reports an overrun, and each kind of gap" with scenarios {
@@ -95,7 +97,7 @@ test "input that can't be used exits with 2, and prints no answer" with scenario
     write_file("twice.txt", "{troubled}\n2021-01-01 D1 installed in N2")
     expect run_command("report garbled.txt --at 2020-01-01")
       == refused("line 2: expected a model, an event or a log")
-    expect run_command("report twice.txt --at 2020-01-01") == refused("line 17: D1 is still in E1")
+    expect run_command("report twice.txt --at 2020-01-01") == refused("line 19: D1 is still in E1")
     expect run_command("report lost.txt --at 2020-01-01")
       == refused(`"lost.txt": no such file or folder`)
     expect run_command("report fleet.txt --at soon")
@@ -163,6 +165,7 @@ test "a blocked release says why, and exits with 1" with scenarios {
         Serial  Problem
         D-2     gap 2021-01-01..2021-07-01: no log of flights or storage
         D-2     it has no limit at 30k
+        D-2     there's no rating 30k
         """,
       exit_code: 1,
     )
@@ -228,7 +231,8 @@ test "an engine or an aircraft with limits is reported as a part and as an assem
   })
 }
 
-// All of N1's parts are in its engine, so it can be released for any service but a harder one.
+// All of N1's parts are in its engine, so it can be released for any known service but a harder
+// one.
 const one_engine = """
   model JET aircraft
   model FAN engine
@@ -240,6 +244,7 @@ const one_engine = """
   2020-01-01 E1 installed in N1
   2020-01-01 D1 installed in E1
   2020-01-01..2021-01-01 N1 flew short=5000
+  rating short
   """
 
 test "a rating that isn't one word gets no statement" with scenarios {
@@ -254,16 +259,19 @@ test "a rating that isn't one word gets no statement" with scenarios {
 test "a statement is for one service, whatever is passed as the rating" (rating: Text)
     with scenarios {
   with_tool(() => {
-    write_file("one.txt", one_engine)
+    declaration = "rating {rating}"
+    is_declared = (parts_life.parse(declaration).ratings == [rating]) catch _ { false }
+    write_file("one.txt", if is_declared { "{one_engine}\n{declaration}" } else { one_engine })
     option = shlex.join(["--rating={rating}"])
     outcome = run_command("release one.txt N1 {option} --at 2021-01-01")
     plain = run_command("release one.txt N1 --rating short --at 2021-01-01").stdout
-    expect (outcome.exit_code == 1) == (rating == "high")
+    is_blocked = rating == "high" or (is_word(rating) and not is_declared)
+    expect (outcome.exit_code == 1) == is_blocked
     if outcome.exit_code == 0 {
       service = if rating == "low" { "short with engines at low" } else { "short" }
       expect outcome.stdout == plain.replace(service, rating)
       expect rating.words().list() == [rating]
-    } else if rating != "high" {
+    } else if not is_blocked {
       expect outcome.exit_code == 2 and outcome.stdout == ""
       expect rating.is_empty() or not rating.chars.all(char => char is '!'..='~')
     }
