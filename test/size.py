@@ -61,7 +61,7 @@ for engine in engines:
 
 folder = tempfile.TemporaryDirectory()
 program, fleet = Path(folder.name, "parts-life"), Path(folder.name, "fleet.txt")
-fleet.write_text("\n".join(lines))
+fleet.write_text("\n".join(lines) + "\n")
 library = Path(__file__).resolve().parent.parent
 subprocess.run(["stet", "build", "src/parts-life/main.stet", "-o", program], check=True, cwd=library)
 
@@ -90,7 +90,7 @@ fewest = min(flights_left(0, disk, "high") for disk in disks)
 assert f"\n{fewest:,} flights left at high" in run("release", "E0", "--rating", "high")
 
 lines = [line for line in lines if " flew " not in line] + with_readings
-fleet.write_text("\n".join(lines))
+fleet.write_text("\n".join(lines) + "\n")
 assert run("report") == report
 assert f"Life used: {used[0, 0]}\n" in run("history", "D0-0")
 assert f"\n{fewest:,} flights left at high" in run("release", "E0", "--rating", "high")
@@ -99,7 +99,7 @@ for engine, disk in used:
     spare = f"S{engine}-{disk}"
     lines += [f"2000-01-01 {spare} made as DISK{disk}", f"2010-01-01 {spare} scrapped"]
     lines.append(f"2005-01-01..2030-01-01 {spare} stored")
-fleet.write_text("\n".join(lines))
+fleet.write_text("\n".join(lines) + "\n")
 assert run("report") == report
 assert "\n2005-01-01..2010-01-01 " in run("history", "S0-0")
 assert f"\n{fewest:,} flights left at high" in run("release", "E0", "--rating", "high")

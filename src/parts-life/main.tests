@@ -8,6 +8,8 @@ fn with_tool(scene: fn()) {
   scenarios.run(main, autostart: false, files: files, scene)
 }
 
+fn write_lines(name: Str, lines: Str) { write_file(name, "{lines}\n") }
+
 fn printed(lines: Str, exit_code: u8 = 0) -> CommandResult {
   CommandResult { exit_code, stdout: "{lines}\n" }
 }
@@ -67,7 +69,7 @@ const troubled = """
 
 test "reports an overrun, and each kind of gap" with scenarios {
   with_tool(() => {
-    write_file("troubled.txt", troubled)
+    write_lines("troubled.txt", troubled)
     expect run_command("report troubled.txt --at 2020-06-01") == printed("""
       As of 2020-06-01
 
@@ -93,8 +95,8 @@ test "reports an overrun, and each kind of gap" with scenarios {
 
 test "input that can't be used exits with 2, and prints no answer" with scenarios {
   with_tool(() => {
-    write_file("garbled.txt", "\nnonsense")
-    write_file("twice.txt", "{troubled}\n2021-01-01 D1 installed in N2")
+    write_lines("garbled.txt", "\nnonsense")
+    write_lines("twice.txt", "{troubled}\n2021-01-01 D1 installed in N2")
     expect run_command("report garbled.txt --at 2020-01-01")
       == refused("line 2: expected a model, an event or a log")
     expect run_command("report twice.txt --at 2020-01-01") == refused("line 19: D1 is still in E1")
@@ -170,7 +172,7 @@ test "a blocked release says why, and exits with 1" with scenarios {
       exit_code: 1,
     )
 
-    write_file("troubled.txt", troubled)
+    write_lines("troubled.txt", troubled)
     (arguments, problem) = each(
       ("N1 --at 2020-01-01", "gap before 2020-01-01: no record of manufacture"),
       ("N1 --at 2020-01-01", "its engine has no rating"),
@@ -196,7 +198,7 @@ const limited_engine = """
 test "an engine or an aircraft with limits is reported as a part and as an assembly"
     with scenarios {
   with_tool(() => {
-    write_file("engine.txt", limited_engine)
+    write_lines("engine.txt", limited_engine)
     expect run_command("report engine.txt --at 2020-02-01") == printed("""
       As of 2020-02-01
 
@@ -249,7 +251,7 @@ const one_engine = """
 
 test "a rating that isn't one word gets no statement" with scenarios {
   with_tool(() => {
-    write_file("one.txt", one_engine)
+    write_lines("one.txt", one_engine)
     rating = each("", "short, or 99,000 at long", "short.\nRELEASED:N2", "\u{1b}[2J")
     outcome = run_command("release one.txt N1 --rating '{rating}' --at 2021-01-01")
     expect outcome.exit_code == 2 and outcome.stdout == ""
@@ -261,7 +263,7 @@ test "a statement is for one service, whatever is passed as the rating" (rating:
   with_tool(() => {
     declaration = "rating {rating}"
     is_declared = (parts_life.parse(declaration).ratings == [rating]) catch _ { false }
-    write_file("one.txt", if is_declared { "{one_engine}\n{declaration}" } else { one_engine })
+    write_lines("one.txt", if is_declared { "{one_engine}\n{declaration}" } else { one_engine })
     option = shlex.join(["--rating={rating}"])
     outcome = run_command("release one.txt N1 {option} --at 2021-01-01")
     plain = run_command("release one.txt N1 --rating short --at 2021-01-01").stdout
@@ -281,7 +283,7 @@ test "a statement is for one service, whatever is passed as the rating" (rating:
 test "an aircraft's figure doesn't pass for one with its engine at another rating" with scenarios {
   with_tool(() => {
     // D1 has only 7,500 flights left at high.
-    write_file("one.txt", one_engine)
+    write_lines("one.txt", one_engine)
     expect run_command("release one.txt N1 --rating high --at 2021-01-01").stdout.lines()[3..]
       == ["D1      its engine is rated low, and high is harder"]
     expect run_command("release one.txt N1 --rating short --at 2021-01-01").stdout.lines()[1]
@@ -331,7 +333,7 @@ const stored_for_good = """
 
 test "a spare's storage log doesn't stand in for its aircraft's missing logs" with scenarios {
   with_tool(() => {
-    write_file("records.txt", stored_for_good)
+    write_lines("records.txt", stored_for_good)
     expect ask("release", "N1 --rating paved") == n1_blocked_by([
       "D1      gap 2021-01-01..2026-01-01: no log of flights or storage",
       "L1      gap 2021-01-01..2026-01-01: no log of flights or storage",
@@ -344,7 +346,7 @@ test "a spare's storage log doesn't stand in for its aircraft's missing logs" wi
 
 test "idle time is listed once, under the outermost item" with scenarios {
   with_tool(() => {
-    write_file("records.txt", "{stored_for_good}\n2021-01-01..2026-01-01 N1 stored")
+    write_lines("records.txt", "{stored_for_good}\n2021-01-01..2026-01-01 N1 stored")
     expect headline(ask("release", "N1 --rating paved"))
       == "20,000 flights left at paved with engines at low, limited by D1."
     expect ask("history", "L1") == printed("""
@@ -366,7 +368,7 @@ test "idle time is listed once, under the outermost item" with scenarios {
 
 test "a storage log that's no evidence still can't contradict a flight log" with scenarios {
   with_tool(() => {
-    write_file("records.txt", "{stored_for_good}\n2021-01-01..2026-01-01 N1 flew paved=1")
+    write_lines("records.txt", "{stored_for_good}\n2021-01-01..2026-01-01 N1 flew paved=1")
     expect ask("release", "N1 --rating paved")
       == refused("line 14: line 16 already accounts for E1 during some of this period")
   })
@@ -374,7 +376,7 @@ test "a storage log that's no evidence still can't contradict a flight log" with
 
 test "a leg isn't idle on its own word while the engine beside it flies" with scenarios {
   with_tool(() => {
-    write_file(
+    write_lines(
       "records.txt",
       """
         {two_spares}
@@ -403,7 +405,7 @@ fn flown_by_n1(counts: Str) -> Text {
 
 test "flights at a harder rating than the engine's are a gap, for its parts alone" with scenarios {
   with_tool(() => {
-    write_file("records.txt", flown_by_n1("paved=100 high=12000"))
+    write_lines("records.txt", flown_by_n1("paved=100 high=12000"))
     reason = "the log on line 16 has flights at high, but its engine is rated low"
     expect ask("release", "N1 --rating paved")
       == n1_blocked_by(["D1      gap 2021-01-01..2026-01-01: {reason}"])
@@ -431,7 +433,7 @@ const gentle_flights = "paved=1000 low=2000 high=0"
 
 test "an aircraft isn't released at a harder rating than its engine's" with scenarios {
   with_tool(() => {
-    write_file("records.txt", flown_by_n1(gentle_flights))
+    write_lines("records.txt", flown_by_n1(gentle_flights))
     expect ask("release", "N1 --rating high")
       == n1_blocked_by(["D1      its engine is rated low, and high is harder"])
     expect headline(ask("release", "N1 --rating paved"))
@@ -461,7 +463,7 @@ test "an aircraft isn't released at a harder rating than its engine's" with scen
 
 test "a gentler rating than the engine's counts at the engine's" with scenarios {
   with_tool(() => {
-    write_file("records.txt", flown_by_n1(gentle_flights).replace("rated low", "rated high"))
+    write_lines("records.txt", flown_by_n1(gentle_flights).replace("rated low", "rated high"))
     expect ask("history", "D1").stdout.lines()[1] == "Life used: 3/10"
     expect headline(ask("release", "N1 --rating low"))
       == "7,000 flights left at low with engines at high, limited by D1."
@@ -479,7 +481,7 @@ const empty_engine = """
 
 test "an aircraft isn't released with an engine that has no parts on record" with scenarios {
   with_tool(() => {
-    write_file("records.txt", empty_engine)
+    write_lines("records.txt", empty_engine)
     expect ask("release", "N1 --rating paved")
       == n1_blocked_by(["E2      no life-limited parts are on record in it"])
     expect ask("report") == printed("""
@@ -505,7 +507,7 @@ test "an aircraft isn't released with an engine that has no parts on record" wit
 
 test "an empty assembly blocks nothing around it" with scenarios {
   with_tool(() => {
-    write_file("records.txt", "{empty_engine}\n2026-01-01 E2 removed from P1")
+    write_lines("records.txt", "{empty_engine}\n2026-01-01 E2 removed from P1")
     expect headline(ask("release", "N1 --rating paved"))
       == "17,000 flights left at paved with engines at low, limited by D1."
   })
@@ -551,7 +553,7 @@ fn rows_under(heading: Str, outcome: CommandResult) -> List<Text> {
 
 test "a report lists the ratings that are too hard for an aircraft's engines" with scenarios {
   with_tool(() => {
-    write_file("swap.txt", engine_swap.lines().filter(line => not line.contains("L1")).join("\n"))
+    write_lines("swap.txt", engine_swap.lines().filter(line => not line.contains("L1")).join("\n"))
     before = rows_under("Assembly", ask_swap("report", at: "2024-01-01"))
     expect before.filter(row => row.starts_with("N1")) == [
       "N1 | high with engines at low | none approved | D1",
@@ -569,7 +571,7 @@ const february = "2024-02-01..2024-03-01 N1 flew paved=120 gravel=20"
 const march = "2024-03-01..2024-04-01 N1 flew paved=130"
 const at_swap = "2024-02-14 N1 had flown paved=195 gravel=5"
 
-fn write_swap(lines: [Str]) { write_file("swap.txt", "{engine_swap}\n{lines.join("\n")}") }
+fn write_swap(lines: [Str]) { write_lines("swap.txt", "{engine_swap}\n{lines.join("\n")}") }
 
 // Expects the records to be refused, whatever date is asked about.
 fn expect_refusal(lines: [Str], message: Str) {
@@ -643,9 +645,9 @@ test "an acquired aircraft's log is split only once its totals are known" with s
     acquired = engine_swap.replace("N1 made", "N1 acquired")
     lines =
       "{acquired}\n{january}\n{february}\n{march}\n2024-02-14 N1 had flown paved=9195 gravel=5"
-    write_file("swap.txt", lines)
+    write_lines("swap.txt", lines)
     expect n1_problems() == ["D2 | gap 2024-02-14..2024-03-01: the log on line 22 {spans}"]
-    write_file("swap.txt", "{lines}\n2024-01-01 N1 had flown paved=9000")
+    write_lines("swap.txt", "{lines}\n2024-01-01 N1 had flown paved=9000")
     expect_settled_swap()
   })
 }
@@ -742,7 +744,7 @@ const retired_disk = """
   """
 
 fn write_retired(lines: [Str]) {
-  write_file("retired.txt", "{retired_disk}\n{lines.join("\n")}")
+  write_lines("retired.txt", "{retired_disk}\n{lines.join("\n")}")
 }
 
 fn ask_retired(command: Str, arguments: Str = "", at: Str = "2025-01-01") -> CommandResult {
@@ -933,7 +935,7 @@ const one_disk = """
   """
 
 fn write_disk(lines: [Str], opening: Str = one_disk) {
-  write_file("disk.txt", "{opening}\n{lines.join("\n")}\n")
+  write_lines("disk.txt", "{opening}\n{lines.join("\n")}")
 }
 
 fn ask_disk(command: Str, arguments: Str = "", at: Str = "2024-01-01") -> CommandResult {
