@@ -1056,3 +1056,46 @@ test "a release at an unknown rating is blocked, after the item's other problems
     expect outcome.exit_code == 1 and rows_under("Problem", outcome).join("; ") == rows
   })
 }
+
+fn cut_short(line: Int) -> Text {
+  "line {line}: the last line has no line end, so the file may be cut short"
+}
+
+const nineteen_flights = "{one_disk}\n{all_along} N1 flew low=19"
+
+test "a file whose last line has no line end is refused, even if that's a comment" with scenarios {
+  with_tool(() => {
+    write_file("disk.txt", nineteen_flights)
+    expect_disk_refused(cut_short(10))
+    write_file("disk.txt", "{nineteen_flights}\n# the end")
+    expect_disk_refused(cut_short(11))
+  })
+}
+
+test "a file can end with LF or CR LF, or be empty, and a caller's text needs no line end"
+    with scenarios {
+  with_tool(() => {
+    write_file("disk.txt", "{nineteen_flights}{each("\n", "\r\n")}")
+    statement = release_at_low()
+    expect headline(statement) == left_at_low("19,981")
+
+    fleet = Fleet.new(parts_life.parse(nineteen_flights))
+    expect release(assess_one(fleet, "N1", read_moment("2024-01-01")), "low") is :released(same)
+      and parts_life.statement_report(same) == statement.stdout
+
+    for empty in ["", "\u{feff}"] {
+      write_file("disk.txt", empty)
+      expect ask_disk("report")
+        == printed("As of 2024-01-01\n\nNo life-limited parts.\n\nNo assemblies.\n\nNo gaps.")
+    }
+  })
+}
+
+test "a file with the wrong line ends is told so, and not that it's cut short" with scenarios {
+  with_tool(() => {
+    write_file("disk.txt", "{nineteen_flights}\n".replace("\n", "\r"))
+    expect_disk_refused("line 1: a line has to end with LF or CR LF")
+    write_file("disk.txt", "{nineteen_flights}\n\u{1a}")
+    expect_disk_refused("line 11: the line has a control character")
+  })
+}
