@@ -1099,3 +1099,19 @@ test "a file with the wrong line ends is told so, and not that it's cut short" w
     expect_disk_refused("line 11: the line has a control character")
   })
 }
+
+test "wherever a file is cut inside a line, that line is refused" with scenarios {
+  text = example.utf8_lossy().replace("\n", each("\n", "\r\n"))
+  with_tool(() => {
+    var line = 1
+    for last, byte in text.bytes {
+      write_file("disk.txt", text[..last + 1])
+      if byte == '\n' {
+        expect ask_disk("report").exit_code == 0
+        line += 1
+      } else {
+        expect ask_disk("report") == refused(cut_short(line))
+      }
+    }
+  })
+}
