@@ -76,6 +76,8 @@ scrapping a worn-out disk would release the engine that still holds it. So they'
 - The lowest line with an unknown rating is refused, for the first such rating on it. That's reported in
   place of a reading that can't be true, since it may be the cause, and otherwise after every other fault.
 - Only a release is blocked at an unknown rating. `outlook` and `flights_left` still give a caller figures.
+- A file with no last line end is refused for that, unless it isn't UTF-8, or its first unreadable line has
+  a wrong line break or a control character. A file with only a byte order mark is empty.
 - A control character in a name, which only a library's caller can supply, is printed as U+FFFD.
 - If engines decide for every part of an assembly, and it isn't a rated engine itself, a report gives it a
   "none approved" row for each rating that's harder for some part, in byte order, and then one for "any

@@ -35,7 +35,8 @@ be used.
 ## The records
 Write one to a line, in any order, as in [examples/fleet.txt](examples/fleet.txt). Names are single
 words, and case matters. A word that begins with `#` starts a comment. Lines end with LF or CR LF,
-and any other line break inside one is refused.
+and any other line break inside one is refused. The command refuses a file whose last line has no line
+end, even if it's a comment, since the file may be cut short. A library caller's text needs none.
 
 | Record | Meaning |
 |-|-|
@@ -65,11 +66,12 @@ re-rated partway through, the log ends after `--at`, there's no rating or no lim
 were at a harder rating than its engine's. Figures are then marked "at least" and "at most". Records
 that contradict each other are **refused**, with the line. [NOTES.md](NOTES.md) has the finer rules.
 
-There are two limits to what a release can tell you:
+There are limits to what a release can tell you:
 - **The flight logs of items side by side aren't compared.** An engine can have flown 7,000 times while
   a leg on the same aircraft flew once, and both logs are believed.
 - **There's no parts list.** A part that was never entered can't be missed, unless that leaves an engine
   empty or the item with no parts at all. So check the parts that a statement names.
+- **A file can lose records unnoticed** if it's cut at a line end, or is joined to another without one.
 
 ### Scrapping
 From the moment when it's scrapped, a part needs no more logs, and a report leaves it out with all of

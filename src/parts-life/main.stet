@@ -1,6 +1,6 @@
 import cli
 import io
-import parts_life { Assessment, Fleet, assess, parse_moment, release }
+import parts_life { Assessment, Fleet, Records, assess, parse_moment, release }
 
 // Works out the life that's left in aircraft parts, and finds the gaps in their records.
 type Command =
@@ -28,12 +28,13 @@ Command is cli.Cli
 When is cli.Cli { at as "--at DATE" }
 Service is cli.Cli { at as "--at DATE", rating as "--rating RATING" }
 
-type Trouble = bad_date(Text) | unknown_serial(Text) | not_life_limited(Text)
+type Trouble = bad_date(Text) | cut_short(line: Int) | unknown_serial(Text) | not_life_limited(Text)
 
 Trouble is Shown {
   fn text(self) -> Text {
     match self {
       :bad_date(text) => "--at needs a date or an RFC 3339 time, and not {text}"
+      :cut_short(line) => "line {line}: the last line has no line end, so the file may be cut short"
       :unknown_serial(serial) => "{serial} hasn't been made or acquired by then"
       :not_life_limited(serial) => "{serial} has no limit of its own, so ask about a part in it"
     }
@@ -78,7 +79,21 @@ fn run(command: Command) -> u8 {
 
 fn read_moment(text: Str) -> Moment { parse_moment(text) else fail Trouble.bad_date(text) }
 
-fn load(file: cli.File) -> Fleet { Fleet.new(parts_life.parse(io.read_text(file.path()))) }
+fn load(file: cli.File) -> Fleet { Fleet.new(read_records(io.read_text(file.path()))) }
+
+// What's left of a line that was cut can still be a record, with too few flights.
+fn read_records(text: Str) -> Records {
+  if text.ends_with("\n") or text.trim_prefix("\u{feff}").is_empty() {
+    return parts_life.parse(text)
+  }
+
+  // A whole file can end like this too, if it has another system's line ends or end mark.
+  _ = parts_life.parse(text) catch e {
+    if e.mistake is :bad_line_end | :unprintable { fail e }
+  }
+
+  fail Trouble.cut_short(text.count("\n") + 1)
+}
 
 fn assess_one(fleet: Fleet, serial: Str, as_of: Moment) -> Assessment {
   var assessments = assess(fleet, as_of)
