@@ -1115,3 +1115,31 @@ test "wherever a file is cut inside a line, that line is refused" with scenarios
     }
   })
 }
+
+// D1 is worn out and scrapped, and a new disk is made on line 13 and takes its place.
+fn replaced_by(serial: Str) -> Text {
+  """
+    {all_along} N1 flew low=20000
+    2024-01-01 D1 removed from E1
+    2024-01-01 D1 scrapped
+    2024-01-01 {serial} made as DISK
+    2024-01-01 {serial} installed in E1
+    """
+}
+
+test "an invisible character doesn't bring a scrapped serial back as new" with scenarios {
+  (char, code) =
+    each(("\u{200b}", "200B"), ("\u{a0}", "00A0"), ("\u{ad}", "00AD"), ("\u{feff}", "FEFF"))
+  with_tool(() => {
+    write_disk([replaced_by("D1{char}")])
+    expect_disk_refused("line 13: the line has an invisible character, U+{code}")
+  })
+}
+
+test "any letter, an opening byte order mark and invisible characters in comments are accepted"
+    with scenarios {
+  with_tool(() => {
+    write_disk(["{replaced_by("Ø1")} # new\u{200b}\u{a0}disk"], "{each("", "\u{feff}")}{one_disk}")
+    expect headline(release_at_low()) == "20,000 flights left at low, limited by Ø1."
+  })
+}
