@@ -109,3 +109,55 @@ test "however lines end, every record is read or else the text is refused" (line
 
   expect records.events.map(event => event.serial) == serials
 }
+
+// Unicode's Default_Ignorable_Code_Point, and then its spaces beyond ASCII, written out by hand.
+table cannot_be_seen(code: Int) -> Bool {
+  0xad or 0x34f or 0x61c or 0x115f..=0x1160 or 0x17b4..=0x17b5 or 0x180b..=0x180f => true
+  0x200b..=0x200f or 0x202a..=0x202e or 0x2060..=0x206f or 0x3164 or 0xfe00..=0xfe0f => true
+  0xfeff or 0xffa0 or 0xfff0..=0xfff8 or 0x1bca0..=0x1bca3 or 0x1d173..=0x1d17a => true
+  0xe0000..=0xe0fff => true
+  0xa0 or 0x1680 or 0x2000..=0x200a or 0x202f or 0x205f or 0x3000 => true
+  else              => false
+}
+
+fn verdict_on(text: Str) -> Text {
+  _ = parse(text) catch e { return "{e}" }
+  "accepted"
+}
+
+fn invisible_on(line: Int, code: Int) -> Text {
+  "line {line}: the line has an invisible character, U+{code.hex(4).upper_ascii()}"
+}
+
+test "a name can have any character beyond ASCII that can be seen, and no other" {
+  for code in u32(0x80)..=0x10ffff {
+    char = Char.of(code) else continue
+    expected: Text = if code is 0x85 | 0x2028 | 0x2029 {
+      "line 1: a line has to end with LF or CR LF"
+    } else if char.is_unsafe_to_print() {
+      "line 1: the line has a control character"
+    } else if cannot_be_seen(code) {
+      invisible_on(1, code)
+    } else {
+      "accepted"
+    }
+
+    expect verdict_on("rating {char}") == expected
+  }
+}
+
+test "an invisible character is refused anywhere before a comment, and nowhere in one" {
+  char = each('\u{200b}', '\u{a0}', '\u{feff}', '\u{e0041}')
+  record = each("model DISK part low=1 ", "2020-01-01..2020-01-09 N1 flew low=5\t", "")
+  line = "{record}# a remark"
+  for at in 0..=line.size {
+    expect verdict_on("\n{line[..at]}{char}{line[at..]}")
+      == if at <= record.size { invisible_on(2, Int(char)) } else { "accepted" }
+  }
+}
+
+test "the first invisible character is named, unless the line has a control character" {
+  expect verdict_on("2020-01-02 D\u{2060}1\u{ad} made\u{a0}as DISK") == invisible_on(1, 0x2060)
+  expect verdict_on("\u{feff}\u{feff}rating paved") == invisible_on(1, 0xfeff)
+  expect mistake_in("2020-01-02 D\u{200b}1\u{202e} overhauled") == :unprintable
+}
