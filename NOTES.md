@@ -78,6 +78,9 @@ scrapping a worn-out disk would release the engine that still holds it. So they'
 - Only a release is blocked at an unknown rating. `outlook` and `flights_left` still give a caller figures.
 - A file with no last line end is refused for that, unless it isn't UTF-8, or its first unreadable line has
   a wrong line break or a control character. A file with only a byte order mark is empty.
+- A line with a control character, such as a mark that changes the direction of text, is refused for that
+  even if an invisible one comes first. A form feed or a CR at either end of a line is ignored.
+- Only text is checked for invisible characters, and not the names in records that a caller builds.
 - A control character in a name, which only a library's caller can supply, is printed as U+FFFD.
 - If engines decide for every part of an assembly, and it isn't a rated engine itself, a report gives it a
   "none approved" row for each rating that's harder for some part, in byte order, and then one for "any

@@ -38,6 +38,10 @@ words, and case matters. A word that begins with `#` starts a comment. Lines end
 and any other line break inside one is refused. The command refuses a file whose last line has no line
 end, even if it's a comment, since the file may be cut short. A library caller's text needs none.
 
+Outside comments, a line can't have an **invisible** character: one that Unicode calls default ignorable,
+or any space but the plain space and the tab. An opening byte order mark is accepted. So are the letters
+of any script, and names that only look alike, as with a Latin and a Cyrillic A, are different names.
+
 | Record | Meaning |
 |-|-|
 | `model DISK part 24k=20000 27k=15000` | A model, its kind and its limit at each rating. The kinds are `aircraft`, `engine`, `assembly` and `part`. A part needs limits, and the others may have them. |

@@ -1,5 +1,6 @@
 // Reads records from text, one to a line. README.md describes the notation.
 
+import unicode
 import ./life { Flights, Limit }
 import ./period { Period, parse_moment }
 import ./records { Action, Event, Kind, Model, Reading, Records, Usage }
@@ -7,24 +8,41 @@ import ./records { Action, Event, Kind, Model, Reading, Records, Usage }
 pub data Unreadable { line: Int, mistake: Mistake }
 
 Unreadable is Shown {
-  fn text(self) -> Text { "line {@line}: {@mistake.message}" }
+  fn text(self) -> Text { "line {@line}: {@mistake.message()}" }
 }
 
-pub table Mistake | message: Str {
-  bad_line_end    | "a line has to end with LF or CR LF"
-  unprintable     | "the line has a control character"
-  unknown_record  | "expected a model, an event or a log"
-  bad_kind        | "a model's kind is aircraft, engine, assembly or part"
-  bad_moment      | "expected a date such as 2020-01-31, or a time such as 2020-01-31T14:00:00Z"
-  bad_period      | "expected a period such as 2020-01-01..2020-02-01, which ends after it begins"
-  bad_count       | "expected a rating and a whole number, such as standard=120"
-  bad_limit       | "a limit is at least 1"
-  repeated_rating | "a rating is named twice"
+pub type Mistake =
+  | bad_line_end
+  | unprintable
+  | invisible(Char)
+  | unknown_record
+  | bad_kind
+  | bad_moment
+  | bad_period
+  | bad_count
+  | bad_limit
+  | repeated_rating
+
+pub fn Mistake.message(self) -> Text {
+  match self {
+    :bad_line_end => "a line has to end with LF or CR LF"
+    :unprintable => "the line has a control character"
+    :invisible(char) => "the line has an invisible character, U+{Int(char).hex(4).upper_ascii()}"
+    :unknown_record => "expected a model, an event or a log"
+    :bad_kind => "a model's kind is aircraft, engine, assembly or part"
+    :bad_moment => "expected a date such as 2020-01-31, or a time such as 2020-01-31T14:00:00Z"
+    :bad_period => "expected a period such as 2020-01-01..2020-02-01, which ends after it begins"
+    :bad_count => "expected a rating and a whole number, such as standard=120"
+    :bad_limit => "a limit is at least 1"
+    :repeated_rating => "a rating is named twice"
+  }
 }
 
 pub fn parse(text: Str) -> Records fails Unreadable {
   var records = Records {}
-  for index, content in text.trim_prefix("\u{feff}").lines() {
+
+  // `lines` drops an opening byte order mark.
+  for index, content in text.lines() {
     line = index + 1
     read_line(edit records, line, content) catch mistake { fail Unreadable { line, mistake } }
   }
@@ -42,6 +60,14 @@ fn read_line(edit records: Records, line: Int, content: Str) fails Mistake {
 
   // Names are printed in reports, where these could hide or forge a line.
   if words.any(word => word.chars.any(char => char.is_unsafe_to_print())) { fail :unprintable }
+
+  // With one of these, two names could differ and look the same.
+  for word in words {
+    if word.is_ascii() { continue }
+    for char in word.chars {
+      if char.is_space() or unicode.is_default_ignorable(char) { fail :invisible(char) }
+    }
+  }
 
   match words {
     [] => {}
