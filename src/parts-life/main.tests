@@ -1143,3 +1143,43 @@ test "any letter, an opening byte order mark and invisible characters in comment
     expect headline(release_at_low()) == "20,000 flights left at low, limited by Ø1."
   })
 }
+
+// D1 is scrapped at the end of its life, but N1's log on line 12 goes on.
+const flown_as_scrap = """
+  2020-01-01..2022-01-01 N1 flew low=20000
+  2022-01-01 D1 scrapped
+  2022-01-01..2024-01-01 N1 flew low=5000
+  """
+
+const flew_on = "none: logged as flying after it was scrapped on 2022-01-01"
+
+test "a report keeps a scrapped part that flew on, with its gaps, installed or not" with scenarios {
+  with_tool(() => {
+    write_disk([flown_as_scrap, "2024-01-01 D1 removed from E1"])
+    expect ask_disk("report") == printed("""
+      As of 2024-01-01
+
+      Part  Model  In  Life used      Flights left
+      D1    DISK   -   5/4 (overrun)  {flew_on}
+
+      Assembly  Rating  Flights left  Limited by
+      E1        -       no parts      -
+      N1        -       no parts      -
+
+      No gaps.
+      """)
+
+    midway = ask_disk("report", at: "2023-01-01")
+    expect rows_under("Life used", midway) == ["D1 | DISK | E1 | at least 1/1 | {flew_on}"]
+    expect rows_under("Reason", midway)
+      == ["D1 | 2022-01-01..2023-01-01 | the log on line 12 ends later"]
+  })
+}
+
+test "a report leaves out a scrapped part that no later flights have reached" with scenarios {
+  (removal, at) = each(("2024-01-01", "2022-01-01"), ("2022-01-01", "2024-01-01"))
+  with_tool(() => {
+    write_disk([flown_as_scrap, "{removal} D1 removed from E1"])
+    expect ask_disk("report", at: at).stdout.lines()[2] == "No life-limited parts."
+  })
+}
