@@ -1186,7 +1186,16 @@ test "a scrapping changes no earlier answer, gives no life back and frees nothin
   }
 }
 
-test "a report loses no part or gap but those of scrapped parts" (seed: u64) {
+// Whether a log with flights covers the part on some earlier day, when it had been scrapped.
+fn World.has_flown_as_scrap(self, part: Str, as_of: Int) -> Bool {
+  @logs.any(log => {
+    log.has_flights() and @days[min(log.from, as_of)..min(log.until, as_of)].any(each => {
+      each.scrapped.has(part) and each.chain(part).has(log.serial)
+    })
+  })
+}
+
+test "a report loses no part or gap but those of scrapped parts that flew no more" (seed: u64) {
   var rng = random.new(seed)
   var world = world_with_scrappings(edit rng)
   fleet = world.load() catch _ { return }
@@ -1194,9 +1203,12 @@ test "a report loses no part or gap but those of scrapped parts" (seed: u64) {
   today = world.days[as_of]
   sections = fleet_report(fleet, day(as_of)).split_text("\n\n").list()
   for serial, model in today.models {
-    is_listed = has_limits(model) and not today.scrapped.has(serial)
+    flew_on = world.has_flown_as_scrap(serial, as_of)
+    is_listed = has_limits(model) and (flew_on or not today.scrapped.has(serial))
     has_gap = today.acquired.has(serial) or not world.trace_of(serial, as_of).gaps.is_empty()
-    expect sections[1].contains("\n{serial} ") == is_listed
+    row = sections[1].lines().first_where(each => each.starts_with("{serial} "))
+    expect (row is not none) == is_listed
+    expect (row is some(text) and text.contains("none: logged as flying after")) == flew_on
     expect sections[3].contains("\n{serial} ") == (is_listed and has_gap)
   }
 }
