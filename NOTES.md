@@ -1,12 +1,7 @@
 # Notes
 
 ## Open questions
-Should records be refused if they scrap a part that's still installed, install a scrapped part, or give
-one flights? The ticket for scrapping doesn't list those refusals, and says that a scrapped part is left
-out of every answer and that its history stops. On such records that would break rules 1, 5 and 6 below:
-scrapping a worn-out disk would release the engine that still holds it. So they're accepted, and:
-- While a scrapped part is installed, it blocks everything around it, and leaves that no flights.
-- A log with flights that reaches a part after its scrapping still counts, or is a gap, as for any part.
+None.
 
 ## Rules that must always hold
 1. The life that a part has used is exact: every flight that it made counts once, at the limit for
@@ -28,6 +23,7 @@ scrapping a worn-out disk would release the engine that still holds it. So they'
 14. Once a part has been aboard from one known total to another, it's never released with fewer flights
     counted than its aircraft made between them.
 15. No flight is counted, and nothing is released, at an unknown rating.
+16. A report never leaves out a part that was logged as flying after its scrapping.
 
 ## Other rules
 - A modification changes only what later flights cost, and the fraction used carries over. A maker's
@@ -88,6 +84,9 @@ scrapping a worn-out disk would release the engine that still holds it. So they'
 - If several parts limit an assembly equally, the first serial in byte order is named.
 - A part that was flown past its life is reported as overrun, with 0 flights left.
 - A scrapped part has 0 flights left, but its release says "it has no flights left" only if it's worn out.
-- Scrapping doesn't remove a part from its assembly. Until it's removed, a report names it only where it
-  limits an assembly, as "D1 (scrapped)". Its history lists no move after the scrapping.
+- Records are accepted though they scrap a part that's still installed, install a scrapped part, or give
+  one flights. While it's installed, it blocks everything around it, and leaves that no flights. A log with
+  flights that reaches it after its scrapping still counts, or is a gap, as for any part.
+- Where a scrapped part limits an assembly, a report calls it "D1 (scrapped)", whether or not it has a row
+  of its own. Its history lists no move after the scrapping.
 - All the logs together, written and worked out, can have at most 2^63 - 1 flights.

@@ -79,12 +79,13 @@ There are limits to what a release can tell you:
 
 ### Scrapping
 From the moment when it's scrapped, a part needs no more logs, and a report leaves it out with all of
-its gaps. Its history stops there, and its own release is blocked. It can't be scrapped again, modified
-or overhauled, and its serial stays taken.
+its gaps, unless it flew on. Its history stops there, and its own release is blocked. It can't be scrapped
+again, modified or overhauled, and its serial stays taken.
 
 **Record its removal too,** which can be on the same date. While the records have a scrapped part
-installed, whatever holds it has no flights left and isn't released. Any flights that are logged for the
-part after its scrapping still show in its history.
+installed, whatever holds it has no flights left and isn't released. If a log with flights reaches the part
+for any time after its scrapping, they still count and show in its history. From then on a report keeps
+its row and all its gaps, installed or not, and says that it was "logged as flying after it was scrapped".
 
 ### Readings
 If an engine is swapped partway through its aircraft's log, add a reading at the swap. An aircraft's
@@ -158,6 +159,7 @@ rule below:
 | An item is released exactly when the rating is known, it has parts, it holds no empty engine, and each part has a record of manufacture, no gap and a flight left. The statement gives the item's flights left and limiting part. Those flights also fit any limit that a part has for the stated rating. | |
 | A blocked release gives every problem of every part, each empty engine, and the item itself if it has no parts or the rating is unknown, and nothing else. | The order of the problems, and that none is given twice. |
 | Once a part is scrapped, neither it nor anything that holds it is released. Only a part can be scrapped, and only once. A scrapping changes nothing but that part's scrapping date, and a history for an earlier moment doesn't have that date. | That every answer for an earlier moment is the same as without it, and that later work on the part is refused. |
+| A scrapped part is found to have flown on just when a log with flights has reached it since its scrapping. | That a report then keeps its row and its gaps. |
 
 One thing that you might expect from those rules doesn't hold. **A known rating that an engine's part has
 no limit for is never harder.** The aircraft's flights at it count at the engine's rating, and the

@@ -72,6 +72,13 @@ pub fn History.is_complete(self) -> Bool {
   @has_manufacture_record and @gaps.is_empty()
 }
 
+// Whether a log with flights has reached the part since its scrapping. Nothing else is listed then.
+internal fn History.has_flown_as_scrap(self) -> Bool {
+  scrapped_at = @scrapped_at else return false
+  @stretches.any(stretch => stretch.period.until > scrapped_at)
+    or @gaps.any(gap => gap.period.until > scrapped_at)
+}
+
 internal fn History.trace(fleet: Fleet, part: Item, as_of: Moment) -> History {
   proved require identical(fleet.items.get(part.serial), part)
   claim result.is_of(fleet, part, as_of)
@@ -362,6 +369,29 @@ pub proof fn every_flight_counts_once(
     }
   } by {
     only_one_logs(fleet, part.serial, moment, carrier, other)
+  }
+}
+
+// So a part is found to have flown as scrap just when a log with flights reached it then.
+pub proof fn flying_as_scrap_is_found(history: History, fleet: Fleet, part: Item) {
+  require fleet.logs_agree(), history.is_of(fleet, part, history.as_of)
+
+  claim history.has_flown_as_scrap() == any moment: Moment {
+    part.first_seen <= moment < history.as_of
+      and part.is_scrapped_by(moment)
+      and has_flights(fleet, part.serial, moment)
+  }
+
+  if history.scrapped_at is some(at) {
+    prove every stretch in history.stretches {
+      stretch.period.until <= at
+        or times_listed(history.stretches, history.gaps, max(at, stretch.period.from)) > 0
+    }
+
+    prove every gap in history.gaps {
+      gap.period.until <= at
+        or times_listed(history.stretches, history.gaps, max(at, gap.period.from)) > 0
+    }
   }
 }
 

@@ -2,13 +2,14 @@
 
 import printf
 import unicode
-import ./assessment { Assessment, Remaining, assess }
+import ./assessment { Assessment, Part, Remaining, assess }
 import ./fleet { Fleet, Item }
 import ./history { Gap, History, Stretch }
 import ./period { moment_text }
 import ./release { Blocker, Problem, Statement }
 
-// Every life-limited part that isn't scrapped, every assembly that has any, and every gap.
+// Every life-limited part with its gaps, and every assembly. A scrapped part is left out, unless it
+// went on flying.
 pub fn fleet_report(fleet: Fleet, as_of: Moment) -> Text {
   var parts = List<List<Text>>(), assemblies = List<List<Text>>(), gaps = List<List<Text>>()
   assessments = assess(fleet, as_of)
@@ -19,20 +20,15 @@ pub fn fleet_report(fleet: Fleet, as_of: Moment) -> Text {
       assemblies.append(outlook_rows(fleet, assessment, item.ratings.at(as_of)))
     }
 
-    if item.is_scrapped_by(as_of) { continue }
     part = assessment.own_part() else continue
     history = part.history
-    bound = if history.is_complete() { "" } else { "at most " }
-    left = part.model.limits.map((rating, limit) => {
-      "{bound}{history.life.flights_left(limit).with_commas()} at {rating}"
-    })
-
+    if history.scrapped_at is not none and not history.has_flown_as_scrap() { continue }
     parts.push([
       serial,
       part.model.name,
       item.assemblies.at(as_of) else "-",
       life_text(history),
-      left.join("; "),
+      flights_left_text(part),
     ])
 
     for (period, reason) in missing_evidence(history) { gaps.push([serial, period, reason]) }
@@ -42,6 +38,21 @@ pub fn fleet_report(fleet: Fleet, as_of: Moment) -> Text {
     + section(["Part", "Model", "In", "Life used", "Flights left"], parts, "No life-limited parts.")
     + section(["Assembly", "Rating", "Flights left", "Limited by"], assemblies, "No assemblies.")
     + section(["Part", "Gap", "Reason"], gaps, "No gaps.")
+}
+
+// For a part that has a row in the report.
+fn flights_left_text(part: Part) -> Text {
+  history = part.history
+  if history.scrapped_at is some(at) {
+    return "none: logged as flying after it was scrapped on {moment_text(at)}"
+  }
+
+  bound = if history.is_complete() { "" } else { "at most " }
+  left = part.model.limits.map((rating, limit) => {
+    "{bound}{history.life.flights_left(limit).with_commas()} at {rating}"
+  })
+
+  left.join("; ")
 }
 
 fn outlook_rows(fleet: Fleet, assessment: Assessment, current_rating: Str?) -> List<List<Text>> {
@@ -59,7 +70,7 @@ fn outlook_rows(fleet: Fleet, assessment: Assessment, current_rating: Str?) -> L
     label = if current_rating == rating { "{rating} (current)" } else { rating }
     service = label + engines_text(assessment, rating)
 
-    // A scrapped part has no row of its own to explain the figure.
+    // A scrapped part may have no row of its own to explain the figure.
     is_scrapped = fleet.item(outlook.limited_by).is_scrapped_by(assessment.as_of)
     limited_by = if is_scrapped { "{outlook.limited_by} (scrapped)" } else { outlook.limited_by }
     rows.push([assessment.serial, service, remaining_text(outlook.remaining), limited_by])
