@@ -3,8 +3,9 @@
 
 Each aircraft has a daily log for 20 years and two engines of 20 disks. Every year the engines move
 on to the next aircraft and change their rating. Pass the number of aircraft, which is 30 by default.
-Then it does the same with a reading for every day, and expects the same answers. Last, it
-scraps as many spare disks again, which have gaps, and expects the same report.
+Then it does the same with a reading for every day, and expects the same answers. Next it
+scraps as many spare disks again, which have gaps, and expects the same report until they fly on. Last,
+it spoils the records in several ways, and expects each refusal to name the right line.
 """
 import subprocess
 import sys
@@ -103,3 +104,36 @@ fleet.write_text("\n".join(lines) + "\n")
 assert run("report") == report
 assert "\n2005-01-01..2010-01-01 " in run("history", "S0-0")
 assert f"\n{fewest:,} flights left at high" in run("release", "E0", "--rating", "high")
+
+# Each spare flies once more, and is back in the report with its gap.
+lines = [line.replace("2030-01-01 S", "2015-01-01 S") for line in lines]
+lines += [f"2015-01-01..2015-01-02 S{engine}-{disk} flew low=1" for engine, disk in used]
+fleet.write_text("\n".join(lines) + "\n")
+flown_on = run("report")
+assert flown_on.count("logged as flying after it was scrapped on 2010-01-01\n") == len(used)
+assert flown_on.count(" 2000-01-01..2005-01-01 ") == len(used)
+
+
+def refusal(text):
+    fleet.write_text(text)
+    outcome = subprocess.run([program, "report", fleet, "--at", "2020-01-01"], capture_output=True, text=True)
+    assert outcome.returncode == 2 and outcome.stdout == "", outcome.returncode
+    return outcome.stderr.removeprefix("parts-life: ").rstrip()
+
+
+text = "\n".join(lines)
+assert refusal(text) == f"line {len(lines)}: the last line has no line end, so the file may be cut short"
+assert refusal(f"{text}\u200b\n") == f"line {len(lines)}: the line has an invisible character, U+200B"
+first = next(number for number, line in enumerate(lines, 1) if " line=" in line)
+assert refusal(text.replace("rating line", "rating Line") + "\n") == f"line {first}: there's no rating line"
+
+# Each day's log is an engine's own, and a day in store keeps its aircraft's from being worked out.
+lines = [line for line in lines if " line=" not in line]
+first = len(lines) + 1
+for engine in engines[::2]:
+    for ordinal in range(date(2000, 1, 2).toordinal(), date(2020, 1, 1).toordinal()):
+        lines.append(f"{date.fromordinal(ordinal)}..{date.fromordinal(ordinal + 1)} E{engine} flew low=1")
+for aircraft in range(aircraft_count):
+    lines += [f"2000-01-01T12:00:00Z..2000-01-02 N{aircraft} stored", f"2020-01-01 N{aircraft} had flown line=9"]
+covered = f"the readings of N{2000 % aircraft_count} already account for E0 during some of this period"
+assert refusal("\n".join(lines) + "\n") == f"line {first}: {covered}"
