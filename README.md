@@ -73,8 +73,11 @@ that contradict each other are **refused**, with the line. [NOTES.md](NOTES.md) 
 There are limits to what a release can tell you:
 - **The flight logs of items side by side aren't compared.** An engine can have flown 7,000 times while
   a leg on the same aircraft flew once, and both logs are believed.
-- **There's no parts list.** A part that was never entered can't be missed, unless that leaves an engine
-  empty or the item with no parts at all. So check the parts that a statement names.
+- **There's no parts list.** A part that was never entered isn't missed, and nor is one that's removed and
+  never replaced, unless that leaves an engine empty or the item with no parts at all. So check the parts
+  that a statement names.
+- **A later reading with a wrong date can turn unlogged time into idle time.** If 2022's totals are dated
+  2204, the aircraft is taken to have stood still since 2022.
 - **A file can lose records unnoticed** if it's cut at a line end, or is joined to another without one.
 
 ### Scrapping
@@ -173,11 +176,13 @@ Three things that the proofs rely on are checked on every call, which panics if 
 
 The tests compare the library with a separate day-by-day model, on random fleets and on careless
 records that reach every refusal of an event. Any kind of item can have limits there, and be made late
-or acquired, aircraft can have readings, some of them wrong, and parts can be scrapped, installed or not.
-They also fly each statement's flights, and then one more.
+or acquired, aircraft can have readings, some of them wrong, and holes in their logs that other items' logs
+fill, and parts can be scrapped, installed or not. They also fly each statement's flights, and then one
+more. Other tests misspell ratings at random, cut a file at every byte, and try every character beyond
+ASCII in a name.
 
 test/from_outside.py adds the library to another project, and runs the sample above there.
 test/size.py checks the built command against Python's fractions, on 225,000 records and 1,200 parts,
-and again with daily readings and with scrapped spares. With 1.5 million records and 8,000 parts, a
-command took about 4 seconds and 870 MB. With 2 million, of which 1.5 million were readings, it took
-4 to 7 seconds and 1.2 GB.
+and again with daily readings, with scrapped spares and with records that it has to refuse. With 1.5
+million records and 8,000 parts, a command took about 4 seconds and 870 MB. With 2 million, of which 1.5
+million were readings, it took 4 to 7 seconds and 1.2 GB.
