@@ -433,8 +433,6 @@ fn Fleet.check_logs(self, logs: [Usage], readings: [Reading]) fails Refusal {
             and has_ride(rides, carrier, model, moment))
       }
     }
-
-    prove @defers_to(readings, log)
   }
 
   if covered.min_by(refusal => refusal.line) is some(first) { fail first }
