@@ -151,7 +151,7 @@ rule below:
 | If an aircraft's readings are accepted, they and its own logs can all be true together, starting from 0 at its manufacture. So its logs between two known totals, if they cover all that time, add up to the difference. | That readings which can't be true get a refusal and not a panic. |
 | A part is never in two assemblies at once, and never has two models at once. No modification changes its kind, or whether it's life-limited. | Refusing an impossible installation, such as of an assembly inside itself. |
 | Two logs never cover one item at the same time, unless neither has flights. | |
-| From an aircraft's manufacture, or else its first reading, until its last reading, no accepted log of an item that's aboard has flights. | That a part is never released with fewer flights than its aircraft's totals show for its time aboard. |
+| No other item's log with flights is accepted if it covers time aboard an aircraft between that aircraft's manufacture, or else its first reading, and its last reading. | That a part is never released with fewer flights than its aircraft's totals show for its time aboard. |
 | Every flight log that has reached a part by the date asked about, at any depth, is a gap or else counts once and in full, at the limits of the part's model at the time. No other flights count. | That a log which could be counted isn't called a gap, and each gap's reason. |
 | An aircraft's flights count at the rating of the nearest engine around a part, or as logged if there's none. A log of that engine, or of something in it, counts as logged, whatever the engine is rated. If the part has a limit for the rating that a flight was logged at, the flight never counts at a higher one. | |
 | Every moment from when a part was first seen until any scrapping is listed just once, in a gap or under a log. After a scrapping, just the time that logs with flights reach is listed. A log with no flights covers only time when its own item was installed in nothing. | That a log with no flights covers all the time that it should. |

@@ -1,5 +1,5 @@
-// What a certification writer supplies, and why it can be refused. Each record has a `line`, which
-// is only used to point at it in a refusal or a report.
+// What a certification writer supplies, and why it can be refused. A record's `line` is only used
+// to point at it in a refusal or a report.
 
 import ./life { Flights, Limit }
 import ./period { Period }
