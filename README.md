@@ -39,8 +39,8 @@ and any other line break inside one is refused. The command refuses a file whose
 end, even if it's a comment, since the file may be cut short. A library caller's text needs none.
 
 Outside comments, a line can't have an **invisible** character: one that Unicode calls default ignorable,
-or any space but the plain space and the tab. An opening byte order mark is accepted. So are the letters
-of any script, and names that only look alike, as with a Latin and a Cyrillic A, are different names.
+or any space but the plain space and the tab. An opening byte order mark is accepted. So are the visible
+letters of any script, and names that only look alike, as with a Latin and a Cyrillic A, are different.
 
 | Record | Meaning |
 |-|-|
@@ -87,8 +87,9 @@ again, modified or overhauled, and its serial stays taken.
 
 **Record its removal too,** which can be on the same date. While the records have a scrapped part
 installed, whatever holds it has no flights left and isn't released. If a log with flights reaches the part
-for any time after its scrapping, they still count and show in its history. From then on a report keeps
-its row and all its gaps, installed or not, and says that it was "logged as flying after it was scrapped".
+for any time after its scrapping, that log still counts, or is a gap, and shows in its history. From then on
+a report keeps its row and all its gaps, installed or not, and says that it was "logged as flying after it
+was scrapped".
 
 ### Readings
 If an engine is swapped partway through its aircraft's log, add a reading at the swap. An aircraft's
@@ -175,11 +176,11 @@ Three things that the proofs rely on are checked on every call, which panics if 
   The rule that accepted readings can all be true rests on this.
 
 The tests compare the library with a separate day-by-day model, on random fleets and on careless
-records that reach every refusal of an event. Any kind of item can have limits there, and be made late
-or acquired, aircraft can have readings, some of them wrong, and holes in their logs that other items' logs
-fill, and parts can be scrapped, installed or not. They also fly each statement's flights, and then one
-more. Other tests misspell ratings at random, cut a file at every byte, and try every character beyond
-ASCII in a name.
+records that reach every refusal of an event but an unknown rating. Any kind of item can have limits
+there, and be made late or acquired. Aircraft can have readings, some of them wrong, and holes in their
+logs that other items' logs fill, and parts can be scrapped, installed or not. The tests also fly each
+statement's flights and then one more, misspell ratings at random, cut a file at every byte, and try
+every character beyond ASCII in a name.
 
 test/from_outside.py adds the library to another project, and runs the sample above there.
 test/size.py checks the built command against Python's fractions, on 225,000 records and 1,200 parts,
