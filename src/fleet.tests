@@ -1,4 +1,4 @@
-import ./helpers { day, days, fleet_with, records_with }
+import ./helpers { already_read, day, days, fleet_with, records_with }
 
 fn refusal_of(lines: Str) -> Text {
   _ = fleet_with(lines) catch e { return "{e}" }
@@ -177,10 +177,6 @@ test "a scrapping comes last among the events at its moment" {
     """)
 
   expect fleet.item(each("D1", "D2")).scrapped_at == day(5)
-}
-
-fn already_read(line: Int, serial: Str, aircraft: Str = "N1") -> Text {
-  "line {line}: the readings of {aircraft} already account for {serial} during some of this period"
 }
 
 // N1's totals aren't known in February, so no log is worked out on either side of it.

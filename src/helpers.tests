@@ -32,3 +32,8 @@ pub fn records_with(lines: Str) -> Records {
 }
 
 pub fn fleet_with(lines: Str) -> Fleet { Fleet.new(records_with(lines)) }
+
+// The refusal of a log that an aircraft's readings account for.
+pub fn already_read(line: Int, serial: Str, aircraft: Str = "N1") -> Text {
+  "line {line}: the readings of {aircraft} already account for {serial} during some of this period"
+}

@@ -1,5 +1,6 @@
 import shlex
 import server/scenarios { CommandResult, run_command, write_file }
+import /src/helpers { already_read }
 
 const example: [u8] = embed "../../examples/fleet.txt"
 
@@ -9,6 +10,138 @@ fn with_tool(scene: fn()) {
 }
 
 fn write_lines(name: Str, lines: Str) { write_file(name, "{lines}\n") }
+
+// Records that tests add their own lines to, and the date that they usually ask about.
+data Sample { at: Text, opening: Text }
+
+// A new aircraft with one engine and one disk. Lines that follow these are numbered from 10.
+const one_disk = Sample {
+  at: "2024-01-01",
+  opening: """
+    model JET aircraft
+    model FAN engine
+    model DISK part low=20000 high=10000
+    2020-01-01 N1 made as JET
+    2020-01-01 E1 made as FAN
+    2020-01-01 E1 rated low
+    2020-01-01 D1 made as DISK
+    2020-01-01 D1 installed in E1
+    2020-01-01 E1 installed in N1
+    """,
+}
+
+// An engine and a leg, which are spares for a year and are then installed in an aircraft. Lines
+// that follow these are numbered from 14.
+const two_spares = Sample {
+  at: "2026-01-01",
+  opening: """
+    model JET aircraft
+    model FAN engine
+    model POD assembly
+    model DISK part low=20000 high=10000
+    model LEG part paved=60000 low=50000 high=40000
+    2020-01-01 N1 made as JET
+    2020-01-01 E1 made as FAN
+    2020-01-01 D1 made as DISK
+    2020-01-01 L1 made as LEG
+    2020-01-01 D1 installed in E1
+    2020-01-01 E1 rated low
+    2021-01-01 E1 installed in N1
+    2021-01-01 L1 installed in N1
+    """,
+}
+
+// N1's engine is swapped in the middle of February. Lines that follow these are numbered from 21.
+const engine_swap = Sample {
+  at: "2024-04-01",
+  opening: """
+    model JET aircraft
+    model FAN engine
+    model DISK part low=20000 high=10000
+    model LEG part paved=60000 gravel=40000
+    2024-01-01 N1 made as JET
+    2024-01-01 L1 made as LEG
+    2024-01-01 E1 made as FAN
+    2024-01-01 D1 made as DISK
+    2024-01-01 E2 made as FAN
+    2024-01-01 D2 made as DISK
+    2024-01-01 D1 installed in E1
+    2024-01-01 D2 installed in E2
+    2024-01-01 E1 rated low
+    2024-01-01 E2 rated high
+    2024-01-01 L1 installed in N1
+    2024-01-01 E1 installed in N1
+    2024-02-14 E1 removed from N1
+    2024-02-14 E2 installed in N1
+    2024-01-01..2024-02-14 E2 stored
+    2024-02-14..2025-01-01 E1 stored
+    """,
+}
+
+// D1 comes out of E1 with 1,000 flights left. Lines that follow these are numbered from 12.
+const retired_disk = Sample {
+  at: "2025-01-01",
+  opening: """
+    model FAN engine
+    model DISK part low=20000 high=10000
+    2020-01-01 E1 made as FAN
+    2020-01-01 E1 rated low
+    2020-01-01 D1 made as DISK
+    2020-01-01 D1 installed in E1
+    2020-01-01..2024-01-01 E1 flew low=19000
+    2024-01-01 D1 removed from E1
+    2024-01-01 D2 made as DISK
+    2024-01-01 D2 installed in E1
+    2024-01-01..2025-01-01 E1 flew low=1000
+    """,
+}
+
+fn Sample.replacing(self, text: Str, replacement: Str) -> Sample {
+  Sample { ..self, opening: @opening.replace(text, replacement) }
+}
+
+// Writes records.txt.
+fn Sample.write(self, lines: [Str]) { write_lines("records.txt", "{@opening}\n{lines.join("\n")}") }
+
+// Runs a command on records.txt.
+fn Sample.ask(self, command: Str, arguments: Str = "", at: Str? = none) -> CommandResult {
+  run_command("{command} records.txt {arguments} --at {at else @at}")
+}
+
+// Expects a release to be blocked, and returns its rows.
+fn Sample.why_blocked(self, arguments: Str, at: Str? = none) -> List<Text> {
+  outcome = @ask("release", arguments, at)
+  expect outcome.exit_code == 1
+  rows_under("Problem", outcome)
+}
+
+// Some of these are before each sample's records, and some are among them.
+const assorted_dates =
+  "2019-01-01 2020-06-01 2021-01-01 2023-01-01 2024-01-01 2024-02-14 2024-04-01 2025-01-01"
+
+// Expects records.txt to be refused, whatever is asked.
+fn expect_refusal(message: Str) {
+  for at in assorted_dates.words() {
+    expect run_command("release records.txt N1 --rating low --at {at}") == refused(message)
+    expect run_command("history records.txt D1 --at {at}") == refused(message)
+    expect run_command("report records.txt --at {at}") == refused(message)
+  }
+}
+
+// The line under the title, which has a statement's flights left or a history's life used. It's
+// none unless the command succeeded.
+fn summary(outcome: CommandResult) -> Text? {
+  if outcome.exit_code == 0 { outcome.stdout.lines()[1] } else { none }
+}
+
+// The rows of the first table that has this heading, with a bar between cells.
+fn rows_under(heading: Str, outcome: CommandResult) -> List<Text> {
+  found = outcome.stdout.split_text("\n\n").first_where(each => each.cut('\n').0.contains(heading))
+    else return []
+  found.lines()[1..].map(row => {
+    row.split_text("  ").map(cell => cell.trim()).filter(cell => cell != "").join(" | ")
+  })
+}
 
 fn printed(lines: Str, exit_code: u8 = 0) -> CommandResult {
   CommandResult { exit_code, stdout: "{lines}\n" }
@@ -233,27 +366,19 @@ test "an engine or an aircraft with limits is reported as a part and as an assem
   })
 }
 
-// All of N1's parts are in its engine, so it can be released for any known service but a harder
-// one.
-const one_engine = """
-  model JET aircraft
-  model FAN engine
-  model DISK part low=20000 high=10000
-  2020-01-01 N1 made as JET
-  2020-01-01 E1 made as FAN
-  2020-01-01 D1 made as DISK
-  2020-01-01 E1 rated low
-  2020-01-01 E1 installed in N1
-  2020-01-01 D1 installed in E1
-  2020-01-01..2021-01-01 N1 flew short=5000
-  rating short
-  """
+// All of N1's parts are in its engine, so after this it can be released for any known service but a
+// harder one.
+const short_flights = "2020-01-01..2021-01-01 N1 flew short=5000\nrating short"
+
+fn release_after_short_flights(option: Str) -> CommandResult {
+  one_disk.ask("release", "N1 {option}", "2021-01-01")
+}
 
 test "a rating that isn't one word gets no statement" with scenarios {
   with_tool(() => {
-    write_lines("one.txt", one_engine)
+    one_disk.write([short_flights])
     rating = each("", "short, or 99,000 at long", "short.\nRELEASED:N2", "\u{1b}[2J")
-    outcome = run_command("release one.txt N1 --rating '{rating}' --at 2021-01-01")
+    outcome = release_after_short_flights("--rating '{rating}'")
     expect outcome.exit_code == 2 and outcome.stdout == ""
   })
 }
@@ -263,10 +388,10 @@ test "a statement is for one service, whatever is passed as the rating" (rating:
   with_tool(() => {
     declaration = "rating {rating}"
     is_declared = (parts_life.parse(declaration).ratings == [rating]) catch _ { false }
-    write_lines("one.txt", if is_declared { "{one_engine}\n{declaration}" } else { one_engine })
+    one_disk.write([short_flights, if is_declared { declaration } else { "" }])
     option = shlex.join(["--rating={rating}"])
-    outcome = run_command("release one.txt N1 {option} --at 2021-01-01")
-    plain = run_command("release one.txt N1 --rating short --at 2021-01-01").stdout
+    outcome = release_after_short_flights(option)
+    plain = release_after_short_flights("--rating short").stdout
     is_blocked = rating == "high" or (is_word(rating) and not is_declared)
     expect (outcome.exit_code == 1) == is_blocked
     if outcome.exit_code == 0 {
@@ -283,42 +408,14 @@ test "a statement is for one service, whatever is passed as the rating" (rating:
 test "an aircraft's figure doesn't pass for one with its engine at another rating" with scenarios {
   with_tool(() => {
     // D1 has only 7,500 flights left at high.
-    write_lines("one.txt", one_engine)
-    expect run_command("release one.txt N1 --rating high --at 2021-01-01").stdout.lines()[3..]
+    one_disk.write([short_flights])
+    expect release_after_short_flights("--rating high").stdout.lines()[3..]
       == ["D1      its engine is rated low, and high is harder"]
-    expect run_command("release one.txt N1 --rating short --at 2021-01-01").stdout.lines()[1]
+    expect release_after_short_flights("--rating short").stdout.lines()[1]
       == "15,000 flights left at short with engines at low, limited by D1."
-    expect run_command("release one.txt N1 --rating low --at 2021-01-01").stdout.lines()[1]
+    expect release_after_short_flights("--rating low").stdout.lines()[1]
       == "15,000 flights left at low, limited by D1."
   })
-}
-
-// An engine and a leg, which are spares for a year and are then installed in an aircraft. Lines
-// that follow these are numbered from 14.
-const two_spares = """
-  model JET aircraft
-  model FAN engine
-  model POD assembly
-  model DISK part low=20000 high=10000
-  model LEG part paved=60000 low=50000 high=40000
-  2020-01-01 N1 made as JET
-  2020-01-01 E1 made as FAN
-  2020-01-01 D1 made as DISK
-  2020-01-01 L1 made as LEG
-  2020-01-01 D1 installed in E1
-  2020-01-01 E1 rated low
-  2021-01-01 E1 installed in N1
-  2021-01-01 L1 installed in N1
-  """
-
-// Runs a command on records.txt, as of 2026.
-fn ask(command: Str, arguments: Str = "") -> CommandResult {
-  run_command("{command} records.txt {arguments} --at 2026-01-01")
-}
-
-// The line of a statement that gives its flights, or none if there was no release.
-fn headline(outcome: CommandResult) -> Text? {
-  if outcome.exit_code == 0 { outcome.stdout.lines()[1] } else { none }
 }
 
 fn n1_blocked_by(rows: [Str]) -> CommandResult {
@@ -326,30 +423,29 @@ fn n1_blocked_by(rows: [Str]) -> CommandResult {
 }
 
 const stored_for_good = """
-  {two_spares}
   2020-01-01..2099-01-01 E1 stored
   2020-01-01..2099-01-01 L1 stored
   """
 
 test "a spare's storage log doesn't stand in for its aircraft's missing logs" with scenarios {
   with_tool(() => {
-    write_lines("records.txt", stored_for_good)
-    expect ask("release", "N1 --rating paved") == n1_blocked_by([
+    two_spares.write([stored_for_good])
+    expect two_spares.ask("release", "N1 --rating paved") == n1_blocked_by([
       "D1      gap 2021-01-01..2026-01-01: no log of flights or storage",
       "L1      gap 2021-01-01..2026-01-01: no log of flights or storage",
     ])
 
-    expect headline(run_command("release records.txt N1 --rating paved --at 2021-01-01"))
+    expect summary(two_spares.ask("release", "N1 --rating paved", "2021-01-01"))
       == "20,000 flights left at paved with engines at low, limited by D1."
   })
 }
 
 test "idle time is listed once, under the outermost item" with scenarios {
   with_tool(() => {
-    write_lines("records.txt", "{stored_for_good}\n2021-01-01..2026-01-01 N1 stored")
-    expect headline(ask("release", "N1 --rating paved"))
+    two_spares.write([stored_for_good, "2021-01-01..2026-01-01 N1 stored"])
+    expect summary(two_spares.ask("release", "N1 --rating paved"))
       == "20,000 flights left at paved with engines at low, limited by D1."
-    expect ask("history", "L1") == printed("""
+    expect two_spares.ask("history", "L1") == printed("""
       History of L1 as of 2026-01-01
       Life used: 0/1
 
@@ -368,27 +464,23 @@ test "idle time is listed once, under the outermost item" with scenarios {
 
 test "a storage log that's no evidence still can't contradict a flight log" with scenarios {
   with_tool(() => {
-    write_lines("records.txt", "{stored_for_good}\n2021-01-01..2026-01-01 N1 flew paved=1")
-    expect ask("release", "N1 --rating paved")
+    two_spares.write([stored_for_good, "2021-01-01..2026-01-01 N1 flew paved=1"])
+    expect two_spares.ask("release", "N1 --rating paved")
       == refused("line 14: line 16 already accounts for E1 during some of this period")
   })
 }
 
 test "a leg isn't idle on its own word while the engine beside it flies" with scenarios {
   with_tool(() => {
-    write_lines(
-      "records.txt",
-      """
-        {two_spares}
-        2020-01-01..2021-01-01 E1 stored
-        2021-01-01..2026-01-01 E1 flew low=7000
-        2020-01-01..2026-01-01 L1 flew paved=0
-        """,
-    )
+    two_spares.write([
+      "2020-01-01..2021-01-01 E1 stored",
+      "2021-01-01..2026-01-01 E1 flew low=7000",
+      "2020-01-01..2026-01-01 L1 flew paved=0",
+    ])
 
-    expect ask("release", "N1 --rating paved")
+    expect two_spares.ask("release", "N1 --rating paved")
       == n1_blocked_by(["L1      gap 2021-01-01..2026-01-01: no log of flights or storage"])
-    expect headline(ask("release", "E1 --rating low"))
+    expect summary(two_spares.ask("release", "E1 --rating low"))
       == "13,000 flights left at low, limited by D1."
   })
 }
@@ -396,7 +488,6 @@ test "a leg isn't idle on its own word while the engine beside it flies" with sc
 // The spares' year in store, and then the aircraft's log on line 16.
 fn flown_by_n1(counts: Str) -> Text {
   """
-    {two_spares}
     2020-01-01..2021-01-01 E1 stored
     2020-01-01..2021-01-01 L1 stored
     2021-01-01..2026-01-01 N1 flew {counts}
@@ -405,11 +496,11 @@ fn flown_by_n1(counts: Str) -> Text {
 
 test "flights at a harder rating than the engine's are a gap, for its parts alone" with scenarios {
   with_tool(() => {
-    write_lines("records.txt", flown_by_n1("paved=100 high=12000"))
+    two_spares.write([flown_by_n1("paved=100 high=12000")])
     reason = "the log on line 16 has flights at high, but its engine is rated low"
-    expect ask("release", "N1 --rating paved")
+    expect two_spares.ask("release", "N1 --rating paved")
       == n1_blocked_by(["D1      gap 2021-01-01..2026-01-01: {reason}"])
-    expect ask("report") == printed("""
+    expect two_spares.ask("report") == printed("""
       As of 2026-01-01
 
       Part  Model  In  Life used     Flights left
@@ -433,16 +524,16 @@ const gentle_flights = "paved=1000 low=2000 high=0"
 
 test "an aircraft isn't released at a harder rating than its engine's" with scenarios {
   with_tool(() => {
-    write_lines("records.txt", flown_by_n1(gentle_flights))
-    expect ask("release", "N1 --rating high")
+    two_spares.write([flown_by_n1(gentle_flights)])
+    expect two_spares.ask("release", "N1 --rating high")
       == n1_blocked_by(["D1      its engine is rated low, and high is harder"])
-    expect headline(ask("release", "N1 --rating paved"))
+    expect summary(two_spares.ask("release", "N1 --rating paved"))
       == "17,000 flights left at paved with engines at low, limited by D1."
-    expect headline(ask("release", "N1 --rating low"))
+    expect summary(two_spares.ask("release", "N1 --rating low"))
       == "17,000 flights left at low, limited by D1."
-    expect headline(ask("release", "E1 --rating high"))
+    expect summary(two_spares.ask("release", "E1 --rating high"))
       == "8,500 flights left at high, limited by D1."
-    expect ask("report") == printed("""
+    expect two_spares.ask("report") == printed("""
       As of 2026-01-01
 
       Part  Model  In  Life used  Flights left
@@ -463,9 +554,9 @@ test "an aircraft isn't released at a harder rating than its engine's" with scen
 
 test "a gentler rating than the engine's counts at the engine's" with scenarios {
   with_tool(() => {
-    write_lines("records.txt", flown_by_n1(gentle_flights).replace("rated low", "rated high"))
-    expect ask("history", "D1").stdout.lines()[1] == "Life used: 3/10"
-    expect headline(ask("release", "N1 --rating low"))
+    two_spares.replacing("rated low", "rated high").write([flown_by_n1(gentle_flights)])
+    expect summary(two_spares.ask("history", "D1")) == "Life used: 3/10"
+    expect summary(two_spares.ask("release", "N1 --rating low"))
       == "7,000 flights left at low with engines at high, limited by D1."
   })
 }
@@ -481,10 +572,10 @@ const empty_engine = """
 
 test "an aircraft isn't released with an engine that has no parts on record" with scenarios {
   with_tool(() => {
-    write_lines("records.txt", empty_engine)
-    expect ask("release", "N1 --rating paved")
+    two_spares.write([empty_engine])
+    expect two_spares.ask("release", "N1 --rating paved")
       == n1_blocked_by(["E2      no life-limited parts are on record in it"])
-    expect ask("report") == printed("""
+    expect two_spares.ask("report") == printed("""
       As of 2026-01-01
 
       Part  Model  In  Life used  Flights left
@@ -507,60 +598,23 @@ test "an aircraft isn't released with an engine that has no parts on record" wit
 
 test "an empty assembly blocks nothing around it" with scenarios {
   with_tool(() => {
-    write_lines("records.txt", "{empty_engine}\n2026-01-01 E2 removed from P1")
-    expect headline(ask("release", "N1 --rating paved"))
+    two_spares.write([empty_engine, "2026-01-01 E2 removed from P1"])
+    expect summary(two_spares.ask("release", "N1 --rating paved"))
       == "17,000 flights left at paved with engines at low, limited by D1."
-  })
-}
-
-// N1's engine is swapped in the middle of February. Lines that follow these are numbered from 21.
-const engine_swap = """
-  model JET aircraft
-  model FAN engine
-  model DISK part low=20000 high=10000
-  model LEG part paved=60000 gravel=40000
-  2024-01-01 N1 made as JET
-  2024-01-01 L1 made as LEG
-  2024-01-01 E1 made as FAN
-  2024-01-01 D1 made as DISK
-  2024-01-01 E2 made as FAN
-  2024-01-01 D2 made as DISK
-  2024-01-01 D1 installed in E1
-  2024-01-01 D2 installed in E2
-  2024-01-01 E1 rated low
-  2024-01-01 E2 rated high
-  2024-01-01 L1 installed in N1
-  2024-01-01 E1 installed in N1
-  2024-02-14 E1 removed from N1
-  2024-02-14 E2 installed in N1
-  2024-01-01..2024-02-14 E2 stored
-  2024-02-14..2025-01-01 E1 stored
-  """
-
-// Runs a command on swap.txt.
-fn ask_swap(command: Str, arguments: Str = "", at: Str = "2024-04-01") -> CommandResult {
-  run_command("{command} swap.txt {arguments} --at {at}")
-}
-
-// The rows of the first table that has this heading, with a bar between cells.
-fn rows_under(heading: Str, outcome: CommandResult) -> List<Text> {
-  found = outcome.stdout.split_text("\n\n").first_where(each => each.cut('\n').0.contains(heading))
-    else return []
-  found.lines()[1..].map(row => {
-    row.split_text("  ").map(cell => cell.trim()).filter(cell => cell != "").join(" | ")
   })
 }
 
 test "a report lists the ratings that are too hard for an aircraft's engines" with scenarios {
   with_tool(() => {
-    write_lines("swap.txt", engine_swap.lines().filter(line => not line.contains("L1")).join("\n"))
-    before = rows_under("Assembly", ask_swap("report", at: "2024-01-01"))
+    without_leg = engine_swap.opening.lines().filter(line => not line.contains("L1"))
+    write_lines("records.txt", without_leg.join("\n"))
+    before = rows_under("Assembly", engine_swap.ask("report", at: "2024-01-01"))
     expect before.filter(row => row.starts_with("N1")) == [
       "N1 | high with engines at low | none approved | D1",
       "N1 | any other with engines at low | 20,000 | D1",
     ]
 
-    after = rows_under("Assembly", ask_swap("report", at: "2024-02-14"))
+    after = rows_under("Assembly", engine_swap.ask("report", at: "2024-02-14"))
     expect after.filter(row => row.starts_with("N1"))
       == ["N1 | any with engines at high | 10,000 | D2"]
   })
@@ -570,16 +624,6 @@ const january = "2024-01-01..2024-02-01 N1 flew paved=150"
 const february = "2024-02-01..2024-03-01 N1 flew paved=120 gravel=20"
 const march = "2024-03-01..2024-04-01 N1 flew paved=130"
 const at_swap = "2024-02-14 N1 had flown paved=195 gravel=5"
-
-fn write_swap(lines: [Str]) { write_lines("swap.txt", "{engine_swap}\n{lines.join("\n")}") }
-
-// Expects the records to be refused, whatever date is asked about.
-fn expect_refusal(lines: [Str], message: Str) {
-  write_swap(lines)
-  for at in ["2023-01-01", "2024-02-14", "2024-04-01"] {
-    expect ask_swap("report", at: at) == refused(message)
-  }
-}
 
 fn wrong_total(line: Int, rating: Str) -> Text {
   "line {line}: the total for N1 at {rating} can't be true, given its logs and earlier records"
@@ -593,48 +637,42 @@ test "a reading that can't be true is refused" with scenarios {
       ("2024-04-01 N1 had flown paved=401 gravel=20", wrong_total(24, "paved")),
     )
 
-    expect_refusal([january, february, march, reading], message)
-    expect_refusal(["2024-04-01 N1 had flown paved=400", at_swap], wrong_total(21, "gravel"))
-    expect_refusal(
-      [february, "2024-04-01 N1 had flown paved=119 gravel=20"],
-      wrong_total(22, "paved"),
-    )
-    expect_refusal(
-      [january, february, march, "2024-02-14 E1 had flown low=200"],
-      "line 24: E1 isn't an aircraft, so it can't have a reading",
-    )
+    engine_swap.write([january, february, march, reading])
+    expect_refusal(message)
+    engine_swap.write(["2024-04-01 N1 had flown paved=400", at_swap])
+    expect_refusal(wrong_total(21, "gravel"))
+    engine_swap.write([february, "2024-04-01 N1 had flown paved=119 gravel=20"])
+    expect_refusal(wrong_total(22, "paved"))
+    engine_swap.write([january, february, march, "2024-02-14 E1 had flown low=200"])
+    expect_refusal("line 24: E1 isn't an aircraft, so it can't have a reading")
   })
 }
 
 // Each part's serial and its life used, from the report.
 fn lives_used() -> List<Text> {
-  rows_under("Life used", ask_swap("report")).map(row => {
+  rows_under("Life used", engine_swap.ask("report")).map(row => {
     cells = row.split_text(" | ").list()
     "{cells[0]} {cells[3]}"
   })
 }
 
-fn n1_problems() -> List<Text> {
-  rows_under("Problem", ask_swap("release", "N1 --rating paved"))
-}
-
 // Expects the answers for 200 flights before the swap and 220 after it.
-fn expect_settled_swap() {
-  expect ask_swap("report").stdout.ends_with("No gaps.\n")
+fn expect_exact_swap() {
+  expect engine_swap.ask("report").stdout.ends_with("No gaps.\n")
   expect lives_used() == ["D1 1/100", "D2 11/500", "L1 43/6000"]
-  expect headline(ask_swap("release", "N1 --rating paved"))
+  expect summary(engine_swap.ask("release", "N1 --rating paved"))
     == "9,780 flights left at paved with engines at high, limited by D2."
-  expect headline(ask_swap("release", "E1 --rating low", "2024-02-14"))
+  expect summary(engine_swap.ask("release", "E1 --rating low", "2024-02-14"))
     == "19,800 flights left at low, limited by D1."
 }
 
 test "a reading at a swap splits the month's log" with scenarios {
   with_tool(() => {
-    write_swap([january, february, march])
-    unsplit = ask_swap("history", "L1")
-    write_swap([january, february, march, at_swap, each("", at_swap)])
-    expect_settled_swap()
-    expect ask_swap("history", "L1") == unsplit
+    engine_swap.write([january, february, march])
+    unsplit = engine_swap.ask("history", "L1")
+    engine_swap.write([january, february, march, at_swap, each("", at_swap)])
+    expect_exact_swap()
+    expect engine_swap.ask("history", "L1") == unsplit
   })
 }
 
@@ -642,41 +680,43 @@ const spans = "spans a move, a modification or a new rating"
 
 test "an acquired aircraft's log is split only once its totals are known" with scenarios {
   with_tool(() => {
-    acquired = engine_swap.replace("N1 made", "N1 acquired")
-    lines =
-      "{acquired}\n{january}\n{february}\n{march}\n2024-02-14 N1 had flown paved=9195 gravel=5"
-    write_lines("swap.txt", lines)
-    expect n1_problems() == ["D2 | gap 2024-02-14..2024-03-01: the log on line 22 {spans}"]
-    write_lines("swap.txt", "{lines}\n2024-01-01 N1 had flown paved=9000")
-    expect_settled_swap()
+    acquired = engine_swap.replacing("N1 made", "N1 acquired")
+    reading = "2024-02-14 N1 had flown paved=9195 gravel=5"
+    acquired.write([january, february, march, reading])
+    expect engine_swap.why_blocked("N1 --rating paved")
+      == ["D2 | gap 2024-02-14..2024-03-01: the log on line 22 {spans}"]
+    acquired.write([january, february, march, reading, "2024-01-01 N1 had flown paved=9000"])
+    expect_exact_swap()
   })
 }
 
 const at_last = "2024-04-01 N1 had flown paved=400 gravel=20"
 const no_log = "no log of flights or storage"
 
-fn stretches_of(serial: Str) -> List<Text> { rows_under("Log of", ask_swap("history", serial)) }
+fn stretches_of(serial: Str) -> List<Text> {
+  rows_under("Log of", engine_swap.ask("history", serial))
+}
 
 test "readings alone account for the time between them" with scenarios {
   with_tool(() => {
-    write_swap([at_swap, at_last])
-    expect_settled_swap()
+    engine_swap.write([at_swap, at_last])
+    expect_exact_swap()
     expect stretches_of("D1") == [
       "2024-01-01..2024-02-14 | N1 (by readings) | DISK | 200/20000 at low",
       "2024-02-14..2024-04-01 | E1 | DISK | idle",
     ]
 
-    with_both = ask_swap("history", "D1")
-    write_swap([at_swap])
-    expect ask_swap("history", "D1") == with_both
-    expect n1_problems()
+    with_both = engine_swap.ask("history", "D1")
+    engine_swap.write([at_swap])
+    expect engine_swap.ask("history", "D1") == with_both
+    expect engine_swap.why_blocked("N1 --rating paved")
       == ["D2", "L1"].map(part => "{part} | gap 2024-02-14..2024-04-01: {no_log}")
 
-    write_swap([at_last])
+    engine_swap.write([at_last])
     expect lives_used().has("L1 43/6000")
-    expect n1_problems()
+    expect engine_swap.why_blocked("N1 --rating paved")
       == ["D2 | gap 2024-02-14..2024-04-01: the log worked out from line 21 {spans}"]
-    expect rows_under("Reason", ask_swap("history", "L1", "2024-03-01"))
+    expect rows_under("Reason", engine_swap.ask("history", "L1", "2024-03-01"))
       == ["2024-01-01..2024-03-01 | the log worked out from line 21 ends later"]
   })
 }
@@ -684,14 +724,14 @@ test "readings alone account for the time between them" with scenarios {
 test "a later reading settles an earlier log, and the month that's missing before it"
     with scenarios {
   with_tool(() => {
-    write_swap([february, march, at_swap])
-    expect n1_problems() == [
+    engine_swap.write([february, march, at_swap])
+    expect engine_swap.why_blocked("N1 --rating paved") == [
       "D2 | gap 2024-02-14..2024-03-01: the log on line 21 {spans}",
       "L1 | gap 2024-01-01..2024-02-01: {no_log}",
     ]
 
-    write_swap([february, march, at_swap, at_last])
-    expect_settled_swap()
+    engine_swap.write([february, march, at_swap, at_last])
+    expect_exact_swap()
     expect stretches_of("L1") == [
       "2024-01-01..2024-02-01 | N1 (by readings) | LEG | 150/60000 at paved",
       "2024-02-01..2024-04-01 | N1 | LEG | 250/60000 at paved + 20/40000 at gravel",
@@ -701,54 +741,29 @@ test "a later reading settles an earlier log, and the month that's missing befor
 
 test "a reading in storage gives the totals at both ends of it" with scenarios {
   with_tool(() => {
-    write_swap([
+    engine_swap.write([
       "2024-02-10..2024-02-20 N1 stored",
       at_swap,
       "2024-04-01 N1 had flown paved=195 gravel=5",
     ])
 
-    expect ask_swap("report").stdout.ends_with("No gaps.\n")
+    expect engine_swap.ask("report").stdout.ends_with("No gaps.\n")
     expect lives_used() == ["D1 1/100", "D2 0/1", "L1 27/8000"]
-    expect headline(ask_swap("release", "N1 --rating paved"))
+    expect summary(engine_swap.ask("release", "N1 --rating paved"))
       == "10,000 flights left at paved with engines at high, limited by D2."
   })
 }
 
 test "a worked-out log is held to the rules for ratings and overlaps" with scenarios {
   with_tool(() => {
-    write_swap(["2024-02-14 N1 had flown paved=195 high=5"])
+    engine_swap.write(["2024-02-14 N1 had flown paved=195 high=5"])
     reason = "the log worked out from line 21 has flights at high, but its engine is rated low"
-    expect rows_under("Problem", ask_swap("release", "E1 --rating low", "2024-02-14"))
+    expect engine_swap.why_blocked("E1 --rating low", "2024-02-14")
       == ["D1 | gap 2024-01-01..2024-02-14: {reason}"]
 
-    expect_refusal(
-      [at_swap, at_last, "2024-01-01..2024-02-14 E1 flew low=200"],
-      "line 23: line 21 already accounts for E1 during some of this period",
-    )
+    engine_swap.write([at_swap, at_last, "2024-01-01..2024-02-14 E1 flew low=200"])
+    expect_refusal("line 23: line 21 already accounts for E1 during some of this period")
   })
-}
-
-// D1 comes out of E1 with 1,000 flights left. Lines that follow these are numbered from 12.
-const retired_disk = """
-  model FAN engine
-  model DISK part low=20000 high=10000
-  2020-01-01 E1 made as FAN
-  2020-01-01 E1 rated low
-  2020-01-01 D1 made as DISK
-  2020-01-01 D1 installed in E1
-  2020-01-01..2024-01-01 E1 flew low=19000
-  2024-01-01 D1 removed from E1
-  2024-01-01 D2 made as DISK
-  2024-01-01 D2 installed in E1
-  2024-01-01..2025-01-01 E1 flew low=1000
-  """
-
-fn write_retired(lines: [Str]) {
-  write_lines("retired.txt", "{retired_disk}\n{lines.join("\n")}")
-}
-
-fn ask_retired(command: Str, arguments: Str = "", at: Str = "2025-01-01") -> CommandResult {
-  run_command("{command} retired.txt {arguments} --at {at}")
 }
 
 test "an impossible scrapping, or work on a scrapped part, is refused at any date" with scenarios {
@@ -762,17 +777,15 @@ test "an impossible scrapping, or work on a scrapped part, is refused at any dat
   )
 
   with_tool(() => {
-    write_retired(["2024-01-01 D1 scrapped", line])
-    for at in ["2021-01-01", "2025-01-01"] {
-      expect ask_retired("report", at: at) == refused("line 13: {message}")
-    }
+    retired_disk.write(["2024-01-01 D1 scrapped", line])
+    expect_refusal("line 13: {message}")
   })
 }
 
 test "a history stops where its part was scrapped" with scenarios {
   with_tool(() => {
-    write_retired(["2024-01-01 D1 scrapped", each("", "2025-01-01 D1 installed in E1")])
-    expect ask_retired("history", "D1") == printed("""
+    retired_disk.write(["2024-01-01 D1 scrapped", each("", "2025-01-01 D1 installed in E1")])
+    expect retired_disk.ask("history", "D1") == printed("""
       History of D1 as of 2025-01-01
       Life used: 19/20
 
@@ -796,59 +809,56 @@ const scrapped_on_arrival = "2024-06-01 D3 scrapped\n2024-06-01 D3 acquired as D
 
 test "a scrapped part's history keeps its earlier gaps and logs" with scenarios {
   with_tool(() => {
-    write_retired([scrapped_in_march])
-    unlogged = ask_retired("history", "D1")
-    expect headline(unlogged) == "Life used: at least 19/20"
+    retired_disk.write([scrapped_in_march])
+    unlogged = retired_disk.ask("history", "D1")
+    expect summary(unlogged) == "Life used: at least 19/20"
     expect rows_under("Reason", unlogged)
       == ["2024-01-01..2024-03-01 | no log of flights or storage"]
 
-    write_retired([scrapped_in_march, stored_on])
-    stored = ask_retired("history", "D1")
-    expect headline(stored) == "Life used: 19/20" and stored.stdout.ends_with("No gaps.\n")
+    retired_disk.write([scrapped_in_march, stored_on])
+    stored = retired_disk.ask("history", "D1")
+    expect summary(stored) == "Life used: 19/20" and stored.stdout.ends_with("No gaps.\n")
     expect rows_under("Log of", stored).last() == "2024-01-01..2024-03-01 | D1 | DISK | idle"
 
-    write_retired([scrapped_on_arrival])
-    expect rows_under("Event", ask_retired("history", "D3"))
+    retired_disk.write([scrapped_on_arrival])
+    expect rows_under("Event", retired_disk.ask("history", "D3"))
       == ["2024-06-01 | acquired as DISK", "2024-06-01 | scrapped"]
   })
 }
 
-fn why_blocked(serial: Str, at: Str = "2025-01-01") -> List<Text> {
-  outcome = ask_retired("release", "{serial} --rating low", at)
-  expect outcome.exit_code == 1
-  rows_under("Problem", outcome)
-}
-
 test "a scrapped part's release is blocked, and says so first" with scenarios {
   with_tool(() => {
-    write_retired(["2024-01-01 D1 scrapped"])
+    retired_disk.write(["2024-01-01 D1 scrapped"])
     for at in ["2024-01-01", "2025-01-01"] {
-      expect why_blocked("D1", at) == ["D1 | it was scrapped on 2024-01-01"]
+      expect retired_disk.why_blocked("D1 --rating low", at)
+        == ["D1 | it was scrapped on 2024-01-01"]
     }
 
-    write_retired([scrapped_in_march])
-    expect why_blocked("D1") == [
+    retired_disk.write([scrapped_in_march])
+    expect retired_disk.why_blocked("D1 --rating low") == [
       "D1 | it was scrapped on 2024-03-01",
       "D1 | gap 2024-01-01..2024-03-01: no log of flights or storage",
     ]
 
-    write_retired([scrapped_on_arrival])
-    expect why_blocked("D3") == [
+    retired_disk.write([scrapped_on_arrival])
+    expect retired_disk.why_blocked("D3 --rating low") == [
       "D3 | it was scrapped on 2024-06-01",
       "D3 | gap before 2024-06-01: no record of manufacture",
     ]
 
-    write_retired(["2024-03-01T14:00:00Z D1 scrapped", stored_on])
-    expect why_blocked("D1") == ["D1 | it was scrapped on 2024-03-01T14:00:00Z"]
+    retired_disk.write(["2024-03-01T14:00:00Z D1 scrapped", stored_on])
+    expect retired_disk.why_blocked("D1 --rating low")
+      == ["D1 | it was scrapped on 2024-03-01T14:00:00Z"]
   })
 }
 
 test "a part can be released until the moment when it's scrapped" with scenarios {
   with_tool(() => {
-    write_retired([scrapped_in_march, stored_on])
-    expect headline(ask_retired("release", "D1 --rating low", "2024-02-29"))
+    retired_disk.write([scrapped_in_march, stored_on])
+    expect summary(retired_disk.ask("release", "D1 --rating low", "2024-02-29"))
       == "1,000 flights left at low, limited by D1."
-    expect why_blocked("D1", "2024-03-01") == ["D1 | it was scrapped on 2024-03-01"]
+    expect retired_disk.why_blocked("D1 --rating low", "2024-03-01")
+      == ["D1 | it was scrapped on 2024-03-01"]
   })
 }
 
@@ -861,10 +871,10 @@ test "a report leaves out a scrapped part, with all of its gaps" with scenarios 
   )
 
   with_tool(() => {
-    write_retired([lines])
-    expect headline(ask_retired("release", "E1 --rating low"))
+    retired_disk.write([lines])
+    expect summary(retired_disk.ask("release", "E1 --rating low"))
       == "19,000 flights left at low, limited by D2."
-    expect ask_retired("report") == printed("""
+    expect retired_disk.ask("report") == printed("""
       As of 2025-01-01
 
       Part  Model  In  Life used  Flights left
@@ -881,13 +891,13 @@ test "a report leaves out a scrapped part, with all of its gaps" with scenarios 
 
 test "a part leaves the report at the moment when it's scrapped" with scenarios {
   with_tool(() => {
-    write_retired(["2024-01-01 D1 scrapped"])
-    expect ask_retired("report", at: "2023-12-31T23:59:59Z").stdout.contains("D1")
-    expect rows_under("Life used", ask_retired("report", at: "2024-01-01"))
+    retired_disk.write(["2024-01-01 D1 scrapped"])
+    expect retired_disk.ask("report", at: "2023-12-31T23:59:59Z").stdout.contains("D1")
+    expect rows_under("Life used", retired_disk.ask("report", at: "2024-01-01"))
       == ["D2 | DISK | E1 | 0/1 | 20,000 at low; 10,000 at high"]
 
-    write_retired([scrapped_on_arrival])
-    report = ask_retired("report").stdout
+    retired_disk.write([scrapped_on_arrival])
+    report = retired_disk.ask("report").stdout
     expect report.contains("D1") and not report.contains("D3")
   })
 }
@@ -895,18 +905,18 @@ test "a part leaves the report at the moment when it's scrapped" with scenarios 
 test "a scrapping changes no answer for an earlier date" with scenarios {
   (command, arguments) = each(("report", ""), ("history", "D1"), ("release", "D1 --rating low"))
   with_tool(() => {
-    write_retired([])
-    without = ask_retired(command, arguments, "2024-02-01")
-    write_retired([scrapped_in_march])
-    expect ask_retired(command, arguments, "2024-02-01") == without
+    retired_disk.write([])
+    without = retired_disk.ask(command, arguments, "2024-02-01")
+    retired_disk.write([scrapped_in_march])
+    expect retired_disk.ask(command, arguments, "2024-02-01") == without
   })
 }
 
 test "an engine that still holds a scrapped part has no flights left" with scenarios {
   with_tool(() => {
-    write_retired(["2024-01-01 D1 scrapped", "2025-01-01 D1 installed in E1"])
-    expect why_blocked("E1") == ["D1 | it was scrapped on 2024-01-01"]
-    expect ask_retired("report") == printed("""
+    retired_disk.write(["2024-01-01 D1 scrapped", "2025-01-01 D1 installed in E1"])
+    expect retired_disk.why_blocked("E1 --rating low") == ["D1 | it was scrapped on 2024-01-01"]
+    expect retired_disk.ask("report") == printed("""
       As of 2025-01-01
 
       Part  Model  In  Life used  Flights left
@@ -921,41 +931,11 @@ test "an engine that still holds a scrapped part has no flights left" with scena
   })
 }
 
-// A new aircraft with one engine and one disk. Lines that follow these are numbered from 10.
-const one_disk = """
-  model JET aircraft
-  model FAN engine
-  model DISK part low=20000 high=10000
-  2020-01-01 N1 made as JET
-  2020-01-01 E1 made as FAN
-  2020-01-01 E1 rated low
-  2020-01-01 D1 made as DISK
-  2020-01-01 D1 installed in E1
-  2020-01-01 E1 installed in N1
-  """
-
-fn write_disk(lines: [Str], opening: Str = one_disk) {
-  write_lines("disk.txt", "{opening}\n{lines.join("\n")}")
-}
-
-fn ask_disk(command: Str, arguments: Str = "", at: Str = "2024-01-01") -> CommandResult {
-  run_command("{command} disk.txt {arguments} --at {at}")
-}
-
 fn release_at_low(serial: Str = "N1") -> CommandResult {
-  ask_disk("release", "{serial} --rating low")
+  one_disk.ask("release", "{serial} --rating low")
 }
 
 fn left_at_low(flights: Str) -> Text { "{flights} flights left at low, limited by D1." }
-
-// Expects disk.txt to be refused, whatever is asked.
-fn expect_disk_refused(message: Str) {
-  for at in ["2024-01-01", "2020-06-01", "2019-01-01"] {
-    expect ask_disk("release", "N1 --rating low", at) == refused(message)
-    expect ask_disk("history", "D1", at) == refused(message)
-    expect ask_disk("report", at: at) == refused(message)
-  }
-}
 
 // E1's own logs fill two holes in N1's.
 const patched_logs = """
@@ -963,10 +943,6 @@ const patched_logs = """
   2021-01-01..2022-01-01 N1 flew low=6000
   2022-01-01..2024-01-01 E1 flew low=6000
   """
-
-fn already_read(line: Int, serial: Str) -> Text {
-  "line {line}: the readings of N1 already account for {serial} during some of this period"
-}
 
 test "an engine's or a disk's own flights are refused where its aircraft has readings"
     with scenarios {
@@ -979,34 +955,34 @@ test "an engine's or a disk's own flights are refused where its aircraft has rea
 
   with_tool(() => {
     logs = patched_logs.replace("E1 flew low=900", first_log)
-    write_disk([logs, "2024-01-01 N1 had flown low={total}"])
-    expect_disk_refused(already_read(10, serial))
+    one_disk.write([logs, "2024-01-01 N1 had flown low={total}"])
+    expect_refusal(already_read(10, serial))
   })
 }
 
 test "an engine's own flights count with no reading, after the last, or off the aircraft"
     with scenarios {
   with_tool(() => {
-    write_disk([patched_logs])
-    expect headline(release_at_low()) == left_at_low("7,100")
+    one_disk.write([patched_logs])
+    expect summary(release_at_low()) == left_at_low("7,100")
 
     logs = "2020-01-01..2022-01-01 N1 flew low=900\n2022-01-01..2024-01-01 E1 flew low=6000"
-    write_disk([logs, "2022-01-01 N1 had flown low=900"])
-    expect headline(release_at_low()) == left_at_low("13,100")
-    write_disk([logs, "2024-01-01 N1 had flown low=950", "2022-01-01 E1 removed from N1"])
-    expect headline(release_at_low("E1")) == left_at_low("13,100")
+    one_disk.write([logs, "2022-01-01 N1 had flown low=900"])
+    expect summary(release_at_low()) == left_at_low("13,100")
+    one_disk.write([logs, "2024-01-01 N1 had flown low=950", "2022-01-01 E1 removed from N1"])
+    expect summary(release_at_low("E1")) == left_at_low("13,100")
   })
 }
 
 test "an acquired aircraft's readings account for its engine from the first of them"
     with scenarios {
   with_tool(() => {
-    acquired = one_disk.replace("N1 made", "N1 acquired")
+    acquired = one_disk.replacing("N1 made", "N1 acquired")
     lines = "{patched_logs}\n2024-01-01 N1 had flown low=21000"
-    write_disk([lines], acquired)
-    expect headline(release_at_low()) == left_at_low("7,100")
-    write_disk([lines, "2021-07-01 N1 had flown low=12000"], acquired)
-    expect_disk_refused(already_read(12, "E1"))
+    acquired.write([lines])
+    expect summary(release_at_low()) == left_at_low("7,100")
+    acquired.write([lines, "2021-07-01 N1 had flown low=12000"])
+    expect_refusal(already_read(12, "E1"))
   })
 }
 
@@ -1021,10 +997,10 @@ test "a log, a reading or an engine with an unknown rating is refused" with scen
   )
 
   with_tool(() => {
-    write_disk([line])
-    expect_disk_refused("line 10: there's no rating High")
-    write_disk(["{all_along} N1 flew high=15000"], one_disk.replace(" high=10000", ""))
-    expect_disk_refused("line 10: there's no rating high")
+    one_disk.write([line])
+    expect_refusal("line 10: there's no rating High")
+    one_disk.replacing(" high=10000", "").write(["{all_along} N1 flew high=15000"])
+    expect_refusal("line 10: there's no rating high")
   })
 }
 
@@ -1035,10 +1011,10 @@ test "a rating is known if it's declared, or if any model has a limit for it" wi
     each("rating paved", "rating paved\nrating paved\nrating low", "model LEG part paved=60000")
 
   with_tool(() => {
-    write_disk([paved_log])
-    expect_disk_refused("line 10: there's no rating paved")
-    write_disk([paved_log, declaration])
-    expect headline(ask_disk("release", "N1 --rating paved"))
+    one_disk.write([paved_log])
+    expect_refusal("line 10: there's no rating paved")
+    one_disk.write([paved_log, declaration])
+    expect summary(one_disk.ask("release", "N1 --rating paved"))
       == "5,000 flights left at paved with engines at low, limited by D1."
   })
 }
@@ -1051,9 +1027,8 @@ test "a release at an unknown rating is blocked, after the item's other problems
   )
 
   with_tool(() => {
-    write_disk([paved_log, each("model LEG part paved=60000", "rating paved")])
-    outcome = ask_disk("release", "{serial} --rating High")
-    expect outcome.exit_code == 1 and rows_under("Problem", outcome).join("; ") == rows
+    one_disk.write([paved_log, each("model LEG part paved=60000", "rating paved")])
+    expect one_disk.why_blocked("{serial} --rating High").join("; ") == rows
   })
 }
 
@@ -1061,31 +1036,31 @@ fn cut_short(line: Int) -> Text {
   "line {line}: the last line has no line end, so the file may be cut short"
 }
 
-const nineteen_flights = "{one_disk}\n{all_along} N1 flew low=19"
+const nineteen_flights = "{one_disk.opening}\n{all_along} N1 flew low=19"
 
 test "a file whose last line has no line end is refused, even if that's a comment" with scenarios {
   with_tool(() => {
-    write_file("disk.txt", nineteen_flights)
-    expect_disk_refused(cut_short(10))
-    write_file("disk.txt", "{nineteen_flights}\n# the end")
-    expect_disk_refused(cut_short(11))
+    write_file("records.txt", nineteen_flights)
+    expect_refusal(cut_short(10))
+    write_file("records.txt", "{nineteen_flights}\n# the end")
+    expect_refusal(cut_short(11))
   })
 }
 
 test "a file can end with LF or CR LF, or be empty, and a caller's text needs no line end"
     with scenarios {
   with_tool(() => {
-    write_file("disk.txt", "{nineteen_flights}{each("\n", "\r\n")}")
+    write_file("records.txt", "{nineteen_flights}{each("\n", "\r\n")}")
     statement = release_at_low()
-    expect headline(statement) == left_at_low("19,981")
+    expect summary(statement) == left_at_low("19,981")
 
     fleet = Fleet.new(parts_life.parse(nineteen_flights))
     expect release(assess_one(fleet, "N1", read_moment("2024-01-01")), "low") is :released(same)
       and parts_life.statement_report(same) == statement.stdout
 
     for empty in ["", "\u{feff}"] {
-      write_file("disk.txt", empty)
-      expect ask_disk("report")
+      write_file("records.txt", empty)
+      expect one_disk.ask("report")
         == printed("As of 2024-01-01\n\nNo life-limited parts.\n\nNo assemblies.\n\nNo gaps.")
     }
   })
@@ -1093,10 +1068,10 @@ test "a file can end with LF or CR LF, or be empty, and a caller's text needs no
 
 test "a file with the wrong line ends is told so, and not that it's cut short" with scenarios {
   with_tool(() => {
-    write_file("disk.txt", "{nineteen_flights}\n".replace("\n", "\r"))
-    expect_disk_refused("line 1: a line has to end with LF or CR LF")
-    write_file("disk.txt", "{nineteen_flights}\n\u{1a}")
-    expect_disk_refused("line 11: the line has a control character")
+    write_file("records.txt", "{nineteen_flights}\n".replace("\n", "\r"))
+    expect_refusal("line 1: a line has to end with LF or CR LF")
+    write_file("records.txt", "{nineteen_flights}\n\u{1a}")
+    expect_refusal("line 11: the line has a control character")
   })
 }
 
@@ -1105,12 +1080,12 @@ test "wherever a file is cut inside a line, that line is refused" with scenarios
   with_tool(() => {
     var line = 1
     for last, byte in text.bytes {
-      write_file("disk.txt", text[..last + 1])
+      write_file("records.txt", text[..last + 1])
       if byte == '\n' {
-        expect ask_disk("report").exit_code == 0
+        expect one_disk.ask("report").exit_code == 0
         line += 1
       } else {
-        expect ask_disk("report") == refused(cut_short(line))
+        expect one_disk.ask("report") == refused(cut_short(line))
       }
     }
   })
@@ -1131,16 +1106,17 @@ test "an invisible character doesn't bring a scrapped serial back as new" with s
   (char, code) =
     each(("\u{200b}", "200B"), ("\u{a0}", "00A0"), ("\u{ad}", "00AD"), ("\u{feff}", "FEFF"))
   with_tool(() => {
-    write_disk([replaced_by("D1{char}")])
-    expect_disk_refused("line 13: the line has an invisible character, U+{code}")
+    one_disk.write([replaced_by("D1{char}")])
+    expect_refusal("line 13: the line has an invisible character, U+{code}")
   })
 }
 
 test "any letter, an opening byte order mark and invisible characters in comments are accepted"
     with scenarios {
   with_tool(() => {
-    write_disk(["{replaced_by("Ø1")} # new\u{200b}\u{a0}disk"], "{each("", "\u{feff}")}{one_disk}")
-    expect headline(release_at_low()) == "20,000 flights left at low, limited by Ø1."
+    marked = Sample { ..one_disk, opening: each("", "\u{feff}") + one_disk.opening }
+    marked.write(["{replaced_by("Ø1")} # new\u{200b}\u{a0}disk"])
+    expect summary(release_at_low()) == "20,000 flights left at low, limited by Ø1."
   })
 }
 
@@ -1155,8 +1131,8 @@ const flew_on = "none: logged as flying after it was scrapped on 2022-01-01"
 
 test "a report keeps a scrapped part that flew on, with its gaps, installed or not" with scenarios {
   with_tool(() => {
-    write_disk([flown_as_scrap, "2024-01-01 D1 removed from E1"])
-    expect ask_disk("report") == printed("""
+    one_disk.write([flown_as_scrap, "2024-01-01 D1 removed from E1"])
+    expect one_disk.ask("report") == printed("""
       As of 2024-01-01
 
       Part  Model  In  Life used      Flights left
@@ -1169,7 +1145,7 @@ test "a report keeps a scrapped part that flew on, with its gaps, installed or n
       No gaps.
       """)
 
-    midway = ask_disk("report", at: "2023-01-01")
+    midway = one_disk.ask("report", at: "2023-01-01")
     expect rows_under("Life used", midway) == ["D1 | DISK | E1 | at least 1/1 | {flew_on}"]
     expect rows_under("Reason", midway)
       == ["D1 | 2022-01-01..2023-01-01 | the log on line 12 ends later"]
@@ -1179,7 +1155,7 @@ test "a report keeps a scrapped part that flew on, with its gaps, installed or n
 test "a report leaves out a scrapped part that no later flights have reached" with scenarios {
   (removal, at) = each(("2024-01-01", "2022-01-01"), ("2022-01-01", "2024-01-01"))
   with_tool(() => {
-    write_disk([flown_as_scrap, "{removal} D1 removed from E1"])
-    expect ask_disk("report", at: at).stdout.lines()[2] == "No life-limited parts."
+    one_disk.write([flown_as_scrap, "{removal} D1 removed from E1"])
+    expect one_disk.ask("report", at: at).stdout.lines()[2] == "No life-limited parts."
   })
 }
