@@ -4,7 +4,7 @@
 import shlex
 import server/scenarios { write_file }
 import ./tests/samples {
-  Sample, all_along, expect_refusal, left_at_low, one_disk, printed, refused,
+  Sample, all_along, expect_refusal, flown_all_along, left_at_low, one_disk, printed, refused,
   release_after_short_flights, release_at_low, short_flights, summary,
 }
 
@@ -86,6 +86,20 @@ test "a file with the wrong line ends is told so, and not that it's cut short" w
     expect_refusal("line 1: a line has to end with LF or CR LF")
     write_file("records.txt", "{nineteen_flights}\n\u{1a}")
     expect_refusal("line 11: the line has a control character")
+  })
+}
+
+test "a cut file is refused as that, unless an earlier line has a control character"
+    with scenarios {
+  (line, message) = each(
+    ("nonsense", cut_short(11)),
+    ("2024-01-01 D1\u{200b} overhauled", cut_short(11)),
+    ("2024-01-01 D1\u{1b} overhauled", "line 10: the line has a control character"),
+  )
+
+  with_tool(() => {
+    write_file("records.txt", "{one_disk.opening}\n{line}\n{flown_all_along}")
+    expect_refusal(message)
   })
 }
 

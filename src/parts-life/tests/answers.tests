@@ -2,7 +2,10 @@
 
 import server/scenarios { run_command, write_file }
 import ../main { example, with_tool }
-import ./samples { printed, refused, write_lines }
+import ./samples {
+  all_along, expect_refusal, flown_all_along, one_disk, printed, refused, rows_under, summary,
+  write_lines,
+}
 
 test "reports the example fleet" with scenarios {
   with_tool(() => {
@@ -114,6 +117,23 @@ test "traces a part's history" with scenarios {
   })
 }
 
+test "a history lists the events at one moment in the order in which they take effect"
+    with scenarios {
+  with_tool(() => {
+    events = ["scrapped", "installed in N1", "overhauled", "modified to DISK", "removed from E1"]
+    one_disk.write([flown_all_along, events.map(event => "2024-01-01 D1 {event}").join("\n")])
+    history = one_disk.ask("history", "D1")
+    expect summary(history) == "Life used: 1/5"
+    expect rows_under("Event", history)[2..] == [
+      "2024-01-01 | removed from E1",
+      "2024-01-01 | modified to DISK",
+      "2024-01-01 | overhauled",
+      "2024-01-01 | installed in N1",
+      "2024-01-01 | scrapped",
+    ]
+  })
+}
+
 test "prints a release statement" with scenarios {
   with_tool(() => {
     expect run_command("release fleet.txt N100 --rating paved --at 2024-01-01") == printed("""
@@ -216,5 +236,21 @@ test "input that can't be used exits with 2, and prints no answer" with scenario
     expect run_command("report fleet.txt --at soon")
       == refused("--at needs a date or an RFC 3339 time, and not soon")
     expect run_command("report fleet.txt").exit_code == 2
+  })
+}
+
+test "records with several faults are refused for just one" with scenarios {
+  with_tool(() => {
+    var lines: List<Str> = ["{all_along} N1 flew High=4000", "2020-01-01..2021-01-01 D1 stored"]
+    one_disk.write(lines)
+    expect_refusal("line 11: line 10 already accounts for D1 during some of this period")
+
+    lines.push("2024-01-01 N1 had flown low=1")
+    one_disk.write(lines)
+    expect_refusal("line 10: there's no rating High")
+
+    lines.push("2025-01-01 D1 installed in N1")
+    one_disk.write(lines)
+    expect_refusal("line 13: D1 is still in E1")
   })
 }

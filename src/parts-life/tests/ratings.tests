@@ -3,8 +3,9 @@
 import server/scenarios
 import ../main { with_tool }
 import ./samples {
-  all_along, engine_swap, expect_refusal, flown_by_n1, gentle_flights, n1_blocked_by, one_disk,
-  printed, release_after_short_flights, rows_under, short_flights, summary, two_spares, write_lines,
+  all_along, engine_swap, expect_refusal, flown_all_along, flown_by_n1, gentle_flights, left_at_low,
+  n1_blocked_by, one_disk, printed, release_after_short_flights, release_at_low, rows_under,
+  short_flights, summary, two_spares, write_lines,
 }
 
 test "flights at a harder rating than the engine's are a gap, for its parts alone" with scenarios {
@@ -98,6 +99,25 @@ test "a report lists the ratings that are too hard for an aircraft's engines" wi
     after = rows_under("Assembly", engine_swap.ask("report", at: "2024-02-14"))
     expect after.filter(row => row.starts_with("N1"))
       == ["N1 | any with engines at high | 10,000 | D2"]
+  })
+}
+
+test "a rated engine that holds only another engine has just the row for its own rating"
+    with scenarios {
+  with_tool(() => {
+    one_disk.write([
+      flown_all_along,
+      "2024-01-01 E0 made as FAN",
+      "2024-01-01 E0 rated high",
+      "2024-01-01 E1 removed from N1",
+      "2024-01-01 E1 installed in E0",
+    ])
+
+    expect rows_under("Assembly", one_disk.ask("report")).filter(row => row.starts_with("E0"))
+      == ["E0 | high (current) with engines at low | none approved | D1"]
+    expect one_disk.why_blocked("E0 --rating high")
+      == ["D1 | its engine is rated low, and high is harder"]
+    expect summary(release_at_low("E0")) == left_at_low("16,000")
   })
 }
 

@@ -3,7 +3,8 @@
 import server/scenarios
 import ../main { with_tool }
 import ./samples {
-  engine_swap, expect_refusal, left_at_low, one_disk, release_at_low, rows_under, summary,
+  engine_swap, expect_refusal, flown_all_along, left_at_low, one_disk, release_at_low, rows_under,
+  summary,
 }
 import /src/helpers { already_read }
 
@@ -138,6 +139,16 @@ test "a reading in storage gives the totals at both ends of it" with scenarios {
     expect lives_used() == ["D1 1/100", "D2 0/1", "L1 27/8000"]
     expect summary(engine_swap.ask("release", "N1 --rating paved"))
       == "10,000 flights left at paved with engines at high, limited by D2."
+  })
+}
+
+test "a date can be inside a log's idle piece, but not inside one with flights" with scenarios {
+  with_tool(() => {
+    one_disk.write([flown_all_along, "2021-01-01 N1 had flown low=0"])
+    expect summary(one_disk.ask("release", "N1 --rating low", "2020-06-01"))
+      == left_at_low("20,000")
+    expect one_disk.why_blocked("N1 --rating low", "2021-06-01")
+      == ["D1 | gap 2021-01-01..2021-06-01: the log on line 10 ends later"]
   })
 }
 

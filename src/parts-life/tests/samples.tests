@@ -82,6 +82,7 @@ pub const one_disk = Sample {
 
 // The time from the making of one_disk's items until the date that it's asked about.
 pub const all_along = "2020-01-01..2024-01-01"
+pub const flown_all_along = "{all_along} N1 flew low=4000"
 
 pub fn release_at_low(serial: Str = "N1") -> CommandResult {
   one_disk.ask("release", "{serial} --rating low")

@@ -2,7 +2,9 @@
 
 import server/scenarios
 import ../main { with_tool }
-import ./samples { expect_refusal, one_disk, printed, retired_disk, rows_under, summary }
+import ./samples {
+  expect_refusal, flown_all_along, one_disk, printed, retired_disk, rows_under, summary,
+}
 
 test "an impossible scrapping, or work on a scrapped part, is refused at any date" with scenarios {
   (line, message) = each(
@@ -206,5 +208,24 @@ test "a report leaves out a scrapped part that no later flights have reached" wi
   with_tool(() => {
     one_disk.write([flown_as_scrap, "{removal} D1 removed from E1"])
     expect one_disk.ask("report", at: at).stdout.lines()[2] == "No life-limited parts."
+  })
+}
+
+test "a part that's scrapped partway through a log flew on, unless it was removed" with scenarios {
+  with_tool(() => {
+    one_disk.write([flown_all_along, "2022-01-01 D1 scrapped"])
+    in_place = one_disk.ask("report")
+    expect rows_under("Life used", in_place) == ["D1 | DISK | E1 | 1/5 | {flew_on}"]
+    expect in_place.stdout.ends_with("No gaps.\n")
+
+    one_disk.write([flown_all_along, "2022-01-01 D1 scrapped", "2022-01-01 D1 removed from E1"])
+    removed = one_disk.ask("report").stdout
+    expect removed.lines()[2] == "No life-limited parts." and removed.ends_with("No gaps.\n")
+
+    history = one_disk.ask("history", "D1")
+    expect summary(history) == "Life used: at least 0/1"
+    expect rows_under("Reason", history) == [
+      "2020-01-01..2022-01-01 | the log on line 10 spans a move, a modification or a new rating",
+    ]
   })
 }
