@@ -1,36 +1,27 @@
 // Compares the library with the model on random fleets, and checks that those are varied enough.
 
 import random
-import ../assessment { Assessment, Remaining, assess }
+import ../assessment { Assessment, Outlook, Remaining, assess }
 import ../fleet { Fleet }
 import ../helpers { day, days }
 import ../history { History }
 import ../notation
 import ../period { Period }
 import ../records { Refusal }
-import ../release { Problem, release }
+import ../release { Decision, Problem, release }
 import ../report { fleet_report }
 import ./drawing {
   add_careless_record, any_rating, random_world, world_with_patched_logs, world_with_readings,
   world_with_scrappings,
 }
 import ./model {
-  Trace, World, aircraft, all_ratings, catalog, cost_of_flight, costs_more, flights_at, has_limits,
-  last_day, marked, serials, whole_life,
+  Answer, Log, Trace, World, aircraft, all_ratings, catalog, flights_at, has_limits, last_day,
+  marked, whole_life,
 }
 
 // Returns the library's fleet or its refusal, after checking that the model agrees.
 fn World.load(edit self) -> Fleet fails Refusal {
-  deserved: List<Refusal> = {
-    @replay()
-
-    // Readings can only be compared with logs that each item could have by itself.
-    if not @readings.is_empty() and @has_sound_logbooks() { @apply_readings() }
-    @faults_in_logs()
-  } catch refusal {
-    [refusal]
-  }
-
+  deserved = @deserved_refusals()
   records = notation.parse("{@lines.join("\n")}\n{catalog}") catch e { panic("{e}") }
   fleet = Fleet.new(records) catch refusal {
     expect deserved.has(refusal)
@@ -61,90 +52,51 @@ fn each_day(period: Period, label: Str) -> List<(Int, Text)> {
   List.filled_by((period.until - period.from) / 24h, later => (first + later, copy label))
 }
 
-// Checks one assessment against the model, and notes what it had in `seen`.
-fn World.check(self, assessment: Assessment, as_of: Int, rating: Str, edit seen: Set<Text>) {
-  today = @days[as_of]
-  parts = today.parts_in(assessment.serial)
-  expect assessment.parts.map(part => part.history.serial).sorted().join(" ") == parts.join(" ")
+fn World.check_parts(self, expected: Answer, assessment: Assessment) {
+  parts = assessment.parts.sorted_by(part => part.history.serial[..])
+  expect parts.map(part => part.history.serial) == expected.parts.map(part => part.serial)
+  for at, part in parts {
+    expected.parts[at].trace.check(part.history)
+    expect part.history.has_manufacture_record != expected.parts[at].is_acquired
+    expect part.model.name == @days[expected.as_of].models[part.history.serial]
+  }
+}
 
-  empty_engines = serials.filter(serial => {
-    serial.starts_with("E")
-      and today.rating_of(serial, assessment.serial) is not none
-      and today.parts_in(serial).is_empty()
+fn check_outlook(expected: Answer, outlook: Outlook?) {
+  expect outlook == expected.limiting_part().map(part => {
+    remaining: Remaining = match part.flights_left {
+      some(flights) if expected.is_complete() => :exactly(flights)
+      some(flights) => :at_most(flights)
+      none => :no_limit
+    }
+
+    Outlook { limited_by: part.serial, remaining }
   })
+}
 
-  if not parts.is_empty() and not empty_engines.is_empty() { seen.add("empty_engine") }
-
-  var left = List<(Int, Text)>(), is_complete = empty_engines.is_empty()
-  for part in assessment.parts {
-    serial = part.history.serial
-    expected = @trace_of(serial, as_of)
-    expected.check(part.history)
-    expect part.history.has_manufacture_record != today.acquired.has(serial)
-    expect part.model.name == today.models[serial]
-
-    source = today.rating_of(serial, assessment.serial) else panic("it's in there")
-    is_too_hard = costs_more(today.models[serial], rating, source)
-    counted = if source == "logged" { rating } else { source }
-    cost = if is_too_hard { none } else { cost_of_flight(today.models[serial], counted) }
-    unused = if today.scrapped.has(serial) { 0 } else { max(whole_life - expected.used, 0) }
-    left.push((cost.map(each => unused / each) else -1, serial))
-    is_complete = is_complete and expected.gaps.is_empty() and not today.acquired.has(serial)
-
-    for (_, reason) in expected.gaps { seen.add(reason.cut('(').0) }
-    if is_too_hard { seen.add("too_hard") }
-    if expected.used > 0 { seen.add("used_{serial[..1]}") }
-    if expected.used > whole_life { seen.add("overrun") }
-    if today.acquired.has(serial) { seen.add("acquired") }
-    if today.scrapped.has(serial) {
-      seen.add(if today.inside.has(serial) { "scrapped_in_place" } else { "scrapped" })
-      if expected.accounted.any(((number, _)) => @days[number].scrapped.has(serial)) {
-        seen.add("flown_as_scrap")
-      }
+fn World.check_release(self, expected: Answer, decision: Decision) {
+  expect (decision is :released(_)) == expected.is_released()
+  match decision {
+    :released(statement) => expect expected.limiting_part() is some(part)
+      and statement.flights == part.flights_left
+      and statement.limited_by == part.serial
+    :blocked(blockers) => {
+      var empty = copy expected.empty_engines
+      if expected.parts.is_empty() { empty.push_unique(expected.serial) }
+      rows = blockers.filter(blocker => blocker.problem == :no_parts).map(blocker => blocker.serial)
+      expect rows.sorted() == empty.sorted()
     }
   }
 
-  decision = release(assessment, rating)
-  seen.add(if decision is :released(_) { "released" } else { "blocked" })
-  if decision is :blocked(blockers) {
-    empty = serials.filter(serial => {
-      empty_engines.has(serial) or (serial == assessment.serial and parts.is_empty())
-    })
-
-    rows = blockers.filter(blocker => blocker.problem == :no_parts).map(blocker => blocker.serial)
-    expect rows.sorted().join(" ") == empty.sorted().join(" ")
-  }
-
-  if today.scrapped.has(assessment.serial) {
-    number = @days.find_where(each => each.scrapped.has(assessment.serial)) else panic("it was")
+  if @days[..expected.as_of + 1].find_where(each => each.scrapped.has(expected.serial))
+      is some(number) {
     expect decision is :blocked(blockers) and blockers[0].problem == Problem.scrapped(day(number))
-  }
-
-  (flights, limited_by) = left.min() else {
-    expect decision is :blocked(_) and assessment.outlook(rating) is none
-    return
-  }
-
-  remaining: Remaining = if flights < 0 {
-    :no_limit
-  } else if is_complete {
-    :exactly(flights)
-  } else {
-    :at_most(flights)
-  }
-
-  expect assessment.outlook(rating) is some(outlook)
-    and outlook.limited_by == limited_by
-    and outlook.remaining == remaining
-  expect (decision is :released(_)) == (is_complete and flights >= 1)
-  if decision is :released(statement) {
-    expect statement.flights == flights and statement.limited_by == limited_by
   }
 }
 
 // Checks an aircraft's logs with flights, even those that no part counts.
-fn World.check_logs(self, fleet: Fleet, serial: Str, edit seen: Set<Text>) {
-  logs = @logs.filter(log => log.serial == serial and log.has_flights()).sorted_by(log => log.from)
+fn World.check_logs(self, fleet: Fleet, serial: Str) {
+  logs = @flight_logs_of(serial)
   filed = fleet.items[serial].logbook.logs.filter(log => log.flights.values().sum() > 0)
   expect filed.map(log => log.period) == logs.map(log => days(log.from, log.until))
   for at, log in logs {
@@ -152,9 +104,20 @@ fn World.check_logs(self, fleet: Fleet, serial: Str, edit seen: Set<Text>) {
     for rating in all_ratings {
       expect (filed[at].flights.get(rating) else 0) == flights_at(log.counts, rating)
     }
+  }
+}
 
+fn World.flight_logs_of(self, serial: Str) -> List<Log> {
+  @logs.filter(log => log.serial == serial and log.has_flights()).sorted_by(log => log.from)
+}
+
+// What readings did to an aircraft's logs.
+fn World.outcomes_of_logs(self, serial: Str) -> Set<Text> {
+  var seen = Set<Text>()
+  logs = @flight_logs_of(serial)
+  for at, log in logs {
     if log.is_worked_out { seen.add("worked_out") }
-    if at > 0 and not log.is_worked_out and filed[at - 1].line == filed[at].line {
+    if at > 0 and not log.is_worked_out and @lines_of(logs[at - 1]) == @lines_of(log) {
       seen.add("split")
     }
 
@@ -162,41 +125,83 @@ fn World.check_logs(self, fleet: Fleet, serial: Str, edit seen: Set<Text>) {
       seen.add("left_whole")
     }
   }
+
+  seen
 }
 
-fn fault_name(refusal: Refusal) -> Text { "{refusal.fault}".cut('(').0 }
+// The kinds of case that an answer has.
+fn World.outcomes_of(self, answer: Answer) -> Set<Text> {
+  var seen = Set<Text>()
+  today = @days[answer.as_of]
+  seen.add(if answer.is_released() { "released" } else { "blocked" })
+  if not answer.parts.is_empty() and not answer.empty_engines.is_empty() {
+    seen.add("empty_engine")
+  }
 
-// Returns the kinds of case that the fleet had.
-fn compare(seed: u64, draw: fn(edit random.Rng) -> World) -> Set<Text> {
-  var rng = random.new(seed), seen = Set<Text>()
-  var world = draw(edit rng)
-  fleet = world.load() catch refusal { return Set.of(["refused", fault_name(refusal)]) }
-  for serial in aircraft { world.check_logs(fleet, serial, edit seen) }
-  for as_of in [rng.below(last_day), last_day] {
-    assessments = assess(fleet, day(as_of))
-    expect assessments.keys().sorted() == world.days[as_of].models.keys().sorted()
-    for _, assessment in assessments {
-      world.check(assessment, as_of, any_rating(edit rng), edit seen)
+  for part in answer.parts {
+    for (_, reason) in part.trace.gaps { seen.add(reason.cut('(').0) }
+    if part.is_too_hard { seen.add("too_hard") }
+    if part.trace.used > 0 { seen.add("used_{part.serial[..1]}") }
+    if part.trace.used > whole_life { seen.add("overrun") }
+    if part.is_acquired { seen.add("acquired") }
+    if today.scrapped.has(part.serial) {
+      seen.add(if today.inside.has(part.serial) { "scrapped_in_place" } else { "scrapped" })
+      if part.trace.accounted.any(((number, _)) => @days[number].scrapped.has(part.serial)) {
+        seen.add("flown_as_scrap")
+      }
     }
   }
 
   seen
 }
 
+fn fault_name(refusal: Refusal) -> Text { "{refusal.fault}".cut('(').0 }
+
+// Checks a fleet against the model, and returns each outcome that it had, once.
+fn compare(seed: u64, draw: fn(edit random.Rng) -> World) -> List<Text> {
+  var rng = random.new(seed), seen = Set<Text>()
+  var world = draw(edit rng)
+  fleet = world.load() catch refusal { return ["refused", fault_name(refusal)] }
+  for serial in aircraft {
+    world.check_logs(fleet, serial)
+    seen.add_all(world.outcomes_of_logs(serial))
+  }
+
+  for as_of in [rng.below(last_day), last_day] {
+    assessments = assess(fleet, day(as_of))
+    expect assessments.keys().sorted() == world.days[as_of].models.keys().sorted()
+    for _, assessment in assessments {
+      rating = any_rating(edit rng)
+      expected = world.answer_for(assessment.serial, as_of, rating)
+      world.check_parts(expected, assessment)
+      check_outlook(expected, assessment.outlook(rating))
+      world.check_release(expected, release(assessment, rating))
+      seen.add_all(world.outcomes_of(expected))
+    }
+  }
+
+  seen.keys()
+}
+
+// Those of the outcomes that come up fewer than `fewest` times, in this many runs.
+fn rare(outcomes: Str, fewest: Int, runs: Int, run: fn(u64) -> List<Text>) -> List<Str> {
+  var counts = Map<Text, Int>()
+  for seed in 0..runs {
+    for outcome in run(u64(seed)) { counts.increment(outcome) }
+  }
+
+  outcomes.words().filter(outcome => (counts.get(outcome) else 0) < fewest)
+}
+
 test "agrees with a day-by-day model" (seed: u64) { _ = compare(seed, random_world) }
 
 test "the random fleets reach every outcome" {
-  var counts = Map<Text, Int>()
-  for seed in 0..400 {
-    for outcome in compare(u64(seed), random_world) { counts.increment(outcome) }
-  }
-
   outcomes = """
     refused released blocked acquired overrun used_A used_E used_M used_D
     no_log spans_a_change unfinished_log unrated_engine no_limit harder_rating too_hard empty_engine
     """
 
-  expect outcomes.words().filter(outcome => (counts.get(outcome) else 0) < 20).is_empty()
+  expect rare(outcomes, fewest: 20, runs: 400, seed => compare(seed, random_world)) == []
 }
 
 test "agrees with the model when there are readings" (seed: u64) {
@@ -204,17 +209,12 @@ test "agrees with the model when there are readings" (seed: u64) {
 }
 
 test "the random readings reach every outcome" {
-  var counts = Map<Text, Int>()
-  for seed in 0..400 {
-    for outcome in compare(u64(seed), world_with_readings) { counts.increment(outcome) }
-  }
-
   outcomes = """
     split left_whole worked_out impossible_reading overlapping_logs released blocked
     no_log spans_a_change unfinished_log harder_rating
     """
 
-  expect outcomes.words().filter(outcome => (counts.get(outcome) else 0) < 20).is_empty()
+  expect rare(outcomes, fewest: 20, runs: 400, seed => compare(seed, world_with_readings)) == []
 }
 
 test "agrees with the model when other logs fill the holes in an aircraft's" (seed: u64) {
@@ -222,13 +222,8 @@ test "agrees with the model when other logs fill the holes in an aircraft's" (se
 }
 
 test "the random patched logs reach every outcome" {
-  var counts = Map<Text, Int>()
-  for seed in 0..300 {
-    for outcome in compare(u64(seed), world_with_patched_logs) { counts.increment(outcome) }
-  }
-
   outcomes = "covered_by_readings overlapping_logs worked_out released blocked"
-  expect outcomes.words().filter(outcome => (counts.get(outcome) else 0) < 20).is_empty()
+  expect rare(outcomes, fewest: 20, runs: 300, seed => compare(seed, world_with_patched_logs)) == []
 }
 
 test "agrees with the model when parts are scrapped" (seed: u64) {
@@ -236,13 +231,8 @@ test "agrees with the model when parts are scrapped" (seed: u64) {
 }
 
 test "the random scrappings reach every outcome" {
-  var counts = Map<Text, Int>()
-  for seed in 0..200 {
-    for outcome in compare(u64(seed), world_with_scrappings) { counts.increment(outcome) }
-  }
-
   outcomes = "scrapped scrapped_in_place flown_as_scrap released blocked no_log spans_a_change"
-  expect outcomes.words().filter(outcome => (counts.get(outcome) else 0) < 20).is_empty()
+  expect rare(outcomes, fewest: 20, runs: 200, seed => compare(seed, world_with_scrappings)) == []
 }
 
 // Returns the name of the fault, if the record is refused.
@@ -254,25 +244,20 @@ fn try_careless_record(seed: u64, draw: fn(edit random.Rng) -> World) -> Text {
   "accepted"
 }
 
-test "refuses just the records that the model does" (seed: u64) {
-  _ = try_careless_record(seed, random_world)
-  _ = try_careless_record(seed, world_with_scrappings)
+fn try_careless_records(seed: u64) -> List<Text> {
+  [try_careless_record(seed, random_world), try_careless_record(seed, world_with_scrappings)]
 }
 
-test "the careless records reach every refusal of an event or a log's period" {
-  var counts = Map<Text, Int>()
-  for seed in 0..1_000 {
-    counts.increment(try_careless_record(u64(seed), random_world))
-    counts.increment(try_careless_record(u64(seed), world_with_scrappings))
-  }
+test "refuses just the records that the model does" (seed: u64) { _ = try_careless_records(seed) }
 
+test "the careless records reach every refusal of an event or a log's period" {
   outcomes = """
     accepted unknown_model repeated_serial unknown_serial already_installed not_installed
     installed_aircraft holds_nothing inside_itself not_an_engine unlike_model two_changes_at_once
     overlapping_logs not_a_part already_scrapped
     """
 
-  expect outcomes.words().filter(outcome => (counts.get(outcome) else 0) < 10).is_empty()
+  expect rare(outcomes, fewest: 10, runs: 1_000, try_careless_records) == []
 }
 
 test "a report loses no part or gap but those of scrapped parts that flew no more" (seed: u64) {

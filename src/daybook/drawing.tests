@@ -155,13 +155,13 @@ fn World.fly(edit self, edit rng: random.Rng, serial: Str) {
 
 // Where an aircraft has no log, what's in it often has one of its own, with any number of flights.
 pub fn world_with_patched_logs(edit rng: random.Rng) -> World {
-  var world = world_with_readings(edit rng), settled = copy world
-  settled.replay() catch _ { return world }
-  settled.apply_readings() catch _ { return world }
+  var world = world_with_readings(edit rng), by_readings = copy world
+  by_readings.replay() catch _ { return world }
+  by_readings.apply_readings() catch _ { return world }
   for from in 0..last_day {
-    today = settled.days[from]
+    today = by_readings.days[from]
     for serial, holder in today.inside {
-      is_logged = (world.logs + settled.logs).any(log => {
+      is_logged = (world.logs + by_readings.logs).any(log => {
         log.from <= from < log.until and today.chain(serial).has(log.serial)
       })
 

@@ -47,7 +47,7 @@ pub table cost_of_flight(model: Str, rating: Str) -> Int? {
 pub fn has_limits(model: Str) -> Bool { cost_of_flight(model, "low") is not none }
 
 // Whether the model has a lower limit at this rating than at its engine's.
-pub fn costs_more(model: Str, rating: Str, engine_rating: Str) -> Bool {
+fn costs_more(model: Str, rating: Str, engine_rating: Str) -> Bool {
   cost_of_flight(model, rating) is some(cost)
     and cost_of_flight(model, engine_rating) is some(usual)
     and cost > usual
@@ -104,7 +104,7 @@ pub fn Day.rating_of(self, part: Str, carrier: Str) -> Text? {
 }
 
 // The life-limited items that are in this one, or are this one.
-pub fn Day.parts_in(self, holder: Str) -> List<Str> {
+fn Day.parts_in(self, holder: Str) -> List<Str> {
   serials.sorted().filter(part => {
     @rating_of(part, holder) is not none and has_limits(@models[part])
   })
@@ -306,8 +306,20 @@ fn World.worked_out_logs(self, serial: Str, readings: [Reading], known: Known) -
   logs
 }
 
-// Each refusal that the logs deserve. The library may give any one of them.
-pub fn World.faults_in_logs(self) -> List<Refusal> {
+// Replays the lines, and returns each refusal that they deserve. The library may give any one.
+pub fn World.deserved_refusals(edit self) -> List<Refusal> {
+  {
+    @replay()
+
+    // Readings can only be compared with logs that each item could have by itself.
+    if not @readings.is_empty() and @has_sound_logbooks() { @apply_readings() }
+    @faults_in_logs()
+  } catch refusal {
+    [refusal]
+  }
+}
+
+fn World.faults_in_logs(self) -> List<Refusal> {
   var refusals = List<Refusal>()
   for at, log in @logs {
     if not @days[log.from].models.has(log.serial) {
@@ -348,7 +360,7 @@ fn World.logs_under_readings(self) -> List<Refusal> {
   refusals.filter(refusal => refusals.all(other => refusal.line <= other.line))
 }
 
-pub fn World.has_sound_logbooks(self) -> Bool {
+fn World.has_sound_logbooks(self) -> Bool {
   for at, log in @logs {
     if not @days[log.from].models.has(log.serial)
         or @logs[..at].any(other => other.serial == log.serial and @contradicts(log, other)) {
@@ -456,4 +468,55 @@ pub fn World.has_flown_as_scrap(self, part: Str, as_of: Int) -> Bool {
       each.scrapped.has(part) and each.chain(part).has(log.serial)
     })
   })
+}
+
+// Where an item stands on one day, if it's asked about at one rating.
+pub data Answer { serial: Text, as_of: Int, parts: List<PartAnswer>, empty_engines: List<Text> }
+
+pub data PartAnswer {
+  serial: Text,
+  trace: Trace,
+  is_acquired: Bool,
+  is_too_hard: Bool,
+  flights_left: Int?,  // It's none if the part may not fly in this service.
+}
+
+pub fn World.answer_for(self, serial: Str, as_of: Int, rating: Str) -> Answer {
+  today = @days[as_of]
+  parts = today.parts_in(serial).map(part => {
+    trace = @trace_of(part, as_of)
+    source = today.rating_of(part, serial) else panic("it's in there")
+    is_too_hard = costs_more(today.models[part], rating, source)
+    counted = if source == "logged" { rating } else { source }
+    cost = if is_too_hard { none } else { cost_of_flight(today.models[part], counted) }
+    unused = if today.scrapped.has(part) { 0 } else { max(whole_life - trace.used, 0) }
+    PartAnswer {
+      serial: part,
+      trace,
+      is_acquired: today.acquired.has(part),
+      is_too_hard,
+      flights_left: cost.map(each => unused / each),
+    }
+  })
+
+  empty_engines = today.models.keys().filter(each => {
+    each.starts_with("E")
+      and today.rating_of(each, serial) is not none
+      and today.parts_in(each).is_empty()
+  })
+
+  Answer { serial, as_of, parts, empty_engines }
+}
+
+pub fn Answer.is_complete(self) -> Bool {
+  @empty_engines.is_empty()
+    and @parts.all(part => part.trace.gaps.is_empty() and not part.is_acquired)
+}
+
+pub fn Answer.limiting_part(self) -> read PartAnswer? {
+  @parts.min_by(part => (part.flights_left else -1, part.serial[..]))
+}
+
+pub fn Answer.is_released(self) -> Bool {
+  @is_complete() and @limiting_part()?.flights_left is some(flights) and flights >= 1
 }
