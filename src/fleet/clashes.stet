@@ -1,0 +1,166 @@
+// Compares each item's logs with the logs and the readings of whatever held it at the time.
+
+part of fleet
+
+// Compares each written log with the records of whatever held its item at the time. An overlap with
+// another log is reported first, and then the lowest line that readings already account for.
+fn Fleet.check_logs(self, logs: [Usage], readings: [Reading]) fails Refusal {
+  proved require every log in logs {
+    log.total() == 0
+      or (@items.get(log.serial) is some(item) and item.first_seen <= log.period.from)
+  }
+
+  claim if succeeds {
+    every log in logs { @is_checked(log) and @defers_to(readings, log) }
+  }
+
+  spans = @read_spans(readings)
+  var covered = List<Refusal>()
+  for done, log in logs {
+    invariant every checked in logs[..done] { @is_checked(checked) }
+    invariant not covered.is_empty()
+      or every checked in logs[..done] { @defers_to(readings, checked) }
+
+    // Most logs are an aircraft's, and nothing holds one of those.
+    item = @item(log.serial)
+    proof nothing_carries_an_aircraft(self, log.serial)
+    if item.kind == :aircraft { continue }
+
+    proof always_has_model(self, log.serial)
+    rides = rides_of(self, item, log.period)
+    @check_against_carriers(log, rides) catch fault { fail Refusal { line: log.line, fault } }
+    check_against_readings(log, rides, spans) catch fault {
+      covered.push(Refusal { line: log.line, fault })
+      continue
+    }
+
+    prove every carrier: Carrier, moment: Moment {
+      if log.period.has(moment) and carrier.carries(self, log.serial, moment) {
+        item.first_seen > moment
+          or (item.models.name_at(moment) is some(model)
+            and has_ride(rides, carrier, model, moment))
+      }
+    }
+  }
+
+  if covered.min_by(refusal => refusal.line) is some(first) { fail first }
+}
+
+// An item's own log mustn't contradict the log of anything that held it at the time.
+fn Fleet.check_against_carriers(self, log: Usage, rides: [Ride]) fails Fault {
+  proved require @items.get(log.serial) is some(item)
+    and are_rides_of(rides, self, item, log.period)
+  claim if succeeds { @is_checked(log) }
+
+  proof always_has_model(self, log.serial)
+  for done, ride in rides {
+    invariant every earlier in rides[..done] {
+      every other in @logs_of(earlier.carrier) {
+        if earlier.carrier != log.serial
+            and other.period.from < earlier.period.until
+            and earlier.period.from < other.period.until {
+          log.total() == 0 and other.total() == 0
+        }
+      }
+    }
+
+    if ride.carrier == log.serial { continue }
+    for other in @item(ride.carrier).logbook.during(ride.period) {
+      if log.contradicts(other) { fail :overlapping_logs(log.serial, other.line) }
+    }
+  }
+}
+
+// The time that an aircraft's readings account for. There's none if it was acquired, and was read
+// at just one moment.
+data ReadSpan { from: Moment, until: Moment }
+
+// Each runs from an aircraft's manufacture, or else its first reading, until its last reading.
+fn Fleet.read_spans(self, readings: [Reading]) -> Map<Text, ReadSpan> {
+  claim every serial: Text, moment: Moment {
+    if @is_read_at(readings, serial, moment) {
+      result.get(serial) is some(span) and span.from <= moment < span.until
+    }
+  }
+
+  var spans = Map<Text, ReadSpan>()
+  for done, reading in readings {
+    invariant every each in readings[..done] {
+      spans.get(each.serial) is some(span)
+        and @items.get(each.serial) is some(item)
+        and span.from <= (if item.has_manufacture_record { item.first_seen } else { each.at })
+        and each.at <= span.until
+    }
+
+    aircraft = @item(reading.serial)
+    from = if aircraft.has_manufacture_record { aircraft.first_seen } else { reading.at }
+    edit span = spans.get_or_insert(reading.serial, ReadSpan { from, until: reading.at })
+    span = ReadSpan { from: min(span.from, from), until: max(span.until, reading.at) }
+  }
+
+  spans
+}
+
+// Readings are compared only with their aircraft's own logs, so any other log could give a part
+// fewer flights than they show.
+fn check_against_readings(log: Usage, rides: [Ride], spans: Map<Text, ReadSpan>) fails Fault {
+  claim if succeeds and log.total() > 0 {
+    every carrier: Carrier, model: Text, moment: Moment {
+      if has_ride(rides, carrier, model, moment) and spans.get(carrier.serial) is some(span) {
+        not span.from <= moment < span.until
+      }
+    }
+  }
+
+  for ride in rides {
+    span = spans.get(ride.carrier) else continue
+    if max(span.from, ride.period.from) < min(span.until, ride.period.until) and not log.is_idle() {
+      fail :covered_by_readings(log.serial, ride.carrier)
+    }
+  }
+}
+
+// The rest are terms for claims.
+
+// Whether an item's log only ever overlaps that of something around it when both are idle.
+pub spec fn Fleet.logs_agree(self) -> Bool {
+  every serial: Text {
+    every log in @logs_of(serial) { @agrees_with_carriers(serial, log) }
+  }
+}
+
+pub spec fn Fleet.agrees_with_carriers(self, serial: Str, log: Usage) -> Bool {
+  every carrier: Carrier, moment: Moment {
+    if log.period.has(moment)
+        and carrier.serial != serial
+        and carrier.carries(self, serial, moment) {
+      every other in @logs_of(carrier.serial) {
+        if other.period.has(moment) { log.total() == 0 and other.total() == 0 }
+      }
+    }
+  }
+}
+
+// Whether the log gives its item no flights while the readings of an aircraft around it account for
+// them.
+spec fn Fleet.defers_to(self, readings: [Reading], log: Usage) -> Bool {
+  every carrier: Carrier, moment: Moment {
+    if log.period.has(moment)
+        and carrier.serial != log.serial
+        and carrier.carries(self, log.serial, moment)
+        and @is_read_at(readings, carrier.serial, moment) {
+      log.total() == 0
+    }
+  }
+}
+
+// Whether the aircraft's totals were read later, and it had been made by then, or else read.
+spec fn Fleet.is_read_at(self, readings: [Reading], serial: Str, moment: Moment) -> Bool {
+  has_begun = if @items.get(serial) is some(item) and item.has_manufacture_record {
+    item.first_seen <= moment
+  } else {
+    any reading in readings { reading.serial == serial and reading.at <= moment }
+  }
+
+  has_begun and any reading in readings { reading.serial == serial and moment < reading.at }
+}
