@@ -226,3 +226,38 @@ test "the first unknown rating on the lowest line is named, in place of a total 
   expect refusal_of("{log}\n2020-01-01..2020-02-01 D1 stored")
     == "line 2: line 1 already accounts for D1 during some of this period"
 }
+
+// Each has a fault of its own, and they're in the order in which those are reported.
+const faulty_records: List<(Text, Text)> = [
+  ("repeated_model", "model JET aircraft"),
+  ("already_installed", "2020-02-01 D1 installed in E1"),
+  ("too_many_flights", "2021-01-01..2021-02-01 N1 flew low=9223372036854775807 high=1"),
+  ("unknown_serial", "2020-01-01..2020-02-01 X1 stored"),
+  ("not_an_aircraft", "2020-02-01 E1 had flown low=1"),
+  ("impossible_reading", "2020-01-01 N2 made as JET\n2020-01-01 N2 had flown low=1"),
+  (
+    "too_many_flights",
+    "2020-01-01 N3 made as JET\n2020-02-01 N3 had flown low=9223372036854775807 high=1",
+  ),
+  ("overlapping_logs", "2020-06-01..2020-07-01 N1 stored\n2020-06-01..2020-07-01 E1 flew low=1"),
+  ("covered_by_readings", "2020-01-01..2020-02-01 E1 flew low=1\n{read_in_april}"),
+  ("unknown_rating", "2020-03-01 E1 rated Low"),
+]
+
+fn fault_in(lines: Str) -> Text {
+  records = records_with(lines) catch e { panic("{e}") }
+  _ = Fleet.new(records) catch refusal { return "{refusal.fault}".cut('(').0 }
+  "accepted"
+}
+
+test "of any two faults, the same one is reported whichever is written first" {
+  for at, (fault, lines) in faulty_records {
+    expect fault_in(lines) == fault
+    for (later_fault, later_lines) in faulty_records[at + 1..] {
+      may_be_the_cause = fault == "impossible_reading" and later_fault == "unknown_rating"
+      expected = if may_be_the_cause { later_fault } else { fault }
+      expect fault_in("{lines}\n{later_lines}") == expected
+      expect fault_in("{later_lines}\n{lines}") == expected
+    }
+  }
+}
