@@ -8,7 +8,7 @@ import ./account { are_in_order }
 import ./estimate { Contradiction }
 import ./logbook { Logbook }
 import ./period { Period }
-import ./ratings { check_ratings, known_ratings }
+import ./ratings { first_unknown_rating, known_ratings }
 import ./readings { are_settled, settled_logbook }
 import ./records { Action, Event, Fault, Kind, Model, Reading, Records, Refusal, Usage }
 import ./rides { Carrier, Ride, are_rides_of, has_ride, nothing_is_above, rides_of }
@@ -110,28 +110,31 @@ pub fn Fleet.new(records: Records) -> Fleet fails Refusal {
     every rating: Text { result.known_ratings.has(rating) == records.knows(rating) }
   }
 
-  var fleet = Fleet { known_ratings: Frozen.of(known_ratings(records)) }
-  for done, model in records.models {
-    invariant fleet.items.is_empty()
-    invariant every each in records.models[..done] { identical(fleet.models.get(each.name), each) }
-
-    fleet.declare(model) catch fault { fail Refusal { line: model.line, fault } }
-  }
-
+  // Refusals come in the order of these steps, which NOTES.md gives too.
+  var fleet = Fleet { known_ratings: Frozen.of(known_ratings(records)) }, flights = 0
+  fleet.declare_all(records.models)
   fleet.replay(records.events.sorted_by(each => (each.at, turn(each.action))))
-  written_flights = count_flights(records.logs, 0)
+  refuse_too_many_flights(records.logs, edit flights)
   fleet.file_all(records.logs.sorted_by(each => each.period.from))
   spec as_written = fleet
-  fleet.apply_readings(records.readings.sorted_by(each => (each.at, each.line))) catch refusal {
-    // A misspelled rating can be why a total is wrong.
-    if refusal.fault is :impossible_reading(_, _) { check_ratings(records, fleet.known_ratings) }
-    fail refusal
+
+  readings = records.readings.sorted_by(each => (each.at, each.line))
+  fleet.check_subjects(readings)
+  impossible_reading = fleet.apply_readings(readings)
+  unknown_rating = first_unknown_rating(records, fleet.known_ratings)
+
+  // An unknown rating is otherwise refused last, but a misspelled one can be why a total is wrong.
+  if impossible_reading is some(refusal) { fail unknown_rating else refusal }
+  prove fleet.is_settled_from(as_written, records.readings)
+  if not readings.is_empty() {
+    refuse_too_many_flights(fleet.worked_out_logs(), edit flights)
   }
 
-  prove fleet.is_settled_from(as_written, records.readings)
-  if not records.readings.is_empty() { _ = count_flights(fleet.worked_out_logs(), written_flights) }
-  fleet.check_logs(records.logs, records.readings)
-  check_ratings(records, fleet.known_ratings)
+  clashes = fleet.find_clashes(records.logs, records.readings)
+  if clashes.with_a_log is some(refusal) { fail refusal }
+  if clashes.with_readings is some(refusal) { fail refusal }
+  if unknown_rating is some(refusal) { fail refusal }
+
   prove every serial: Text {
     every log in fleet.logs_of(serial) { fleet.agrees_with_carriers(serial, log) }
   } by {
@@ -139,6 +142,21 @@ pub fn Fleet.new(records: Records) -> Fleet fails Refusal {
   }
 
   fleet
+}
+
+fn Fleet.declare_all(edit self, models: [Model]) fails Refusal {
+  proved require @items.is_empty()
+  claim @items.is_empty()
+  claim if succeeds {
+    every model in models { identical(@models.get(model.name), model) }
+  }
+
+  for done, model in models {
+    invariant @items.is_empty()
+    invariant every each in models[..done] { identical(@models.get(each.name), each) }
+
+    @declare(model) catch fault { fail Refusal { line: model.line, fault } }
+  }
 }
 
 fn Fleet.declare(edit self, model: Model) fails Fault {

@@ -12,21 +12,21 @@ pub fn known_ratings(records: Records) -> Set<Text> {
   known
 }
 
-// Refuses the lowest line that names an unknown rating, and gives the first such rating on it.
-pub fn check_ratings(records: Records, known: Set<Text>) fails Refusal {
-  claim succeeds == every rating: Text { known.has(rating) or not records.mentions(rating) }
+// The refusal of the lowest line that names an unknown rating, for the first such rating on it.
+pub fn first_unknown_rating(records: Records, known: Set<Text>) -> Refusal? {
+  claim (result is none) == every rating: Text { known.has(rating) or not records.mentions(rating) }
 
-  in_logs = records.logs.filter_map(log => first_unknown(log.line, log.flights, known))
-  in_readings = records.readings.filter_map(each => first_unknown(each.line, each.totals, known))
+  in_logs = records.logs.filter_map(log => unknown_in(log.line, log.flights, known))
+  in_readings = records.readings.filter_map(each => unknown_in(each.line, each.totals, known))
   in_events = records.events.filter_map(event => {
     :rated(rating) = event.action else return none
     refusal_of(event.line, rating, known)
   })
 
-  if (in_logs + in_readings + in_events).min_by(each => each.line) is some(first) { fail first }
+  (in_logs + in_readings + in_events).min_by(each => each.line)
 }
 
-fn first_unknown(line: Int, counts: Counts, known: Set<Text>) -> Refusal? {
+fn unknown_in(line: Int, counts: Counts, known: Set<Text>) -> Refusal? {
   claim (result is none) == every rating, _ in counts { known.has(rating) }
 
   for rating, _ in counts {

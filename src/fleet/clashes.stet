@@ -2,15 +2,20 @@
 
 part of fleet
 
-// Compares each written log with the records of whatever held its item at the time. An overlap with
-// another log is reported first, and then the lowest line that readings already account for.
-fn Fleet.check_logs(self, logs: [Usage], readings: [Reading]) fails Refusal {
+data Clashes {
+  with_a_log: Refusal? = none,     // the first log that overlaps one of something around its item
+  with_readings: Refusal? = none,  // the lowest line that an aircraft's readings account for
+}
+
+// One pass over the written logs looks for both kinds, since most of the work is finding each log's
+// rides. It stops at a clash with a log, which is the one that `Fleet.new` reports.
+fn Fleet.find_clashes(self, logs: [Usage], readings: [Reading]) -> Clashes {
   proved require every log in logs {
     log.total() == 0
       or (@items.get(log.serial) is some(item) and item.first_seen <= log.period.from)
   }
 
-  claim if succeeds {
+  claim if result.with_a_log is none and result.with_readings is none {
     every log in logs { @is_checked(log) and @defers_to(readings, log) }
   }
 
@@ -28,7 +33,10 @@ fn Fleet.check_logs(self, logs: [Usage], readings: [Reading]) fails Refusal {
 
     proof always_has_model(self, log.serial)
     rides = rides_of(self, item, log.period)
-    @check_against_carriers(log, rides) catch fault { fail Refusal { line: log.line, fault } }
+    @check_against_carriers(log, rides) catch fault {
+      return Clashes { with_a_log: Refusal { line: log.line, fault } }
+    }
+
     check_against_readings(log, rides, spans) catch fault {
       covered.push(Refusal { line: log.line, fault })
       continue
@@ -43,7 +51,7 @@ fn Fleet.check_logs(self, logs: [Usage], readings: [Reading]) fails Refusal {
     }
   }
 
-  if covered.min_by(refusal => refusal.line) is some(first) { fail first }
+  Clashes { with_readings: covered.min_by(refusal => refusal.line) }
 }
 
 // An item's own log mustn't contradict the log of anything that held it at the time.

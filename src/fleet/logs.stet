@@ -23,18 +23,15 @@ fn Fleet.file(edit self, log: Usage) fails Fault {
   item.logbook.add(log)
 }
 
-// No part counts a log twice, so once every log has been counted here, its own totals fit in an
-// Int.
-fn count_flights(logs: [Usage], so_far: Int) -> Int fails Refusal {
-  var total = so_far
+// Adds the logs' flights to `total`, and refuses the log that takes it past what an Int can hold.
+// No part counts a log twice, so once every log has passed through here, a part's own sums fit too.
+fn refuse_too_many_flights(logs: [Usage], edit total: Int) fails Refusal {
   for log in logs {
     for _, count in log.flights {
       total = total.checked_add(count)
         else fail Refusal { line: log.line, fault: :too_many_flights }
     }
   }
-
-  total
 }
 
 // The rest are terms for claims.

@@ -2,17 +2,32 @@
 
 part of fleet
 
-// Splits and fills in the aircraft's logs. The readings are in order of time and then line.
-fn Fleet.apply_readings(edit self, readings: [Reading]) fails Refusal {
-  proved require are_in_order(readings)
-  claim @has_same_events_as(old self)
-  claim if succeeds { @is_settled_from(old self, readings) }
+// A reading has to be of an aircraft that exists by then.
+fn Fleet.check_subjects(self, readings: [Reading]) fails Refusal {
+  claim if succeeds {
+    every reading in readings { @items.get(reading.serial)?.kind == :aircraft }
+  }
 
   for done, reading in readings {
     invariant every each in readings[..done] { @items.get(each.serial)?.kind == :aircraft }
 
     @check_subject(reading) catch fault { fail Refusal { line: reading.line, fault } }
   }
+}
+
+fn Fleet.check_subject(self, reading: Reading) fails Fault {
+  item = @items.get(reading.serial) else fail :unknown_serial(reading.serial)
+  if item.kind != :aircraft { fail :not_an_aircraft(reading.serial) }
+  if reading.at < item.first_seen { fail :unknown_serial(reading.serial) }
+}
+
+// Splits and fills in each aircraft's logs, or returns the refusal of the earliest reading that
+// can't be true. The readings are in order of time and then line.
+fn Fleet.apply_readings(edit self, readings: [Reading]) -> Refusal? {
+  proved require are_in_order(readings)
+  proved require every reading in readings { @items.get(reading.serial)?.kind == :aircraft }
+  claim @has_same_events_as(old self)
+  claim if result is none { @is_settled_from(old self, readings) }
 
   var contradictions = List<Contradiction>()
   by_aircraft = readings.group_by(reading => reading.serial)
@@ -33,16 +48,9 @@ fn Fleet.apply_readings(edit self, readings: [Reading]) fails Refusal {
     @settle(serial, own) catch found { contradictions.push(found) }
   }
 
-  if contradictions.min_by(each => (each.reading.at, each.reading.line)) is some(first) {
-    fault: Fault = :impossible_reading(first.reading.serial, first.rating)
-    fail Refusal { line: first.reading.line, fault }
-  }
-}
-
-fn Fleet.check_subject(self, reading: Reading) fails Fault {
-  item = @items.get(reading.serial) else fail :unknown_serial(reading.serial)
-  if item.kind != :aircraft { fail :not_an_aircraft(reading.serial) }
-  if reading.at < item.first_seen { fail :unknown_serial(reading.serial) }
+  first = try contradictions.min_by(each => (each.reading.at, each.reading.line))
+  fault: Fault = :impossible_reading(first.reading.serial, first.rating)
+  Refusal { line: first.reading.line, fault }
 }
 
 fn Fleet.settle(edit self, serial: Str, readings: [Reading]) fails Contradiction {
