@@ -1,9 +1,10 @@
 // One way that an aircraft may have flown. Records can all be true just when some account bears
-// them all out, so this is what the claims about readings are stated in.
+// them all out, so this is what the claims about readings are stated in. readings.stet says
+// how one is made.
 
 import ./period { Period }
-import ./records { Reading, Usage }
-import ./totals { Counts, Totals, count_at }
+import ./records { Counts, Reading, Usage }
+import ./totals { Totals, count_at }
 
 // `opening` has the flights from before it was first seen, and `logs` has all that it made since.
 pub data Account { opening: Counts, logs: List<Usage> }
@@ -42,6 +43,15 @@ pub fn Account.matches(self, readings: [Reading]) -> Bool {
   }
 
   true
+}
+
+// Whether the account has no flights up to this moment.
+pub fn Account.starts_from_zero(self, moment: Moment) -> Bool {
+  claim if result {
+    every rating: Text { @total_by(moment, rating) == 0 }
+  }
+
+  @opening.all((_, count) => count == 0) and @logs.all(log => moment < log.period.until)
 }
 
 // So logs that cover the time between two known totals add up to the difference.

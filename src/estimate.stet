@@ -1,12 +1,13 @@
 // Compares an aircraft's readings with its logs, to find where its totals are known and how few
 // flights the logs can have left out. Refuses the readings if no number would make them all true.
+// readings.stet says how this is used.
 
 import ./account { are_in_order }
 import ./fleet { Item }
 import ./life { Flights }
 import ./period { Period }
-import ./records { Reading, Usage }
-import ./totals { Counts, Totals, count_at }
+import ./records { Counts, Reading, Usage }
+import ./totals { Totals, count_at }
 
 // The first reading that can't be true along with the logs and the readings before it.
 pub data Contradiction { reading: Reading, rating: Text }
@@ -38,7 +39,7 @@ pub fn Estimate.new(aircraft: Item, readings: [Reading]) -> Estimate fails Contr
       found.unlogged.push(Usage { line: first.line, serial: aircraft.serial, period, flights })
     }
 
-    if is_new or run.readings.any(reading => run.is_settled_by(reading)) {
+    if is_new or run.readings.any(reading => run.has_known_totals_from(reading)) {
       found.known.add(run.from)
       for log in run.logs { found.known.add(log.period.until) }
     }
@@ -124,7 +125,7 @@ fn Run.fewest_unlogged(self, edit totals: Totals, is_new: Bool) -> Counts fails 
 }
 
 // A reading gives the totals all through its run, unless it's inside a log with flights.
-fn Run.is_settled_by(self, reading: Reading) -> Bool {
+fn Run.has_known_totals_from(self, reading: Reading) -> Bool {
   log = @log_around(reading.at) else return true
   log.is_idle()
 }

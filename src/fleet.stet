@@ -9,7 +9,7 @@ import ./estimate { Contradiction }
 import ./logbook { Logbook }
 import ./period { Period }
 import ./ratings { first_unknown_rating, known_ratings }
-import ./readings { are_settled, settled_logbook }
+import ./readings { can_stand_for, split_and_fill }
 import ./records { Action, Event, Fault, Kind, Model, Reading, Records, Refusal, Usage }
 import ./rides { Carrier, Ride, are_rides_of, has_ride, nothing_is_above, rides_of }
 import ./timeline { Timeline, unbroken_has_name }
@@ -88,7 +88,7 @@ pub fn Fleet.new(records: Records) -> Fleet fails Refusal {
   // It has the logs in the records, which are changed only by an aircraft's own readings.
   claim if succeeds {
     any written: Fleet {
-      written.has_filed(records.logs) and result.is_settled_from(written, records.readings)
+      written.has_filed(records.logs) and result.has_applied(written, records.readings)
     }
   }
 
@@ -125,7 +125,7 @@ pub fn Fleet.new(records: Records) -> Fleet fails Refusal {
 
   // An unknown rating is otherwise refused last, but a misspelled one can be why a total is wrong.
   if impossible_reading is some(refusal) { fail unknown_rating else refusal }
-  prove fleet.is_settled_from(as_written, records.readings)
+  prove fleet.has_applied(as_written, records.readings)
   if not readings.is_empty() {
     refuse_too_many_flights(fleet.worked_out_logs(), edit flights)
   }

@@ -96,7 +96,7 @@ internal fn History.trace(fleet: Fleet, part: Item, as_of: Moment) -> History {
       invariant every gap in gaps { is_flown(gap, fleet, part) }
       invariant every stretch in stretches { stretch.is_true_to(fleet, part) }
 
-      read_logs(fleet, part, ride, as_of, edit stretches, edit gaps)
+      trace_ride(fleet, part, ride, as_of, edit stretches, edit gaps)
     }
 
     proof few_are_logged(fleet, part, lifetime, rides)
@@ -144,7 +144,7 @@ internal fn History.trace(fleet: Fleet, part: Item, as_of: Moment) -> History {
 }
 
 // Turns each log that's evidence for the part during a ride into stretches or a gap.
-fn read_logs(
+fn trace_ride(
   fleet: Fleet,
   part: Item,
   ride: Ride,

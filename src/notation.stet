@@ -3,7 +3,7 @@
 import unicode
 import ./life { Flights, Limit }
 import ./period { Period, parse_moment }
-import ./records { Action, Event, Kind, Model, Reading, Records, Usage }
+import ./records { Action, Counts, Event, Kind, Model, Reading, Records, Usage }
 
 pub data Unreadable { line: Int, mistake: Mistake }
 
@@ -126,8 +126,8 @@ fn read_period(word: Str) -> Period fails Mistake {
 }
 
 // Reads words such as standard=120.
-fn read_counts(words: [Str]) -> Map<Text, Flights> fails Mistake {
-  var counts = Map<Text, Flights>()
+fn read_counts(words: [Str]) -> Counts fails Mistake {
+  var counts = Counts()
   for word in words {
     (rating, some(digits)) = word.cut('=') else fail :bad_count
     if rating.is_empty() { fail :bad_count }

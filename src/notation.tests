@@ -26,7 +26,7 @@ test "reads each kind of event" {
 }
 
 test "reads logs of flights and of storage" {
-  flights = Map<Text, Flights>.of_pairs([("short", 90), ("rough", 4)])
+  flights = Counts.of_pairs([("short", 90), ("rough", 4)])
   expect parse("2020-01-01..2020-01-09 N1 flew short=90 rough=4").logs
     == [Usage { line: 1, serial: "N1", period: days(0, 8), flights }]
   expect parse("2020-01-01..2020-01-02 E1 stored").logs
@@ -34,7 +34,7 @@ test "reads logs of flights and of storage" {
 }
 
 test "reads an aircraft's totals" {
-  totals = Map<Text, Flights>.of_pairs([("short", 90), ("rough", 0)])
+  totals = Counts.of_pairs([("short", 90), ("rough", 0)])
   expect parse("2020-01-02T06:00:00Z N1 had flown short=90 rough=0").readings
     == [Reading { line: 1, at: day(1) + 6h, serial: "N1", totals }]
 }

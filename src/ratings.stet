@@ -1,8 +1,7 @@
 // Which ratings are known. Any other may be a misspelling of a hard one, whose flights would then
 // count at an engine's gentler rating.
 
-import ./records { Records, Refusal }
-import ./totals { Counts }
+import ./records { Counts, Records, Refusal }
 
 pub fn known_ratings(records: Records) -> Set<Text> {
   claim every rating: Text { result.has(rating) == records.knows(rating) }

@@ -1,5 +1,13 @@
-// Splits an aircraft's logs at its readings and works out the missing ones, wherever its totals are
-// known.
+// Splits an aircraft's logs at its readings and fills in the missing ones, wherever its totals are
+// known. Three other modules serve this one:
+// - estimate.stet goes first. It finds a reading that can't be true, or else says where the totals
+//   are known, and supposes some flights for the time that has no log. It isn't proved.
+// - account.stet goes last. An account is one way that the aircraft may have flown, which here is
+//   its written logs and the supposed ones, cut at every reading. It's proved to match the readings
+//   only if it makes them all true, so supposed flights that don't fit them are a panic.
+// - totals.stet has the running total at each rating, for each walk through the logs.
+// The aircraft keeps the pieces of that account where its totals are known. Elsewhere it keeps its
+// written logs whole, and the supposed ones are dropped.
 
 part proofs/readings
 
@@ -8,78 +16,78 @@ import ./estimate { Contradiction, Estimate }
 import ./fleet { Item }
 import ./logbook { Logbook }
 import ./period { Period }
-import ./records { Reading, Usage }
-import ./totals { Counts, Totals, count_at }
+import ./records { Counts, Reading, Usage }
+import ./totals { Totals, count_at }
 
 // The readings are the aircraft's own, in order of time and then line.
-pub fn settled_logbook(aircraft: Item, readings: [Reading]) -> Logbook fails Contradiction {
+pub fn split_and_fill(aircraft: Item, readings: [Reading]) -> Logbook fails Contradiction {
   proved require are_in_order(readings)
   proved require every log in aircraft.logbook.logs { aircraft.first_seen <= log.period.from }
-  claim if succeeds { are_settled(result.logs, aircraft, readings) }
+  claim if succeeds { can_stand_for(result.logs, aircraft, readings) }
   claim if succeeds {
     every log in result.logs { aircraft.first_seen <= log.period.from }
   }
 
-  guess = Estimate.new(aircraft, readings)
-  spans = in_order(aircraft.logbook.logs, guess.unlogged)
+  estimated = Estimate.new(aircraft, readings)
+  drafts = in_order(aircraft.logbook.logs, estimated.unlogged)
 
   // Saying this first makes the proof of the second claim quicker.
-  prove every span in spans { aircraft.first_seen <= span.log.period.from }
+  prove every draft in drafts { aircraft.first_seen <= draft.log.period.from }
 
-  // `possible` has every span in pieces, whether or not its totals are known.
-  var totals = Totals.new(), settled = Logbook.new(), possible = Logbook.new()
-  totals.add(guess.opening)
-  for done, span in spans {
-    // Both logbooks add up to each written log so far, and `possible` adds up to each settled one.
-    invariant are_done(spans[..done], settled.logs, possible.logs)
+  // `possible` has every draft in pieces, whether or not its totals are known.
+  var totals = Totals.new(), logbook = Logbook.new(), possible = Logbook.new()
+  totals.add(estimated.opening)
+  for done, draft in drafts {
+    // Both logbooks add up to each written log so far, and `possible` adds up to each one in
+    // `logbook`.
+    invariant are_done(drafts[..done], logbook.logs, possible.logs)
 
-    spec settled_before = settled.logs
+    spec logbook_before = logbook.logs
     spec possible_before = possible.logs
-    pieces = split(span.log, readings, edit totals)
+    pieces = split(draft.log, readings, edit totals)
     possible.append(pieces)
     spec added = pieces
-    kept: List<Usage> = if guess.knows(span.log.period) {
+    kept: List<Usage> = if estimated.knows(draft.log.period) {
       pieces
-    } else if span.is_written {
-      [span.log]
+    } else if draft.is_written {
+      [draft.log]
     } else {
       []
     }
 
-    settled.append(kept)
-    proof one_more_is_done(spans[..done], settled_before, possible_before, span, kept, added)
+    logbook.append(kept)
+    proof one_more_is_done(drafts[..done], logbook_before, possible_before, draft, kept, added)
   }
 
   // The estimate isn't proved, so this checks that it does make every reading true.
-  account = Account { opening: guess.opening, logs: possible.logs }
+  account = Account { opening: estimated.opening, logs: possible.logs }
   if not account.matches(readings) { panic("an estimate bears out each reading") }
-  when_new = Reading { line: 0, at: aircraft.first_seen, serial: aircraft.serial, totals: Map() }
-  if aircraft.has_manufacture_record and not account.matches([when_new]) {
+  if aircraft.has_manufacture_record and not account.starts_from_zero(aircraft.first_seen) {
     panic("an estimate has no flights from before the aircraft was made")
   }
 
-  settled
+  logbook
 }
 
-// A written log, or the estimate for a period that has none.
-data Span { log: Usage, is_written: Bool }
+// A log that has yet to be split: a written one, or the estimate for a period that has none.
+data Draft { log: Usage, is_written: Bool }
 
-fn in_order(written: [Usage], unlogged: [Usage]) -> List<Span> {
+fn in_order(written: [Usage], unlogged: [Usage]) -> List<Draft> {
   claim every log in written {
-    any span in result { span.is_written and identical(span.log, log) }
+    any draft in result { draft.is_written and identical(draft.log, log) }
   }
 
-  claim every span in result {
-    if span.is_written {
-      any log in written { identical(span.log, log) }
+  claim every draft in result {
+    if draft.is_written {
+      any log in written { identical(draft.log, log) }
     } else {
-      span.log.is_worked_out
+      draft.log.is_worked_out
     }
   }
 
-  spans = written.map(log => Span { log, is_written: true })
-    + unlogged.map(log => Span { log: Usage { ..log, is_worked_out: true }, is_written: false })
-  spans.sorted_by(span => span.log.period.from)
+  drafts = written.map(log => Draft { log, is_written: true })
+    + unlogged.map(log => Draft { log: Usage { ..log, is_worked_out: true }, is_written: false })
+  drafts.sorted_by(draft => draft.log.period.from)
 }
 
 // Cuts a log at each reading inside it, and moves `totals` on from its start to its end.
@@ -124,11 +132,11 @@ fn share_out(flights: Counts, totals: Totals, reading: Reading) -> (Counts, Coun
   (flown, left)
 }
 
-// The rest say what `settled_logbook` claims.
+// The rest say what `split_and_fill` claims.
 
 // Whether these logs can stand for the aircraft's written ones, given those of the readings that
 // are its own.
-pub spec fn are_settled(logs: [Usage], aircraft: Item, readings: [Reading]) -> Bool {
+pub spec fn can_stand_for(logs: [Usage], aircraft: Item, readings: [Reading]) -> Bool {
   written = aircraft.logbook.logs
   is_none_lost = every whole in written { add_up_to(logs, whole) and cover(logs, whole) }
   is_none_made_up = every log in logs {

@@ -42,6 +42,9 @@ pub type Action =
 
 pub data Event { line: Int, at: Moment, serial: Text, action: Action }
 
+// Flights by rating. A rating that's left out has none.
+pub type Counts = Map<Text, Flights>
+
 // A log of all the flights that an item made in a period, by rating. It has none if the item was
 // stored. It's evidence for the item and for whatever was inside it, but if it has no flights, only
 // while the item was installed in nothing.
@@ -49,7 +52,7 @@ pub data Usage {
   line: Int,
   serial: Text,
   period: Period,
-  flights: Map<Text, Flights>,
+  flights: Counts,
   is_worked_out: Bool = false,  // A fleet made it from readings, and `line` is one of theirs.
 }
 
@@ -73,8 +76,8 @@ pub spec fn Usage.is_cut_from(self, whole: Usage) -> Bool {
 // disagree or would count the same flights twice.
 pub fn Usage.contradicts(self, other: Usage) -> Bool { not (@is_idle() and other.is_idle()) }
 
-// An aircraft's flights from its manufacture up to a moment. A rating that's left out has none.
-pub data Reading { line: Int, at: Moment, serial: Text, totals: Map<Text, Flights> }
+// An aircraft's flights from its manufacture up to a moment.
+pub data Reading { line: Int, at: Moment, serial: Text, totals: Counts }
 
 // The order of the records in each list has no meaning.
 pub data Records {

@@ -1,9 +1,7 @@
 // An aircraft's flights so far, rating by rating.
 
 import ./life { Flights }
-
-// A rating that's left out has no flights.
-pub type Counts = Map<Text, Flights>
+import ./records { Counts }
 
 pub fn count_at(counts: Counts, rating: Str) -> Flights { counts.get(rating) else 0 }
 

@@ -19,11 +19,11 @@ fn Fleet.find_clashes(self, logs: [Usage], readings: [Reading]) -> Clashes {
     every log in logs { @is_checked(log) and @defers_to(readings, log) }
   }
 
-  spans = @read_spans(readings)
-  var covered = List<Refusal>()
+  coverage = @coverage_by(readings)
+  var refusals = List<Refusal>()
   for done, log in logs {
     invariant every checked in logs[..done] { @is_checked(checked) }
-    invariant not covered.is_empty()
+    invariant not refusals.is_empty()
       or every checked in logs[..done] { @defers_to(readings, checked) }
 
     // Most logs are an aircraft's, and nothing holds one of those.
@@ -37,8 +37,8 @@ fn Fleet.find_clashes(self, logs: [Usage], readings: [Reading]) -> Clashes {
       return Clashes { with_a_log: Refusal { line: log.line, fault } }
     }
 
-    check_against_readings(log, rides, spans) catch fault {
-      covered.push(Refusal { line: log.line, fault })
+    check_against_readings(log, rides, coverage) catch fault {
+      refusals.push(Refusal { line: log.line, fault })
       continue
     }
 
@@ -51,7 +51,7 @@ fn Fleet.find_clashes(self, logs: [Usage], readings: [Reading]) -> Clashes {
     }
   }
 
-  Clashes { with_readings: covered.min_by(refusal => refusal.line) }
+  Clashes { with_readings: refusals.min_by(refusal => refusal.line) }
 }
 
 // An item's own log mustn't contradict the log of anything that held it at the time.
@@ -81,48 +81,49 @@ fn Fleet.check_against_carriers(self, log: Usage, rides: [Ride]) fails Fault {
 
 // The time that an aircraft's readings account for. There's none if it was acquired, and was read
 // at just one moment.
-data ReadSpan { from: Moment, until: Moment }
+data Coverage { from: Moment, until: Moment }
 
 // Each runs from an aircraft's manufacture, or else its first reading, until its last reading.
-fn Fleet.read_spans(self, readings: [Reading]) -> Map<Text, ReadSpan> {
+fn Fleet.coverage_by(self, readings: [Reading]) -> Map<Text, Coverage> {
   claim every serial: Text, moment: Moment {
     if @is_read_at(readings, serial, moment) {
-      result.get(serial) is some(span) and span.from <= moment < span.until
+      result.get(serial) is some(covered) and covered.from <= moment < covered.until
     }
   }
 
-  var spans = Map<Text, ReadSpan>()
+  var coverage = Map<Text, Coverage>()
   for done, reading in readings {
     invariant every each in readings[..done] {
-      spans.get(each.serial) is some(span)
+      coverage.get(each.serial) is some(covered)
         and @items.get(each.serial) is some(item)
-        and span.from <= (if item.has_manufacture_record { item.first_seen } else { each.at })
-        and each.at <= span.until
+        and covered.from <= (if item.has_manufacture_record { item.first_seen } else { each.at })
+        and each.at <= covered.until
     }
 
     aircraft = @item(reading.serial)
     from = if aircraft.has_manufacture_record { aircraft.first_seen } else { reading.at }
-    edit span = spans.get_or_insert(reading.serial, ReadSpan { from, until: reading.at })
-    span = ReadSpan { from: min(span.from, from), until: max(span.until, reading.at) }
+    edit covered = coverage.get_or_insert(reading.serial, Coverage { from, until: reading.at })
+    covered = Coverage { from: min(covered.from, from), until: max(covered.until, reading.at) }
   }
 
-  spans
+  coverage
 }
 
 // Readings are compared only with their aircraft's own logs, so any other log could give a part
 // fewer flights than they show.
-fn check_against_readings(log: Usage, rides: [Ride], spans: Map<Text, ReadSpan>) fails Fault {
+fn check_against_readings(log: Usage, rides: [Ride], coverage: Map<Text, Coverage>) fails Fault {
   claim if succeeds and log.total() > 0 {
     every carrier: Carrier, model: Text, moment: Moment {
-      if has_ride(rides, carrier, model, moment) and spans.get(carrier.serial) is some(span) {
-        not span.from <= moment < span.until
+      if has_ride(rides, carrier, model, moment) and coverage.get(carrier.serial) is some(covered) {
+        not covered.from <= moment < covered.until
       }
     }
   }
 
   for ride in rides {
-    span = spans.get(ride.carrier) else continue
-    if max(span.from, ride.period.from) < min(span.until, ride.period.until) and not log.is_idle() {
+    covered = coverage.get(ride.carrier) else continue
+    if max(covered.from, ride.period.from) < min(covered.until, ride.period.until)
+        and not log.is_idle() {
       fail :covered_by_readings(log.serial, ride.carrier)
     }
   }

@@ -27,7 +27,7 @@ fn Fleet.apply_readings(edit self, readings: [Reading]) -> Refusal? {
   proved require are_in_order(readings)
   proved require every reading in readings { @items.get(reading.serial)?.kind == :aircraft }
   claim @has_same_events_as(old self)
-  claim if result is none { @is_settled_from(old self, readings) }
+  claim if result is none { @has_applied(old self, readings) }
 
   var contradictions = List<Contradiction>()
   by_aircraft = readings.group_by(reading => reading.serial)
@@ -35,7 +35,7 @@ fn Fleet.apply_readings(edit self, readings: [Reading]) -> Refusal? {
     invariant @has_same_events_as(old self)
     invariant every each: Text {
       if by_aircraft.has(each) and not _rest.has(each) {
-        not contradictions.is_empty() or @has_settled(each, old self, readings)
+        not contradictions.is_empty() or @has_applied_to(each, old self, readings)
       } else {
         identical(@items.get(each), (old @items).get(each))
       }
@@ -45,7 +45,7 @@ fn Fleet.apply_readings(edit self, readings: [Reading]) -> Refusal? {
       reading.serial != serial or any each in own { identical(each, reading) }
     }
 
-    @settle(serial, own) catch found { contradictions.push(found) }
+    @apply_own_readings(serial, own) catch found { contradictions.push(found) }
   }
 
   first = try contradictions.min_by(each => (each.reading.at, each.reading.line))
@@ -53,16 +53,16 @@ fn Fleet.apply_readings(edit self, readings: [Reading]) -> Refusal? {
   Refusal { line: first.reading.line, fault }
 }
 
-fn Fleet.settle(edit self, serial: Str, readings: [Reading]) fails Contradiction {
+fn Fleet.apply_own_readings(edit self, serial: Str, readings: [Reading]) fails Contradiction {
   proved require are_in_order(readings), @items.get(serial)?.kind == :aircraft
   claim @has_same_events_as(old self)
   claim every other: Text {
     other == serial or identical(@items.get(other), (old @items).get(other))
   }
 
-  claim if succeeds { @has_settled(serial, old self, readings) }
+  claim if succeeds { @has_applied_to(serial, old self, readings) }
 
-  @items[serial].logbook = settled_logbook(@item(serial), readings)
+  @items[serial].logbook = split_and_fill(@item(serial), readings)
 }
 
 fn Fleet.worked_out_logs(self) -> List<Usage> {
@@ -76,21 +76,22 @@ fn Fleet.worked_out_logs(self) -> List<Usage> {
 
 // The rest are terms for claims.
 
-// Whether each aircraft with readings has had its logs settled, and every other item is as it was.
-spec fn Fleet.is_settled_from(self, written: Fleet, readings: [Reading]) -> Bool {
+// Whether each aircraft with readings has had its logs split and filled, and every other item is
+// as it was.
+spec fn Fleet.has_applied(self, written: Fleet, readings: [Reading]) -> Bool {
   every serial: Text {
     if any reading in readings { reading.serial == serial } {
-      @has_settled(serial, written, readings)
+      @has_applied_to(serial, written, readings)
     } else {
       identical(@items.get(serial), written.items.get(serial))
     }
   }
 }
 
-spec fn Fleet.has_settled(self, serial: Str, written: Fleet, readings: [Reading]) -> Bool {
+spec fn Fleet.has_applied_to(self, serial: Str, written: Fleet, readings: [Reading]) -> Bool {
   written.items.get(serial) is some(before)
     and before.kind == :aircraft
     and @items.get(serial) is some(after)
     and identical(after, Item { ..before, logbook: after.logbook })
-    and are_settled(after.logbook.logs, before, readings)
+    and can_stand_for(after.logbook.logs, before, readings)
 }

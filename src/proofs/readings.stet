@@ -1,4 +1,4 @@
-// Why the logs that `settled_logbook` builds lose, invent and double no flight.
+// Why the logs that `split_and_fill` builds lose, invent and double no flight.
 
 part of readings
 
@@ -20,16 +20,16 @@ spec fn is_closed(logs: [Usage], whole: Usage) -> Bool {
   add_up_to(logs, whole) and logs.last() is some(last) and whole.period.until <= last.period.until
 }
 
-// What holds of the two logbooks once these spans have been added.
-spec fn are_done(spans: [Span], settled: [Usage], possible: [Usage]) -> Bool {
-  are_kept = every span in spans {
-    if span.is_written {
-      is_closed(possible, span.log) and add_up_to(settled, span.log) and cover(settled, span.log)
+// What holds of the two logbooks once these drafts have been added.
+spec fn are_done(drafts: [Draft], logbook: [Usage], possible: [Usage]) -> Bool {
+  are_kept = every draft in drafts {
+    if draft.is_written {
+      is_closed(possible, draft.log) and add_up_to(logbook, draft.log) and cover(logbook, draft.log)
     }
   }
 
-  are_kept and every log in settled {
-    is_closed(possible, log) and any span in spans { is_piece_of(log, span.log) }
+  are_kept and every log in logbook {
+    is_closed(possible, log) and any draft in drafts { is_piece_of(log, draft.log) }
   }
 }
 
@@ -47,19 +47,19 @@ proof fn pieces_add_up(earlier: [Usage], pieces: [Usage], whole: Usage) {
 }
 
 proof fn one_more_is_done(
-  spans: [Span],
-  settled: [Usage],
+  drafts: [Draft],
+  logbook: [Usage],
   possible: [Usage],
-  next: Span,
+  next: Draft,
   kept: [Usage],
   pieces: [Usage],
 ) {
-  require are_done(spans, settled, possible), are_pieces_of(pieces, next.log)
+  require are_done(drafts, logbook, possible), are_pieces_of(pieces, next.log)
   require are_apart(possible + pieces)
   require identical(kept, pieces)
     or (if next.is_written { identical(kept, [next.log]) } else { kept.is_empty() })
 
-  claim are_done(spans + [next], settled + kept, possible + pieces)
+  claim are_done(drafts + [next], logbook + kept, possible + pieces)
 
   prove every at, piece in pieces {
     identical((possible + pieces)[possible.size + at], piece)
@@ -68,9 +68,9 @@ proof fn one_more_is_done(
 
   pieces_add_up(possible, pieces, next.log)
 
-  if next.is_written { pieces_add_up(settled, kept, next.log) }
+  if next.is_written { pieces_add_up(logbook, kept, next.log) }
 
-  prove every log in settled { is_closed(possible + pieces, log) } by {
+  prove every log in logbook { is_closed(possible + pieces, log) } by {
     later_logs_add_nothing(possible, pieces, log)
   }
 }
