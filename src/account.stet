@@ -54,7 +54,10 @@ pub fn Account.starts_from_zero(self, moment: Moment) -> Bool {
   @opening.all((_, count) => count == 0) and @logs.all(log => moment < log.period.until)
 }
 
-// So logs that cover the time between two known totals add up to the difference.
+// The rest are a promise, and then the terms for claims. They take a log's flights to be made just
+// before it ends.
+
+// Logs that cover the time between two known totals add up to the difference.
 pub proof fn logs_that_meet_add_up(account: Account, logs: [Usage], rating: Str) {
   require not logs.is_empty()
   require every log in logs { add_up_to(account.logs, log) }
@@ -68,8 +71,6 @@ pub proof fn logs_that_meet_add_up(account: Account, logs: [Usage], rating: Str)
     logs_that_meet_add_up(account, logs[..logs.size - 1], rating)
   }
 }
-
-// The rest are terms for claims. They take a log's flights to be made just before it ends.
 
 pub spec fn Account.total_by(self, moment: Moment, rating: Str) -> Int {
   count_at(@opening, rating)

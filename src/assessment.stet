@@ -150,73 +150,6 @@ fn add_if_empty(edit assessments: Map<Text, Assessment>, fleet: Fleet, item: Ite
   }
 }
 
-// Whether there's an assessment of just the items that exist, with no part that doesn't belong.
-spec fn covers(assessments: Map<Text, Assessment>, fleet: Fleet, as_of: Moment) -> Bool {
-  every serial: Text {
-    exists = fleet.items.get(serial) is some(item) and item.first_seen <= as_of
-    match assessments.get(serial) {
-      some(assessment) => exists
-        and assessment.serial == serial
-        and assessment.as_of == as_of
-        and identical(assessment.known_ratings, fleet.known_ratings)
-        and every part in assessment.parts { part.belongs_in(serial, fleet, as_of) }
-      none => not exists
-    }
-  }
-}
-
-spec fn lists(assessments: Map<Text, Assessment>, serial: Str, part_serial: Str) -> Bool {
-  assessments.get(serial) is some(assessment)
-    and any part in assessment.parts { part.history.serial == part_serial }
-}
-
-// Whether an item that has limits is a part of itself, and of everything around it.
-spec fn is_listed(
-  assessments: Map<Text, Assessment>,
-  fleet: Fleet,
-  item: Item,
-  as_of: Moment,
-) -> Bool {
-  every carrier: Carrier {
-    if fleet.model_at(item, as_of) is some(model)
-        and not model.limits.is_empty()
-        and carrier.carries(fleet, item.serial, as_of) {
-      lists(assessments, carrier.serial, item.serial)
-    }
-  }
-}
-
-spec fn lists_empty(assessments: Map<Text, Assessment>, holder: Str, engine: Str) -> Bool {
-  assessments.get(holder) is some(assessment) and assessment.empty_engines.has(engine)
-}
-
-spec fn holds_empty(fleet: Fleet, holder: Str, engine: Str, as_of: Moment) -> Bool {
-  is_empty_engine(fleet, engine, as_of) and is_within(fleet, engine, holder, as_of)
-}
-
-// Whether it's an engine by then, and neither it nor anything in it is life-limited.
-pub spec fn is_empty_engine(fleet: Fleet, serial: Str, as_of: Moment) -> Bool {
-  fleet.items.get(serial) is some(engine)
-    and engine.kind == :engine
-    and engine.first_seen <= as_of
-    and every _, item in fleet.items {
-      if fleet.model_at(item, as_of) is some(model)
-          and is_within(fleet, item.serial, serial, as_of) {
-        model.limits.is_empty()
-      }
-    }
-}
-
-// Whether the part is in that item, and has its own model, rating and history.
-spec fn Part.belongs_in(self, serial: Str, fleet: Fleet, as_of: Moment) -> Bool {
-  fleet.items.get(@history.serial) is some(item)
-    and Carrier { serial, rating: @rating }.carries(fleet, item.serial, as_of)
-    and fleet.model_at(item, as_of) is some(model)
-    and identical(@model.limits, model.limits)
-    and not model.limits.is_empty()
-    and @history.is_of(fleet, item, as_of)
-}
-
 // The rating that the part counts when the assessed item is logged at `rating`.
 pub fn Part.rating_under(self, rating: Str) -> Text? {
   match @rating {
@@ -241,31 +174,6 @@ pub fn Part.flights_left(self, rating: Str) -> Flights? {
 
   limit = try @limit_under(rating)
   if @history.scrapped_at is none { @history.life.flights_left(limit) } else { 0 }
-}
-
-// Whether the part isn't scrapped, has a limit for this service, and would be within its life after
-// these flights.
-pub spec fn Part.can_fly(self, flights: Int, rating: Str) -> Bool {
-  @history.scrapped_at is none and any own_rating, limit in @model.limits {
-    @counts_at(own_rating, rating)
-      and @model.allows_no_more(own_rating, rating)
-      and @history.life.has_room_for(flights, limit)
-  }
-}
-
-pub spec fn Part.has_limit(self, rating: Str) -> Bool {
-  any own_rating, _ in @model.limits {
-    @counts_at(own_rating, rating) and @model.allows_no_more(own_rating, rating)
-  }
-}
-
-// Whether flights that are logged at one rating count at the other for this part.
-pub spec fn Part.counts_at(self, own_rating: Str, logged: Str) -> Bool {
-  @rating == :engine(own_rating) or (@rating == :as_logged and own_rating == logged)
-}
-
-pub spec fn Part.is_documented(self) -> Bool {
-  @history.has_manufacture_record and @history.gaps.is_empty()
 }
 
 // The assessed item itself, if it's life-limited.
@@ -334,4 +242,98 @@ pub fn Assessment.outlook(self, rating: Str) -> Outlook? {
   }
 
   Outlook { limited_by, remaining }
+}
+
+// The rest are terms for claims.
+
+// Whether there's an assessment of just the items that exist, with no part that doesn't belong.
+spec fn covers(assessments: Map<Text, Assessment>, fleet: Fleet, as_of: Moment) -> Bool {
+  every serial: Text {
+    exists = fleet.items.get(serial) is some(item) and item.first_seen <= as_of
+    match assessments.get(serial) {
+      some(assessment) => exists
+        and assessment.serial == serial
+        and assessment.as_of == as_of
+        and identical(assessment.known_ratings, fleet.known_ratings)
+        and every part in assessment.parts { part.belongs_in(serial, fleet, as_of) }
+      none => not exists
+    }
+  }
+}
+
+spec fn lists(assessments: Map<Text, Assessment>, serial: Str, part_serial: Str) -> Bool {
+  assessments.get(serial) is some(assessment)
+    and any part in assessment.parts { part.history.serial == part_serial }
+}
+
+// Whether an item that has limits is a part of itself, and of everything around it.
+spec fn is_listed(
+  assessments: Map<Text, Assessment>,
+  fleet: Fleet,
+  item: Item,
+  as_of: Moment,
+) -> Bool {
+  every carrier: Carrier {
+    if fleet.model_at(item, as_of) is some(model)
+        and not model.limits.is_empty()
+        and carrier.carries(fleet, item.serial, as_of) {
+      lists(assessments, carrier.serial, item.serial)
+    }
+  }
+}
+
+spec fn lists_empty(assessments: Map<Text, Assessment>, holder: Str, engine: Str) -> Bool {
+  assessments.get(holder) is some(assessment) and assessment.empty_engines.has(engine)
+}
+
+spec fn holds_empty(fleet: Fleet, holder: Str, engine: Str, as_of: Moment) -> Bool {
+  is_empty_engine(fleet, engine, as_of) and is_within(fleet, engine, holder, as_of)
+}
+
+// Whether it's an engine by then, and neither it nor anything in it is life-limited.
+pub spec fn is_empty_engine(fleet: Fleet, serial: Str, as_of: Moment) -> Bool {
+  fleet.items.get(serial) is some(engine)
+    and engine.kind == :engine
+    and engine.first_seen <= as_of
+    and every _, item in fleet.items {
+      if fleet.model_at(item, as_of) is some(model)
+          and is_within(fleet, item.serial, serial, as_of) {
+        model.limits.is_empty()
+      }
+    }
+}
+
+// Whether the part is in that item, and has its own model, rating and history.
+spec fn Part.belongs_in(self, serial: Str, fleet: Fleet, as_of: Moment) -> Bool {
+  fleet.items.get(@history.serial) is some(item)
+    and Carrier { serial, rating: @rating }.carries(fleet, item.serial, as_of)
+    and fleet.model_at(item, as_of) is some(model)
+    and identical(@model.limits, model.limits)
+    and not model.limits.is_empty()
+    and @history.is_of(fleet, item, as_of)
+}
+
+// Whether the part isn't scrapped, has a limit for this service, and would be within its life after
+// these flights.
+pub spec fn Part.can_fly(self, flights: Int, rating: Str) -> Bool {
+  @history.scrapped_at is none and any own_rating, limit in @model.limits {
+    @counts_at(own_rating, rating)
+      and @model.allows_no_more(own_rating, rating)
+      and @history.life.has_room_for(flights, limit)
+  }
+}
+
+pub spec fn Part.has_limit(self, rating: Str) -> Bool {
+  any own_rating, _ in @model.limits {
+    @counts_at(own_rating, rating) and @model.allows_no_more(own_rating, rating)
+  }
+}
+
+// Whether flights that are logged at one rating count at the other for this part.
+pub spec fn Part.counts_at(self, own_rating: Str, logged: Str) -> Bool {
+  @rating == :engine(own_rating) or (@rating == :as_logged and own_rating == logged)
+}
+
+pub spec fn Part.is_documented(self) -> Bool {
+  @history.has_manufacture_record and @history.gaps.is_empty()
 }

@@ -57,10 +57,6 @@ pub type History {
   // The life used is exactly that of the flights in the stretches.
   claim @life.is_sum_of(@stretches.flat_map(stretch => stretch.charges))
 
-pub spec fn History.accounts_for(self, moment: Moment) -> Bool {
-  any stretch in @stretches { stretch.period.has(moment) }
-}
-
 // If it isn't, the part may have used more life than `life` says.
 pub fn History.is_complete(self) -> Bool {
   claim if result {
@@ -331,7 +327,7 @@ fn Stretch.extend(edit self, period: Period, charges: [Charge]) {
   }
 }
 
-// The rest say what `trace` claims.
+// The rest say what a history claims, and what follows from that.
 
 // Whether this is the part's own history, and is true to the fleet's logs. `Fleet.new` claims that
 // those agree, and nothing else makes a fleet.
@@ -393,6 +389,10 @@ pub proof fn flying_as_scrap_is_found(history: History, fleet: Fleet, part: Item
         or times_listed(history.stretches, history.gaps, max(at, gap.period.from)) > 0
     }
   }
+}
+
+pub spec fn History.accounts_for(self, moment: Moment) -> Bool {
+  any stretch in @stretches { stretch.period.has(moment) }
 }
 
 // Whether each moment of the part's life is in just one stretch or gap, and no other moment is.

@@ -33,24 +33,6 @@ pub fn Life.used_by(charges: [Charge]) -> Life {
   life
 }
 
-pub spec fn Life.is_sum_of(self, charges: [Charge]) -> Bool {
-  @numerator.value() * sum_denominator(charges) == sum_numerator(charges) * @denominator.value()
-}
-
-// The sum of the charges' fractions as it's taught at school, with nothing canceled.
-spec fn sum_numerator(charges: [Charge]) -> Int {
-  last = charges.last() else return 0
-  earlier = charges[..charges.size - 1]
-  sum_numerator(earlier) * last.limit + last.flights * sum_denominator(earlier)
-}
-
-spec fn sum_denominator(charges: [Charge]) -> Int {
-  claim result > 0
-
-  last = charges.last() else return 1
-  sum_denominator(charges[..charges.size - 1]) * last.limit
-}
-
 fn Life.after(self, flights: Flights, limit: Limit) -> Life {
   claim result.numerator.value() * (@denominator.value() * limit)
     == (@numerator.value() * limit + flights * @denominator.value()) * result.denominator.value()
@@ -90,11 +72,6 @@ fn nat(number: Flights) -> Nat {
   Nat.from_u64(u64(number))
 }
 
-// Whether the life used, plus flights/limit, is at most 1.
-pub spec fn Life.has_room_for(self, flights: Int, limit: Int) -> Bool {
-  @numerator.value() * limit + flights * @denominator.value() <= limit * @denominator.value()
-}
-
 // The whole flights that are left at this limit. It's 0 for a part that's at or past its life.
 pub fn Life.flights_left(self, limit: Limit) -> Flights {
   claim every flights: Int {
@@ -111,4 +88,29 @@ pub fn Life.is_overrun(self) -> Bool {
   claim result == (@numerator.value() > @denominator.value())
 
   @numerator.compare(@denominator) > 0
+}
+
+// The rest are terms for claims.
+
+pub spec fn Life.is_sum_of(self, charges: [Charge]) -> Bool {
+  @numerator.value() * sum_denominator(charges) == sum_numerator(charges) * @denominator.value()
+}
+
+// The sum of the charges' fractions as it's taught at school, with nothing canceled.
+spec fn sum_numerator(charges: [Charge]) -> Int {
+  last = charges.last() else return 0
+  earlier = charges[..charges.size - 1]
+  sum_numerator(earlier) * last.limit + last.flights * sum_denominator(earlier)
+}
+
+spec fn sum_denominator(charges: [Charge]) -> Int {
+  claim result > 0
+
+  last = charges.last() else return 1
+  sum_denominator(charges[..charges.size - 1]) * last.limit
+}
+
+// Whether the life used, plus flights/limit, is at most 1.
+pub spec fn Life.has_room_for(self, flights: Int, limit: Int) -> Bool {
+  @numerator.value() * limit + flights * @denominator.value() <= limit * @denominator.value()
 }

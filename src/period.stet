@@ -25,12 +25,6 @@ pub fn Period.between(from: Moment, until: Moment) -> Period? {
   if from < until { Period { from, until } } else { none }
 }
 
-pub spec fn Period.has(self, moment: Moment) -> Bool { @from <= moment < @until }
-
-pub spec fn Period.overlaps(self, other: Period) -> Bool {
-  @from < other.until and other.from < @until
-}
-
 pub fn Period.overlap(self, other: Period) -> Period? {
   claim every moment: Moment {
     (result is some(both) and both.has(moment)) == (@has(moment) and other.has(moment))
@@ -65,4 +59,12 @@ pub fn Period.uncovered_by(self, covers: [Period]) -> List<Period> {
 
   if Period.between(reached, @until) is some(hole) { holes.push(hole) }
   holes
+}
+
+// The rest are terms for claims.
+
+pub spec fn Period.has(self, moment: Moment) -> Bool { @from <= moment < @until }
+
+pub spec fn Period.overlaps(self, other: Period) -> Bool {
+  @from < other.until and other.from < @until
 }

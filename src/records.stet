@@ -21,15 +21,6 @@ pub fn Model.is_harder(self, rating: Str, engine_rating: Str) -> Bool {
   @limits.get(engine_rating) is some(usual) and limit < usual
 }
 
-// Whether the limit at one rating is no higher than at the other, if there's a limit for both.
-pub spec fn Model.allows_no_more(self, rating: Str, other: Str) -> Bool {
-  if @limits.get(rating) is some(limit) and @limits.get(other) is some(other_limit) {
-    limit <= other_limit
-  } else {
-    true
-  }
-}
-
 pub type Action =
   | made(model: Text)
   | acquired(model: Text)  // first seen, with no record of its manufacture
@@ -56,20 +47,10 @@ pub data Usage {
   is_worked_out: Bool = false,  // A fleet made it from readings, and `line` is one of theirs.
 }
 
-pub spec fn Usage.total(self) -> Int { @flights.values().sum() }
-
 pub fn Usage.is_idle(self) -> Bool {
   claim result == (@total() == 0)
 
   @flights.all((_, count) => count == 0)
-}
-
-// Whether this is that log, or a stretch of it if it's idle.
-pub spec fn Usage.is_cut_from(self, whole: Usage) -> Bool {
-  identical(self, Usage { ..whole, period: @period })
-    and whole.period.from <= @period.from
-    and @period.until <= whole.period.until
-    and (@period == whole.period or whole.total() == 0)
 }
 
 // For two logs that cover one item at the same time. Unless both say that it was idle, they either
@@ -86,17 +67,6 @@ pub data Records {
   logs: List<Usage> = [],
   readings: List<Reading> = [],
   ratings: List<Text> = [],  // These are known even if no model has a limit for them.
-}
-
-pub spec fn Records.knows(self, rating: Str) -> Bool {
-  @ratings.has(rating) or any model in @models { model.limits.has(rating) }
-}
-
-// Whether a log, a reading or an event names the rating, even with no flights.
-pub spec fn Records.mentions(self, rating: Str) -> Bool {
-  (any log in @logs { log.flights.has(rating) })
-    or (any reading in @readings { reading.totals.has(rating) })
-    or any event in @events { event.action is :rated(named) and named == rating }
 }
 
 pub data Refusal { line: Int, fault: Fault }
@@ -156,4 +126,36 @@ fn Fault.message(self) -> Text {
       "the total for {serial} at {rating} can't be true, given its logs and earlier records"
     :too_many_flights => "the logs add up to more than {Int.max_value().with_commas()} flights"
   }
+}
+
+// The rest are terms for claims.
+
+// Whether the limit at one rating is no higher than at the other, if there's a limit for both.
+pub spec fn Model.allows_no_more(self, rating: Str, other: Str) -> Bool {
+  if @limits.get(rating) is some(limit) and @limits.get(other) is some(other_limit) {
+    limit <= other_limit
+  } else {
+    true
+  }
+}
+
+pub spec fn Usage.total(self) -> Int { @flights.values().sum() }
+
+// Whether this is that log, or a stretch of it if it's idle.
+pub spec fn Usage.is_cut_from(self, whole: Usage) -> Bool {
+  identical(self, Usage { ..whole, period: @period })
+    and whole.period.from <= @period.from
+    and @period.until <= whole.period.until
+    and (@period == whole.period or whole.total() == 0)
+}
+
+pub spec fn Records.knows(self, rating: Str) -> Bool {
+  @ratings.has(rating) or any model in @models { model.limits.has(rating) }
+}
+
+// Whether a log, a reading or an event names the rating, even with no flights.
+pub spec fn Records.mentions(self, rating: Str) -> Bool {
+  (any log in @logs { log.flights.has(rating) })
+    or (any reading in @readings { reading.totals.has(rating) })
+    or any event in @events { event.action is :rated(named) and named == rating }
 }

@@ -98,6 +98,48 @@ pub fn release(assessment: Assessment, rating: Str) -> Decision {
   :released(Statement { assessment, rating, flights, limited_by: outlook.limited_by })
 }
 
+fn blockers_of(part: Part, rating: Str) -> List<Blocker> {
+  claim result.is_empty() == is_fit(part, rating)
+  claim every blocker: Blocker {
+    result.has(blocker)
+      == (blocker.serial == part.history.serial and has_problem(part, blocker.problem, rating))
+  }
+
+  problems_of(part, rating).map(problem => Blocker { serial: part.history.serial, problem })
+}
+
+fn problems_of(part: Part, rating: Str) -> List<Problem> {
+  claim result.is_empty() == is_fit(part, rating)
+  claim every problem: Problem { result.has(problem) == has_problem(part, problem, rating) }
+
+  history = part.history
+  var problems = List<Problem>()
+  if history.scrapped_at is some(at) { problems.push(:scrapped(at)) }
+  if not history.has_manufacture_record {
+    problems.push(:no_manufacture_record(history.first_seen))
+  }
+
+  for gap in history.gaps { problems.push(:gap(gap)) }
+
+  // Settling the history's problems first makes the proof quicker.
+  prove every problem: Problem {
+    problems.has(problem)
+      == (problem is :scrapped(_) | :no_manufacture_record(_) | :gap(_)
+        and has_problem(part, problem, rating))
+  }
+
+  own_rating = part.rating_under(rating) else return problems + [:unrated_engine]
+  if part.model.is_harder(rating, own_rating) { problems.push(:harder_rating(rating, own_rating)) }
+  match part.model.limits.get(own_rating) {
+    none => problems.push(:no_limit(own_rating))
+    some(limit) => if history.life.flights_left(limit) == 0 { problems.push(:no_flights_left) }
+  }
+
+  problems
+}
+
+// The rest are promises that span several modules, and then the terms for claims.
+
 pub proof fn no_empty_engine_is_released(
   fleet: Fleet,
   as_of: Moment,
@@ -195,44 +237,4 @@ spec fn has_problem(part: Part, problem: Problem, rating: Str) -> Bool {
       part.counts_at(own_rating, rating) and not part.history.life.has_room_for(1, limit)
     }
   }
-}
-
-fn blockers_of(part: Part, rating: Str) -> List<Blocker> {
-  claim result.is_empty() == is_fit(part, rating)
-  claim every blocker: Blocker {
-    result.has(blocker)
-      == (blocker.serial == part.history.serial and has_problem(part, blocker.problem, rating))
-  }
-
-  problems_of(part, rating).map(problem => Blocker { serial: part.history.serial, problem })
-}
-
-fn problems_of(part: Part, rating: Str) -> List<Problem> {
-  claim result.is_empty() == is_fit(part, rating)
-  claim every problem: Problem { result.has(problem) == has_problem(part, problem, rating) }
-
-  history = part.history
-  var problems = List<Problem>()
-  if history.scrapped_at is some(at) { problems.push(:scrapped(at)) }
-  if not history.has_manufacture_record {
-    problems.push(:no_manufacture_record(history.first_seen))
-  }
-
-  for gap in history.gaps { problems.push(:gap(gap)) }
-
-  // Settling the history's problems first makes the proof quicker.
-  prove every problem: Problem {
-    problems.has(problem)
-      == (problem is :scrapped(_) | :no_manufacture_record(_) | :gap(_)
-        and has_problem(part, problem, rating))
-  }
-
-  own_rating = part.rating_under(rating) else return problems + [:unrated_engine]
-  if part.model.is_harder(rating, own_rating) { problems.push(:harder_rating(rating, own_rating)) }
-  match part.model.limits.get(own_rating) {
-    none => problems.push(:no_limit(own_rating))
-    some(limit) => if history.life.flights_left(limit) == 0 { problems.push(:no_flights_left) }
-  }
-
-  problems
 }

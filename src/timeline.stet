@@ -1,13 +1,11 @@
 // A name that changes over time: the assembly that a part is in, its model, or an engine's rating.
 
+part proofs/timeline
+
 import ./period { Period }
 
 // `until` is none while the stay goes on.
 pub data Stay { name: Text, from: Moment, until: Moment? }
-
-pub spec fn Stay.has(self, moment: Moment) -> Bool {
-  @from <= moment and (if @until is some(until) { moment < until } else { true })
-}
 
 pub type Timeline { pub readonly stays: List<Stay> = [] }
   claim every stay in @stays {
@@ -20,50 +18,6 @@ pub type Timeline { pub readonly stays: List<Stay> = [] }
       @stays[earlier].until is some(until) and until <= @stays[later].from
     }
   }
-
-// So a part is never in two assemblies at once.
-pub proof fn one_stay_at_a_time(timeline: Timeline, moment: Moment, first: Size, second: Size) {
-  require first < timeline.stays.size, second < timeline.stays.size
-  require timeline.stays[first].has(moment), timeline.stays[second].has(moment)
-
-  claim first == second
-}
-
-// What claims mean by the name at a moment. `at` and `during` find it by a binary search.
-pub spec fn Timeline.name_at(self, moment: Moment) -> Text? {
-  claim every stay in @stays {
-    if stay.has(moment) { result == stay.name }
-  }
-
-  claim if result is not none {
-    any stay in @stays { stay.has(moment) }
-  }
-
-  @stays[try @stays.find_where(stay => stay.has(moment))].name
-}
-
-pub spec fn Timeline.has_start(self, name: Str, moment: Moment) -> Bool {
-  any stay in @stays { stay.name == name and stay.from == moment }
-}
-
-pub spec fn Timeline.has_end(self, name: Str, moment: Moment) -> Bool {
-  any stay in @stays { stay.name == name and stay.until == moment }
-}
-
-// Whether a stay only ever ends because the next one begins.
-pub spec fn Timeline.is_unbroken(self) -> Bool {
-  every at, stay in @stays { stay.until == @stays.get(at + 1)?.from }
-}
-
-pub proof fn unbroken_has_name(timeline: Timeline, moment: Moment) {
-  require timeline.is_unbroken()
-  require timeline.stays.first() is some(first) and first.from <= moment
-
-  claim timeline.name_at(moment) is not none
-
-  spec latest = timeline.stays.find_last_where(stay => stay.from <= moment)
-  prove latest is some(at) and timeline.stays[at].has(moment)
-}
 
 pub fn Timeline.new() -> Timeline { Timeline {} }
 
@@ -147,4 +101,44 @@ fn Timeline.ended_by(self, moment: Moment) -> Size {
   }
 
   @stays.partition_point(stay => stay.until is some(until) and until <= moment)
+}
+
+// The rest are a promise, and then the terms for claims.
+
+// A part is never in two assemblies at once.
+pub proof fn one_stay_at_a_time(timeline: Timeline, moment: Moment, first: Size, second: Size) {
+  require first < timeline.stays.size, second < timeline.stays.size
+  require timeline.stays[first].has(moment), timeline.stays[second].has(moment)
+
+  claim first == second
+}
+
+pub spec fn Stay.has(self, moment: Moment) -> Bool {
+  @from <= moment and (if @until is some(until) { moment < until } else { true })
+}
+
+// What claims mean by the name at a moment. `at` and `during` find it by a binary search.
+pub spec fn Timeline.name_at(self, moment: Moment) -> Text? {
+  claim every stay in @stays {
+    if stay.has(moment) { result == stay.name }
+  }
+
+  claim if result is not none {
+    any stay in @stays { stay.has(moment) }
+  }
+
+  @stays[try @stays.find_where(stay => stay.has(moment))].name
+}
+
+pub spec fn Timeline.has_start(self, name: Str, moment: Moment) -> Bool {
+  any stay in @stays { stay.name == name and stay.from == moment }
+}
+
+pub spec fn Timeline.has_end(self, name: Str, moment: Moment) -> Bool {
+  any stay in @stays { stay.name == name and stay.until == moment }
+}
+
+// Whether a stay only ever ends because the next one begins.
+pub spec fn Timeline.is_unbroken(self) -> Bool {
+  every at, stay in @stays { stay.until == @stays.get(at + 1)?.from }
 }
