@@ -51,24 +51,7 @@ pub fn parse(text: Str) -> Records fails Unreadable {
 }
 
 fn read_line(edit records: Records, line: Int, content: Str) fails Mistake {
-  // An editor may show what follows as a line of its own, which a comment here would swallow.
-  if content.trim().chars.any(is_line_break) { fail :bad_line_end }
-
-  // A # inside a word is part of it, so that ENG#1 and ENG#2 don't become the same serial.
-  all_words = content.words().list()
-  words = all_words[..all_words.find_where(word => word.starts_with("#")) else all_words.size]
-
-  // Names are printed in reports, where these could hide or forge a line.
-  if words.any(word => word.chars.any(char => char.is_unsafe_to_print())) { fail :unprintable }
-
-  // With one of these, two names could differ and look the same.
-  for word in words {
-    if word.is_ascii() { continue }
-    for char in word.chars {
-      if char.is_space() or unicode.is_default_ignorable(char) { fail :invisible(char) }
-    }
-  }
-
+  words = words_of(content)
   match words {
     [] => {}
     ["rating", name] => records.ratings.push(name)
@@ -91,6 +74,29 @@ fn read_line(edit records: Records, line: Int, content: Str) fails Mistake {
     }
     else => fail :unknown_record
   }
+}
+
+// The words before any comment. Refuses a line that a person wouldn't see as it's read here.
+fn words_of(content: Str) -> List<Str> fails Mistake {
+  // An editor may show what follows as a line of its own, which a comment here would swallow.
+  if content.trim().chars.any(is_line_break) { fail :bad_line_end }
+
+  // A # inside a word is part of it, so that ENG#1 and ENG#2 don't become the same serial.
+  var words = content.words().list()
+  if words.find_where(word => word.starts_with("#")) is some(comment) { words.truncate(comment) }
+
+  // Names are printed in reports, where these could hide or forge a line.
+  if words.any(word => word.chars.any(char => char.is_unsafe_to_print())) { fail :unprintable }
+
+  // With one of these, two names could differ and look the same.
+  for word in words {
+    if word.is_ascii() { continue }
+    for char in word.chars {
+      if char.is_space() or unicode.is_default_ignorable(char) { fail :invisible(char) }
+    }
+  }
+
+  words
 }
 
 fn is_line_break(char: Char) -> Bool {

@@ -81,18 +81,24 @@ fn read_moment(text: Str) -> Moment { parse_moment(text) else fail Trouble.bad_d
 
 fn load(file: cli.File) -> Fleet { Fleet.new(read_records(io.read_text(file.path()))) }
 
-// What's left of a line that was cut can still be a record, with too few flights.
+// A file that may be cut short is refused as that, ahead of the mistakes that a cut can cause. But
+// a whole file from another system can look cut too, if it has that system's line ends or end mark.
+// Parsing tells the two apart, so it comes first.
 fn read_records(text: Str) -> Records {
-  if text.ends_with("\n") or text.trim_prefix("\u{feff}").is_empty() {
-    return parts_life.parse(text)
+  records = parts_life.parse(text) catch e {
+    is_from_another_system = e.mistake is :bad_line_end | :unprintable
+    if not is_from_another_system { refuse_if_cut_short(text) }
+    fail e
   }
 
-  // A whole file can end like this too, if it has another system's line ends or end mark.
-  _ = parts_life.parse(text) catch e {
-    if e.mistake is :bad_line_end | :unprintable { fail e }
-  }
+  // What's left of a line that was cut can still be a record, with too few flights.
+  refuse_if_cut_short(text)
+  records
+}
 
-  fail Trouble.cut_short(text.count("\n") + 1)
+fn refuse_if_cut_short(text: Str) {
+  is_whole = text.ends_with("\n") or text.trim_prefix("\u{feff}").is_empty()
+  if not is_whole { fail Trouble.cut_short(text.count("\n") + 1) }
 }
 
 fn assess_one(fleet: Fleet, serial: Str, as_of: Moment) -> Assessment {
