@@ -91,6 +91,19 @@ test "each harder rating has one row, in byte order, even if it's called any" {
   ]
 }
 
+test "the row for any rating leaves out an engine's rating only if that's called any too" {
+  fleet = fleet_with("""
+    model HUB part any=7
+    2020-01-02 D1 removed from M1
+    2020-01-02 H1 made as HUB
+    2020-01-02 H1 installed in E1
+    2020-01-02 E1 rated any
+    """)
+
+  expect fleet_report(fleet, day(1)).lines().filter(row => row.starts_with("N1"))
+    == ["N1        any            7             H1"]
+}
+
 test "a statement gives each part its own date and rating" {
   aircraft = assess(fleet_with(two_engines), day(10))["N1"]
   :released(statement) = release(aircraft, "low") else panic("it has no gaps")
@@ -133,6 +146,20 @@ test "a history lists every rating, and the flights at each" {
     No gaps.
 
     """
+}
+
+test "a history lists a modification, a new rating and an overhaul at one moment in that order" {
+  fleet = fleet_with("""
+    model FAN-L engine low=1000
+    2020-01-01 E2 made as FAN-L
+    2020-01-02 E2 overhauled
+    2020-01-02 E2 rated low
+    2020-01-02 E2 modified to FAN-L
+    """)
+
+  history = assess(fleet, day(1))["E2"].parts[0].history
+  expect history_report(fleet.items["E2"], history).lines()[5..8]
+    == ["2020-01-02  modified to FAN-L", "2020-01-02  rated low", "2020-01-02  overhauled"]
 }
 
 test "a blocked release lists every gap of every part" {
