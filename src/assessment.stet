@@ -165,6 +165,8 @@ pub fn Part.limit_under(self, rating: Str) -> Limit? {
   if @model.is_harder(rating, own_rating) { none } else { @model.limits.get(own_rating) }
 }
 
+// This goes by the flights that were counted, so it may be too high if the part has a gap.
+// `Assessment.outlook` says when it is only an upper bound.
 pub fn Part.flights_left(self, rating: Str) -> Flights? {
   claim every flights: Int {
     if flights >= 1 {

@@ -6,6 +6,7 @@ import ./assessment { Assessment, Part, Remaining, assess }
 import ./fleet { Fleet, Item }
 import ./history { Gap, History, Stretch }
 import ./period { moment_text }
+import ./records { Action }
 import ./release { Blocker, Problem, Statement }
 
 // Every life-limited part with its gaps, and every assembly. A scrapped part is left out, unless it
@@ -17,7 +18,7 @@ pub fn fleet_report(fleet: Fleet, as_of: Moment) -> Text {
     assessment = assessments[serial]
     item = fleet.item(serial)
     if item.kind != :part {
-      assemblies.append(outlook_rows(fleet, assessment, item.ratings.at(as_of)))
+      assemblies.append(outlook_rows(assessment, item.ratings.at(as_of)))
     }
 
     part = assessment.own_part() else continue
@@ -47,36 +48,57 @@ fn flights_left_text(part: Part) -> Text {
     return "none: logged as flying after it was scrapped on {moment_text(at)}"
   }
 
-  bound = if history.is_complete() { "" } else { "at most " }
   left = part.model.limits.map((rating, limit) => {
-    "{bound}{history.life.flights_left(limit).with_commas()} at {rating}"
+    flights = history.life.flights_left(limit)
+    remaining: Remaining = if history.is_complete() { :exactly(flights) } else { :at_most(flights) }
+    "{remaining_text(remaining)} at {rating}"
   })
 
   left.join("; ")
 }
 
-fn outlook_rows(fleet: Fleet, assessment: Assessment, current_rating: Str?) -> List<List<Text>> {
-  var ratings = assessment.ratings(), rows = List<List<Text>>()
-
-  // An engine's own rating is shown even if no part has a limit for it.
-  if current_rating is some(current) { ratings.push_unique(current) }
-  if ratings.is_empty() {
-    ratings = assessment.harder_ratings()
-    ratings.push(if ratings.is_empty() { "any" } else { "any other" })
-  }
-
-  for rating in ratings {
+fn outlook_rows(assessment: Assessment, current_rating: Str?) -> List<List<Text>> {
+  var rows = List<List<Text>>()
+  for rating in ratings_to_show(assessment, current_rating) {
     outlook = assessment.outlook(rating) else return [[assessment.serial, "-", "no parts", "-"]]
     label = if current_rating == rating { "{rating} (current)" } else { rating }
-    service = label + engines_text(assessment, rating)
-
-    // A scrapped part may have no row of its own to explain the figure.
-    is_scrapped = fleet.item(outlook.limited_by).is_scrapped_by(assessment.as_of)
-    limited_by = if is_scrapped { "{outlook.limited_by} (scrapped)" } else { outlook.limited_by }
-    rows.push([assessment.serial, service, remaining_text(outlook.remaining), limited_by])
+    rows.push([
+      assessment.serial,
+      label + engines_text(assessment, rating),
+      remaining_text(outlook.remaining),
+      limiting_part_text(assessment, outlook.limited_by),
+    ])
   }
 
   rows
+}
+
+fn ratings_to_show(assessment: Assessment, current_rating: Str?) -> List<Text> {
+  var ratings = assessment.ratings()
+
+  // An engine's own rating is shown even if no part has a limit for it.
+  if current_rating is some(current) { ratings.push_unique(current) }
+  if not ratings.is_empty() { return ratings }
+
+  harder = assessment.harder_ratings()
+  harder + [stand_in_for_all_but(harder)]
+}
+
+// If engines decide for every part, then all ratings but the harder ones have the same outlook, as
+// each part counts at its engine's. So any name that isn't a harder rating can stand in for them,
+// and their row's label is such a name: "any" is used only if none is harder, and no rating that's
+// read from text has a space in it.
+fn stand_in_for_all_but(harder: [Text]) -> Text {
+  if harder.is_empty() { "any" } else { "any other" }
+}
+
+// A scrapped part may have no row of its own to explain the figure.
+fn limiting_part_text(assessment: Assessment, serial: Str) -> Text {
+  is_scrapped = assessment.parts.any(part => {
+    part.history.scrapped_at is not none and part.history.serial == serial
+  })
+
+  if is_scrapped { "{serial} (scrapped)" } else { serial }
 }
 
 // Engines keep their own ratings, so a figure that depends on any but `rating` has to name them.
@@ -90,11 +112,13 @@ fn engines_text(assessment: Assessment, rating: Str) -> Text {
   " with engines at {ratings.keys().sorted().join(" and ")}"
 }
 
-// What happened to one part, and the evidence for each period of its life.
+// What happened to one part, and the evidence for each period of its life. The history has to be
+// that item's own, which isn't checked.
 pub fn history_report(item: Item, history: History) -> Text {
+  events = item.events_until(history.as_of).map(((at, action)) => event_row(at, action))
   line_text("History of {item.serial} as of {moment_text(history.as_of)}")
     + line_text("Life used: {life_text(history)}")
-    + table_text(["Date", "Event"], event_rows(item, history.as_of))
+    + table_text(["Date", "Event"], events)
     + section(
       ["Period", "Log of", "Model", "Flights/limit"],
       history.stretches.map(stretch_row),
@@ -107,24 +131,19 @@ pub fn history_report(item: Item, history: History) -> Text {
     )
 }
 
-fn event_rows(item: Item, as_of: Moment) -> List<List<Text>> {
-  // The sort is stable, so events at one moment come in the order in which they took effect.
-  var events = List<(Moment, Text)>()
-  origin = if item.has_manufacture_record { "made" } else { "acquired" }
-  events.push((item.first_seen, "{origin} as {item.models.stays[0].name}"))
-  for stay in item.assemblies.stays {
-    events.push((stay.until else continue, "removed from {stay.name}"))
+fn event_row(at: Moment, action: Action) -> List<Text> {
+  event: Text = match action {
+    :made(model) => "made as {model}"
+    :acquired(model) => "acquired as {model}"
+    :removed(assembly) => "removed from {assembly}"
+    :modified(model) => "modified to {model}"
+    :rated(rating) => "rated {rating}"
+    :overhauled => "overhauled"
+    :installed(assembly) => "installed in {assembly}"
+    :scrapped => "scrapped"
   }
 
-  for stay in item.models.stays[1..] { events.push((stay.from, "modified to {stay.name}")) }
-  for stay in item.ratings.stays { events.push((stay.from, "rated {stay.name}")) }
-  for at in item.overhauls { events.push((at, "overhauled")) }
-  for stay in item.assemblies.stays { events.push((stay.from, "installed in {stay.name}")) }
-  if item.scrapped_at is some(at) { events.push((at, "scrapped")) }
-
-  last = min(as_of, item.scrapped_at else as_of)
-  events.retain(((at, _)) => at <= last)
-  events.sorted_by(((at, _)) => at).map(((at, event)) => [moment_text(at), event])
+  [moment_text(at), event]
 }
 
 fn stretch_row(stretch: Stretch) -> List<Text> {
@@ -167,19 +186,22 @@ pub fn blocked_report(serial: Str, as_of: Moment, blockers: [Blocker]) -> Text {
 }
 
 fn problem_text(problem: Problem) -> Text {
-  (period, reason) = match problem {
-    :no_manufacture_record(first_seen) => origin_text(first_seen)
-    :gap(gap) => gap_text(gap)
-    :scrapped(at) => return "it was scrapped on {moment_text(at)}"
-    :no_parts => return "no life-limited parts are on record in it"
-    :unrated_engine => return "its engine has no rating"
-    :no_limit(rating) => return "it has no limit at {rating}"
+  match problem {
+    :no_parts => "no life-limited parts are on record in it"
+    :scrapped(at) => "it was scrapped on {moment_text(at)}"
+    :no_manufacture_record(first_seen) => gap_problem_text(origin_text(first_seen))
+    :gap(gap) => gap_problem_text(gap_text(gap))
+    :unrated_engine => "its engine has no rating"
+    :no_limit(rating) => "it has no limit at {rating}"
     :harder_rating(rating, engine_rating) =>
-      return "its engine is rated {engine_rating}, and {rating} is harder"
-    :no_flights_left => return "it has no flights left"
-    :unknown_rating(rating) => return "there's no rating {rating}"
+      "its engine is rated {engine_rating}, and {rating} is harder"
+    :no_flights_left => "it has no flights left"
+    :unknown_rating(rating) => "there's no rating {rating}"
   }
+}
 
+fn gap_problem_text(gap: (Text, Text)) -> Text {
+  (period, reason) = gap
   "gap {period}: {reason}"
 }
 

@@ -25,6 +25,29 @@ table turn(action: Action) -> Int {
   :scrapped                                => 4
 }
 
+// Reads an item's events back from its timelines, in the order in which they take effect. They stop
+// at `as_of`, or earlier at its scrapping.
+internal fn Item.events_until(self, as_of: Moment) -> List<(Moment, Action)> {
+  model = @models.stays[0].name
+  origin: Action = if @has_manufacture_record { :made(model) } else { :acquired(model) }
+  var events: List<(Moment, Action)> = [(@first_seen, origin)]
+  for stay in @assemblies.stays {
+    events.push((stay.from, :installed(stay.name)))
+    if stay.until is some(until) { events.push((until, :removed(stay.name))) }
+  }
+
+  // These three share a turn, so at one moment they stay in this order.
+  for stay in @models.stays[1..] { events.push((stay.from, :modified(stay.name))) }
+  for stay in @ratings.stays { events.push((stay.from, :rated(stay.name))) }
+  for at in @overhauls { events.push((at, :overhauled)) }
+
+  if @scrapped_at is some(at) { events.push((at, :scrapped)) }
+  last = min(as_of, @scrapped_at else as_of)
+  events.retain(((at, _)) => at <= last)
+  events.sort_by(((at, action)) => (at, turn(action)))
+  events
+}
+
 fn Fleet.apply(edit self, event: Event) fails Fault {
   claim if (old self).has_no_logs() { @has_no_logs() }
   claim if succeeds {
