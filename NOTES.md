@@ -36,14 +36,14 @@ Only one refusal is given, and it's the first of these that applies:
 6. The written logs add up to more than 2^63 - 1 flights.
 7. A log is of an item that doesn't exist yet, or overlaps another of the same item.
 8. A reading is of something that isn't an aircraft, or doesn't exist yet.
-9. A reading can't be true along with the logs and the readings before it. The earliest of any aircraft
-   is named, by time and then line, with its first wrong rating in byte order. But an unknown rating
-   (13) is reported in its place, since that may be the cause.
-10. The written and worked-out logs together add up to more than 2^63 - 1 flights.
-11. A log overlaps one of something that held its item.
-12. A log gives an item flights for time that an aircraft's readings account for. The lowest such line
+9. The written and worked-out logs together add up to more than 2^63 - 1 flights.
+10. A log overlaps one of something that held its item.
+11. A log gives an item flights for time that an aircraft's readings account for. The lowest such line
     is named, with the first such aircraft in byte order.
-13. A rating is unknown. The lowest line that has one is refused, for the first on it.
+12. A rating is unknown. The lowest line that has one is refused, for the first on it.
+13. A reading can't be true along with the logs and the readings before it. The earliest of any aircraft
+    is named, by time and then line, with its first wrong rating in byte order. If there's such a
+    reading, 9 to 11 aren't looked for.
 
 ### Characters
 - A form feed or a CR at either end of a line is ignored.

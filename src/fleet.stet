@@ -121,19 +121,22 @@ pub fn Fleet.new(records: Records) -> Fleet fails Refusal {
   readings = records.readings.sorted_by(each => (each.at, each.line))
   fleet.check_subjects(readings)
   impossible_reading = fleet.apply_readings(readings)
-  unknown_rating = first_unknown_rating(records, fleet.known_ratings)
 
-  // An unknown rating is otherwise refused last, but a misspelled one can be why a total is wrong.
-  if impossible_reading is some(refusal) { fail unknown_rating else refusal }
-  prove fleet.has_applied(as_written, records.readings)
-  if not readings.is_empty() {
-    refuse_too_many_flights(fleet.worked_out_logs(), edit flights)
+  // These steps need logs that have been split and filled, so an impossible reading skips them.
+  if impossible_reading is none {
+    prove fleet.has_applied(as_written, records.readings)
+    if not readings.is_empty() {
+      refuse_too_many_flights(fleet.worked_out_logs(), edit flights)
+    }
+
+    clashes = fleet.find_clashes(records.logs, records.readings)
+    if clashes.with_a_log is some(refusal) { fail refusal }
+    if clashes.with_readings is some(refusal) { fail refusal }
   }
 
-  clashes = fleet.find_clashes(records.logs, records.readings)
-  if clashes.with_a_log is some(refusal) { fail refusal }
-  if clashes.with_readings is some(refusal) { fail refusal }
-  if unknown_rating is some(refusal) { fail refusal }
+  // A misspelled rating comes before a wrong total, which it may have caused.
+  if first_unknown_rating(records, fleet.known_ratings) is some(refusal) { fail refusal }
+  if impossible_reading is some(refusal) { fail refusal }
 
   prove every serial: Text {
     every log in fleet.logs_of(serial) { fleet.agrees_with_carriers(serial, log) }

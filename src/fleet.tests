@@ -227,7 +227,7 @@ test "the first unknown rating on the lowest line is named, in place of a total 
     == "line 2: line 1 already accounts for D1 during some of this period"
 }
 
-// Each has a fault of its own, and they're in the order in which those are reported.
+// Each has a fault of its own, which hides those below it. The one exception is in the test.
 const faulty_records: List<(Text, Text)> = [
   ("repeated_model", "model JET aircraft"),
   ("already_installed", "2020-02-01 D1 installed in E1"),

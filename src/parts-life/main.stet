@@ -81,9 +81,9 @@ fn read_moment(text: Str) -> Moment { parse_moment(text) else fail Trouble.bad_d
 
 fn load(file: cli.File) -> Fleet { Fleet.new(read_records(io.read_text(file.path()))) }
 
-// A file that may be cut short is refused as that, ahead of the mistakes that a cut can cause. But
-// a whole file from another system can look cut too, if it has that system's line ends or end mark.
-// Parsing tells the two apart, so it comes first.
+// A file that may be cut short is refused as that, ahead of other mistakes in it. But a whole file
+// from another system can look cut too, if it has that system's line ends or end mark. Parsing
+// tells the two apart, so it comes first.
 fn read_records(text: Str) -> Records {
   records = parts_life.parse(text) catch e {
     is_from_another_system = e.mistake is :bad_line_end | :unprintable
