@@ -154,10 +154,7 @@ fn Fleet.declare_all(edit self, models: [Model]) fails Refusal {
     every model in models { identical(@models.get(model.name), model) }
   }
 
-  for done, model in models {
-    invariant @items.is_empty()
-    invariant every each in models[..done] { identical(@models.get(each.name), each) }
-
+  for model in models {
     @declare(model) catch fault { fail Refusal { line: model.line, fault } }
   }
 }

@@ -8,9 +8,7 @@ fn Fleet.check_subjects(self, readings: [Reading]) fails Refusal {
     every reading in readings { @items.get(reading.serial)?.kind == :aircraft }
   }
 
-  for done, reading in readings {
-    invariant every each in readings[..done] { @items.get(each.serial)?.kind == :aircraft }
-
+  for reading in readings {
     @check_subject(reading) catch fault { fail Refusal { line: reading.line, fault } }
   }
 }
